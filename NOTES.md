@@ -1,0 +1,44 @@
+# Notes
+
+## Open questions
+The brief is silent on these. Each says what the app does until the owner decides otherwise.
+
+- **Does an allowance still count once a chosen quote includes its item?** Yes. The item is then priced twice, so it's an overlap until someone removes the allowance or acknowledges it. Money never leaves the total unless a person takes it out.
+- **May a bid be signed after it's due?** Yes, with a warning, since clients often extend a deadline by phone.
+- **Does the total include the builder's own costs and markup?** Only if they're listed as work and priced like the rest. The app adds nothing of its own.
+- **May one person both price a bid and sign it?** Not in one role. Executives can't change prices, and admins can't sign.
+
+## Rules that must always hold
+
+### Who may do what
+One server is one builder. Nobody can join without an admin's invitation, and a visitor sees nothing.
+
+| | Viewer | Estimator | Executive | Admin |
+|-|-|-|-|-|
+| See a signed bid and its history | yes | yes | yes | yes |
+| See a bid that isn't signed | | yes | yes | yes |
+| Start, change or archive a bid | | yes | | yes |
+| Leave a note in a bid's history | | yes | yes | yes |
+| Sign a bid, or withdraw its signature | | | yes | |
+| Invite people, give roles, load the sample | | | | yes |
+
+### The total
+- A chosen quote counts at its whole price, once, however much of it overlaps other quotes.
+- A quote that isn't chosen counts for nothing, and covers nothing.
+- The total is the chosen quotes plus the allowances. The guesswork is the allowances.
+
+### Gaps and overlaps
+- An item is a gap if no chosen quote includes it and it has no allowance.
+- An item is an overlap if it's priced more than once, by chosen quotes or its allowance.
+- An acknowledgment is for the prices that the person saw. It doesn't hold for any others, and it never changes the total.
+
+### Signing
+- No bid is signed while it has a gap, an overlap that isn't acknowledged, or no work at all.
+- Only an executive signs, and only in their own name.
+- Nobody signs an outdated total. If the bid has changed since they saw it, they're refused, even if the total came out the same.
+- Any change to the chosen quotes or the allowances cancels the signature. So does a change to the required work, an acknowledgment, or the name of the project or the client. Undoing the change doesn't bring the signature back.
+
+### The record
+- Every change to a bid is in its history, under the name of whoever made it.
+- Nobody can rewrite the history, or delete a bid.
+- An archived bid can't be changed or signed until it's restored.
