@@ -1,9 +1,9 @@
 // A bid for one project.
-
-// A form shows the message that follows each `where`.
-pub type Name = Text
-  where not it.is_blank() and it.char_count() <= 120, "Enter a name of up to 120 characters."
+import ./estimate { Estimate }
+import ./sheet { Name, Sheet }
 
 pub data Details { project: Name, client: Name, due: Moment }
 
-pub data Bid { details: Details }
+pub data Bid { details: Details, sheet: Sheet = Sheet {} }
+
+pub fn Bid.estimate(self) -> Estimate { Estimate(@sheet) }

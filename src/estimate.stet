@@ -1,0 +1,119 @@
+// Works out a sheet's total, and where it has gaps and overlaps.
+import ../share/money { Money }
+import ./sheet { Charges, Item, Quote, QuotedPrice, Sheet }
+
+// The part of a sheet that counts, which is all of it but the quotes that aren't chosen.
+pub data Estimate { items: List<Item>, quotes: List<Quote> }
+
+pub fn Estimate.new(sheet: Sheet) -> Estimate {
+  Estimate { items: sheet.items, quotes: sheet.quotes.filter(quote => quote.is_chosen) }
+}
+
+// ## The total
+
+pub fn Estimate.quoted(self) -> Money { @quotes.sum(quote => Money(quote.offer.price)) }
+
+pub fn Estimate.guesswork(self) -> Money { @items.sum(guessed) }
+
+pub fn Estimate.total(self) -> Money { @quoted() + @guesswork() }
+
+fn guessed(item: Item) -> Money { item.allowance?.amount else 0 }
+
+// ## Gaps and overlaps
+
+pub type Coverage = gap | quoted | allowance | overlap | acknowledged
+
+pub fn Estimate.charges(self, item: Item) -> Charges {
+  quotes = @quotes.filter(quote => quote.offer.item_ids.has(item.id)).map(quote => QuotedPrice {
+    id: quote.id,
+    company: quote.offer.company,
+    price: quote.offer.price,
+  })
+
+  Charges { quotes, allowance: item.allowance?.amount }
+}
+
+pub fn Estimate.coverage(self, item: Item) -> Coverage {
+  charges = @charges(item)
+  match (charges.quotes.size, charges.allowance) {
+    (0, none) => :gap
+    (0, some(_)) => :allowance
+    (1, none) => :quoted
+    else => if item.acknowledgment?.charges == charges { :acknowledged } else { :overlap }
+  }
+}
+
+// How many items have this coverage.
+pub fn Estimate.count(self, coverage: Coverage) -> Int {
+  @items.count(item => @coverage(item) == coverage)
+}
+
+pub fn Estimate.is_ready(self) -> Bool {
+  not @items.is_empty() and @items.all(item => @coverage(item) is not :gap | :overlap)
+}
+
+// ## What's proved
+// These are stated of the whole sheet, and share no helper with the code above.
+
+spec fn times_priced(sheet: Sheet, item: Item) -> Int {
+  sheet.quotes.count(quote => quote.is_chosen and quote.offer.item_ids.has(item.id))
+    + (if item.allowance is none { 0 } else { 1 })
+}
+
+pub proof fn total_has_whole_prices(sheet: Sheet) {
+  spec quotes = sheet.quotes.sum(quote => if quote.is_chosen { quote.offer.price.units } else { 0 })
+  spec allowances =
+    sheet.items.sum(item => if item.allowance is some(guess) { guess.amount.units } else { 0 })
+  claim Estimate(sheet).total().units == quotes + allowances
+  claim Estimate(sheet).guesswork().units == allowances
+}
+
+// The builder never bids less than they'd owe any one of the subcontractors whom they chose.
+pub proof fn total_pays_each_quote(sheet: Sheet) {
+  claim every quote in sheet.quotes {
+    if quote.is_chosen { quote.offer.price <= Estimate(sheet).total() }
+  }
+
+  claim 0 <= Estimate(sheet).guesswork() <= Estimate(sheet).total()
+}
+
+pub proof fn coverage_counts_prices(sheet: Sheet, item: Item) {
+  spec coverage = Estimate(sheet).coverage(item)
+  claim (coverage is :gap) == (times_priced(sheet, item) == 0)
+  claim (coverage is :overlap | :acknowledged) == (times_priced(sheet, item) > 1)
+  claim (coverage is :allowance) == (times_priced(sheet, item) == 1 and item.allowance is not none)
+
+  prove Estimate(sheet).charges(item).quotes.size
+    == sheet.quotes.count(quote => quote.is_chosen and quote.offer.item_ids.has(item.id))
+}
+
+// An acknowledgment doesn't stretch to a quote or a price that its author didn't see.
+pub proof fn acknowledgment_is_for_these_prices(sheet: Sheet, item: Item) {
+  claim if Estimate(sheet).coverage(item) is :acknowledged {
+    item.acknowledgment is some(seen)
+      and (every quote in sheet.quotes {
+        if quote.is_chosen and quote.offer.item_ids.has(item.id) {
+          any listed in seen.charges.quotes {
+            listed.id == quote.id and listed.price == quote.offer.price
+          }
+        }
+      })
+      and seen.charges.allowance == item.allowance?.amount
+  }
+}
+
+pub proof fn ready_means_nothing_is_missed(sheet: Sheet) {
+  claim Estimate(sheet).is_ready()
+    == (sheet.items.size > 0 and every item in sheet.items {
+      times_priced(sheet, item) == 1
+        or (times_priced(sheet, item) > 1 and Estimate(sheet).coverage(item) is :acknowledged)
+    })
+
+  prove every item in sheet.items {
+    (Estimate(sheet).coverage(item) is :gap) == (times_priced(sheet, item) == 0)
+      and (Estimate(sheet).coverage(item) is :overlap | :acknowledged)
+        == (times_priced(sheet, item) > 1)
+  } by {
+    coverage_counts_prices(sheet, item)
+  }
+}

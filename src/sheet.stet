@@ -1,0 +1,40 @@
+// A bid sheet has the required work, and the quotes that have come in for it.
+import ../share/money { Price }
+
+// A form shows the message that follows each `where`.
+pub type Name = Text
+  where not it.is_blank() and it.char_count() <= 120, "Enter a name of up to 120 characters."
+
+pub type Remark = Text where it.char_count() <= 1_000, "Keep this to 1,000 characters."
+
+pub data Work { trade: Name, name: Name }
+
+// An estimator's own guess at an item's price. `basis` says how they arrived at it.
+pub data Allowance { amount: Price, basis: Remark }
+
+// All the ways in which one item is priced. A quote's price is for everything that it includes.
+pub data Charges { quotes: List<QuotedPrice>, allowance: Price? }
+pub data QuotedPrice { key id: Int, company: Text, price: Price }
+
+// Someone's word that an item may stay priced by all of these charges. `by` is their user id.
+pub data Acknowledgment { charges: Charges, reason: Remark, by: Text }
+
+pub data Item {
+  id: Int,
+  work: Work,
+  allowance: Allowance? = none,
+  acknowledgment: Acknowledgment? = none,
+}
+
+// What a subcontractor has offered. There's one price for all of the items, and it can't be split.
+pub data Offer { company: Name, price: Price, item_ids: List<Int> = [], notes: Remark = "" }
+
+pub data Quote { id: Int, offer: Offer, is_chosen: Bool = false }
+
+pub data Sheet { items: List<Item> = [], quotes: List<Quote> = [], next_id: Int = 1 }
+
+// An id is never used again, so a late call can't land on another item or quote.
+pub fn Sheet.new_id(edit self) -> Int {
+  @next_id += 1
+  @next_id - 1
+}
