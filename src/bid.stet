@@ -1,9 +1,75 @@
-// A bid for one project.
+// A bid for one project, and the life of its signature.
+import ../share/money { Money }
 import ./estimate { Estimate }
 import ./sheet { Name, Sheet }
 
 pub data Details { project: Name, client: Name, due: Moment }
 
-pub data Bid { details: Details, sheet: Sheet = Sheet {} }
+// `by` is the executive's user id.
+pub data Signature { by: Text, at: Moment, total: Money }
+
+// What a signature vouches for. The due date isn't part of it, and nor is an unchosen quote.
+pub data Terms { project: Text, client: Text, estimate: Estimate }
+
+pub data Bid {
+  details: Details,
+  sheet: Sheet = Sheet {},
+  // This goes up whenever the terms change or a signature is withdrawn, and never comes back down.
+  revision: Int = 1,
+  signature: Signature? = none,
+  is_archived: Bool = false,
+} where is_sound(sheet, signature)
+
+// A signed bid has nothing left open, and adds up to the total that was signed.
+fn is_sound(sheet: Sheet, signature: Signature?) -> Bool {
+  signed = signature else return true
+  Estimate(sheet).is_ready() and signed.total == Estimate(sheet).total()
+}
 
 pub fn Bid.estimate(self) -> Estimate { Estimate(@sheet) }
+
+pub fn Bid.terms(self) -> Terms { Terms(@details, @sheet) }
+
+fn Terms.new(details: Details, sheet: Sheet) -> Terms {
+  Terms { project: details.project, client: details.client, estimate: Estimate(sheet) }
+}
+
+// Every edit of a bid goes through here, so that none can forget to cancel the signature.
+pub fn Bid.revised(self, details: Details, sheet: Sheet) -> Bid {
+  claim result.details == details and result.sheet == sheet and result.is_archived == @is_archived
+  claim if result.terms() == @terms() {
+    result.signature == @signature and result.revision == @revision
+  } else {
+    result.signature is none and result.revision > @revision
+  }
+
+  // Said without `terms`: a signature only survives if no chosen quote and no allowance changed.
+  claim if result.signature is not none {
+    sheet.quotes.filter(it => it.is_chosen) == @sheet.quotes.filter(it => it.is_chosen)
+      and sheet.items == @sheet.items
+  }
+
+  if Terms(details, sheet) == @terms() { return Bid { ..self, details, sheet } }
+  Bid { ..self, details, sheet, signature: none, revision: @revision + 1 }
+}
+
+// Why a bid can't be signed.
+pub type Unsignable = outdated | already_signed | not_ready
+
+// `revision` and the signature's total are those that the executive was shown.
+pub fn Bid.signed(self, revision: Int, signature: Signature) -> Bid {
+  claim succeeds
+    == (revision == @revision
+      and signature.total == @estimate().total()
+      and @signature is none
+      and @estimate().is_ready())
+  claim if succeeds { result == Bid { ..self, signature } }
+
+  if revision != @revision or signature.total != @estimate().total() { fail Unsignable.outdated }
+  if @signature is not none { fail Unsignable.already_signed }
+  if not @estimate().is_ready() { fail Unsignable.not_ready }
+  Bid { ..self, signature }
+}
+
+// The revision goes up, so that a request to sign which arrives late can't undo this.
+pub fn Bid.unsigned(self) -> Bid { Bid { ..self, signature: none, revision: @revision + 1 } }
