@@ -5,7 +5,7 @@ import server/backend { User }
 import server/private_rows { Private }
 import ./bid { Bid }
 import ./roles { Action }
-import ./state { State }
+import ./state { Event, State }
 
 pub fn may(user: User, action: Action) -> Bool { roles.with_rank(user.role).may(action) }
 
@@ -23,10 +23,42 @@ table refusal(action: Action) -> Str {
 
 // Returns none if the user may not see this bid.
 pub fn open(user: User, stored: Private<Bid>) -> Bid? {
-  if may(user, :see_unsigned) { stored.read(private_rows.read_as(stored.owner)) } else { none }
+  // A viewer is never handed a bid that isn't signed.
+  claim if result is some(found) and user.role < 1 { found.signature is not none }
+
+  saved = try stored.read(private_rows.read_as(stored.owner))
+  if saved.signature is not none or may(user, :see_unsigned) { saved } else { none }
 }
 
 // Every bid that the user may see, with its id.
 pub fn all_bids(db: State, user: User) -> List<(Text, Bid)> {
   db.bids.all().to_list().filter_map(((id, stored)) => (copy id, try open(user, stored)))
+}
+
+// A bid that's hidden gets the same answer as one that doesn't exist.
+pub fn bid(db: State, user: User, id: Str) -> Bid {
+  if db.bids.get(id) is some(stored) and open(user, stored) is some(saved) { return saved }
+  fail calls.not_found("There's no such bid, or it can't be shown to you until it's signed.")
+}
+
+// Returns a bid that the user may do `action` to. Otherwise the page shows why they may not.
+pub fn bid_to(action: Action, db: State, user: User, id: Str) -> Bid {
+  permit(user, action)
+  saved = bid(db, user, id)
+  if saved.is_archived {
+    fail calls.forbidden("This bid is archived. An estimator has to restore it first.")
+  }
+
+  saved
+}
+
+// Up to `count` events with their ids, newest first, for someone who may see their bid.
+pub fn latest_events(db: State, user: User, bid_id: Str, count: Int) -> List<(Text, Event)> {
+  claim if succeeds { bid(db: _, user: user, id: bid_id) returned _ }
+
+  _ = bid(db, user, bid_id)
+  reader = private_rows.read_as(bid_id)
+  db.history.all().under(bid_id).reversed().limit(count).to_list().map(((key, stored)) => {
+    (copy key.1, copy (stored.read(reader) else panic("an event belongs to its bid")))
+  })
 }

@@ -30,8 +30,10 @@ test "only an admin can tell what a member's email address is" with scenarios {
 // Each role is refused everything but what's listed, so that a route that's added later is too.
 const for_everyone = """
   /_calls/* except /_calls/account/* /_calls/reset/* /_calls/session /_calls/sign_out
-  /_calls/bids/list
+  /_calls/bids/list /_calls/history/latest
   """
+
+const for_executives = "{for_everyone} /_calls/history/add_note"
 
 // This is called for each of two teams, on one server.
 fn set_up_users(name: Str) -> Customer {
@@ -50,7 +52,7 @@ fn set_up_users(name: Str) -> Customer {
       (signed_out, "/_calls/account/me /_calls/bids/*"),
       (leaver, "/_calls/account/me /_calls/bids/*"),
       (viewer, for_everyone),
-      (executive, for_everyone),
+      (executive, for_executives),
     ],
   }
 }

@@ -1,9 +1,16 @@
 import test_tabs { css }
+import time
 import server/scenarios
 import ./main { play }
 import ./people { invited }
 
 with scenarios
+
+// It's due five hours into a scene.
+pub fn library() -> Details {
+  due = time.parse("2027-03-01T14:00:00Z") else panic("that's a time")
+  Details { project: "Library", client: "City of Alder", due }
+}
 
 test "an estimator starts a bid, and an executive sees it listed" with test_tabs {
   play(() => {
@@ -18,5 +25,18 @@ test "an estimator starts a bid, and an executive sees it listed" with test_tabs
     boss = invited("eve", :executive).0.open_tab("/")
     expect boss.texts(css("tbody tr")) == ["Library City of Alder Mar 1, 2027, 2:00 PM"]
     expect not boss.is_visible("New bid")
+  })
+}
+
+test "an archived bid can't be changed until it's restored" {
+  play(() => {
+    (ann, _) = invited("ann", :estimator)
+    id = ann.send(Server.bids.start(library()))
+    renaming =
+      Server.bids.update(id, Edit.of(library(), Details { ..library(), project: "School" }))
+    ann.send(Server.bids.set_archived(id, true))
+    expect ann.send(renaming) fails e and e.message.contains("This bid is archived")
+    ann.send(Server.bids.set_archived(id, false))
+    expect ann.send(renaming).project == "School"
   })
 }

@@ -17,8 +17,8 @@ import ./people
 import ./routes
 import ./state { database }
 
-// Only access.open can look inside a saved bid.
-claim never uses private_rows.read_as except [access.open]
+// Only these can look inside a saved bid or its history.
+claim never uses private_rows.read_as except [access.open, access.latest_events, state.State.rules]
 
 fn main() {
   system.private_file_modes()  // so that this machine's other users can't read what it saves

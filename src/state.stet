@@ -4,18 +4,27 @@ import server/members
 import server/private_rows { Private }
 import server/saved_state
 import server/store
+import ../share/money { Money }
 import ./bid { Bid }
+import ./bid_rules
 import ./roles { Role }
 
 pub type UserName = Text
   where not it.is_blank() and it.char_count() <= 100, "Enter a name of up to 100 characters."
 
+// A cancellation is a change that canceled the bid's signature.
+pub type EventKind = change | cancellation | signature | withdrawal | note
+
+// A line of a bid's history. `by` is a user id, and `total` is what the bid came to afterward.
+pub data Event { kind: EventKind, by: Text, at: Moment, text: Text, total: Money }
+
 pub type State {
   // By user id. Show these to others, and not email addresses.
   pub names: store.Table<Text, UserName> = store.Table(),
 
-  // By id, which is also the row's owner. Only access.stet opens one for a user.
-  pub bids: store.Table<Text, Private<Bid>> = store.Table(),
+  // The owner of each of these rows is its bid's id. Only access.stet opens one for a user.
+  pub bids: store.Table<Text, Private<Bid>> = store.Table(),               // by id
+  pub history: store.Table<(Text, Text), Private<Event>> = store.Table(),  // by bid and id
 }
 
 pub State is store.Tables
@@ -39,13 +48,58 @@ pub State is saved_state.Stored {
   // This runs after every change, whichever mutation made it. If a rule is broken, nothing is
   // saved. Each `proved require` has the prover show that no mutation can break its rule.
   fn rules(before: State, after: State, edit tx: saved_state.Tx) {
-    State { names, bids } = after
+    State { names, bids, history } = after
     role = roles.with_rank(tx.role)
 
     only_own_name = names.all_changes(before.names, (member_id, _, _) => member_id == tx.user_id)
     tx.guard_rule("only an admin can set someone else's name", only_own_name or role.may(:manage))
 
-    by_estimator = bids.all_changes(before.bids, (_, _, _) => role.may(:estimate))
-    tx.guard_rule("only an estimator changes a bid", by_estimator)
+    by_estimator =
+      every_bid(before, after, (was, now) => bid_rules.only_estimators_edit(was, now, role))
+    kept_by_estimator = tx.keeps_rule("only an estimator changes a bid", by_estimator)
+    proved require kept_by_estimator
+
+    by_executive = every_bid(
+      before,
+      after,
+      (was, now) => bid_rules.only_executives_sign(was, now, role, tx.user_id),
+    )
+    kept_by_executive = tx.keeps_rule("only an executive signs, in their own name", by_executive)
+    proved require kept_by_executive
+
+    is_canceled = every_bid(before, after, bid_rules.changes_cancel_signature)
+    kept_is_canceled = tx.keeps_rule("a change to the terms cancels the signature", is_canceled)
+    proved require kept_is_canceled
+
+    is_frozen = every_bid(before, after, bid_rules.archive_is_frozen)
+    kept_is_frozen = tx.keeps_rule("an archived bid doesn't change", is_frozen)
+    proved require kept_is_frozen
+
+    is_recorded = bids.all_changes(before.bids, (id, _, _) => {
+      history.count_under(id) > before.history.count_under(id)
+    })
+
+    kept_is_recorded = tx.keeps_rule("every change to a bid is in its history", is_recorded)
+    proved require kept_is_recorded
+
+    is_honest = history.all_changes(before.history, (_, was, now) => {
+      was is none and opened(now)?.by == tx.user_id
+    })
+
+    kept_is_honest = tx.keeps_rule("people only add to the history, in their own name", is_honest)
+    proved require kept_is_honest
   }
+}
+
+// Whether each bid that has changed passes `rule`, which is given the bid as it was and as it is
+// now. One that has been deleted fails every rule.
+fn every_bid(before: State, after: State, rule: fn(Bid?, Bid) -> Bool) -> Bool {
+  after.bids.all_changes(before.bids, (_, was, now) => {
+    opened(now) is some(changed) and rule(opened(was), changed)
+  })
+}
+
+fn opened<T: Copy + Owned>(stored: Private<T>?) -> T? {
+  row = try stored
+  row.read(private_rows.read_as(row.owner))
 }

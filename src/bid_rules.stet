@@ -1,0 +1,31 @@
+// How a saved bid may change. `State.rules` holds every change to these, whichever mutation made
+// it. `was` is none for a new bid.
+import ./bid { Bid }
+import ./roles { Role }
+
+pub fn only_estimators_edit(was: Bid?, now: Bid, role: Role) -> Bool {
+  earlier = was else return role.may(:estimate)
+  role.may(:estimate)
+    or (now.details == earlier.details
+      and now.sheet == earlier.sheet
+      and now.is_archived == earlier.is_archived)
+}
+
+pub fn only_executives_sign(was: Bid?, now: Bid, role: Role, user_id: Str) -> Bool {
+  if now.signature == was?.signature { return true }
+  match now.signature {
+    some(signature) => role is :executive and signature.by == user_id
+    none => role is :executive or was?.terms() != now.terms()
+  }
+}
+
+pub fn changes_cancel_signature(was: Bid?, now: Bid) -> Bool {
+  earlier = was else return now.signature is none
+  if now.terms() == earlier.terms() { return now.revision >= earlier.revision }
+  now.signature is none and now.revision > earlier.revision
+}
+
+pub fn archive_is_frozen(was: Bid?, now: Bid) -> Bool {
+  earlier = was else return true
+  not earlier.is_archived or now == Bid { ..earlier, is_archived: now.is_archived }
+}

@@ -1,0 +1,33 @@
+// Saves a change to a bid together with its line in the history.
+import server/backend { Tx, User }
+import server/private_rows { Private }
+import ./bid { Bid, Details }
+import ./sheet { Sheet }
+import ./state { Event, EventKind, State }
+
+// `text` follows the person's name, as in "Ann started the bid".
+pub fn save(edit db: State, edit tx: Tx, id: Str, now: Bid, kind: EventKind, text: Str) {
+  db.bids.put(id, Private(id, now))
+  record(edit db, edit tx, id, now, kind, text)
+}
+
+pub fn record(edit db: State, edit tx: Tx, id: Str, now: Bid, kind: EventKind, text: Str) {
+  event = Event { kind, by: tx.user_id, at: tx.now, text, total: now.estimate().total() }
+  db.history.insert((id, tx.new_id()), Private(id, event))
+}
+
+// Saves an edit, unless it changes nothing.
+pub fn revise(
+  edit db: State,
+  edit tx: Tx,
+  id: Str,
+  was: Bid,
+  details: Details,
+  sheet: Sheet,
+  text: Str,
+) {
+  now = was.revised(details, sheet)
+  if now == was { return }
+  kind: EventKind = if now.signature == was.signature { :change } else { :cancellation }
+  save(edit db, edit tx, id, now, kind, text)
+}

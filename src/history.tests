@@ -1,0 +1,43 @@
+import calls { Edit }
+import server/scenarios { TestClient }
+import ./bid { Details }
+import ./bids { library }
+import ./main { play }
+import ./people { invited }
+
+with scenarios
+
+// A bid's history as sentences, newest first.
+pub fn story(reader: TestClient, bid_id: Str, count: u16 = 50) -> List<Text> {
+  entries = reader.send(Server.history.latest(bid_id, count)).newest_first
+  entries.map(entry => "{entry.person} {entry.text}")
+}
+
+test "the history says who did what, and leaves out a save that changed nothing" {
+  play(() => {
+    ((ann, _), (eve, _)) = (invited("ann", :estimator), invited("eve", :executive))
+    id = ann.send(Server.bids.start(library()))
+    renamed = Details { ..library(), project: "School", due: library().due + 1h }
+    _ = ann.send(Server.bids.update(id, Edit.of(library(), renamed)))
+    _ = ann.send(Server.bids.update(id, Edit.of(renamed, renamed)))
+    eve.send(Server.history.add_note(id, " Call me. "))
+
+    expect story(eve, id) == [
+      "eve Call me.",
+      "ann renamed “Library” to “School” and moved the deadline later",
+      "ann started the bid",
+    ]
+    expect story(eve, id, count: 1) == ["eve Call me."]
+    expect eve.send(Server.history.latest(id, 2)).has_more
+    expect not eve.send(Server.history.latest(id, 3)).has_more
+  })
+}
+
+test "a viewer can't read the history of a bid that isn't signed, or add to it" {
+  play(() => {
+    id = invited("ann", :estimator).0.send(Server.bids.start(library()))
+    (vic, _) = invited("vic", :viewer)
+    expect vic.send(Server.history.latest(id, 50)) fails e and e.kind is :not_found
+    expect vic.send(Server.history.add_note(id, "Hello")) fails e and e.kind is :forbidden
+  })
+}
