@@ -30,7 +30,7 @@ test "only an admin can tell what a member's email address is" with scenarios {
 // Each role is refused everything but what's listed, so that a route that's added later is too.
 const for_everyone = """
   /_calls/* except /_calls/account/* /_calls/reset/* /_calls/session /_calls/sign_out
-  /_calls/bids/list /_calls/history/latest
+  /_calls/bids/list /_calls/history/latest /_calls/review/of_bid
   """
 
 const for_executives = "{for_everyone} /_calls/history/add_note"

@@ -1,6 +1,8 @@
 // Saves a change to a bid together with its line in the history.
+import calls { CallError }
 import server/backend { Tx, User }
 import server/private_rows { Private }
+import ./access
 import ./bid { Bid, Details }
 import ./sheet { Sheet }
 import ./state { Event, EventKind, State }
@@ -30,4 +32,18 @@ pub fn revise(
   if now == was { return }
   kind: EventKind = if now.signature == was.signature { :change } else { :cancellation }
   save(edit db, edit tx, id, now, kind, text)
+}
+
+// Has an estimator edit a bid's sheet. `change` returns the words for the history.
+pub fn edit_sheet(
+  user: User,
+  edit db: State,
+  edit tx: Tx,
+  id: Str,
+  change: fn(edit Sheet) -> Text fails CallError,
+) {
+  saved = access.bid_to(:estimate, db, user, id)
+  var sheet = copy saved.sheet
+  text = change(edit sheet)
+  revise(edit db, edit tx, id, saved, saved.details, sheet, text)
 }

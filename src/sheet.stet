@@ -1,4 +1,6 @@
 // A bid sheet has the required work, and the quotes that have come in for it.
+import calls { CallError }
+import unicode
 import ../share/money { Price }
 
 // A form shows the message that follows each `where`.
@@ -38,3 +40,20 @@ pub fn Sheet.new_id(edit self) -> Int {
   @next_id += 1
   @next_id - 1
 }
+
+pub fn Sheet.item(self, id: Int) -> edit Item fails CallError {
+  @items.first_where(item => item.id == id)
+    else fail calls.not_found("Someone has removed that item from the required work.")
+}
+
+pub fn Sheet.quote(self, id: Int) -> edit Quote fails CallError {
+  @quotes.first_where(quote => quote.id == id)
+    else fail calls.not_found("Someone has removed that quote.")
+}
+
+// Stray spaces would make one name look like two.
+pub fn tidy(name: Str) -> Name {
+  Name.of(unicode.trim(name)) else fail calls.invalid("Each name needs 1 to 120 characters.")
+}
+
+pub fn is_same_name(a: Str, b: Str) -> Bool { unicode.name_key(a) == unicode.name_key(b) }

@@ -1,0 +1,63 @@
+import server/scenarios
+import ./main { play }
+import ./workbench { Workbench, bid_with_work, empty_bid }
+
+with scenarios
+
+fn listed(reader: Workbench) -> List<Text> {
+  reader.review().items.map(item => "{item.work.trade}: {item.work.name}")
+}
+
+test "pasted lines become items, which stay with their trade however it's spelled" {
+  play(() => {
+    ann = empty_bid()
+    ann.add_items("Concrete", " Footings \r\n\r\nSlab\n")
+    ann.add_items("Roofing", "Membrane")
+    ann.add_items(" concrete", "Curbs")
+    expect listed(ann)
+      == ["Concrete: Footings", "Concrete: Slab", "Concrete: Curbs", "Roofing: Membrane"]
+    expect ann.review().summary.gaps == 4
+  })
+}
+
+test "a list with a mistake in it adds nothing, and says why" {
+  play(() => {
+    ann = bid_with_work()
+    too_many = List.filled_by(max_items - 4, i => "Item {i}").join("\n")
+    for (lines, reason) in [
+      ("Curbs\nSLAB", "“Slab” is already listed under Concrete."),
+      ("Curbs\ncurbs", "“Curbs” is already listed under Concrete."),
+      (" \n\u{a0}", "Enter at least one item."),
+      ("Curbs\n{"x".repeat(121)}", "Each name needs 1 to 120 characters."),
+      (too_many, "A bid can list up to 500 items."),
+    ] {
+      expect ann.add_items("Concrete", lines) fails e and e.message == reason
+    }
+
+    expect ann.review().items.size == 5
+  })
+}
+
+test "an item can be renamed or moved to another trade, but not over someone else's edit" {
+  play(() => {
+    ann = bid_with_work()
+    footings = ann.item("Footings")
+    moving = Edit.of(footings.work, Work { trade: "roofing", name: "Gutters" })
+    _ = ann.client.send(Server.items.update(ann.id, footings.id, moving))
+    expect listed(ann)[4] == "Roofing: Gutters" and ann.item("Gutters").id == footings.id
+
+    late = Edit.of(footings.work, Work { trade: "Concrete", name: "Piers" })
+    expect ann.client.send(Server.items.update(ann.id, footings.id, late)) fails e
+      and e.code == "changed_elsewhere"
+  })
+}
+
+test "an item is removed once, and whoever tries next is told" {
+  play(() => {
+    ann = bid_with_work()
+    removing = Server.items.remove(ann.id, Seen.of(ann.item("Slab")))
+    ann.client.send(removing)
+    expect ann.review().items.size == 4 and ann.last_event() == "ann removed “Slab”"
+    expect ann.client.send(removing) fails e and e.message.contains("Someone has removed that item")
+  })
+}

@@ -1,0 +1,104 @@
+// A bid as its screen shows it. The page draws these figures, and doesn't work them out again.
+import calls { Seen }
+import fields
+import server/backend { User }
+import ../share/money { Money }
+import ./access
+import ./bid { Bid, Details }
+import ./estimate { Coverage, Estimate }
+import ./roles { Action }
+import ./sheet { Allowance, Charges, Item, Quote, Sheet, Work }
+import ./state { State }
+
+pub type Status = in_progress | ready | signed
+
+// `overlaps` counts only those that nobody has acknowledged.
+pub data Summary {
+  status: Status,
+  total: Money,
+  quoted: Money,
+  guesswork: Money,
+  items: Int,
+  gaps: Int,
+  overlaps: Int,
+  acknowledged: Int,
+}
+
+pub fn Summary.new(saved: Bid) -> Summary {
+  claim result.total == saved.estimate().total()
+  claim result.guesswork == saved.estimate().guesswork()
+  claim if saved.signature is some(signature) { result.total == signature.total }
+
+  estimate = saved.estimate()
+  Summary {
+    status: if saved.signature is not none {
+      :signed
+    } else if estimate.is_ready() {
+      :ready
+    } else {
+      :in_progress
+    },
+    total: estimate.total(),
+    quoted: estimate.quoted(),
+    guesswork: estimate.guesswork(),
+    items: estimate.items.size,
+    gaps: estimate.count(:gap),
+    overlaps: estimate.count(:overlap),
+    acknowledged: estimate.count(:acknowledged),
+  }
+}
+
+// This has all that a decision about an item rests on, so a mutation can take it as a `Seen`.
+pub data ShownItem {
+  key id: Int,
+  work: Work,
+  coverage: Coverage,
+  charges: Charges,
+  allowance: Allowance?,
+}
+
+pub ShownItem is fields.Fields
+
+fn ShownItem.new(estimate: Estimate, item: Item) -> ShownItem {
+  ShownItem {
+    id: item.id,
+    work: item.work,
+    coverage: estimate.coverage(item),
+    charges: estimate.charges(item),
+    allowance: item.allowance,
+  }
+}
+
+// Returns the item that someone is deciding on, and refuses if it has changed since they saw it.
+pub fn unchanged_item(sheet: Sheet, seen: Seen<ShownItem>) -> Item {
+  item = sheet.item(seen.value.id)
+  seen.check_unchanged(ShownItem(Estimate(sheet), item))
+  item
+}
+
+// `allowed` is what the reader may do to this bid as it stands.
+pub data Review {
+  id: Text,
+  details: Details,
+  is_archived: Bool,
+  summary: Summary,
+  items: List<ShownItem>,
+  quotes: List<Quote>,
+  allowed: List<Action>,
+  may_restore: Bool,
+}
+
+export query of_bid(user: User, db: State, id: Text) -> Review {
+  saved = access.bid(db, user, id)
+  estimate = saved.estimate()
+  Review {
+    id,
+    details: saved.details,
+    is_archived: saved.is_archived,
+    summary: Summary(saved),
+    items: saved.sheet.items.map(item => ShownItem(estimate, item)),
+    quotes: saved.sheet.quotes,
+    allowed: Action.all.filter(action => access.may(user, action) and not saved.is_archived),
+    may_restore: access.may(user, :estimate) and saved.is_archived,
+  }
+}

@@ -1,0 +1,45 @@
+// Helpers for the scenes. A Workbench is one person's hands on one bid: it finds items and quotes
+// by name, and sends the calls that the page would.
+import test_tabs { BrowserTab }
+import server/scenarios { TestClient }
+import ./bids { library }
+import ./history { story }
+import ./people { invited }
+import ./review { Review, ShownItem }
+import ./roles { Role }
+import ./items
+
+pub data Workbench { client: TestClient, id: Text }
+
+// Ann, an estimator, starts a bid with no work in it.
+pub fn empty_bid() -> Workbench {
+  (client, _) = invited("ann", :estimator)
+  Workbench { client, id: client.send(Server.bids.start(library())) }
+}
+
+// The same, with five items in two trades.
+pub fn bid_with_work() -> Workbench {
+  ann = empty_bid()
+  ann.add_items("Concrete", "Footings\nSlab\nSidewalks")
+  ann.add_items("Roofing", "Membrane\nFlashing")
+  ann
+}
+
+// Someone else, on the same bid.
+pub fn Workbench.colleague(self, name: Str, role: Role) -> Workbench {
+  Workbench { client: invited(name, role).0, id: @id }
+}
+
+pub fn Workbench.open(self, tab: Str) -> BrowserTab { @client.open_tab("/bids/{@id}?tab={tab}") }
+
+pub fn Workbench.review(self) -> Review { @client.send(Server.review.of_bid(@id)) }
+
+pub fn Workbench.last_event(self) -> Text { copy story(@client, @id)[0] }
+
+pub fn Workbench.item(self, name: Str) -> ShownItem {
+  copy (@review().items.first_where(item => item.work.name == name) else panic("no such item"))
+}
+
+pub fn Workbench.add_items(self, trade: Str, lines: Str) {
+  @client.send(Server.items.add(@id, trade, lines))
+}
