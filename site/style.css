@@ -3,7 +3,16 @@
 /* Blueprint blue. Red, amber and violet are kept for gaps, overlaps and guesswork. */
 @palette { color: #1d4e89; gray: cool }
 
-:root { --radius: 6px }
+:root {
+  --radius: 6px;
+  --blueprint: #17406f;
+}
+
+/* Each kind of coverage has one color throughout. */
+.gap { --tone: light-dark(#b42318, #ff9a8f); --tint: light-dark(#fdecea, #421d1a) }
+.overlap { --tone: light-dark(#935500, #f7bd5a); --tint: light-dark(#fff3d6, #3d2d0e) }
+.guessed { --tone: light-dark(#6338b8, #c3abff); --tint: light-dark(#f1ebfd, #2d2347) }
+.covered { --tone: light-dark(#13704a, #72d6a5); --tint: light-dark(#e6f5ed, #143325) }
 
 /* A name, with its details in small type under it. */
 .titled { display: grid; min-width: 0 }
@@ -12,6 +21,19 @@
 
 .columns.top { align-items: start }
 .short-form { max-width: 28rem }
+.bid-header { flex-wrap: nowrap; align-items: start }
+.bid-header p { --gap: 0.25rem 1rem }
+.form-buttons > .end { margin-inline-start: auto }
+textarea.tall { min-height: 8rem }
+
+/* A line across the page, with an icon, a sentence and perhaps a button. */
+.notice { display: flex; align-items: center; gap: 0.75rem }
+.notice > svg { flex: none }
+.notice > p { flex: 1 }
+
+@media print {
+  .screen-only { display: none }
+}
 
 /* Signing in */
 .outside { padding-top: 12vh }

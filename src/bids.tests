@@ -1,8 +1,9 @@
-import test_tabs { css }
+import test_tabs { css, wait }
 import time
 import server/scenarios
 import ./main { play }
 import ./people { invited }
+import ./workbench { empty_bid }
 
 with scenarios
 
@@ -38,5 +39,19 @@ test "an archived bid can't be changed until it's restored" {
     expect ann.send(renaming) fails e and e.message.contains("This bid is archived")
     ann.send(Server.bids.set_archived(id, false))
     expect ann.send(renaming).project == "School"
+  })
+}
+
+test "the deadline counts down, and an estimator can move it" with test_tabs {
+  play(() => {
+    tab = empty_bid().open("work")
+    expect tab.texts(css(".due")) == ["Due Mar 1, 2027, 2:00 PM 4 h 59 min left"]
+    wait(5h + 1s)
+    expect tab.is_visible("Past due")
+    tab.click("More for this bid")
+    tab.click("Edit the details")
+    tab.type("Bid due", "2027-03-04T15:00")
+    tab.click("Save")
+    expect tab.texts(css(".due")) == ["Due Mar 4, 2027, 3:00 PM 3 days left"]
   })
 }

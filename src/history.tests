@@ -1,9 +1,11 @@
 import calls { Edit }
+import test_tabs { becomes_true, css }
 import server/scenarios { TestClient }
 import ./bid { Details }
 import ./bids { library }
 import ./main { play }
 import ./people { invited }
+import ./workbench { empty_bid }
 
 with scenarios
 
@@ -39,5 +41,19 @@ test "a viewer can't read the history of a bid that isn't signed, or add to it" 
     (vic, _) = invited("vic", :viewer)
     expect vic.send(Server.history.latest(id, 50)) fails e and e.kind is :not_found
     expect vic.send(Server.history.add_note(id, "Hello")) fails e and e.kind is :forbidden
+  })
+}
+
+test "an executive leaves a note, and an estimator's open page shows it" with test_tabs {
+  play(() => {
+    ann = empty_bid()
+    for number in 1..=49 { ann.add_items("Concrete", "Pour {number}") }
+    (desk, office) = (ann.open("history"), ann.colleague("eve", :executive).open("history"))
+    office.type("Note", "Who has the roof?")
+    office.click("Add note")
+    expect becomes_true(5s, () => desk.is_visible("eve left a note: Who has the roof?"))
+    expect desk.count(css(".history li")) == 50 and not desk.is_visible("ann started the bid")
+    desk.click("Show earlier changes")
+    expect desk.texts(css(".history p")).last() == "ann started the bid"
   })
 }

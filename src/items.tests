@@ -1,3 +1,4 @@
+import test_tabs { role }
 import server/scenarios
 import ./main { play }
 import ./workbench { Workbench, bid_with_work, empty_bid }
@@ -59,5 +60,42 @@ test "an item is removed once, and whoever tries next is told" {
     ann.client.send(removing)
     expect ann.review().items.size == 4 and ann.last_event() == "ann removed “Slab”"
     expect ann.client.send(removing) fails e and e.message.contains("Someone has removed that item")
+  })
+}
+
+// ## Through the page
+
+test "an estimator lists work, edits an item and removes another" with test_tabs {
+  play(() => {
+    ann = empty_bid()
+    tab = ann.open("work")
+    expect tab.is_visible("No work is listed yet")
+    tab.type("Trade", "Conc")
+    tab.click(role(:option, "Concrete"))
+    tab.type("Items, one on each line", "Footings\nSlab")
+    tab.click("Add to the list")
+    expect tab.value("Trade") == "" and tab.value("Items, one on each line") == ""
+
+    tab.click("Edit Slab")
+    tab.type("Item", "Footings")
+    tab.click("Save")
+    expect tab.is_visible("“Footings” is already listed under Concrete.")
+    tab.type("Item", "Slab on grade")
+    tab.click("Save")
+    tab.click("Remove Footings")
+    tab.click("Remove")
+    expect tab.is_visible("Slab on grade") and not tab.is_visible("Footings")
+    expect listed(ann) == ["Concrete: Slab on grade"]
+  })
+}
+
+test "an executive is offered no way to change the work, and the server agrees" with test_tabs {
+  play(() => {
+    eve = bid_with_work().colleague("eve", :executive)
+    tab = eve.open("work")
+    expect tab.is_visible("Slab")
+    expect not tab.is_visible("Remove Slab") and not tab.is_visible("Add to the list")
+    expect eve.add_items("Concrete", "Curbs") fails e
+      and e.message == "Only an estimator can change a bid."
   })
 }

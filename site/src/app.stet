@@ -3,6 +3,7 @@ import calls { CallError }
 import site
 import ./layout { Outside }
 import ./account_screen
+import ./bid_screen
 import ./bids_screen
 import ./people_screen
 import ./reset_screens

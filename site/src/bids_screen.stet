@@ -2,10 +2,10 @@
 import icons { Icon }
 import locale
 import extra/data_table { DataTable, column }
-import widgets/dialog
 import ../../src/account
 import ../../src/bids { ListedBid }
-import ./layout { Field, Shell }
+import ./bid_forms { NewBid }
+import ./layout { Shell }
 
 view BidsScreen() at "/" in Shell {
   live me = await Server.account.me()
@@ -38,30 +38,10 @@ view BidTable(listed: List<ListedBid>) {
     view cell(row, field) {
       match field {
         "project" => <div class="titled">
-          <strong>{row.project}</strong><small>{row.client}</small>
+          <a class="row-link" href="/bids/{row.id}">{row.project}</a><small>{row.client}</small>
         </div>
         else => "{locale.date_time(row.due)}"
       }
     }
   </DataTable>
-}
-
-view NewBid(on.close) {
-  <dialog.Dialog aria-label="New bid" on.close={on.close()}>
-    <form
-      on.submit={
-        _ = await Server.bids.start(form)
-        await on.close()
-      }
-    >
-      <h2>"New bid"</h2>
-      <Field label="Project" name="project" required autofocus/>
-      <Field label="Client" name="client" required/>
-      <Field label="Bid due" name="due" type="datetime-local" required/>
-      <footer>
-        <button type="button" on.click={on.close()}>"Cancel"</button>
-        <button class="primary">"Start bid"</button>
-      </footer>
-    </form>
-  </dialog.Dialog>
 }

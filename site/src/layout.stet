@@ -62,3 +62,12 @@ pub view Shell(children: view()) in Layout {
 // An input and its label. If what's typed is refused, Stet puts the reason after the label, inside
 // the div.
 pub view Field(label: Str, ...input) {<div><label>{label} <input .../></label></div>}
+
+// The foot of a dialog's form. `children` is for a button that stands apart, such as Remove.
+pub view FormButtons(save: Str, on.cancel, children: view()) {
+  <footer class="form-buttons">
+    children()
+    <button type="button" class="end" on.click={on.cancel()}>"Cancel"</button>
+    <button class="primary">{save}</button>
+  </footer>
+}

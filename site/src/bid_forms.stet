@@ -1,0 +1,45 @@
+// The forms that start a bid and change its details.
+import editing { Draft }
+import router
+import widgets/dialog
+import ../../src/bids
+import ../../src/review { Review }
+import ./layout { Field, FormButtons }
+
+pub view NewBid(on.close) {
+  <dialog.AlertDialog aria-label="New bid" on.close={on.close()}>
+    <form
+      on.submit={
+        id = await Server.bids.start(form)
+        router.push("/bids/{id}?tab=work")
+      }
+    >
+      <h2>"New bid"</h2>
+      <Field label="Project" name="project" required autofocus/>
+      <Field label="Client" name="client" required/>
+      <Field label="Bid due" name="due" type="datetime-local" required/>
+      <FormButtons save="Start bid" on.cancel={on.close()}/>
+    </form>
+  </dialog.AlertDialog>
+}
+
+pub view DetailsEditor(bid: Review, on.close) {
+  var draft = Draft.of(bid.details)
+
+  <dialog.AlertDialog aria-label="Edit the details" on.close={on.close()}>
+    <form
+      edits={edit @draft}
+      key={bid.id}
+      on.submit={
+        await Server.bids.update(bid.id, form)
+        await on.close()
+      }
+    >
+      <h2>"Edit the details"</h2>
+      <Field label="Project" value={edit @draft.project} required/>
+      <Field label="Client" value={edit @draft.client} required/>
+      <Field label="Bid due" type="datetime-local" value={edit @draft.due} required/>
+      <FormButtons save="Save" on.cancel={on.close()}/>
+    </form>
+  </dialog.AlertDialog>
+}

@@ -1,0 +1,83 @@
+// One bid, with its figures above a tab for each part of the job.
+import icons { Icon }
+import widgets/menus
+import widgets/tabs
+import ../../src/bids
+import ../../src/review { Review }
+import ./bid_forms { DetailsEditor }
+import ./figures { Due, Figures, StatusBadge }
+import ./history_tab { HistoryTab }
+import ./layout { Shell }
+import ./work_tab { WorkTab }
+
+table Tab | label: Str {
+  work    | "Required work"
+  history | "History"
+}
+
+view BidScreen(id: Text, edit tab: Tab = :work) at "/bids/{id}" in Shell {
+  live bid = await Server.review.of_bid(id)
+
+  <title>{@bid.details.project}</title>
+  <BidHeader bid={@bid}/>
+  if @bid.is_archived { <ArchivedNotice bid={@bid}/> }
+  <Figures summary={@bid.summary}/>
+  <tabs.Tabs
+    id="bid"
+    class="screen-only"
+    aria-label="Parts of the bid"
+    items={Tab.all}
+    selected={@tab}
+    on.select={@tab = value}
+  >
+    view label(choice) { {choice.label} }
+  </tabs.Tabs>
+  <tabs.Panel id="bid" class="stack">
+    match @tab {
+      :work => <WorkTab bid={@bid}/>
+      :history => <HistoryTab bid={@bid}/>
+    }
+  </tabs.Panel>
+}
+
+view BidHeader(bid: Review) {
+  var is_editing = false
+
+  <header class="bid-header">
+    <hgroup>
+      <h1>{bid.details.project}</h1>
+      <p class="row">
+        <StatusBadge status={bid.summary.status}/>
+        <span>"For {bid.details.client}"</span>
+        <Due
+          at={bid.details.due}
+          is_pressing={bid.summary.status is not :signed and not bid.is_archived}
+        />
+      </p>
+    </hgroup>
+    if bid.allowed.has(:estimate) {
+      <menus.Menu class="icon screen-only" aria-label="More for this bid">
+        view label() { <Icon name={icons.ellipsis}/> }
+        <menus.MenuItem on.click={@is_editing = true}>"Edit the details"</menus.MenuItem>
+        <menus.MenuItem on.click={await Server.bids.set_archived(bid.id, true)}>
+          "Archive"
+        </menus.MenuItem>
+      </menus.Menu>
+    }
+  </header>
+  if @is_editing {
+    <DetailsEditor bid={bid} on.close={@is_editing = false}/>
+  }
+}
+
+view ArchivedNotice(bid: Review) {
+  <div class="alert notice">
+    <Icon name={icons.archive}/>
+    <p>"This bid is archived, so it can't be changed or signed."</p>
+    if bid.may_restore {
+      <button class="small" on.click={await Server.bids.set_archived(bid.id, false)}>
+        "Restore"
+      </button>
+    }
+  </div>
+}

@@ -1,0 +1,37 @@
+.figures {
+  display: grid;
+  grid-template-columns: 1.5fr 1.2fr 1fr 1fr;
+  gap: 1px;
+  overflow: hidden;
+  border: 1px solid var(--border);
+  border-radius: calc(var(--radius) * 1.5);
+  background: var(--border);
+}
+
+.figures > div { display: grid; align-content: start; gap: 2px; padding: 0.85rem 1.1rem; background: var(--card) }
+.figures dt, .figures dd { margin: 0; font-size: 0.85rem; color: var(--muted-foreground) }
+
+.figures dt + dd {
+  font-size: clamp(1.15rem, 4.5vw, 1.8rem);
+  font-weight: 650;
+  font-variant-numeric: tabular-nums;
+  line-height: 1.2;
+  color: var(--tone, var(--foreground));
+}
+
+.figures > .total { --tone: white; background: var(--blueprint) }
+.figures > .total :is(dt, dd + dd) { color: #cfdff3 }
+
+.due { display: inline-flex; flex-wrap: wrap; align-items: baseline; column-gap: 0.5rem }
+.due small { font-weight: 600; font-size: inherit }
+
+@media (max-width: 44rem) {
+  .figures { grid-template-columns: 1fr 1fr }
+  .figures > div { padding: 0.7rem 0.8rem }
+}
+
+@media print {
+  .figures { grid-template-columns: repeat(4, 1fr) }
+  .figures > .total { --tone: black; background: none }
+  .figures > .total :is(dt, dd + dd) { color: var(--muted-foreground) }
+}
