@@ -1,4 +1,4 @@
-import test_tabs { css, wait }
+import test_tabs { BrowserTab, css, wait }
 import time
 import server/scenarios
 import ./main { play }
@@ -46,12 +46,18 @@ test "the deadline counts down, and an estimator can move it" with test_tabs {
   play(() => {
     tab = empty_bid().open("work")
     expect tab.texts(css(".due")) == ["Due Mar 1, 2027, 2:00 PM 4 h 59 min left"]
-    wait(5h + 1s)
+    move_deadline(tab, "2027-03-01T09:02")
+    expect tab.texts(css(".due")) == ["Due Mar 1, 2027, 9:02 AM 1 min left"]
+    wait(2m + 1s)
     expect tab.is_visible("Past due")
-    tab.click("More for this bid")
-    tab.click("Edit the details")
-    tab.type("Bid due", "2027-03-04T15:00")
-    tab.click("Save")
+    move_deadline(tab, "2027-03-04T15:00")
     expect tab.texts(css(".due")) == ["Due Mar 4, 2027, 3:00 PM 3 days left"]
   })
+}
+
+fn move_deadline(tab: BrowserTab, to: Str) {
+  tab.click("More for this bid")
+  tab.click("Edit the details")
+  tab.type("Bid due", to)
+  tab.click("Save")
 }

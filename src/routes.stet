@@ -7,6 +7,7 @@ import ./bids
 import ./history
 import ./items
 import ./people
+import ./quotes
 import ./reset
 import ./review
 import ./state { database }
@@ -25,6 +26,7 @@ pub fn add(edit router: backend.Router) {
   history.add_routes(edit router)
   items.add_routes(edit router)
   people.add_routes(edit router)
+  quotes.add_routes(edit router)
   reset.add_routes(edit router)
   review.add_routes(edit router)
   backend.add_sign_out(edit router, database)

@@ -7,6 +7,10 @@ import ./history { story }
 import ./people { invited }
 import ./review { Review, ShownItem }
 import ./roles { Role }
+import ./sheet { Offer, Quote }
+import calls { Edit, Seen }
+import ../share/money { Price }
+import ./quotes
 import ./items
 
 pub data Workbench { client: TestClient, id: Text }
@@ -42,4 +46,35 @@ pub fn Workbench.item(self, name: Str) -> ShownItem {
 
 pub fn Workbench.add_items(self, trade: Str, lines: Str) {
   @client.send(Server.items.add(@id, trade, lines))
+}
+
+pub fn Workbench.quote(self, company: Str) -> Quote {
+  copy (@review().quotes.first_where(it => it.offer.company == company) else panic("no such quote"))
+}
+
+pub fn Workbench.add_quote(self, company: Str, price: Price, includes: [Str]) {
+  item_ids = includes.map(name => @item(name).id)
+  @client.send(Server.quotes.add(@id, Offer { company, price, item_ids }))
+}
+
+pub fn Workbench.choose(self, company: Str, is_chosen: Bool = true) {
+  quote = @quote(company)
+  @client.send(Server.quotes.set_chosen(@id, quote.id, Seen.of(quote.offer), is_chosen))
+}
+
+pub fn Workbench.reprice(self, company: Str, price: Price) {
+  quote = @quote(company)
+  change = Edit.of(quote.offer, Offer { ..quote.offer, price })
+  _ = @client.send(Server.quotes.update(@id, quote.id, change))
+}
+
+// Acme and Brook are chosen and both include the slab. Crest isn't chosen, so the roof is two gaps.
+pub fn bid_with_quotes() -> Workbench {
+  ann = bid_with_work()
+  ann.add_quote("Acme", 100_000, ["Footings", "Slab"])
+  ann.add_quote("Brook", 40_000.50, ["Slab", "Sidewalks"])
+  ann.add_quote("Crest", 70_000, ["Membrane"])
+  ann.choose("Acme")
+  ann.choose("Brook")
+  ann
 }

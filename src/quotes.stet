@@ -1,0 +1,111 @@
+// Entering subcontractors' quotes, and choosing which to use.
+import calls { Edit, Seen }
+import server/backend { Tx, User }
+import ../share/money { dollars }
+import ./changes
+import ./sheet { Offer, Quote, Sheet, is_same_name, tidy }
+import ./state { State }
+
+// A bid is saved and sent whole, so its size needs a limit.
+pub const max_quotes = 200
+
+export mutation add(user: User, edit db: State, edit tx: Tx, bid_id: Text, offer: Offer) {
+  changes.edit_sheet(user, edit db, edit tx, bid_id, sheet => {
+    if sheet.quotes.size >= max_quotes {
+      fail calls.invalid("A bid can have up to {max_quotes} quotes.")
+    }
+
+    id = sheet.new_id()
+    quote = Quote { id, offer: checked_offer(sheet, id, offer) }
+    sheet.quotes.push(quote)
+    "entered {describe(quote.offer)}, for {quote.offer.item_ids.size.with_noun("item", "items")}"
+  })
+}
+
+export mutation update(
+  user: User,
+  edit db: State,
+  edit tx: Tx,
+  bid_id: Text,
+  id: Int,
+  change: Edit<Offer>,
+) -> Offer {
+  var saved: Offer? = none
+  changes.edit_sheet(user, edit db, edit tx, bid_id, sheet => {
+    was = copy sheet.quote(id).offer
+    offer = checked_offer(sheet, id, change.over(was))
+    sheet.quote(id).offer = offer
+    saved = offer
+    "edited {was.company}’s quote: {describe_update(sheet, was, offer)}"
+  })
+
+  saved else panic("the edit has run")
+}
+
+// This takes the offer that the person saw, so nobody chooses a price that has just been changed.
+export mutation set_chosen(
+  user: User,
+  edit db: State,
+  edit tx: Tx,
+  bid_id: Text,
+  id: Int,
+  seen: Seen<Offer>,
+  is_chosen: Bool,
+) {
+  changes.edit_sheet(user, edit db, edit tx, bid_id, sheet => {
+    edit quote = sheet.quote(id)
+    seen.check_unchanged(quote.offer)
+    quote.is_chosen = is_chosen
+    "{if is_chosen { "chose" } else { "set aside" }} {describe(quote.offer)}"
+  })
+}
+
+export mutation remove(user: User, edit db: State, edit tx: Tx, bid_id: Text, seen: Seen<Quote>) {
+  changes.edit_sheet(user, edit db, edit tx, bid_id, sheet => {
+    seen.check_unchanged(sheet.quote(seen.value.id))
+    sheet.quotes.retain(quote => quote.id != seen.value.id)
+    "removed {describe(seen.value.offer)}"
+  })
+}
+
+// Lists the offer's items once each and in a fixed order, so that equal offers compare as equal.
+// An item that was removed while the form was open is left out, as it is from any other quote.
+fn checked_offer(sheet: Sheet, id: Int, typed: Offer) -> Offer {
+  ticked = Set.of(typed.item_ids)
+  item_ids = sheet.items.map(item => item.id).filter(item_id => ticked.has(item_id)).sorted()
+  if item_ids.is_empty() {
+    fail calls.invalid("Tick at least one item that the quote includes.")
+  }
+
+  offer = Offer { ..typed, company: tidy(typed.company), item_ids }
+  if sheet.quotes.any(other => other.id != id and is_same_offer(other.offer, offer)) {
+    fail calls.invalid("That quote has already been entered.")
+  }
+
+  offer
+}
+
+fn is_same_offer(a: Offer, b: Offer) -> Bool {
+  a.price == b.price and a.item_ids == b.item_ids and is_same_name(a.company, b.company)
+}
+
+pub fn describe(offer: Offer) -> Text { "{offer.company}’s quote of {dollars(offer.price)}" }
+
+fn describe_update(sheet: Sheet, was: Offer, now: Offer) -> Text {
+  var parts = List<Text>()
+  if now.company != was.company { parts.push("it's from {now.company}") }
+  if now.price != was.price {
+    parts.push("{dollars(was.price)} became {dollars(now.price)}")
+  }
+
+  for item in sheet.items {
+    match (was.item_ids.has(item.id), now.item_ids.has(item.id)) {
+      (false, true) => parts.push("“{item.work.name}” is in")
+      (true, false) => parts.push("“{item.work.name}” is out")
+      else => {}
+    }
+  }
+
+  if now.notes != was.notes { parts.push("its notes changed") }
+  parts.join(", ")
+}

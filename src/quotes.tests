@@ -1,0 +1,80 @@
+import server/scenarios
+import ./items
+import ./main { play }
+import ./workbench { bid_with_quotes, bid_with_work }
+
+with scenarios
+
+test "a quote counts only while it's chosen, and then at its whole price" {
+  play(() => {
+    ann = bid_with_quotes()
+    summary = ann.review().summary
+    expect (summary.total, summary.gaps, summary.overlaps) == (140_000.50, 2, 1)
+
+    ann.choose("Brook", is_chosen: false)
+    expect ann.review().summary.total == 100_000 and ann.item("Sidewalks").coverage is :gap
+    expect ann.last_event() == "ann set aside Brook’s quote of $40,000.50"
+  })
+}
+
+test "a quote has to include listed work, and isn't entered twice" {
+  play(() => {
+    ann = bid_with_quotes()
+    expect ann.add_quote("Dale", 5, []) fails e and e.message.contains("Tick at least one item")
+    expect ann.add_quote(" ACME", 100_000, ["Slab", "Footings", "Slab"]) fails e
+      and e.message == "That quote has already been entered."
+
+    // The same company may quote an alternate.
+    ann.add_quote("Acme", 60_000, ["Footings"])
+    expect ann.review().quotes.size == 4
+  })
+}
+
+test "a price of nothing, or less, is refused even without the page" {
+  play(() => {
+    ann = bid_with_work()
+    price = each("1", "0", "-5", "0.001", "10000000000.01")
+    offer = `{"company":"Acme","item_ids":[1],"notes":"","price":` + price + "}"
+    reply =
+      ann.client.post("/_calls/quotes/add", `{"bid_id":"` + ann.id + `","offer":` + offer + "}")
+    expect ann.review().quotes.size == (if price == "1" { 1 } else { 0 })
+    expect (reply.status() < 300) == (price == "1")
+  })
+}
+
+test "nobody chooses or removes a quote that has changed since they saw it" {
+  play(() => {
+    ann = bid_with_quotes()
+    seen = ann.quote("Crest")
+    ann.colleague("bo", :estimator).reprice("Crest", 700_000)
+    expect ann.last_event() == "bo edited Crest’s quote: $70,000 became $700,000"
+    expect ann.client.send(
+      Server.quotes.set_chosen(ann.id, seen.id, Seen.of(seen.offer), true)
+    ) fails e and e.code == "changed_elsewhere"
+    expect ann.client.send(Server.quotes.remove(ann.id, Seen.of(seen))) fails e
+      and e.code == "changed_elsewhere"
+    expect ann.review().summary.total == 140_000.50 and ann.review().quotes.size == 3
+  })
+}
+
+test "removing an item takes nothing off a quote's price, and never leaves a quote empty" {
+  play(() => {
+    ann = bid_with_quotes()
+    ann.client.send(Server.items.remove(ann.id, Seen.of(ann.item("Slab"))))
+    expect ann.review().summary.total == 140_000.50
+    expect ann.quote("Acme").offer.item_ids == [ann.item("Footings").id]
+    expect ann.client.send(Server.items.remove(ann.id, Seen.of(ann.item("Footings")))) fails e
+      and e.message == "That's all that Acme quoted for. Edit or remove their quote first."
+  })
+}
+
+test "an item that's removed while a quote is being typed is left out of it" {
+  play(() => {
+    ann = bid_with_work()
+    (slab, footings) = (ann.item("Slab"), ann.item("Footings"))
+    ann.client.send(Server.items.remove(ann.id, Seen.of(slab)))
+    offer = Offer { company: "Dale", price: 5, item_ids: [slab.id, footings.id] }
+    ann.client.send(Server.quotes.add(ann.id, offer))
+    expect ann.quote("Dale").offer.item_ids == [footings.id]
+  })
+}
