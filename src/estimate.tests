@@ -25,7 +25,7 @@ fn coverages(sheet: Sheet) -> List<Coverage> { sheet.items.map(it => Estimate(sh
 
 fn acknowledge(edit sheet: Sheet, at: Int) {
   charges = Estimate(sheet).charges(sheet.items[at])
-  sheet.items[at].acknowledgment = Acknowledgment { charges, reason: "", by: "ann" }
+  sheet.items[at].acknowledgment = Acknowledgment { charges, reason: "", person: "Ann" }
 }
 
 test "quotes that overlap count in full, and one that isn't chosen counts for nothing" {

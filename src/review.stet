@@ -7,7 +7,7 @@ import ./access
 import ./bid { Bid, Details }
 import ./estimate { Coverage, Estimate }
 import ./roles { Action }
-import ./sheet { Allowance, Charges, Item, Quote, Sheet, Work }
+import ./sheet { Acknowledgment, Allowance, Charges, Item, Quote, Sheet, Work }
 import ./state { State }
 
 pub type Status = in_progress | ready | signed
@@ -55,17 +55,20 @@ pub data ShownItem {
   coverage: Coverage,
   charges: Charges,
   allowance: Allowance?,
+  acknowledgment: Acknowledgment?,  // only while it holds
 }
 
 pub ShownItem is fields.Fields
 
 fn ShownItem.new(estimate: Estimate, item: Item) -> ShownItem {
+  coverage = estimate.coverage(item)
   ShownItem {
     id: item.id,
     work: item.work,
-    coverage: estimate.coverage(item),
+    coverage,
     charges: estimate.charges(item),
     allowance: item.allowance,
+    acknowledgment: if coverage is :acknowledged { item.acknowledgment } else { none },
   }
 }
 

@@ -3,9 +3,11 @@ import server/backend
 import server/http
 import ./account
 import ./account_mail
+import ./allowances
 import ./bids
 import ./history
 import ./items
+import ./overlaps
 import ./people
 import ./quotes
 import ./reset
@@ -22,9 +24,11 @@ pub fn config() -> http.Config {
 // A file's add_routes serves its queries and mutations.
 pub fn add(edit router: backend.Router) {
   account.add_routes(edit router)
+  allowances.add_routes(edit router)
   bids.add_routes(edit router)
   history.add_routes(edit router)
   items.add_routes(edit router)
+  overlaps.add_routes(edit router)
   people.add_routes(edit router)
   quotes.add_routes(edit router)
   reset.add_routes(edit router)

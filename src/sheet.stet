@@ -18,8 +18,8 @@ pub data Allowance { amount: Price, basis: Remark }
 pub data Charges { quotes: List<QuotedPrice>, allowance: Price? }
 pub data QuotedPrice { key id: Int, company: Text, price: Price }
 
-// Someone's word that an item may stay priced by all of these charges. `by` is their user id.
-pub data Acknowledgment { charges: Charges, reason: Remark, by: Text }
+// Someone's word that an item may stay priced by all of these charges. `person` is their name.
+pub data Acknowledgment { charges: Charges, reason: Remark, person: Text }
 
 pub data Item {
   id: Int,

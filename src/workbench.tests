@@ -7,7 +7,9 @@ import ./history { story }
 import ./people { invited }
 import ./review { Review, ShownItem }
 import ./roles { Role }
-import ./sheet { Offer, Quote }
+import ./sheet { Allowance, Offer, Quote }
+import ./allowances
+import ./overlaps
 import calls { Edit, Seen }
 import ../share/money { Price }
 import ./quotes
@@ -68,6 +70,14 @@ pub fn Workbench.reprice(self, company: Str, price: Price) {
   _ = @client.send(Server.quotes.update(@id, quote.id, change))
 }
 
+pub fn Workbench.allow(self, name: Str, amount: Price) {
+  @client.send(Server.allowances.add(@id, @item(name).id, Allowance { amount, basis: "" }))
+}
+
+pub fn Workbench.acknowledge(self, name: Str) {
+  @client.send(Server.overlaps.acknowledge(@id, Seen.of(@item(name)), "Credit to come"))
+}
+
 // Acme and Brook are chosen and both include the slab. Crest isn't chosen, so the roof is two gaps.
 pub fn bid_with_quotes() -> Workbench {
   ann = bid_with_work()
@@ -76,5 +86,14 @@ pub fn bid_with_quotes() -> Workbench {
   ann.add_quote("Crest", 70_000, ["Membrane"])
   ann.choose("Acme")
   ann.choose("Brook")
+  ann
+}
+
+// It's ready to sign at $218,000.50, of which $8,000 is an allowance for the flashing.
+pub fn finished_bid() -> Workbench {
+  ann = bid_with_quotes()
+  ann.choose("Crest")
+  ann.allow("Flashing", 8_000)
+  ann.acknowledge("Slab")
   ann
 }

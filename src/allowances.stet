@@ -1,0 +1,68 @@
+// Filling a gap with the estimators' own guess.
+import calls { Edit, Seen }
+import server/backend { Tx, User }
+import ../share/money { dollars }
+import ./changes
+import ./estimate { Estimate }
+import ./review { ShownItem }
+import ./sheet { Allowance }
+import ./state { State }
+
+export mutation add(
+  user: User,
+  edit db: State,
+  edit tx: Tx,
+  bid_id: Text,
+  item_id: Int,
+  allowance: Allowance,
+) {
+  changes.edit_sheet(user, edit db, edit tx, bid_id, sheet => {
+    name = copy sheet.item(item_id).work.name
+    if Estimate(sheet).coverage(sheet.item(item_id)) is not :gap {
+      fail calls.invalid("Someone has just covered “{name}”, so it needs no allowance.")
+    }
+
+    sheet.item(item_id).allowance = allowance
+    "allowed {dollars(allowance.amount)} for “{name}”"
+  })
+}
+
+export mutation update(
+  user: User,
+  edit db: State,
+  edit tx: Tx,
+  bid_id: Text,
+  item_id: Int,
+  change: Edit<Allowance>,
+) -> Allowance {
+  var saved: Allowance? = none
+  changes.edit_sheet(user, edit db, edit tx, bid_id, sheet => {
+    edit item = sheet.item(item_id)
+    was = copy (item.allowance else fail calls.not_found("Someone has removed that allowance."))
+    now = change.over(was)
+    item.allowance = now
+    saved = now
+    if now.amount == was.amount {
+      return "changed the basis of the allowance for “{item.work.name}”"
+    }
+
+    "changed the allowance for “{item.work.name}” from {dollars(was.amount)} to {dollars(now.amount)}"
+  })
+
+  saved else panic("the edit has run")
+}
+
+export mutation remove(
+  user: User,
+  edit db: State,
+  edit tx: Tx,
+  bid_id: Text,
+  seen: Seen<ShownItem>,
+) {
+  changes.edit_sheet(user, edit db, edit tx, bid_id, sheet => {
+    item = review.unchanged_item(sheet, seen)
+    allowance = item.allowance else fail calls.not_found("That item has no allowance.")
+    sheet.item(item.id).allowance = none
+    "removed the allowance of {dollars(allowance.amount)} for “{item.work.name}”"
+  })
+}

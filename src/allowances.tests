@@ -1,0 +1,46 @@
+import server/scenarios
+import ./main { play }
+import ./workbench { bid_with_quotes }
+
+with scenarios
+
+test "an allowance fills a gap, and can be changed or removed" {
+  play(() => {
+    ann = bid_with_quotes()
+    ann.allow("Flashing", 8_000)
+    summary = ann.review().summary
+    expect (summary.total, summary.guesswork, summary.gaps) == (148_000.50, 8_000, 1)
+
+    change = Edit.of(
+      Allowance { amount: 8_000, basis: "" },
+      Allowance { amount: 9_500, basis: "Last job" },
+    )
+    updating = Server.allowances.update(ann.id, ann.item("Flashing").id, change)
+    _ = ann.client.send(updating)
+    expect ann.last_event() == "ann changed the allowance for “Flashing” from $8,000 to $9,500"
+    expect ann.client.send(updating) fails e and e.code == "changed_elsewhere"
+
+    ann.client.send(Server.allowances.remove(ann.id, Seen.of(ann.item("Flashing"))))
+    expect ann.review().summary.total == 140_000.50 and ann.item("Flashing").coverage is :gap
+    expect ann.client.send(updating) fails e and e.message == "Someone has removed that allowance."
+  })
+}
+
+test "an item that has just been covered gets no allowance on top" {
+  play(() => {
+    ann = bid_with_quotes()
+    ann.allow("Flashing", 8_000)
+    expect ann.allow(each("Flashing", "Footings"), 1) fails e
+      and e.message.contains("has just covered")
+    expect ann.review().summary.guesswork == 8_000
+  })
+}
+
+test "a late quote doesn't make an allowance vanish from the total" {
+  play(() => {
+    ann = bid_with_quotes()
+    ann.allow("Membrane", 65_000)
+    ann.choose("Crest")
+    expect ann.review().summary.total == 275_000.50 and ann.item("Membrane").coverage is :overlap
+  })
+}

@@ -1,0 +1,54 @@
+// Acknowledging that an item is priced more than once.
+import calls { Seen }
+import server/backend { Tx, User }
+import ./account
+import ./changes
+import ./estimate { Estimate }
+import ./review { ShownItem }
+import ./sheet { Acknowledgment, Remark }
+import ./state { State }
+
+export mutation acknowledge(
+  user: User,
+  edit db: State,
+  edit tx: Tx,
+  bid_id: Text,
+  seen: Seen<ShownItem>,
+  reason: Remark,
+) {
+  person = account.name_of(db, user.id)
+  changes.edit_sheet(user, edit db, edit tx, bid_id, sheet => {
+    item = review.unchanged_item(sheet, seen)
+    estimate = Estimate(sheet)
+    if estimate.coverage(item) is not :overlap {
+      fail calls.invalid("“{item.work.name}” has no overlap to acknowledge.")
+    }
+
+    sheet.item(item.id).acknowledgment = Acknowledgment {
+      charges: estimate.charges(item),
+      reason: reason.trim(),
+      person,
+    }
+
+    because = if reason.is_blank() { "" } else { ": {reason.trim()}" }
+    "acknowledged the overlap on “{item.work.name}”{because}"
+  })
+}
+
+export mutation reopen(
+  user: User,
+  edit db: State,
+  edit tx: Tx,
+  bid_id: Text,
+  seen: Seen<ShownItem>,
+) {
+  changes.edit_sheet(user, edit db, edit tx, bid_id, sheet => {
+    item = review.unchanged_item(sheet, seen)
+    if Estimate(sheet).coverage(item) is not :acknowledged {
+      fail calls.invalid("“{item.work.name}” has no acknowledged overlap.")
+    }
+
+    sheet.item(item.id).acknowledgment = none
+    "reopened the overlap on “{item.work.name}”"
+  })
+}
