@@ -5,7 +5,7 @@ import server/backend { User }
 import server/private_rows { Private }
 import ./bid { Bid }
 import ./roles { Action }
-import ./state { Event, State }
+import ./state { Event, EventKind, State }
 
 pub fn may(user: User, action: Action) -> Bool { roles.with_rank(user.role).may(action) }
 
@@ -52,13 +52,26 @@ pub fn bid_to(action: Action, db: State, user: User, id: Str) -> Bid {
   saved
 }
 
-// Up to `count` events with their ids, newest first, for someone who may see their bid.
-pub fn latest_events(db: State, user: User, bid_id: Str, count: Int) -> List<(Text, Event)> {
+// Up to `count` events of these kinds, with their ids, newest first.
+pub fn latest_events(
+  db: State,
+  user: User,
+  bid_id: Str,
+  count: Int,
+  kinds: [EventKind],
+) -> List<(Text, Event)> {
+  // Only someone who may see a bid gets its history.
   claim if succeeds { bid(db: _, user: user, id: bid_id) returned _ }
 
   _ = bid(db, user, bid_id)
   reader = private_rows.read_as(bid_id)
-  db.history.all().under(bid_id).reversed().limit(count).to_list().map(((key, stored)) => {
-    (copy key.1, copy (stored.read(reader) else panic("an event belongs to its bid")))
-  })
+  var found = List<(Text, Event)>()
+  for row in db.history.all().under(bid_id).reversed() {
+    if found.size >= count { break }
+    stored = row.value()
+    event = stored.read(reader) else panic("an event belongs to its bid")
+    if kinds.has(event.kind) { found.push((row.key().1, event)) }
+  }
+
+  found
 }

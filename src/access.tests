@@ -33,7 +33,7 @@ const for_everyone = """
   /_calls/bids/list /_calls/history/latest /_calls/review/of_bid
   """
 
-const for_executives = "{for_everyone} /_calls/history/add_note"
+const for_executives = "{for_everyone} /_calls/history/add_note /_calls/signing/*"
 
 // This is called for each of two teams, on one server.
 fn set_up_users(name: Str) -> Customer {
@@ -53,6 +53,7 @@ fn set_up_users(name: Str) -> Customer {
       (leaver, "/_calls/account/me /_calls/bids/*"),
       (viewer, for_everyone),
       (executive, for_executives),
+      (estimator, "/_calls/signing/*"),
     ],
   }
 }

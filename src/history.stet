@@ -24,7 +24,7 @@ pub data Entries { newest_first: List<Entry>, has_more: Bool }
 
 export query latest(user: User, db: State, bid_id: Text, count: u16) -> Entries {
   // The one extra event has the total that the oldest entry began from.
-  events = access.latest_events(db, user, bid_id, Int(count) + 1)
+  events = access.latest_events(db, user, bid_id, Int(count) + 1, EventKind.all)
   var newest_first = List<Entry>()
   for i, (id, event) in events {
     if i == count { break }

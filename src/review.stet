@@ -2,8 +2,9 @@
 import calls { Seen }
 import fields
 import server/backend { User }
-import ../share/money { Money }
+import ../share/money { Money, dollars }
 import ./access
+import ./account
 import ./bid { Bid, Details }
 import ./estimate { Coverage, Estimate }
 import ./roles { Action }
@@ -79,12 +80,39 @@ pub fn unchanged_item(sheet: Sheet, seen: Seen<ShownItem>) -> Item {
   item
 }
 
+// What an executive is asked to sign. The revision tells apart two bids that have the same total.
+pub data Proposal { revision: Int, total: Money }
+
+pub fn Proposal.new(saved: Bid) -> Proposal {
+  Proposal { revision: saved.revision, total: saved.estimate().total() }
+}
+
+// Who did something to the signature, and when. `text` follows their name.
+pub data Stamp { person: Text, at: Moment, text: Text }
+
+pub type Signing = never_signed | signed(Stamp) | canceled(Stamp) | withdrawn(Stamp)
+
+// The bid itself says whether it's signed. The history only explains a signature that's gone.
+fn signing_of(db: State, user: User, id: Str, saved: Bid) -> Signing {
+  if saved.signature is some(signature) {
+    person = account.name_of(db, signature.by)
+    return :signed(Stamp { person, at: signature.at, text: "signed for {dollars(signature.total)}" })
+  }
+
+  losses = access.latest_events(db, user, id, 1, [:cancellation, :withdrawal])
+  (_, event) = losses.first() else return :never_signed
+  stamp = Stamp { person: account.name_of(db, event.by), at: event.at, text: event.text }
+  if event.kind is :withdrawal { :withdrawn(stamp) } else { :canceled(stamp) }
+}
+
 // `allowed` is what the reader may do to this bid as it stands.
 pub data Review {
   id: Text,
   details: Details,
   is_archived: Bool,
   summary: Summary,
+  proposal: Proposal,
+  signing: Signing,
   items: List<ShownItem>,
   quotes: List<Quote>,
   allowed: List<Action>,
@@ -99,6 +127,8 @@ export query of_bid(user: User, db: State, id: Text) -> Review {
     details: saved.details,
     is_archived: saved.is_archived,
     summary: Summary(saved),
+    proposal: Proposal(saved),
+    signing: signing_of(db, user, id, saved),
     items: saved.sheet.items.map(item => ShownItem(estimate, item)),
     quotes: saved.sheet.quotes,
     allowed: Action.all.filter(action => access.may(user, action) and not saved.is_archived),

@@ -13,6 +13,7 @@ import ./overlaps
 import calls { Edit, Seen }
 import ../share/money { Price }
 import ./quotes
+import ./signing
 import ./items
 
 pub data Workbench { client: TestClient, id: Text }
@@ -76,6 +77,10 @@ pub fn Workbench.allow(self, name: Str, amount: Price) {
 
 pub fn Workbench.acknowledge(self, name: Str) {
   @client.send(Server.overlaps.acknowledge(@id, Seen.of(@item(name)), "Credit to come"))
+}
+
+pub fn Workbench.sign(self) {
+  @client.send(Server.signing.sign(@id, Seen.of(@review().proposal)))
 }
 
 // Acme and Brook are chosen and both include the slab. Crest isn't chosen, so the roof is two gaps.

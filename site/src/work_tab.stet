@@ -94,6 +94,7 @@ view AddItems(bid: Review) {
   live known = Set.of(bid.items.map(item => Text(item.work.trade)) + usual_trades).keys()
   live suggestions = @known.filter(name => text_search.contains(name, @trade))
 
+  // allow(unchecked-edit): The form only adds items, and the saved trades are just suggestions.
   <form
     class="card"
     on.submit={
