@@ -14,12 +14,16 @@
 .guessed { --tone: light-dark(#6338b8, #c3abff); --tint: light-dark(#f1ebfd, #2d2347) }
 .covered { --tone: light-dark(#13704a, #72d6a5); --tint: light-dark(#e6f5ed, #143325) }
 
+.badge:is(.gap, .overlap, .guessed, .covered) { color: var(--tone); background: var(--tint) }
+.badges { display: inline-flex; flex-wrap: wrap; gap: 0.25rem }
+
 /* A name, with its details in small type under it. */
 .titled { display: grid; min-width: 0 }
 .titled > strong, .titled > a { font-weight: 600 }
 .titled > small { color: var(--muted-foreground) }
 
 .columns.top { align-items: start }
+.search { max-width: 20rem }
 .short-form { max-width: 28rem }
 .bid-header { flex-wrap: nowrap; align-items: start }
 .bid-header p { --gap: 0.25rem 1rem }

@@ -5,25 +5,24 @@ import server/backend { Tx, User }
 import ./access
 import ./bid { Bid, Details }
 import ./changes
+import ./review { Summary }
 import ./state { State }
 
-pub data ListedBid { key id: Text, project: Text, client: Text, due: Moment }
+pub data ListedBid { key id: Text, project: Text, client: Text, due: Moment, summary: Summary }
 pub ListedBid is fields.Fields
 
-export query list(user: User, db: State) -> List<ListedBid> {
-  access.all_bids(db, user).map(((id, saved)) => {
+export query list(user: User, db: State, is_archived: Bool = false) -> List<ListedBid> {
+  wanted = access.all_bids(db, user).filter(((_, saved)) => saved.is_archived == is_archived)
+  wanted.map(((id, saved)) => {
     Details { project, client, due } = saved.details
-    ListedBid { id, project, client, due }
+    ListedBid { id, project, client, due, summary: Summary(saved) }
   })
 }
 
 // Returns the new bid's id.
 export mutation start(user: User, edit db: State, edit tx: Tx, details: Details) -> Text {
   access.permit(user, :estimate)
-  id = tx.new_id()
-  if db.bids.has(id) { panic("an id is never given out twice") }
-  changes.save(edit db, edit tx, id, Bid { details }, :change, "started the bid")
-  id
+  changes.start(edit db, edit tx, Bid { details }, "started the bid")
 }
 
 export mutation update(

@@ -7,6 +7,14 @@ import ./bid { Bid, Details }
 import ./sheet { Sheet }
 import ./state { Event, EventKind, State }
 
+// Returns the new bid's id.
+pub fn start(edit db: State, edit tx: Tx, new_bid: Bid, text: Str) -> Text {
+  id = tx.new_id()
+  if db.bids.has(id) { panic("an id is never given out twice") }
+  save(edit db, edit tx, id, new_bid, :change, text)
+  id
+}
+
 // `text` follows the person's name, as in "Ann started the bid".
 pub fn save(edit db: State, edit tx: Tx, id: Str, now: Bid, kind: EventKind, text: Str) {
   db.bids.put(id, Private(id, now))

@@ -96,7 +96,11 @@ pub type Signing = never_signed | signed(Stamp) | canceled(Stamp) | withdrawn(St
 fn signing_of(db: State, user: User, id: Str, saved: Bid) -> Signing {
   if saved.signature is some(signature) {
     person = account.name_of(db, signature.by)
-    return :signed(Stamp { person, at: signature.at, text: "signed for {dollars(signature.total)}" })
+    return :signed(Stamp {
+      person,
+      at: signature.at,
+      text: "signed for {dollars(signature.total)}",
+    })
   }
 
   losses = access.latest_events(db, user, id, 1, [:cancellation, :withdrawal])

@@ -12,6 +12,7 @@ import ./people
 import ./quotes
 import ./reset
 import ./review
+import ./sample
 import ./signing
 import ./state { database }
 
@@ -34,6 +35,7 @@ pub fn add(edit router: backend.Router) {
   quotes.add_routes(edit router)
   reset.add_routes(edit router)
   review.add_routes(edit router)
+  sample.add_routes(edit router)
   signing.add_routes(edit router)
   backend.add_sign_out(edit router, database)
   router.background(() => account_mail.send_codes(database))

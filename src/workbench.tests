@@ -1,5 +1,6 @@
 // Helpers for the scenes. A Workbench is one person's hands on one bid: it finds items and quotes
 // by name, and sends the calls that the page would.
+import calls { Edit, Seen }
 import test_tabs { BrowserTab }
 import server/scenarios { TestClient }
 import ./bids { library }
@@ -10,7 +11,6 @@ import ./roles { Role }
 import ./sheet { Allowance, Offer, Quote }
 import ./allowances
 import ./overlaps
-import calls { Edit, Seen }
 import ../share/money { Price }
 import ./quotes
 import ./signing

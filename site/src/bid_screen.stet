@@ -49,10 +49,13 @@ view BidHeader(bid: Review) {
       <p class="row">
         <StatusBadge status={bid.summary.status}/>
         <span>"For {bid.details.client}"</span>
-        <Due
-          at={bid.details.due}
-          is_pressing={bid.summary.status is not :signed and not bid.is_archived}
-        />
+        <span>
+          "Due "
+          <Due
+            at={bid.details.due}
+            is_pressing={bid.summary.status is not :signed and not bid.is_archived}
+          />
+        </span>
       </p>
     </hgroup>
     if bid.allowed.has(:estimate) {

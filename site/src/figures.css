@@ -23,6 +23,7 @@
 .figures > .total :is(dt, dd + dd) { color: #cfdff3 }
 
 .due { display: inline-flex; flex-wrap: wrap; align-items: baseline; column-gap: 0.5rem }
+td .due { display: grid }
 .due small { font-weight: 600; font-size: inherit }
 
 @media (max-width: 44rem) {

@@ -26,7 +26,7 @@ pub view Due(at: Moment, is_pressing: Bool) {
   }
 
   <span class="due">
-    <time>"Due {locale.date_time(at)}"</time>
+    <time>"{locale.date_time(at)}"</time>
     if is_pressing {
       left = at - @now
       <small class.warning={0s < left < 24h} class.danger={left <= 0s}>{countdown(left)}</small>
