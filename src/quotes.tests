@@ -1,7 +1,8 @@
+import test_tabs { css }
 import server/scenarios
 import ./items
 import ./main { play }
-import ./workbench { bid_with_quotes, bid_with_work }
+import ./workbench { bid_with_quotes, bid_with_work, figures }
 
 with scenarios
 
@@ -76,5 +77,58 @@ test "an item that's removed while a quote is being typed is left out of it" {
     offer = Offer { company: "Dale", price: 5, item_ids: [slab.id, footings.id] }
     ann.client.send(Server.quotes.add(ann.id, offer))
     expect ann.quote("Dale").offer.item_ids == [footings.id]
+  })
+}
+
+// ## Through the page
+
+test "an estimator enters a quote as it's written, chooses it, and corrects it" with test_tabs {
+  play(() => {
+    tab = bid_with_work().open("quotes")
+    tab.click("Enter a quote")
+    tab.type("Subcontractor", "Acme")
+    tab.type("Whole price", "1,250,000.50")
+    tab.type("Exclusions and notes", "No winter heat.")
+    tab.click("Save quote")
+    expect tab.is_visible("Tick at least one item that the quote includes.")
+    tab.click("All of Concrete")
+    tab.click("Sidewalks")
+    tab.click("Flashing")
+    tab.click("Save quote")
+    expect tab.texts(css("tbody tr"))
+      == ["Acme Concrete, Roofing Footings, Slab, Flashing No winter heat. $1,250,000.50 Choose"]
+    expect figures(tab) == ["$0", "$0", "5", "0"]
+
+    tab.click("Choose Acme")
+    tab.click("Edit Acme’s quote")
+    tab.type("Whole price", "0")
+    tab.click("Save quote")
+    expect tab.is_visible("Enter an amount from $0.01 to $10 billion.")
+    tab.type("Whole price", "125,000")
+    tab.click("Slab")
+    tab.click("Save quote")
+    expect tab.texts(css("tbody tr"))
+      == ["Acme Concrete, Roofing Footings, Flashing No winter heat. $125,000 Chosen"]
+    expect figures(tab) == ["$125,000", "$0", "3", "0"]
+
+    tab.click("Edit Acme’s quote")
+    tab.click("Remove quote")
+    tab.click("Remove")
+    expect tab.is_visible("No quotes yet") and figures(tab) == ["$0", "$0", "5", "0"]
+  })
+}
+
+test "an edit doesn't overwrite a colleague's new price until the person says so" with test_tabs {
+  play(() => {
+    ann = bid_with_quotes()
+    tab = ann.open("quotes")
+    tab.click("Edit Acme’s quote")
+    tab.type("Whole price", "99,000")
+    ann.colleague("bo", :estimator).reprice("Acme", 105_000)
+    tab.click("Save quote")
+    expect ann.quote("Acme").offer.price == 105_000
+    tab.click("Keep mine")
+    tab.click("Save quote")
+    expect ann.quote("Acme").offer.price == 99_000
   })
 }

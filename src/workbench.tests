@@ -1,7 +1,7 @@
 // Helpers for the scenes. A Workbench is one person's hands on one bid: it finds items and quotes
 // by name, and sends the calls that the page would.
 import calls { Edit, Seen }
-import test_tabs { BrowserTab }
+import test_tabs { BrowserTab, css }
 import server/scenarios { TestClient }
 import ./bids { library }
 import ./history { story }
@@ -102,3 +102,6 @@ pub fn finished_bid() -> Workbench {
   ann.acknowledge("Slab")
   ann
 }
+
+// The total, the guesswork, the gaps and the open overlaps, as a bid's screen shows them.
+pub fn figures(tab: BrowserTab) -> List<Text> { tab.texts(css(".figures dt + dd")) }

@@ -8,9 +8,11 @@ import ./bid_forms { DetailsEditor }
 import ./figures { Due, Figures, StatusBadge }
 import ./history_tab { HistoryTab }
 import ./layout { Shell }
+import ./quotes_tab { QuotesTab }
 import ./work_tab { WorkTab }
 
 table Tab | label: Str {
+  quotes  | "Quotes"
   work    | "Required work"
   history | "History"
 }
@@ -34,6 +36,7 @@ view BidScreen(id: Text, edit tab: Tab = :work) at "/bids/{id}" in Shell {
   </tabs.Tabs>
   <tabs.Panel id="bid" class="stack">
     match @tab {
+      :quotes => <QuotesTab bid={@bid}/>
       :work => <WorkTab bid={@bid}/>
       :history => <HistoryTab bid={@bid}/>
     }

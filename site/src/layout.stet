@@ -63,6 +63,17 @@ pub view Shell(children: view()) in Layout {
 // the div.
 pub view Field(label: Str, ...input) {<div><label>{label} <input .../></label></div>}
 
+pub view MoneyField(label: Str, ...input) {
+  <div>
+    <label>
+      {label}
+      <span class="input">
+        <span aria-hidden="true">"$"</span><input inputmode="decimal" autocomplete="off" .../>
+      </span>
+    </label>
+  </div>
+}
+
 // The foot of a dialog's form. `children` is for a button that stands apart, such as Remove.
 pub view FormButtons(save: Str, on.cancel, children: view()) {
   <footer class="form-buttons">

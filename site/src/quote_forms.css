@@ -1,0 +1,22 @@
+.quote-form { width: 46rem }
+
+/* Only the list of items scrolls, so the price and the buttons stay in view. */
+.scope {
+  display: grid;
+  grid-template-columns: repeat(auto-fill, minmax(13rem, 1fr));
+  gap: 1rem 1.5rem;
+  max-height: max(9rem, 100dvh - 29rem);
+  padding: 0.75rem;
+  overflow-y: auto;
+  border: 1px solid var(--border);
+  border-radius: var(--radius);
+}
+
+.scope > div { display: grid; align-content: start; gap: 0.4rem }
+.trade { padding-bottom: 0.4rem; border-bottom: 1px solid var(--border); font-weight: 600 }
+.choice { display: flex; align-items: center; justify-content: space-between; gap: 0.5rem }
+.choice label { font-weight: 400; overflow-wrap: anywhere }
+h3 small { font-weight: 400 }
+
+.choose { min-width: 6rem }
+.choose[aria-pressed=true] { border-color: transparent; color: var(--primary-foreground); background: var(--primary) }
