@@ -6,15 +6,21 @@
 :root {
   --radius: 6px;
   --blueprint: #17406f;
+  --gap-row: light-dark(#fff6f5, #2a1716);
+  --overlap-row: light-dark(#fffaec, #272010);
 }
 
 /* Each kind of coverage has one color throughout. */
 .gap { --tone: light-dark(#b42318, #ff9a8f); --tint: light-dark(#fdecea, #421d1a) }
 .overlap { --tone: light-dark(#935500, #f7bd5a); --tint: light-dark(#fff3d6, #3d2d0e) }
 .guessed { --tone: light-dark(#6338b8, #c3abff); --tint: light-dark(#f1ebfd, #2d2347) }
+.acknowledged { --tone: light-dark(#6b5d45, #cfc0a3); --tint: light-dark(#f1ede4, #302b22) }
 .covered { --tone: light-dark(#13704a, #72d6a5); --tint: light-dark(#e6f5ed, #143325) }
 
-.badge:is(.gap, .overlap, .guessed, .covered) { color: var(--tone); background: var(--tint) }
+.gap, .acknowledged, .covered { --fill: var(--tone); --on-fill: var(--card) }
+.overlap { --fill: #f7b731; --on-fill: #3d2500 }
+
+.badge:is(.gap, .overlap, .acknowledged, .guessed, .covered) { color: var(--tone); background: var(--tint) }
 .badges { display: inline-flex; flex-wrap: wrap; gap: 0.25rem }
 
 /* A name, with its details in small type under it. */
@@ -23,6 +29,7 @@
 .titled > small { color: var(--muted-foreground) }
 
 .columns.top { align-items: start }
+.labeled { display: grid; gap: 0.375rem }
 .search { max-width: 20rem }
 .short-form { max-width: 28rem }
 .bid-header { flex-wrap: nowrap; align-items: start }

@@ -74,7 +74,7 @@ test "an estimator lists work, edits an item and removes another" with test_tabs
     tab.click(role(:option, "Concrete"))
     tab.type("Items, one on each line", "Footings\nSlab")
     tab.click("Add to the list")
-    expect tab.value("Trade") == "" and tab.value("Items, one on each line") == ""
+    expect tab.value(role(:field, "Trade")) == "" and tab.value("Items, one on each line") == ""
 
     tab.click("Edit Slab")
     tab.type("Item", "Footings")

@@ -103,5 +103,18 @@ pub fn finished_bid() -> Workbench {
   ann
 }
 
+// A trade's rows as the grid shows them: the item, its coverage, and the mark in each column.
+pub fn grid_rows(tab: BrowserTab, trade: Str) -> List<Text> {
+  rows = "section[aria-label='{trade}'] tbody tr"
+  List.filled_by(tab.count(css(rows)), i => {
+    row = "{rows}:nth-child({i + 1})"
+    marks = List.filled_by(tab.count(css("{row} .mark")), column => {
+      tab.name_of(css("{row} > :nth-child({column + 2}) .mark"))
+    })
+
+    (tab.texts(css("{row} :is(.item-name, .badge, .guess)")) + marks).join(" | ")
+  })
+}
+
 // The total, the guesswork, the gaps and the open overlaps, as a bid's screen shows them.
 pub fn figures(tab: BrowserTab) -> List<Text> { tab.texts(css(".figures dt + dd")) }

@@ -6,18 +6,20 @@ import ../../src/bids
 import ../../src/review { Review }
 import ./bid_forms { DetailsEditor }
 import ./figures { Due, Figures, StatusBadge }
+import ./grid_tab { GridTab }
 import ./history_tab { HistoryTab }
 import ./layout { Shell }
 import ./quotes_tab { QuotesTab }
 import ./work_tab { WorkTab }
 
 table Tab | label: Str {
+  grid    | "Grid"
   quotes  | "Quotes"
   work    | "Required work"
   history | "History"
 }
 
-view BidScreen(id: Text, edit tab: Tab = :work) at "/bids/{id}" in Shell {
+view BidScreen(id: Text, edit tab: Tab = :grid) at "/bids/{id}" in Shell {
   live bid = await Server.review.of_bid(id)
 
   <title>{@bid.details.project}</title>
@@ -36,6 +38,7 @@ view BidScreen(id: Text, edit tab: Tab = :work) at "/bids/{id}" in Shell {
   </tabs.Tabs>
   <tabs.Panel id="bid" class="stack">
     match @tab {
+      :grid => <GridTab bid={@bid} on.list_work={@tab = :work}/>
       :quotes => <QuotesTab bid={@bid}/>
       :work => <WorkTab bid={@bid}/>
       :history => <HistoryTab bid={@bid}/>

@@ -8,7 +8,7 @@
   background: var(--border);
 }
 
-.figures > div { display: grid; align-content: start; gap: 2px; padding: 0.85rem 1.1rem; background: var(--card) }
+.figures > div { display: grid; align-content: start; gap: 2px; padding: 0.65rem 1.1rem; background: var(--card) }
 .figures dt, .figures dd { margin: 0; font-size: 0.85rem; color: var(--muted-foreground) }
 
 .figures dt + dd {
@@ -23,8 +23,14 @@
 .figures > .total :is(dt, dd + dd) { color: #cfdff3 }
 
 .due { display: inline-flex; flex-wrap: wrap; align-items: baseline; column-gap: 0.5rem }
-td .due { display: grid }
 .due small { font-weight: 600; font-size: inherit }
+.due .soon { color: light-dark(#935500, #f7bd5a) }
+.due .late { color: light-dark(#b42318, #ff9a8f) }
+
+/* The total stays in view while quotes are chosen further down. */
+@media screen and (min-width: 44rem) and (min-height: 44rem) {
+  .figures { position: sticky; top: var(--look-bars); z-index: 5; box-shadow: 0 0 0 0.5rem var(--background) }
+}
 
 @media (max-width: 44rem) {
   .figures { grid-template-columns: 1fr 1fr }

@@ -29,7 +29,7 @@ pub view Due(at: Moment, is_pressing: Bool) {
     <time>"{locale.date_time(at)}"</time>
     if is_pressing {
       left = at - @now
-      <small class.warning={0s < left < 24h} class.danger={left <= 0s}>{countdown(left)}</small>
+      <small class.soon={0s < left < 24h} class.late={left <= 0s}>{countdown(left)}</small>
     }
   </span>
 }

@@ -1,11 +1,12 @@
-.quote-form { width: 46rem }
+.quote-form { width: 52rem }
+textarea { min-height: 2.5rem }
 
 /* Only the list of items scrolls, so the price and the buttons stay in view. */
 .scope {
   display: grid;
   grid-template-columns: repeat(auto-fill, minmax(13rem, 1fr));
   gap: 1rem 1.5rem;
-  max-height: max(9rem, 100dvh - 29rem);
+  max-height: max(9rem, 100dvh - 27rem);
   padding: 0.75rem;
   overflow-y: auto;
   border: 1px solid var(--border);

@@ -3,7 +3,7 @@ import calls
 import editing { Draft }
 import icons { Icon }
 import text_search
-import extra/data_table { column }
+import extra/data_table { Query, column }
 import widgets/combobox
 import widgets/dialog
 import ../../share/money { dollars }
@@ -34,32 +34,29 @@ pub view WorkTab(bid: Review) {
 
 view WorkTable(bid: Review) {
   var editing_id: Int? = none
+  var query = Query { page_size: 100 }
   live columns = [
-    column("work.name", "Item", sortable: false, cell_class: "wrap"),
-    column("work.trade", "Trade", hidden: true),
-    column("quotes", "Quotes received", numeric: true, has_data: false),
+    column("work.name", "Item", cell_class: "wrap"),
+    column("work.trade", "Trade"),
+    column("quotes", "Quotes", numeric: true, has_data: false),
     data_table.actions_column("Change", width: 96),
   ]
-  live table = data_table.table(bid.items, item => "{item.id}", @columns, is_paged: false)
+  live table =
+    data_table.table(bid.items, item => "{item.id}", @columns, @query, on.query: @query = value)
 
-  <data_table.GroupedTable
-    table={@table}
-    label="Required work"
-    group_by="work.trade"
-    cards={false}
-    style.max-height="70vh"
-  >
+  <data_table.Table table={@table} label="Required work" cards={false}>
     view cell(item, field) {
       match field {
         "work.name" => "{item.work.name}"
+        "work.trade" => <span class="muted">{item.work.trade}</span>
         "quotes" => "{bid.quotes.count(quote => quote.offer.item_ids.has(item.id))}"
         else => if bid.allowed.has(:estimate) {
           <ItemButtons bid_id={bid.id} item={item} on.edit={@editing_id = item.id}/>
         }
       }
     }
-    view subtotal(_group, _field) {}
-  </data_table.GroupedTable>
+  </data_table.Table>
+  if @table.page_count > 1 { <data_table.Footer table={@table}/> }
   if bid.items.first_where(item => @editing_id == item.id) is some(item) {
     <ItemEditor bid_id={bid.id} item={item} on.close={@editing_id = none}/>
   }
@@ -104,7 +101,7 @@ view AddItems(bid: Review) {
     }
   >
     <h2>"Add work"</h2>
-    <div>
+    <div class="labeled">
       <label for="trade">"Trade"</label>
       <combobox.Combobox
         id="trade"

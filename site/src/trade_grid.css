@@ -1,0 +1,48 @@
+.trade {
+  min-width: 0;
+  margin: 0;
+  padding: 0 0.9rem;
+  overflow: hidden;
+  scroll-margin-top: 11rem;
+  break-inside: avoid;
+}
+
+.coverage-grid { --chosen: color-mix(in oklab, var(--primary) 7%, transparent) }
+.coverage-grid :global(table) { table-layout: fixed; width: 100% }
+.coverage-grid :global(tbody tr:last-child > *) { border-bottom: 0 }
+
+.trade-name, .quote, .spare { padding-block: 0.65rem; vertical-align: top; white-space: normal }
+th.trade-name { width: 29rem; font-size: 1.1rem; font-weight: 650; color: var(--foreground); overflow-wrap: anywhere }
+th.spare { padding-inline: 0.3rem 0; vertical-align: middle; text-align: start }
+
+/* A quote's column. The height of 1px lets the div fill the cell. */
+th.quote { width: 9.25rem; height: 1px; padding-inline: 0.4rem; text-align: center }
+th.quote > div { display: flex; flex-direction: column; align-items: center; height: 100% }
+th.quote strong { font-size: 1rem; font-variant-numeric: tabular-nums }
+th.quote small { max-width: 100%; font-weight: 400; color: var(--muted-foreground) }
+th.chosen { box-shadow: inset 0 3px var(--primary) }
+th.chosen strong, .company { color: var(--foreground) }
+.company { height: auto; font-weight: 600; white-space: normal; overflow-wrap: anywhere; text-decoration: none }
+button.company:hover { text-decoration: underline }
+.notes { overflow: hidden; font-style: italic; white-space: nowrap; text-overflow: ellipsis }
+.choice { margin-top: auto; padding-top: 0.35rem }
+
+.mark-cell { display: grid; place-items: center }
+th.quote, th.spare, .coverage-grid :global(td:is(:has(.mark-cell), :last-child)) { border-inline-start: 1px solid var(--border) }
+th.chosen, .coverage-grid :global(td:has(.chosen)) { background-image: linear-gradient(var(--chosen) 0 0) }
+
+/* An item's row */
+.item-name { overflow-wrap: anywhere }
+.item-name.open { font-weight: 600; color: var(--tone) }
+.coverage-grid :global(tr:has(.open.gap)) { --row-background: var(--gap-row) }
+.coverage-grid :global(tr:has(.open.overlap)) { --row-background: var(--overlap-row) }
+.item { display: grid; grid-template-columns: 1fr 7.75rem 7.5rem; align-items: center; justify-items: start; gap: 0.2rem 0.5rem }
+.remedies { display: grid; justify-self: end; justify-items: end; gap: 0.2rem }
+.guess { font-weight: 600; font-variant-numeric: tabular-nums; color: var(--tone) }
+
+@media (max-width: 60rem) {
+  th.trade-name { width: 9rem; font-size: 1rem }
+  th.quote { width: 7.5rem }
+  .item { grid-template-columns: 1fr }
+  .remedies { justify-self: start; justify-items: start }
+}

@@ -1,0 +1,124 @@
+// One trade's part of the grid. It has a row for each item, and a column for each quote that
+// includes any of them.
+import icons { Icon }
+import extra/data_table { Column, Query, column }
+import ../../share/money { dollars }
+import ../../src/review { Review, ShownItem }
+import ../../src/sheet { Quote }
+import ./coverage { CoverageBadge, Mark, mark_for, needs_attention, tone }
+import ./quote_forms { ChooseButton }
+import ./trades { Trade, included, trades_of }
+
+// A form that can be opened from the grid.
+pub type Form = new_quote(trade: Text) | quote(id: Int)
+
+pub fn anchor_of(trade: Trade) -> HtmlName { "trade-{trade.items.first()?.id else 0}" }
+
+pub view TradeGrid(bid: Review, trade: Trade, on.open: Form) {
+  live quotes = bid.quotes.filter(quote => not included(quote.offer, trade.items).is_empty())
+  live columns = columns_for(@quotes)
+  live whole_trade = Query { page_size: data_table.max_server_page_size }
+  live table = data_table.table(trade.items, item => "{item.id}", @columns, @whole_trade)
+
+  <section class="card trade" id={anchor_of(trade)} tabindex="-1" aria-label={trade.name}>
+    <data_table.Table
+      table={@table}
+      label="Quotes for {trade.name}"
+      cards={false}
+      class="pin-first coverage-grid"
+    >
+      view header(_index, heading) {
+        if quote_for(heading.field, @quotes) is some(quote) {
+          <QuoteHeading bid={bid} trade={trade} quote={quote} on.open={on.open(value)}/>
+        } else {
+          <PlainHeading bid={bid} trade={trade} field={heading.field} on.open={on.open(value)}/>
+        }
+      }
+      view cell(item, field) {
+        if quote_for(field, @quotes) is some(quote) {
+          <span class="mark-cell" class.chosen={quote.is_chosen}>
+            <Mark kind={mark_for(item, quote)}/>
+          </span>
+        } else if field == "work.name" {
+          <ItemCell bid={bid} item={item} on.open={on.open(value)}/>
+        }
+      }
+    </data_table.Table>
+  </section>
+}
+
+// The last column takes up the spare width, so that every trade's columns line up.
+fn columns_for(quotes: [Quote]) -> List<Column> {
+  var columns: List<Column> = [column("work.name", "Item", cell_class: "wrap")]
+  for quote in quotes {
+    columns.push(column("{quote.id}", quote.offer.company, has_data: false))
+  }
+
+  columns.push(column("spare", "More", has_data: false))
+  columns
+}
+
+fn quote_for(field: Str, quotes: [Quote]) -> Quote? {
+  quotes.first_where(quote => field.to_int() == quote.id)
+}
+
+view PlainHeading(bid: Review, trade: Trade, field: Str, on.open: Form) {
+  match field {
+    "work.name" => <th scope="col" class="trade-name">{trade.name}</th>
+    else => <th scope="col" class="spare">
+      if bid.allowed.has(:estimate) {
+        <button
+          class="ghost icon screen-only"
+          aria-label="Enter a quote for {trade.name}"
+          data-tip="Enter a quote for {trade.name}"
+          on.click={on.open(:new_quote(trade.name))}
+        >
+          <Icon name={icons.plus}/>
+        </button>
+      }
+    </th>
+  }
+}
+
+view QuoteHeading(bid: Review, trade: Trade, quote: Quote, on.open: Form) {
+  live offer = quote.offer
+  live other_trades = trades_of(included(@offer, bid.items))
+    .map(it => copy it.name)
+    .filter(name => name != trade.name)
+
+  <th scope="col" class="quote" class.chosen={quote.is_chosen}>
+    <div>
+      if bid.allowed.has(:estimate) {
+        <button
+          class="link company"
+          aria-label="Edit {@offer.company}’s quote"
+          on.click={on.open(:quote(quote.id))}
+        >
+          {@offer.company}
+        </button>
+      } else {
+        <span class="company">{@offer.company}</span>
+      }
+      <strong>{dollars(@offer.price)}</strong>
+      if not @other_trades.is_empty() { <small>"Includes {@other_trades.join(", ")}"</small> }
+      if not @offer.notes.is_blank() {
+        <small class="notes" data-tip={@offer.notes}>{@offer.notes}</small>
+      }
+      <div class="choice"><ChooseButton bid={bid} quote={quote}/></div>
+    </div>
+  </th>
+}
+
+view ItemCell(bid: Review, item: ShownItem, on.open: Form) {
+  <div class="item">
+    <span class="item-name {tone(item.coverage)}" class.open={needs_attention(item)}>
+      {item.work.name}
+    </span>
+    <CoverageBadge coverage={item.coverage}/>
+    <div class="remedies">
+      if item.allowance is some(guess) {
+        <span class="guess guessed">{dollars(guess.amount)}</span>
+      }
+    </div>
+  </div>
+}

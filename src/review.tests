@@ -1,0 +1,81 @@
+// These read the grid back from the page, and compare it with answers that were worked out by hand.
+import test_tabs { becomes_true, css }
+import server/scenarios
+import ./main { play }
+import ./workbench { bid_with_quotes, empty_bid, figures, finished_bid, grid_rows }
+
+with scenarios
+
+test "the grid shows what's covered, what's priced twice and what's left out" with test_tabs {
+  play(() => {
+    tab = bid_with_quotes().open("grid")
+    expect tab.texts(css(".figures > div")) == [
+      "Bid total $140,000.50 $140,000.50 in chosen quotes",
+      "Guesswork $0 0% of the total",
+      "Gaps 2 3 of 5 items covered",
+      "Open overlaps 1 0 acknowledged",
+    ]
+    expect tab.texts(css("th.quote"))
+      == ["Acme $100,000 Chosen", "Brook $40,000.50 Chosen", "Crest $70,000 Choose"]
+    expect grid_rows(tab, "Concrete") == [
+      "Footings | Quoted | Covered | Left out",
+      "Slab | Overlap | Priced twice | Priced twice",
+      "Sidewalks | Quoted | Left out | Covered",
+    ]
+    expect grid_rows(tab, "Roofing")
+      == ["Membrane | Gap | In a quote that isn't chosen", "Flashing | Gap | Left out"]
+    expect ["covered", "overlap", "gap"].map(tone => tab.count(css(".square.{tone}"))) == [2, 1, 2]
+  })
+}
+
+test "an allowance is shown as guesswork, and an acknowledged overlap stays marked" with test_tabs {
+  play(() => {
+    tab = finished_bid().open("grid")
+    expect tab.texts(css(".figures > div")) == [
+      "Bid total $218,000.50 $210,000.50 in chosen quotes",
+      "Guesswork $8,000 3.7% of the total",
+      "Gaps 0 5 of 5 items covered",
+      "Open overlaps 0 1 acknowledged",
+    ]
+    expect grid_rows(tab, "Concrete")[1]
+      == "Slab | Acknowledged | Priced twice, knowingly | Priced twice, knowingly"
+    expect grid_rows(tab, "Roofing")[1] == "Flashing | Allowance | $8,000 | Left out"
+  })
+}
+
+test "a quote for two trades has a column in each, and counts once" with test_tabs {
+  play(() => {
+    ann = bid_with_quotes()
+    ann.add_quote("Dale", 9_000, ["Sidewalks", "Flashing"])
+    tab = ann.open("grid")
+    tab.click(css("section[aria-label=Roofing] [aria-label='Choose Dale']"))
+    expect tab.texts(css("th.quote", showing: "Dale"))
+      == ["Dale $9,000 Includes Roofing Chosen", "Dale $9,000 Includes Concrete Chosen"]
+    expect figures(tab) == ["$149,000.50", "$0", "1", "2"]
+  })
+}
+
+test "an executive watches the grid change, and can narrow it to what's open" with test_tabs {
+  play(() => {
+    ann = bid_with_quotes()
+    (desk, office) = (ann.open("grid"), ann.colleague("eve", :executive).open("grid"))
+    expect not office.is_visible("Choose Crest") and not office.is_visible("Enter a quote")
+    desk.click("Choose Crest")
+    ann.allow("Flashing", 8_000)
+    expect becomes_true(5s, () => figures(office) == ["$218,000.50", "$8,000", "0", "1"])
+
+    office.click("Only trades with gaps or overlaps")
+    expect office.texts(css(".trade-name")) == ["Concrete"]
+    office.click("Go to Roofing")
+    expect office.is_focused(css("section[aria-label=Roofing]"))
+  })
+}
+
+test "an empty grid leads to the list of work" with test_tabs {
+  play(() => {
+    tab = empty_bid().open("grid")
+    expect figures(tab) == ["$0", "$0", "0", "0"]
+    tab.click("List the work")
+    expect tab.is_visible("Add to the list")
+  })
+}
