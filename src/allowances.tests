@@ -1,6 +1,7 @@
+import test_tabs
 import server/scenarios
 import ./main { play }
-import ./workbench { bid_with_quotes }
+import ./workbench { bid_with_quotes, figures, grid_rows }
 
 with scenarios
 
@@ -42,5 +43,40 @@ test "a late quote doesn't make an allowance vanish from the total" {
     ann.allow("Membrane", 65_000)
     ann.choose("Crest")
     expect ann.review().summary.total == 275_000.50 and ann.item("Membrane").coverage is :overlap
+  })
+}
+
+// ## Through the page
+
+test "an estimator fills a gap from the grid, changes the guess, and removes it" with test_tabs {
+  play(() => {
+    tab = bid_with_quotes().open("grid")
+    tab.click("Add an allowance for Flashing")
+    tab.type("Amount", "8,000")
+    tab.click("Save allowance")
+    expect figures(tab) == ["$148,000.50", "$8,000", "1", "1"]
+
+    tab.click("Edit the allowance for Flashing")
+    tab.type("Amount", "9500")
+    tab.click("Save allowance")
+    expect grid_rows(tab, "Roofing")[1] == "Flashing | Allowance | $9,500 | Left out"
+
+    tab.click("Edit the allowance for Flashing")
+    tab.click("Remove allowance")
+    expect figures(tab) == ["$140,000.50", "$0", "2", "1"] and not tab.is_visible("Save allowance")
+  })
+}
+
+test "someone who is typing an allowance is told that a colleague has filled the gap"
+    with test_tabs {
+  play(() => {
+    ann = bid_with_quotes()
+    tab = ann.open("grid")
+    tab.click("Add an allowance for Membrane")
+    tab.type("Amount", "65,000")
+    ann.colleague("bo", :estimator).choose("Crest")
+    tab.click("Save allowance")
+    expect tab.is_visible("Someone has just covered “Membrane”, so it needs no allowance.")
+    expect ann.review().summary.guesswork == 0
   })
 }

@@ -2,8 +2,8 @@
 import icons { Icon }
 import ../../src/review { Review }
 import ./coverage { CoverageStrip, Legend, needs_attention }
-import ./quote_forms { NewQuote, QuoteEditor }
-import ./trade_grid { Form, TradeGrid, anchor_of }
+import ./grid_forms { Form, OpenForm }
+import ./trade_grid { TradeGrid, anchor_of }
 import ./trades { Trade, trades_of }
 
 pub view GridTab(bid: Review, on.list_work) {
@@ -51,14 +51,5 @@ pub view GridTab(bid: Review, on.list_work) {
   if not @shown.is_empty() { <Legend/> }
   if @opened is some(form) {
     <OpenForm bid={bid} which={form} on.close={@opened = none}/>
-  }
-}
-
-view OpenForm(bid: Review, which: Form, on.close) {
-  match which {
-    :new_quote(trade) => <NewQuote bid={bid} first_trade={trade} on.close={on.close()}/>
-    :quote(id) => if bid.quotes.first_where(it => it.id == id) is some(quote) {
-      <QuoteEditor bid={bid} quote={quote} on.close={on.close()}/>
-    }
   }
 }

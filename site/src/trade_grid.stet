@@ -6,11 +6,9 @@ import ../../share/money { dollars }
 import ../../src/review { Review, ShownItem }
 import ../../src/sheet { Quote }
 import ./coverage { CoverageBadge, Mark, mark_for, needs_attention, tone }
+import ./grid_forms { Form }
 import ./quote_forms { ChooseButton }
 import ./trades { Trade, included, trades_of }
-
-// A form that can be opened from the grid.
-pub type Form = new_quote(trade: Text) | quote(id: Int)
 
 pub fn anchor_of(trade: Trade) -> HtmlName { "trade-{trade.items.first()?.id else 0}" }
 
@@ -115,10 +113,49 @@ view ItemCell(bid: Review, item: ShownItem, on.open: Form) {
       {item.work.name}
     </span>
     <CoverageBadge coverage={item.coverage}/>
-    <div class="remedies">
-      if item.allowance is some(guess) {
-        <span class="guess guessed">{dollars(guess.amount)}</span>
-      }
-    </div>
+    <div class="remedies"><Remedies bid={bid} item={item} on.open={on.open(value)}/></div>
   </div>
+}
+
+// An item's allowance, and the button that settles its gap or its overlap.
+view Remedies(bid: Review, item: ShownItem, on.open: Form) {
+  (name, may_edit) = (item.work.name, bid.allowed.has(:estimate))
+
+  if item.allowance is some(guess) {
+    if may_edit {
+      <button
+        class="link guess guessed"
+        aria-label="Edit the allowance for {name}"
+        on.click={on.open(:allowance(item.id))}
+      >
+        {dollars(guess.amount)}
+      </button>
+    } else {
+      <span class="guess guessed">{dollars(guess.amount)}</span>
+    }
+  }
+  match item.coverage {
+    :gap if may_edit => <button
+      class="small"
+      aria-label="Add an allowance for {name}"
+      on.click={on.open(:new_allowance(item.id))}
+    >
+      "Add allowance"
+    </button>
+    :overlap if may_edit => <button
+      class="small"
+      aria-label="Review the overlap on {name}"
+      on.click={on.open(:overlap(item.id))}
+    >
+      "Review"
+    </button>
+    :acknowledged => <button
+      class="ghost small"
+      aria-label="Why the overlap on {name} stays"
+      on.click={on.open(:acknowledgment(item.id))}
+    >
+      "Why?"
+    </button>
+    else => {}
+  }
 }
