@@ -18,12 +18,14 @@ export mutation sign(user: User, edit db: State, edit tx: Tx, bid_id: Text, seen
   changes.save(edit db, edit tx, bid_id, signed, :signature, "signed for {dollars(total)}")
 }
 
+// The code tells the page that the person now knows of the change, so their next press goes
+// through.
 fn refusal(saved: Bid, reason: Unsignable) -> CallError {
   total = dollars(saved.estimate().total())
   match reason {
     :outdated => calls.invalid(
       "The bid changed after you saw it, so it wasn't signed. It now comes to {total}."
-    )
+    ).with_code("changed_elsewhere")
     :already_signed => calls.invalid("This bid has already been signed.")
     :not_ready => calls.invalid(
       "A bid can't be signed until its work is listed, every item is covered and every overlap is acknowledged."

@@ -1,4 +1,5 @@
 import calls { Edit }
+import test_tabs { becomes_true, css, wait }
 import server/scenarios { anonymous }
 import ./allowances
 import ./bids { library }
@@ -156,5 +157,106 @@ test "a viewer sees a bid only while it's signed" {
 
     ann.reprice("Crest", 1)
     expect vic.review() fails e and e.kind is :not_found
+  })
+}
+
+// ## Through the page
+
+test "an executive reads what the total is made of, signs, and withdraws" with test_tabs {
+  play(() => {
+    ann = finished_bid()
+    ann.add_quote("Dale", 5_000, ["Flashing"])
+    tab = ann.colleague("eve", :executive).open("grid")
+    tab.click("Review and sign")
+    expect tab.texts(css(".ledger tbody tr")) == [
+      "Acme Footings, Slab $100,000",
+      "Brook Slab, Sidewalks $40,000.50",
+      "Crest Membrane $70,000",
+      "Allowance Flashing $8,000",
+    ]
+    expect tab.texts(css(".ledger dd")) == ["$210,000.50", "$8,000", "$218,000.50"]
+    expect tab.texts(css(".overlaps li"))
+      == ["Slab is priced by Acme and Brook Acknowledged by ann: Credit to come"]
+
+    tab.click("Sign for $218,000.50")
+    expect tab.is_visible("Guesswork is $8,000, or 3.7% of that.")
+    tab.click("Sign")
+    expect tab.texts(css(".signature")) == ["eve signed for $218,000.50 on Mar 1, 2027, 9:00 AM"]
+
+    tab.click("Withdraw signature")
+    tab.click("Withdraw")
+    expect tab.is_visible("eve withdrew the signature on Mar 1, 2027, 9:00 AM.")
+      and tab.is_visible("Not signed")
+  })
+}
+
+test "the sign-off names what's still open, and only offers an executive the button"
+    with test_tabs {
+  play(() => {
+    ann = bid_with_quotes()
+    tab = ann.colleague("eve", :executive).open("sign_off")
+    expect tab.texts(css(".checklist li"))
+      == ["Not covered: Membrane, Flashing", "Not acknowledged: Slab"]
+    expect tab.is_disabled("Sign for $140,000.50")
+    expect not ann.open("sign_off").is_visible("Sign for $140,000.50")
+  })
+}
+
+test "a total that changes while the executive is confirming isn't signed" with test_tabs {
+  play(() => {
+    ann = finished_bid()
+    tab = ann.colleague("eve", :executive).open("sign_off")
+    tab.click("Sign for $218,000.50")
+
+    // Either the page hears of the change in time, or only the server knows.
+    if each(true, false) {
+      ann.reprice("Crest", 700_000)
+      wait(5s)
+      tab.click("Sign")
+    } else {
+      tab.set_network(:late_request(2s))
+      tab.click("Sign")
+      ann.reprice("Crest", 700_000)
+      tab.set_network(:ok)
+    }
+
+    expect becomes_true(10s, () => tab.has_text(css("body"), "changed"))
+    expect ann.review().signing is :never_signed
+    expect becomes_true(10s, () => tab.is_enabled("Sign for $848,000.50"))
+    tab.click("Sign for $848,000.50")
+    tab.click("Sign")
+    expect ann.last_event() == "eve signed for $848,000.50"
+  })
+}
+
+test "an estimator is asked before a click cancels the signature, and everyone is told why"
+    with test_tabs {
+  play(() => {
+    ann = finished_bid()
+    eve = ann.colleague("eve", :executive)
+    eve.sign()
+    (desk, office) = (ann.open("grid"), eve.open("history"))
+    desk.click("Choose Crest")
+    desk.click("Leave it signed")
+    expect ann.review().summary.status is :signed
+
+    desk.click("Choose Crest")
+    desk.click("Make the change")
+    why = "The signature was canceled on Mar 1, 2027, 9:00 AM, when ann set aside Crest’s quote of $70,000."
+    expect desk.is_visible(why) and becomes_true(5s, () => office.is_visible(why))
+    expect office.texts(css(".history li"))[0]
+      .ends_with("This canceled the signature −$70,000 to $148,000.50")
+  })
+}
+
+test "a bid that's past due can still be signed, after a warning" with test_tabs {
+  play(() => {
+    eve = finished_bid().colleague("eve", :executive)
+    wait(6h)
+    tab = eve.open("sign_off")
+    tab.click("Sign for $218,000.50")
+    expect tab.has_text(css("dialog"), "The deadline has already passed.")
+    tab.click("Sign")
+    expect eve.review().summary.status is :signed
   })
 }

@@ -1,5 +1,6 @@
 // One bid, with its figures above a tab for each part of the job.
 import icons { Icon }
+import locale
 import widgets/menus
 import widgets/tabs
 import ../../src/bids
@@ -10,21 +11,27 @@ import ./grid_tab { GridTab }
 import ./history_tab { HistoryTab }
 import ./layout { Shell }
 import ./quotes_tab { QuotesTab }
+import ./sign_off_tab { SignOffTab }
 import ./work_tab { WorkTab }
 
-table Tab | label: Str {
-  grid    | "Grid"
-  quotes  | "Quotes"
-  work    | "Required work"
-  history | "History"
+table Tab  | label: Str {
+  grid     | "Grid"
+  quotes   | "Quotes"
+  work     | "Required work"
+  sign_off | "Sign-off"
+  history  | "History"
 }
 
 view BidScreen(id: Text, edit tab: Tab = :grid) at "/bids/{id}" in Shell {
   live bid = await Server.review.of_bid(id)
 
   <title>{@bid.details.project}</title>
-  <BidHeader bid={@bid}/>
-  if @bid.is_archived { <ArchivedNotice bid={@bid}/> }
+  <BidHeader bid={@bid}>
+    if @bid.allowed.has(:sign) and @bid.summary.status is :ready and @tab != :sign_off {
+      <button class="primary" on.click={@tab = :sign_off}>"Review and sign"</button>
+    }
+  </BidHeader>
+  if @bid.is_archived { <ArchivedNotice bid={@bid}/> } else { <SignatureNotice bid={@bid}/> }
   <Figures summary={@bid.summary}/>
   <tabs.Tabs
     id="bid"
@@ -41,12 +48,13 @@ view BidScreen(id: Text, edit tab: Tab = :grid) at "/bids/{id}" in Shell {
       :grid => <GridTab bid={@bid} on.list_work={@tab = :work}/>
       :quotes => <QuotesTab bid={@bid}/>
       :work => <WorkTab bid={@bid}/>
+      :sign_off => <SignOffTab bid={@bid}/>
       :history => <HistoryTab bid={@bid}/>
     }
   </tabs.Panel>
 }
 
-view BidHeader(bid: Review) {
+view BidHeader(bid: Review, children: view()) {
   var is_editing = false
 
   <header class="bid-header">
@@ -64,6 +72,7 @@ view BidHeader(bid: Review) {
         </span>
       </p>
     </hgroup>
+    children()
     if bid.allowed.has(:estimate) {
       <menus.Menu class="icon screen-only" aria-label="More for this bid">
         view label() { <Icon name={icons.ellipsis}/> }
@@ -89,4 +98,29 @@ view ArchivedNotice(bid: Review) {
       </button>
     }
   </div>
+}
+
+view SignatureNotice(bid: Review) {
+  match bid.signing {
+    :never_signed => {}
+    :signed(stamp) => <div class="alert success notice screen-only" role="status">
+      <Icon name={icons.signature}/>
+      <p>
+        "{stamp.person} {stamp.text} on {locale.date_time(stamp.at)}."
+        if bid.allowed.has(:estimate) {
+          " Changing the chosen quotes, the allowances or the work will cancel the signature."
+        }
+      </p>
+    </div>
+    :canceled(stamp) => <div class="alert warning notice" role="status">
+      <Icon name={icons.triangle_alert}/>
+      <p>
+        "The signature was canceled on {locale.date_time(stamp.at)}, when {stamp.person} {stamp.text}."
+      </p>
+    </div>
+    :withdrawn(stamp) => <div class="alert warning notice" role="status">
+      <Icon name={icons.triangle_alert}/>
+      <p>"{stamp.person} {stamp.text} on {locale.date_time(stamp.at)}."</p>
+    </div>
+  }
 }

@@ -122,7 +122,10 @@ pub view ChooseButton(bid: Review, quote: Quote) {
       aria-label="Choose {quote.offer.company}"
       aria-pressed={quote.is_chosen}
       on.click={
-        await Server.quotes.set_chosen(bid.id, quote.id, @decision.seen, not quote.is_chosen)
+        is_chosen = not quote.is_chosen
+        if await may_cancel_signature(bid) {
+          await Server.quotes.set_chosen(bid.id, quote.id, @decision.seen, is_chosen)
+        }
       }
     >
       if quote.is_chosen { <Icon name={icons.check}/> "Chosen" } else { "Choose" }
@@ -132,4 +135,17 @@ pub view ChooseButton(bid: Review, quote: Quote) {
   } else {
     <span class="badge">"Not chosen"</span>
   }
+}
+
+// One stray click shouldn't undo a signature, so this asks first if the bid has one.
+fn may_cancel_signature(bid: Review) -> Bool {
+  :signed(stamp) = bid.signing else return true
+  detail = "This changes what {stamp.person} signed, so the bid will have to be signed again."
+  await dialog.confirm(
+    "Cancel the signature?",
+    detail,
+    accept: "Make the change",
+    decline: "Leave it signed",
+    is_destructive: true,
+  )
 }
