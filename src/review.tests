@@ -50,7 +50,7 @@ test "a quote for two trades has a column in each, and counts once" with test_ta
     tab = ann.open("grid")
     tab.click(css("section[aria-label=Roofing] [aria-label='Choose Dale']"))
     expect tab.texts(css("th.quote", showing: "Dale"))
-      == ["Dale $9,000 Includes Roofing Chosen", "Dale $9,000 Includes Concrete Chosen"]
+      == ["Dale $9,000 Also in Roofing Chosen", "Dale $9,000 Also in Concrete Chosen"]
     expect figures(tab) == ["$149,000.50", "$0", "1", "2"]
   })
 }

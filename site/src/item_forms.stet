@@ -88,9 +88,11 @@ pub view OverlapForm(bid_id: Text, item: ShownItem, on.close) {
         await on.close()
       }
     >
-      <h2>"Overlap on {item.work.name}"</h2>
+      <hgroup>
+        <h2>"Overlap on {item.work.name}"</h2>
+        <p>"If you acknowledge it, each of these stays in the total at its whole price."</p>
+      </hgroup>
       <ChargeList charges={item.charges}/>
-      <p class="muted">"Each of these stays in the total at its whole price."</p>
       <div>
         <label>
           "Why it can stay"

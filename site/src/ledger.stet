@@ -50,7 +50,7 @@ pub view Ledger(bid: Review) {
       view cell(line, field) {
         match field {
           "name" => if line.is_allowance {
-            <span class="badge guessed">"Allowance"</span>
+            <strong class="guessed">"Allowance"</strong>
           } else {
             <strong>{line.name}</strong>
           }

@@ -74,7 +74,7 @@ view SignatureCard(bid: Review) {
     if bid.signing is :signed(stamp) {
       <Signed stamp={stamp}/>
       if bid.allowed.has(:sign) {
-        <button class="ghost screen-only" on.click={await withdraw()}>"Withdraw signature"</button>
+        <button class="screen-only" on.click={await withdraw()}>"Withdraw signature"</button>
       }
     } else {
       <div class="signature blank">"Not signed"</div>

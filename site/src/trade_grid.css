@@ -11,9 +11,9 @@
 .coverage-grid :global(table) { table-layout: fixed; width: 100% }
 .coverage-grid :global(tbody tr:last-child > *) { border-bottom: 0 }
 
-.trade-name, .quote, .spare { padding-block: 0.65rem; vertical-align: top; white-space: normal }
-th.trade-name { width: 29rem; font-size: 1.1rem; font-weight: 650; color: var(--foreground); overflow-wrap: anywhere }
-th.spare { padding-inline: 0.3rem 0; vertical-align: middle; text-align: start }
+.trade-heading, .quote { padding-block: 0.65rem; vertical-align: top; white-space: normal }
+th.trade-heading { width: 29rem }
+.trade-name { display: block; font-size: 1.1rem; font-weight: 650; color: var(--foreground); overflow-wrap: anywhere }
 
 /* A quote's column. The height of 1px lets the div fill the cell. */
 th.quote { width: 9.25rem; height: 1px; padding-inline: 0.4rem; text-align: center }
@@ -28,7 +28,7 @@ button.company:hover { text-decoration: underline }
 .choice { margin-top: auto; padding-top: 0.35rem }
 
 .mark-cell { display: grid; place-items: center }
-th.quote, th.spare, .coverage-grid :global(td:is(:has(.mark-cell), :last-child)) { border-inline-start: 1px solid var(--border) }
+th.quote, .coverage-grid :global(td:is(:has(.mark-cell), :last-child)) { border-inline-start: 1px solid var(--border) }
 th.chosen, .coverage-grid :global(td:has(.chosen)) { background-image: linear-gradient(var(--chosen) 0 0) }
 
 /* An item's row */
@@ -41,7 +41,7 @@ th.chosen, .coverage-grid :global(td:has(.chosen)) { background-image: linear-gr
 .guess { font-weight: 600; font-variant-numeric: tabular-nums; color: var(--tone) }
 
 @media (max-width: 60rem) {
-  th.trade-name { width: 9rem; font-size: 1rem }
+  th.trade-heading { width: 9rem }
   th.quote { width: 7.5rem }
   .item { grid-template-columns: 1fr }
   .remedies { justify-self: start; justify-items: start }

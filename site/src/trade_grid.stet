@@ -1,6 +1,5 @@
 // One trade's part of the grid. It has a row for each item, and a column for each quote that
 // includes any of them.
-import icons { Icon }
 import extra/data_table { Column, Query, column }
 import ../../share/money { dollars }
 import ../../src/review { Review, ShownItem }
@@ -28,8 +27,10 @@ pub view TradeGrid(bid: Review, trade: Trade, on.open: Form) {
       view header(_index, heading) {
         if quote_for(heading.field, @quotes) is some(quote) {
           <QuoteHeading bid={bid} trade={trade} quote={quote} on.open={on.open(value)}/>
+        } else if heading.field == "work.name" {
+          <TradeHeading bid={bid} trade={trade} on.open={on.open(value)}/>
         } else {
-          <PlainHeading bid={bid} trade={trade} field={heading.field} on.open={on.open(value)}/>
+          <td></td>
         }
       }
       view cell(item, field) {
@@ -60,22 +61,19 @@ fn quote_for(field: Str, quotes: [Quote]) -> Quote? {
   quotes.first_where(quote => field.to_int() == quote.id)
 }
 
-view PlainHeading(bid: Review, trade: Trade, field: Str, on.open: Form) {
-  match field {
-    "work.name" => <th scope="col" class="trade-name">{trade.name}</th>
-    else => <th scope="col" class="spare">
-      if bid.allowed.has(:estimate) {
-        <button
-          class="ghost icon screen-only"
-          aria-label="Enter a quote for {trade.name}"
-          data-tip="Enter a quote for {trade.name}"
-          on.click={on.open(:new_quote(trade.name))}
-        >
-          <Icon name={icons.plus}/>
-        </button>
-      }
-    </th>
-  }
+view TradeHeading(bid: Review, trade: Trade, on.open: Form) {
+  <th scope="col" class="trade-heading">
+    <span class="trade-name">{trade.name}</span>
+    if bid.allowed.has(:estimate) {
+      <button
+        class="link screen-only"
+        aria-label="Enter a quote for {trade.name}"
+        on.click={on.open(:new_quote(trade.name))}
+      >
+        "Enter a quote"
+      </button>
+    }
+  </th>
 }
 
 view QuoteHeading(bid: Review, trade: Trade, quote: Quote, on.open: Form) {
@@ -98,7 +96,7 @@ view QuoteHeading(bid: Review, trade: Trade, quote: Quote, on.open: Form) {
         <span class="company">{@offer.company}</span>
       }
       <strong>{dollars(@offer.price)}</strong>
-      if not @other_trades.is_empty() { <small>"Includes {@other_trades.join(", ")}"</small> }
+      if not @other_trades.is_empty() { <small>"Also in {@other_trades.join(", ")}"</small> }
       if not @offer.notes.is_blank() {
         <small class="notes" data-tip={@offer.notes}>{@offer.notes}</small>
       }
