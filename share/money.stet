@@ -18,6 +18,11 @@ expect dollars(1_250_000) == "$1,250,000"
 expect dollars(1_250.05) == "$1,250.05"
 expect dollars(-0.5) == "−$0.50"
 
+// Writes a movement with its sign, as in +$40 or −$15.
+pub fn plus_or_minus(difference: Money) -> Text {
+  if difference > 0 { "+{dollars(difference)}" } else { dollars(difference) }
+}
+
 // Writes a share to a tenth of a percent. It only says 0% or 100% if that's exact.
 pub fn percent(part: Money, whole: Money) -> Text {
   if part == 0 { return "0%" }

@@ -5,6 +5,7 @@ import ../share/money { dollars }
 import ./changes
 import ./sheet { Offer, Quote, Sheet, is_same_name, tidy }
 import ./state { State }
+import ./swap { Swap }
 
 // A bid is saved and sent whole, so its size needs a limit.
 pub const max_quotes = 200
@@ -57,6 +58,18 @@ export mutation set_chosen(
     seen.check_unchanged(quote.offer)
     quote.is_chosen = is_chosen
     "{if is_chosen { "chose" } else { "set aside" }} {describe(quote.offer)}"
+  })
+}
+
+// Chooses a quote in place of what it covers, in one change.
+export mutation swap_in(user: User, edit db: State, edit tx: Tx, bid_id: Text, seen: Seen<Swap>) {
+  changes.edit_sheet(user, edit db, edit tx, bid_id, sheet => {
+    newcomer = copy sheet.quote(seen.value.quote_id)
+    current = swap.swap_for(sheet, newcomer)
+      else fail calls.invalid("The bid has changed, and that quote no longer replaces anything.")
+    seen.check_unchanged(current)
+    sheet = swap.swapped_in(sheet, newcomer)
+    "chose {describe(newcomer.offer)} in place of {current.replaces.join(" and ")}"
   })
 }
 

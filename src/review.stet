@@ -10,6 +10,7 @@ import ./estimate { Coverage, Estimate }
 import ./roles { Action }
 import ./sheet { Acknowledgment, Allowance, Charges, Item, Quote, Sheet, Work }
 import ./state { State }
+import ./swap { Swap }
 
 pub type Status = in_progress | ready | signed
 
@@ -119,6 +120,7 @@ pub data Review {
   signing: Signing,
   items: List<ShownItem>,
   quotes: List<Quote>,
+  swaps: List<Swap>,
   allowed: List<Action>,
   may_restore: Bool,
 }
@@ -135,6 +137,7 @@ export query of_bid(user: User, db: State, id: Text) -> Review {
     signing: signing_of(db, user, id, saved),
     items: saved.sheet.items.map(item => ShownItem(estimate, item)),
     quotes: saved.sheet.quotes,
+    swaps: saved.sheet.quotes.filter_map(quote => swap.swap_for(saved.sheet, quote)),
     allowed: Action.all.filter(action => access.may(user, action) and not saved.is_archived),
     may_restore: access.may(user, :estimate) and saved.is_archived,
   }

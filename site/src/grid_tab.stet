@@ -3,6 +3,7 @@ import icons { Icon }
 import ../../src/review { Review }
 import ./coverage { CoverageStrip, Legend, needs_attention }
 import ./grid_forms { Form, OpenForm }
+import ./swaps { Savings }
 import ./trade_grid { TradeGrid, anchor_of }
 import ./trades { Trade, trades_of }
 
@@ -31,6 +32,7 @@ pub view GridTab(bid: Review, on.list_work) {
   }
 
   <CoverageStrip trades={@trades} on.pick={go_to(value)}/>
+  <Savings bid={bid}/>
   <div class="row screen-only">
     <label>
       <input type="checkbox" role="switch" checked={edit @only_open}/>

@@ -2,7 +2,7 @@
 import avatar { Avatar }
 import calls
 import locale
-import ../../share/money { dollars }
+import ../../share/money { dollars, plus_or_minus }
 import ../../src/history { Entry }
 import ../../src/review { Review }
 
@@ -55,13 +55,7 @@ view HistoryRow(entry: Entry) {
     </div>
     if entry.difference != 0 {
       <span class="movement">
-        <strong>
-          if entry.difference > 0 {
-            "+{dollars(entry.difference)}"
-          } else {
-            {dollars(entry.difference)}
-          }
-        </strong>
+        <strong>{plus_or_minus(entry.difference)}</strong>
         <small>"to {dollars(entry.total)}"</small>
       </span>
     }

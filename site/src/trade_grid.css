@@ -25,7 +25,7 @@ th.chosen strong, .company { color: var(--foreground) }
 .company { height: auto; font-weight: 600; white-space: normal; overflow-wrap: anywhere; text-decoration: none }
 button.company:hover { text-decoration: underline }
 .notes { overflow: hidden; font-style: italic; white-space: nowrap; text-overflow: ellipsis }
-.choice { margin-top: auto; padding-top: 0.35rem }
+.choice { display: grid; justify-items: center; gap: 0.3rem; margin-top: auto; padding-top: 0.35rem }
 
 .mark-cell { display: grid; place-items: center }
 th.quote, .coverage-grid :global(td:is(:has(.mark-cell), :last-child)) { border-inline-start: 1px solid var(--border) }

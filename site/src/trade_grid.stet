@@ -7,6 +7,7 @@ import ../../src/sheet { Quote }
 import ./coverage { CoverageBadge, Mark, mark_for, needs_attention, tone }
 import ./grid_forms { Form }
 import ./quote_forms { ChooseButton }
+import ./swaps { SwapLink }
 import ./trades { Trade, included, trades_of }
 
 pub fn anchor_of(trade: Trade) -> HtmlName { "trade-{trade.items.first()?.id else 0}" }
@@ -100,7 +101,12 @@ view QuoteHeading(bid: Review, trade: Trade, quote: Quote, on.open: Form) {
       if not @offer.notes.is_blank() {
         <small class="notes" data-tip={@offer.notes}>{@offer.notes}</small>
       }
-      <div class="choice"><ChooseButton bid={bid} quote={quote}/></div>
+      <div class="choice">
+        if bid.swaps.first_where(it => it.quote_id == quote.id) is some(swap) {
+          <SwapLink bid={bid} swap={swap}/>
+        }
+        <ChooseButton bid={bid} quote={quote}/>
+      </div>
     </div>
   </th>
 }

@@ -1,0 +1,3 @@
+.saving { padding-block: 0.5rem; background: var(--tint) }
+.saving > :global(svg) { color: var(--tone) }
+.swap { font-size: 0.8rem; font-weight: 500; font-variant-numeric: tabular-nums }

@@ -1,0 +1,83 @@
+// Shows what would happen if a quote took the place of what it covers, and offers to do that.
+import calls
+import icons { Icon }
+import locale
+import widgets/dialog
+import ../../share/money { dollars, plus_or_minus }
+import ../../src/quotes
+import ../../src/review { Review }
+import ../../src/swap { Swap }
+
+// The swaps that would lower the total, best first, so that a late low quote isn't missed.
+pub view Savings(bid: Review) {
+  for swap in bid.swaps.filter(it => it.difference < 0).sorted_by(it => it.difference) {
+    <div class="alert notice saving covered screen-only">
+      <Icon name={icons.trending_down}/>
+      <p>
+        <strong>"{swap.offer.company} would save {dollars(-swap.difference)}"</strong>
+        " in place of {locale.list(swap.replaces)}."
+      </p>
+      if bid.allowed.has(:estimate) {
+        <SwapButton
+          bid={bid}
+          swap={swap}
+          class="small"
+          aria-label="Take the saving from {swap.offer.company}"
+        >
+          "Swap in"
+        </SwapButton>
+      }
+    </div>
+  }
+}
+
+pub view SwapLink(bid: Review, swap: Swap) {
+  live words = "Swap: {plus_or_minus(swap.difference)}"
+  live tip = "In place of {locale.list(swap.replaces)}"
+
+  if bid.allowed.has(:estimate) {
+    <SwapButton
+      bid={bid}
+      swap={swap}
+      class="link swap"
+      aria-label="Swap in {swap.offer.company}"
+      data-tip={@tip}
+    >
+      {@words}
+    </SwapButton>
+  } else {
+    <span class="swap" data-tip={@tip}>{@words}</span>
+  }
+}
+
+view SwapButton(bid: Review, swap: Swap, children: view(), ...button) {
+  live decision = calls.deciding_on(swap)
+
+  <button
+    on.click={
+      question = "Use {swap.offer.company} in place of {locale.list(swap.replaces)}?"
+      if await dialog.confirm(question, consequences(bid, swap), accept: "Make the swap") {
+        await Server.quotes.swap_in(bid.id, @decision.seen)
+      }
+    }
+    ...
+  >
+    children()
+  </button>
+}
+
+fn consequences(bid: Review, swap: Swap) -> Text {
+  total = bid.summary.total
+  var text = "The total goes from {dollars(total)} to {dollars(total + swap.difference)}."
+  if swap.fills > 0 {
+    text.add(" It also fills {swap.fills.with_noun("gap", "gaps")}.")
+  }
+
+  if swap.doubles > 0 {
+    text.add(" It overlaps other quotes on {swap.doubles.with_noun("item", "items")}.")
+  }
+
+  if not swap.offer.notes.is_blank() { text.add(" Its notes say: “{swap.offer.notes.trim()}”") }
+  if bid.signing is :signed(stamp) { text.add(" This cancels {stamp.person}’s signature.") }
+  text
+}

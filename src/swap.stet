@@ -1,0 +1,93 @@
+// Compares a quote that isn't chosen with what the bid uses now, like for like. A cheap quote may
+// only be cheap because it leaves work out, so a swap replaces just what the quote fully covers.
+import ../share/money { Money }
+import ./estimate { Estimate }
+import ./sheet { Item, Offer, Quote, Sheet }
+
+// The sheet with this quote chosen, in place of the quotes and allowances that it makes needless.
+pub fn swapped_in(sheet: Sheet, newcomer: Quote) -> Sheet {
+  covered = Set.of(newcomer.offer.item_ids)
+  Sheet {
+    ..sheet,
+    items: sheet.items.map(item => Item {
+      ..item,
+      allowance: if covered.has(item.id) { none } else { item.allowance },
+    }),
+    quotes: sheet.quotes.map(quote => Quote {
+      ..quote,
+      is_chosen: quote.id == newcomer.id
+        or (quote.is_chosen and not quote.offer.item_ids.all(id => covered.has(id))),
+    }),
+  }
+}
+
+spec fn is_covered(sheet: Sheet, item: Item) -> Bool {
+  item.allowance is not none
+    or any quote in sheet.quotes { quote.is_chosen and quote.offer.item_ids.has(item.id) }
+}
+
+pub proof fn a_swap_opens_no_gap(sheet: Sheet, newcomer: Quote, at: Int) {
+  require sheet.quotes.has(newcomer) and 0 <= at < sheet.items.size
+
+  spec after = swapped_in(sheet, newcomer)
+  claim after.items.size == sheet.items.size and after.items[at].work == sheet.items[at].work
+  claim if is_covered(sheet, sheet.items[at]) { is_covered(after, after.items[at]) }
+}
+
+// What a swap would do. `replaces` names what would leave the bid, and `difference` is how far the
+// total would move. `fills` and `doubles` count the gaps that it closes and the overlaps that it
+// makes.
+pub data Swap {
+  key quote_id: Int,
+  offer: Offer,
+  replaces: List<Text>,
+  difference: Money,
+  fills: Int,
+  doubles: Int,
+}
+
+// Returns none if the quote is chosen already, or would replace nothing.
+pub fn swap_for(sheet: Sheet, newcomer: Quote) -> Swap? {
+  if newcomer.is_chosen { return none }
+  after = swapped_in(sheet, newcomer)
+  replaces = dropped(sheet, after)
+  if replaces.is_empty() { return none }
+
+  (was, now) = (Estimate(sheet), Estimate(after))
+  (was_quoted, still_quoted) = (quoted_items(was, newcomer), quoted_items(now, newcomer))
+  covered = Set.of(newcomer.offer.item_ids)
+  Swap {
+    quote_id: newcomer.id,
+    offer: newcomer.offer,
+    replaces,
+    difference: now.total() - was.total(),
+    fills: sheet.items.count(
+      item => covered.has(item.id) and item.allowance is none and not was_quoted.has(item.id)
+    ),
+    doubles: newcomer.offer.item_ids.count(id => still_quoted.has(id)),
+  }
+}
+
+fn dropped(before: Sheet, after: Sheet) -> List<Text> {
+  var names = List<Text>()
+  for i, quote in before.quotes {
+    if quote.is_chosen and not after.quotes[i].is_chosen { names.push(quote.offer.company) }
+  }
+
+  for i, item in before.items {
+    if item.allowance != after.items[i].allowance {
+      names.push("the allowance for {item.work.name}")
+    }
+  }
+
+  names
+}
+
+// The ids of the items that the chosen quotes include, leaving one quote out.
+fn quoted_items(estimate: Estimate, left_out: Quote) -> Set<Int> {
+  Set.of(
+    estimate.quotes
+      .filter(quote => quote.id != left_out.id)
+      .flat_map(quote => copy quote.offer.item_ids)
+  )
+}

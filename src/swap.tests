@@ -1,0 +1,65 @@
+import calls { Seen }
+import test_tabs { css }
+import server/scenarios
+import ./estimate { item, quote }
+import ./main { play }
+import ./quotes
+import ./workbench { figures, finished_bid }
+
+// Company 10 has items 1 and 2, Company 11 has 3 and 4, item 5 has an allowance, and 6 is a gap.
+fn swap_with(price: money.Price, item_ids: List<Int>) -> Swap? {
+  newcomer = quote(12, price, item_ids, is_chosen: false)
+  sheet = Sheet {
+    items: [item(1), item(2), item(3), item(4), item(5, allowance: 30), item(6)],
+    quotes: [quote(10, 500, [1, 2]), quote(11, 200, [3, 4]), copy newcomer],
+  }
+
+  swap_for(sheet, newcomer)
+}
+
+test "a cheaper quote that leaves work out replaces nothing" {
+  expect swap_with(1, [1]) is none
+  expect swap_with(1, [2, 3, 6]) is none
+}
+
+test "a quote replaces what it fully covers, and overlaps what it partly covers" {
+  found = swap_with(600, [1, 2, 3, 5, 6]) else panic("it covers Company 10")
+  expect found.replaces == ["Company 10", "the allowance for Item 5"]
+  expect (found.difference, found.fills, found.doubles) == (70, 1, 1)
+  expect swap_with(650, [1, 2, 3, 4])?.difference == -50
+}
+
+test "the grid points out a late low quote, and one click swaps it in" with scenarios, test_tabs {
+  play(() => {
+    ann = finished_bid()
+    ann.add_quote("Dale", 75_000, ["Membrane", "Flashing"])
+    ann.add_quote("Elm", 71_000, ["Membrane"])
+    tab = ann.open("grid")
+    expect tab.texts(css(".saving p"))
+      == ["Dale would save $3,000 in place of Crest and the allowance for Flashing."]
+    expect tab.texts(css(".swap")) == ["Swap: −$3,000", "Swap: +$1,000"]
+
+    tab.click("Swap in Dale")
+    expect tab.is_visible("The total goes from $218,000.50 to $215,000.50.")
+    tab.click("Make the swap")
+    expect figures(tab) == ["$215,000.50", "$0", "0", "0"] and tab.count(css(".saving")) == 0
+    expect ann.last_event()
+      == "ann chose Dale’s quote of $75,000 in place of Crest and the allowance for Flashing"
+  })
+}
+
+test "a swap is refused if it no longer does what was shown, and otherwise cancels the signature"
+    with scenarios {
+  play(() => {
+    ann = finished_bid()
+    ann.add_quote("Dale", 75_000, ["Membrane", "Flashing"])
+    outdated = Server.quotes.swap_in(ann.id, Seen.of(ann.review().swaps[0]))
+    ann.reprice("Crest", 60_000)
+    expect ann.client.send(outdated) fails e and e.code == "changed_elsewhere"
+
+    ann.colleague("eve", :executive).sign()
+    ann.client.send(Server.quotes.swap_in(ann.id, Seen.of(ann.review().swaps[0])))
+    expect ann.review().signing is :canceled(_)
+    expect ann.client.send(outdated) fails e and e.message.contains("no longer replaces anything")
+  })
+}
