@@ -6,6 +6,7 @@ import ./access
 import ./bid { Bid, Details }
 import ./changes
 import ./review { Summary }
+import ./sheet { Item, Sheet }
 import ./state { State }
 
 pub data ListedBid { key id: Text, project: Text, client: Text, due: Moment, summary: Summary }
@@ -19,10 +20,28 @@ export query list(user: User, db: State, is_archived: Bool = false) -> List<List
   })
 }
 
-// Returns the new bid's id.
-export mutation start(user: User, edit db: State, edit tx: Tx, details: Details) -> Text {
+// Returns the new bid's id. `work_from` is the id of a bid whose required work it starts with.
+export mutation start(
+  user: User,
+  edit db: State,
+  edit tx: Tx,
+  work_from: Text?,
+  details: Details,
+) -> Text {
   access.permit(user, :estimate)
-  changes.start(edit db, edit tx, Bid { details }, "started the bid")
+  var sheet = Sheet {}, text = "started the bid"
+  if work_from is some(id) {
+    earlier = access.bid(db, user, id)
+    for item in earlier.sheet.items {
+      item_id = sheet.new_id()
+      sheet.items.push(Item { id: item_id, work: item.work })
+    }
+
+    // This doesn't name the other bid, which a viewer may not be allowed to know of.
+    text.add(" with the work of an earlier one")
+  }
+
+  changes.start(edit db, edit tx, Bid { details, sheet }, text)
 }
 
 export mutation update(

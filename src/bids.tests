@@ -3,7 +3,7 @@ import time
 import server/scenarios
 import ./main { play }
 import ./people { invited }
-import ./workbench { empty_bid }
+import ./workbench { bid_with_quotes, empty_bid, figures, finished_bid }
 
 with scenarios
 
@@ -34,7 +34,7 @@ test "an estimator starts a bid, and an executive sees it listed" with test_tabs
 test "an archived bid can't be changed until it's restored" {
   play(() => {
     (ann, _) = invited("ann", :estimator)
-    id = ann.send(Server.bids.start(library()))
+    id = ann.send(Server.bids.start(none, library()))
     renaming =
       Server.bids.update(id, Edit.of(library(), Details { ..library(), project: "School" }))
     ann.send(Server.bids.set_archived(id, true))
@@ -77,5 +77,41 @@ test "an archived bid leaves the list, offers no changes, and can be restored" w
     tab.click("Restore")
     tab.click("Bids")
     expect tab.is_visible("Library")
+  })
+}
+
+test "a new bid can start with another's work, and takes none of its prices" with test_tabs {
+  play(() => {
+    ann = finished_bid()
+    tab = ann.open("grid")
+    tab.click("More for this bid")
+    tab.click("Start a bid with the same work")
+    tab.type("Project", "School")
+    tab.type("Client", "County")
+    tab.type("Bid due", "2027-04-01T14:00")
+    tab.click("Start bid")
+    expect tab.texts(css("h1")) == ["School"] and figures(tab) == ["$0", "$0", "5", "0"]
+    expect tab.texts(css("tbody tr"))[3] == "Membrane Roofing 0"
+    expect ann.review().summary.total == 218_000.50
+  })
+}
+
+test "the spreadsheet has each line of the total, and owns up to the gaps" with test_tabs {
+  play(() => {
+    ann = bid_with_quotes()
+    ann.allow("Flashing", 8_000)
+    tab = ann.open("grid")
+    tab.click("More for this bid")
+    tab.click("Download a spreadsheet")
+    file = tab.downloads().first() else panic("nothing was downloaded")
+    expect file.name == "Library.csv" and file.body.starts_with("\u{feff}")
+    expect file.text().lines() == [
+      "Priced by,Covers,Notes,Amount",
+      `Acme,"Footings, Slab",,100000.00`,
+      `Brook,"Slab, Sidewalks",,40000.50`,
+      "Allowance,Flashing,,8000.00",
+      "Not covered,Membrane,,",
+      "Bid total,Library,Not signed,148000.50",
+    ]
   })
 }

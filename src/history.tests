@@ -18,7 +18,7 @@ pub fn story(reader: TestClient, bid_id: Str, count: u16 = 50) -> List<Text> {
 test "the history says who did what, and leaves out a save that changed nothing" {
   play(() => {
     ((ann, _), (eve, _)) = (invited("ann", :estimator), invited("eve", :executive))
-    id = ann.send(Server.bids.start(library()))
+    id = ann.send(Server.bids.start(none, library()))
     renamed = Details { ..library(), project: "School", due: library().due + 1h }
     _ = ann.send(Server.bids.update(id, Edit.of(library(), renamed)))
     _ = ann.send(Server.bids.update(id, Edit.of(renamed, renamed)))
@@ -37,7 +37,7 @@ test "the history says who did what, and leaves out a save that changed nothing"
 
 test "a viewer can't read the history of a bid that isn't signed, or add to it" {
   play(() => {
-    id = invited("ann", :estimator).0.send(Server.bids.start(library()))
+    id = invited("ann", :estimator).0.send(Server.bids.start(none, library()))
     (vic, _) = invited("vic", :viewer)
     expect vic.send(Server.history.latest(id, 50)) fails e and e.kind is :not_found
     expect vic.send(Server.history.add_note(id, "Hello")) fails e and e.kind is :forbidden

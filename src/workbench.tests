@@ -21,7 +21,7 @@ pub data Workbench { client: TestClient, id: Text }
 // Ann, an estimator, starts a bid with no work in it.
 pub fn empty_bid() -> Workbench {
   (client, _) = invited("ann", :estimator)
-  Workbench { client, id: client.send(Server.bids.start(library())) }
+  Workbench { client, id: client.send(Server.bids.start(none, library())) }
 }
 
 // The same, with five items in two trades.

@@ -6,15 +6,20 @@ import ../../src/bids
 import ../../src/review { Review }
 import ./layout { Field, FormButtons }
 
-pub view NewBid(on.close) {
+pub view NewBid(work_from: Review? = none, on.close) {
   <dialog.AlertDialog aria-label="New bid" on.close={on.close()}>
     <form
       on.submit={
-        id = await Server.bids.start(form)
+        id = await Server.bids.start(work_from?.id, form)
         router.push("/bids/{id}?tab=work")
       }
     >
       <h2>"New bid"</h2>
+      if work_from is some(earlier) {
+        <p class="muted">
+          "It starts with the required work of {earlier.details.project}, and none of its prices."
+        </p>
+      }
       <Field label="Project" name="project" required autofocus/>
       <Field label="Client" name="client" required/>
       <Field label="Bid due" name="due" type="datetime-local" required/>

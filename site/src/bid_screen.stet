@@ -1,17 +1,18 @@
 // One bid, with its figures above a tab for each part of the job.
 import icons { Icon }
-import locale
 import widgets/menus
 import widgets/tabs
 import ../../src/bids
 import ../../src/review { Review }
-import ./bid_forms { DetailsEditor }
+import ./bid_forms { DetailsEditor, NewBid }
+import ./bid_notices { ArchivedNotice, SignatureNotice }
 import ./figures { Due, Figures, StatusBadge }
 import ./grid_tab { GridTab }
 import ./history_tab { HistoryTab }
 import ./layout { Shell }
 import ./quotes_tab { QuotesTab }
 import ./sign_off_tab { SignOffTab }
+import ./spreadsheet
 import ./work_tab { WorkTab }
 
 table Tab  | label: Str {
@@ -55,8 +56,6 @@ view BidScreen(id: Text, edit tab: Tab = :grid) at "/bids/{id}" in Shell {
 }
 
 view BidHeader(bid: Review, children: view()) {
-  var is_editing = false
-
   <header class="bid-header">
     <hgroup>
       <h1>{bid.details.project}</h1>
@@ -73,54 +72,36 @@ view BidHeader(bid: Review, children: view()) {
       </p>
     </hgroup>
     children()
-    if bid.allowed.has(:estimate) {
-      <menus.Menu class="icon screen-only" aria-label="More for this bid">
-        view label() { <Icon name={icons.ellipsis}/> }
-        <menus.MenuItem on.click={@is_editing = true}>"Edit the details"</menus.MenuItem>
-        <menus.MenuItem on.click={await Server.bids.set_archived(bid.id, true)}>
-          "Archive"
-        </menus.MenuItem>
-      </menus.Menu>
-    }
+    <BidMenu bid={bid}/>
   </header>
+}
+
+view BidMenu(bid: Review) {
+  var is_editing = false
+  var is_copying = false
+
+  <menus.Menu class="icon screen-only" aria-label="More for this bid">
+    view label() { <Icon name={icons.ellipsis}/> }
+    <menus.MenuItem on.click={Window.print()}>"Print this tab"</menus.MenuItem>
+    <menus.MenuItem on.click={Files.download(spreadsheet.file_of(bid))}>
+      "Download a spreadsheet"
+    </menus.MenuItem>
+    if bid.allowed.has(:estimate) or bid.may_restore {
+      <menus.MenuItem on.click={@is_copying = true}>
+        "Start a bid with the same work"
+      </menus.MenuItem>
+    }
+    if bid.allowed.has(:estimate) {
+      <menus.MenuItem on.click={@is_editing = true}>"Edit the details"</menus.MenuItem>
+      <menus.MenuItem on.click={await Server.bids.set_archived(bid.id, true)}>
+        "Archive"
+      </menus.MenuItem>
+    }
+  </menus.Menu>
   if @is_editing {
     <DetailsEditor bid={bid} on.close={@is_editing = false}/>
   }
-}
-
-view ArchivedNotice(bid: Review) {
-  <div class="alert notice">
-    <Icon name={icons.archive}/>
-    <p>"This bid is archived, so it can't be changed or signed."</p>
-    if bid.may_restore {
-      <button class="small" on.click={await Server.bids.set_archived(bid.id, false)}>
-        "Restore"
-      </button>
-    }
-  </div>
-}
-
-view SignatureNotice(bid: Review) {
-  match bid.signing {
-    :never_signed => {}
-    :signed(stamp) => <div class="alert success notice screen-only" role="status">
-      <Icon name={icons.signature}/>
-      <p>
-        "{stamp.person} {stamp.text} on {locale.date_time(stamp.at)}."
-        if bid.allowed.has(:estimate) {
-          " Changing the chosen quotes, the allowances or the work will cancel the signature."
-        }
-      </p>
-    </div>
-    :canceled(stamp) => <div class="alert warning notice" role="status">
-      <Icon name={icons.triangle_alert}/>
-      <p>
-        "The signature was canceled on {locale.date_time(stamp.at)}, when {stamp.person} {stamp.text}."
-      </p>
-    </div>
-    :withdrawn(stamp) => <div class="alert warning notice" role="status">
-      <Icon name={icons.triangle_alert}/>
-      <p>"{stamp.person} {stamp.text} on {locale.date_time(stamp.at)}."</p>
-    </div>
+  if @is_copying {
+    <NewBid work_from={copy bid} on.close={@is_copying = false}/>
   }
 }

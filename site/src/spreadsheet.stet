@@ -1,0 +1,24 @@
+// Writes a bid's total and its lines as a file for a spreadsheet.
+import browser
+import csv
+import ../../src/review { Review }
+import ./ledger { lines_of }
+
+// The gaps are listed too, so that the total of an unfinished bid can't pass for a finished one.
+pub fn file_of(bid: Review) -> File {
+  var out = csv.Writer.for_people(',', [:words, :words, :words, :general])
+  out.write_row(["Priced by", "Covers", "Notes", "Amount"])
+  for line in lines_of(bid) {
+    out.write_row([line.name, line.covers, line.notes, "{line.amount}"])
+  }
+
+  for item in bid.items.filter(it => it.coverage is :gap) {
+    out.write_row(["Not covered", item.work.name, "", ""])
+  }
+
+  signature = if bid.signing is :signed(stamp) { "Signed by {stamp.person}" } else { "Not signed" }
+  out.write_row(["Bid total", bid.details.project, signature, "{bid.summary.total}"])
+
+  // Excel needs this mark to read the text as UTF-8.
+  File(["\u{feff}{out.take_text()}"], "{bid.details.project}.csv")
+}
