@@ -3,6 +3,7 @@ import calls { Edit, Seen }
 import unicode
 import server/backend { Tx, User }
 import ../share/money { dollars }
+import ../share/wording { listing }
 import ./changes
 import ./estimate { Estimate }
 import ./review { ShownItem }
@@ -36,7 +37,7 @@ export mutation add(
       place(edit sheet, Item { id, work: checked_work(sheet, id, trade, name) })
     }
 
-    "added to {tidy(trade)}: {names.join(", ")}"
+    "added to {tidy(trade)}: {listing(names)}"
   })
 }
 

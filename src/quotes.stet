@@ -2,6 +2,7 @@
 import calls { Edit, Seen }
 import server/backend { Tx, User }
 import ../share/money { dollars }
+import ../share/wording { listing }
 import ./changes
 import ./sheet { Offer, Quote, Sheet, is_same_name, tidy }
 import ./state { State }
@@ -120,5 +121,5 @@ fn describe_update(sheet: Sheet, was: Offer, now: Offer) -> Text {
   }
 
   if now.notes != was.notes { parts.push("its notes changed") }
-  parts.join(", ")
+  listing(parts)
 }

@@ -4,6 +4,7 @@ import icons { Icon }
 import locale
 import widgets/dialog
 import ../../share/money { dollars, percent }
+import ../../share/wording { listing }
 import ../../src/estimate { Coverage }
 import ../../src/review { Review, ShownItem, Stamp }
 import ../../src/signing
@@ -109,12 +110,12 @@ view Checklist(bid: Review) {
     } else if gaps.is_empty() {
       <Check is_met={true}>"Every item is covered"</Check>
     } else {
-      <Check is_met={false}>"Not covered: {gaps.join(", ")}"</Check>
+      <Check is_met={false}>"Not covered: {listing(gaps)}"</Check>
     }
     if overlaps.is_empty() {
       <Check is_met={true}>"No overlap is open"</Check>
     } else {
-      <Check is_met={false}>"Not acknowledged: {overlaps.join(", ")}"</Check>
+      <Check is_met={false}>"Not acknowledged: {listing(overlaps)}"</Check>
     }
   </ul>
 }

@@ -1,0 +1,12 @@
+// Words that both the server and the page use.
+
+const most_listed = 8
+
+// Lists names in a sentence, and cuts a very long list short.
+pub fn listing(names: [Text]) -> Text {
+  if names.size <= most_listed { return names.join(", ") }
+  "{names[..most_listed].join(", ")} and {names.size - most_listed} more"
+}
+
+expect listing(List.filled_by(8, i => "{i}")) == "0, 1, 2, 3, 4, 5, 6, 7"
+expect listing(List.filled_by(10, i => "{i}")) == "0, 1, 2, 3, 4, 5, 6, 7 and 2 more"
