@@ -1,9 +1,19 @@
+import calls { Edit, Seen }
 import server/access_test { Customer }
-import server/scenarios { anonymous }
+import server/scenarios { TestClient, anonymous }
 import server/two_worlds
 import ./account { joined, signed_in }
 import ./main { play }
 import ./people { invited }
+import ./bids { library }
+import ./sheet { Offer }
+import ./workbench { Workbench, bid_with_work }
+import ./allowances
+import ./items
+import ./overlaps
+import ./quotes
+import ./sample
+import ./signing
 
 // Everyone works for the same builder, so they share their data. This finds each export by itself,
 // and fails if a role can use one that isn't listed for it below.
@@ -27,7 +37,31 @@ test "only an admin can tell what a member's email address is" with scenarios {
   })
 }
 
+test "a viewer can't learn a price in a bid that isn't signed" with scenarios {
+  set_time_limit(5m)
+  two_worlds.run(play, worlds => {
+    ann = bid_with_work()
+    (vic, slab) = (ann.colleague("vic", :viewer), ann.item("Slab"))
+    quoting = (
+      Offer { company: "Acme", price: 100, item_ids: [slab.id] },
+      Offer { company: "Brook", price: 200, item_ids: [slab.id] },
+    )
+    _ = worlds.secretly_either(
+      owner: ann.client,
+      outsiders: [vic.client, anonymous()],
+      () => ann.client.post_call(Server.quotes.add(ann.id, quoting.0)),
+      () => ann.client.post_call(Server.quotes.add(ann.id, quoting.1)),
+    )
+    expect vic.client.send(Server.sample.load()) fails e and e.kind is :forbidden
+  })
+}
+
 // Each role is refused everything but what's listed, so that a route that's added later is too.
+const for_visitors = """
+  /_calls/* except /_calls/account/join /_calls/account/sign_in /_calls/reset/* /_calls/session
+  /_calls/sign_out
+  """
+
 const for_everyone = """
   /_calls/* except /_calls/account/* /_calls/reset/* /_calls/session /_calls/sign_out
   /_calls/bids/list /_calls/history/latest /_calls/review/of_bid
@@ -44,16 +78,45 @@ fn set_up_users(name: Str) -> Customer {
   (viewer, _) = invited("viewer-{name}", :viewer)
   (leaver, leaver_id) = invited("left-{name}", :estimator)
   admin.send(Server.people.set_disabled(leaver_id, true))
+  work_on_a_bid(estimator, executive)
   Customer {
     people: [copy estimator, copy executive, copy viewer],
     staff: [admin],
-    staff_only: ["/_calls/people/*"],
+    staff_only: ["/_calls/people/*", "/_calls/sample/*"],
     refused: [
-      (signed_out, "/_calls/account/me /_calls/bids/*"),
-      (leaver, "/_calls/account/me /_calls/bids/*"),
+      (signed_out, for_visitors),
+      (leaver, for_visitors),
       (viewer, for_everyone),
       (executive, for_executives),
       (estimator, "/_calls/signing/*"),
     ],
   }
+}
+
+// Sends each mutation a request that works, for the test to have the other roles try.
+fn work_on_a_bid(estimator: TestClient, executive: TestClient) {
+  id = estimator.send(Server.bids.start(none, library()))
+  ann = Workbench { client: estimator, id }
+  ann.add_items("Concrete", "Footings\nSlab\nCurbs")
+  curbs = ann.item("Curbs")
+  _ = estimator.send(Server.items.update(id, curbs.id, Edit.of(curbs.work, curbs.work)))
+  estimator.send(Server.items.remove(id, Seen.of(curbs)))
+
+  ann.allow("Slab", 50)
+  guess = ann.item("Slab").allowance else panic("it was just added")
+  _ = estimator.send(Server.allowances.update(id, ann.item("Slab").id, Edit.of(guess, guess)))
+  ann.add_quote("Acme", 100, ["Footings", "Slab"])
+  ann.reprice("Acme", 90)
+  ann.choose("Acme")
+  ann.acknowledge("Slab")
+  estimator.send(Server.overlaps.reopen(id, Seen.of(ann.item("Slab"))))
+  estimator.send(Server.allowances.remove(id, Seen.of(ann.item("Slab"))))
+
+  ann.add_quote("Brook", 80, ["Footings", "Slab"])
+  estimator.send(Server.quotes.swap_in(id, Seen.of(ann.review().swaps[0])))
+  estimator.send(Server.quotes.remove(id, Seen.of(ann.quote("Acme"))))
+
+  proposal = Seen.of(ann.review().proposal)
+  executive.send(Server.signing.sign(id, proposal))
+  executive.send(Server.signing.withdraw(id, proposal))
 }
