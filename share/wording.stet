@@ -10,3 +10,9 @@ pub fn listing(names: [Text]) -> Text {
 
 expect listing(List.filled_by(8, i => "{i}")) == "0, 1, 2, 3, 4, 5, 6, 7"
 expect listing(List.filled_by(10, i => "{i}")) == "0, 1, 2, 3, 4, 5, 6, 7 and 2 more"
+
+pub fn possessive(name: Str) -> Text {
+  if name.ends_with("s") { "{name}’" } else { "{name}’s" }
+}
+
+expect possessive("Acme") == "Acme’s" and possessive("Ortega & Sons") == "Ortega & Sons’"

@@ -40,15 +40,30 @@ textarea.tall { min-height: 8rem }
 /* A line across the page, with an icon, a sentence and perhaps a button. */
 .notice { display: flex; align-items: center; gap: 0.75rem }
 .notice > svg { flex: none }
-.notice > p { flex: 1 }
+.notice > p { flex: 1; max-width: none }
+
+/* What has the focus mustn't be hidden behind a bid's figures, which stay at the top. */
+:root:has(.figures) { scroll-padding-top: 11rem }
 
 @media print {
-  .screen-only { display: none }
+  .screen-only { display: none !important }
 }
 
-/* Signing in */
-.outside { padding-top: 12vh }
+/* Signing in, on drafting paper */
+.welcome {
+  --line: color-mix(in oklab, var(--primary) 9%, transparent);
+  display: grid;
+  place-items: center;
+  min-height: 100dvh;
+  padding: 1rem;
+  background:
+    linear-gradient(var(--line) 1px, transparent 0) 0 0 / 1.5rem 1.5rem,
+    linear-gradient(90deg, var(--line) 1px, transparent 0) 0 0 / 1.5rem 1.5rem;
+}
+
 .sign-in { width: 100%; max-width: 24rem; margin-inline: auto }
+.sign-in h1 { display: flex; align-items: center; gap: 0.6rem }
+.sign-in h1 > svg { box-sizing: content-box; padding: 0.4rem; border-radius: var(--radius); color: white; background: var(--blueprint) }
 .signed-out { visibility: hidden }
 .sign-in-again { width: 26rem; border: 0; background: none; box-shadow: none }
 .sign-in-again[open] { display: grid; gap: 1rem }

@@ -2,7 +2,7 @@
 import calls { Edit, Seen }
 import server/backend { Tx, User }
 import ../share/money { dollars }
-import ../share/wording { listing }
+import ../share/wording { listing, possessive }
 import ./changes
 import ./sheet { Offer, Quote, Sheet, is_same_name, tidy }
 import ./state { State }
@@ -38,7 +38,7 @@ export mutation update(
     offer = checked_offer(sheet, id, change.over(was))
     sheet.quote(id).offer = offer
     saved = offer
-    "edited {was.company}’s quote: {describe_update(sheet, was, offer)}"
+    "edited {possessive(was.company)} quote: {describe_update(sheet, was, offer)}"
   })
 
   saved else panic("the edit has run")
@@ -103,7 +103,9 @@ fn is_same_offer(a: Offer, b: Offer) -> Bool {
   a.price == b.price and a.item_ids == b.item_ids and is_same_name(a.company, b.company)
 }
 
-pub fn describe(offer: Offer) -> Text { "{offer.company}’s quote of {dollars(offer.price)}" }
+pub fn describe(offer: Offer) -> Text {
+  "{possessive(offer.company)} quote of {dollars(offer.price)}"
+}
 
 fn describe_update(sheet: Sheet, was: Offer, now: Offer) -> Text {
   var parts = List<Text>()

@@ -1,7 +1,7 @@
 // The page. Each screen is a view with an address, in one of the files that are imported here.
 import calls { CallError }
 import site
-import ./layout { Outside }
+import ./layout { Layout }
 import ./account_screen
 import ./bid_screen
 import ./bids_screen
@@ -14,12 +14,14 @@ const config = site.Config {}
 
 // This takes a screen's place if there's no such address, or if a query that the screen awaits is
 // refused.
-view ErrorPage(error: CallError) at else in Outside {
+view ErrorPage(error: CallError) at else in Layout {
   // If a session has just ended, the layout is already offering a sign-in.
   if error.kind is :signed_out and not Server.session_ended {
-    <SignInForm/>
+    <main class="welcome"><SignInForm/></main>
   } else {
-    <h1>{error.message}</h1>
-    <a href="/">"Go to the bids"</a>
+    <div class="empty">
+      <h1>{error.message}</h1>
+      <a href="/">"Go to the bids"</a>
+    </div>
   }
 }

@@ -39,6 +39,6 @@
 
 @media print {
   .figures { grid-template-columns: repeat(4, 1fr) }
-  .figures > .total { --tone: black; background: none }
+  .figures > .total { --tone: black; background: var(--card) }
   .figures > .total :is(dt, dd + dd) { color: var(--muted-foreground) }
 }

@@ -3,6 +3,7 @@ import calls
 import editing { Draft }
 import widgets/dialog
 import ../../share/money { dollars }
+import ../../share/wording { possessive }
 import ../../src/allowances
 import ../../src/overlaps
 import ../../src/review { Review, ShownItem }
@@ -28,7 +29,7 @@ pub view NewAllowance(bid: Review, item: ShownItem, on.close) {
       <p class="muted">
         "This is your own guess at a price, and counts as guesswork."
         if @offers.first() is some(quote) {
-          " {quote.offer.company}’s quote includes this item, but isn't chosen."
+          " {possessive(quote.offer.company)} quote includes this item, but isn't chosen."
         }
       </p>
       <AllowanceFields allowance={edit @draft}/>

@@ -9,7 +9,7 @@ import ../../src/account
 import ./sign_in { SignInAgain }
 
 // Goes around every screen.
-view Layout(children: view()) {
+pub view Layout(children: view()) {
   <title>"Bid Review"</title>
   if Server.session_ended { <SignInAgain/> }
 
@@ -23,7 +23,9 @@ view Layout(children: view()) {
 }
 
 // Goes around the screens that a visitor can see.
-pub view Outside(children: view()) in Layout { <main class="flow narrow outside">children()</main> }
+pub view Outside(children: view()) in Layout {
+  <main class="welcome"><div class="stack sign-in">children()</div></main>
+}
 
 // Goes around the screens that need an account.
 pub view Shell(children: view()) in Layout {

@@ -29,7 +29,7 @@ view PeopleScreen() at "/people" in Shell {
       <data_table.Table table={@table} label="People">
         view cell(person, field) { <PersonCell person={person} field={field}/> }
       </data_table.Table>
-      <data_table.Footer table={@table}/>
+      if @table.page_count > 1 { <data_table.Footer table={@table}/> }
     </div>
     <InviteForm/>
   </div>

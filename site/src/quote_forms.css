@@ -21,3 +21,7 @@ h3 small { font-weight: 400 }
 
 .choose { min-width: 6rem }
 .choose[aria-pressed=true] { border-color: transparent; color: var(--primary-foreground); background: var(--primary) }
+
+@media (max-width: 44rem) {
+  .scope { max-height: max(9rem, 100dvh - 31rem) }
+}

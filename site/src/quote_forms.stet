@@ -3,6 +3,7 @@ import calls
 import editing { Draft }
 import icons { Icon }
 import widgets/dialog
+import ../../share/wording { possessive }
 import ../../src/quotes
 import ../../src/review { Review, ShownItem }
 import ../../src/sheet { Offer, Quote }
@@ -52,7 +53,7 @@ pub view QuoteEditor(bid: Review, quote: Quote, on.close) {
           type="button"
           class="ghost danger"
           on.click={
-            question = "Remove {quote.offer.company}’s quote?"
+            question = "Remove {possessive(quote.offer.company)} quote?"
             if await dialog.confirm(question, accept: "Remove", is_destructive: true) {
               await Server.quotes.remove(bid.id, @decision.seen)
             }

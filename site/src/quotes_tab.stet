@@ -3,6 +3,7 @@ import fields
 import icons { Icon }
 import extra/data_table { column }
 import ../../share/money { Money, dollars }
+import ../../share/wording { possessive }
 import ../../src/review { Review }
 import ../../src/sheet { Quote }
 import ./quote_forms { ChooseButton, NewQuote, QuoteEditor }
@@ -87,7 +88,11 @@ view QuoteCell(bid: Review, row: QuoteRow, field: Str, on.edit) {
     "price" => "{dollars(row.price)}"
     "is_chosen" => <ChooseButton bid={bid} quote={quote}/>
     else => if bid.allowed.has(:estimate) {
-      <button class="ghost icon small" aria-label="Edit {row.company}’s quote" on.click={on.edit()}>
+      <button
+        class="ghost icon small"
+        aria-label="Edit {possessive(row.company)} quote"
+        on.click={on.edit()}
+      >
         <Icon name={icons.pencil}/>
       </button>
     }

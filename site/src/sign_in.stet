@@ -10,7 +10,7 @@ pub view SignInForm() {
 
   <div class="card stack sign-in">
     <hgroup>
-      <h1 class="brand"><Icon name={icons.hard_hat}/>"Bid Review"</h1>
+      <h1><Icon name={icons.hard_hat}/>"Bid Review"</h1>
       <p>"Nothing left out, and nothing priced twice."</p>
     </hgroup>
     if @is_joining {

@@ -4,13 +4,16 @@ import icons { Icon }
 import locale
 import widgets/dialog
 import ../../share/money { dollars, plus_or_minus }
+import ../../share/wording { possessive }
 import ../../src/quotes
 import ../../src/review { Review }
 import ../../src/swap { Swap }
 
-// The swaps that would lower the total, best first, so that a late low quote isn't missed.
+// The three swaps that would lower the total most, so that a late low quote isn't missed.
 pub view Savings(bid: Review) {
-  for swap in bid.swaps.filter(it => it.difference < 0).sorted_by(it => it.difference) {
+  live savings = bid.swaps.filter(it => it.difference < 0).sorted_by(it => it.difference)
+
+  for swap in @savings[..min(3, @savings.size)] {
     <div class="alert notice saving covered screen-only">
       <Icon name={icons.trending_down}/>
       <p>
@@ -78,6 +81,9 @@ fn consequences(bid: Review, swap: Swap) -> Text {
   }
 
   if not swap.offer.notes.is_blank() { text.add(" Its notes say: “{swap.offer.notes.trim()}”") }
-  if bid.signing is :signed(stamp) { text.add(" This cancels {stamp.person}’s signature.") }
+  if bid.signing is :signed(stamp) {
+    text.add(" This cancels {possessive(stamp.person)} signature.")
+  }
+
   text
 }

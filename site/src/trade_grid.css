@@ -3,7 +3,6 @@
   margin: 0;
   padding: 0 0.9rem;
   overflow: hidden;
-  scroll-margin-top: 11rem;
   break-inside: avoid;
 }
 
@@ -11,7 +10,7 @@
 .coverage-grid :global(table) { table-layout: fixed; width: 100% }
 .coverage-grid :global(tbody tr:last-child > *) { border-bottom: 0 }
 
-.trade-heading, .quote { padding-block: 0.65rem; vertical-align: top; white-space: normal }
+.trade-heading, .quote { padding-block: 0.65rem; vertical-align: top; white-space: normal; box-shadow: inset 0 -1px var(--border) }
 th.trade-heading { width: 29rem }
 .trade-name { display: block; font-size: 1.1rem; font-weight: 650; color: var(--foreground); overflow-wrap: anywhere }
 
@@ -20,7 +19,7 @@ th.quote { width: 9.25rem; height: 1px; padding-inline: 0.4rem; text-align: cent
 th.quote > div { display: flex; flex-direction: column; align-items: center; height: 100% }
 th.quote strong { font-size: 1rem; font-variant-numeric: tabular-nums }
 th.quote small { max-width: 100%; font-weight: 400; color: var(--muted-foreground) }
-th.chosen { box-shadow: inset 0 3px var(--primary) }
+th.chosen { box-shadow: inset 0 3px var(--primary), inset 0 -1px var(--border) }
 th.chosen strong, .company { color: var(--foreground) }
 .company { height: auto; font-weight: 600; white-space: normal; overflow-wrap: anywhere; text-decoration: none }
 button.company:hover { text-decoration: underline }
@@ -43,6 +42,11 @@ th.chosen, .coverage-grid :global(td:has(.chosen)) { background-image: linear-gr
 @media (max-width: 60rem) {
   th.trade-heading { width: 9rem }
   th.quote { width: 7.5rem }
-  .item { grid-template-columns: 1fr }
+  .item { grid-template-columns: 1fr; padding-block: 0.25rem }
   .remedies { justify-self: start; justify-items: start }
+}
+
+@media print {
+  .coverage-grid :global(table) { table-layout: auto }
+  .remedies > .small { display: none }
 }

@@ -2,6 +2,7 @@
 // includes any of them.
 import extra/data_table { Column, Query, column }
 import ../../share/money { dollars }
+import ../../share/wording { possessive }
 import ../../src/review { Review, ShownItem }
 import ../../src/sheet { Quote }
 import ./coverage { CoverageBadge, Mark, mark_for, needs_attention, tone }
@@ -88,7 +89,7 @@ view QuoteHeading(bid: Review, trade: Trade, quote: Quote, on.open: Form) {
       if bid.allowed.has(:estimate) {
         <button
           class="link company"
-          aria-label="Edit {@offer.company}’s quote"
+          aria-label="Edit {possessive(@offer.company)} quote"
           on.click={on.open(:quote(quote.id))}
         >
           {@offer.company}
