@@ -34,6 +34,15 @@ fn Terms.new(details: Details, sheet: Sheet) -> Terms {
   Terms { project: details.project, client: details.client, estimate: Estimate(sheet) }
 }
 
+// The rules about signatures compare terms, so this shows that those leave nothing out.
+pub proof fn terms_have_all_that_counts(a: Bid, b: Bid) {
+  claim (a.terms() == b.terms())
+    == (a.details.project == b.details.project
+      and a.details.client == b.details.client
+      and a.sheet.items == b.sheet.items
+      and a.sheet.quotes.filter(it => it.is_chosen) == b.sheet.quotes.filter(it => it.is_chosen))
+}
+
 // Every edit of a bid goes through here, so that none can forget to cancel the signature.
 pub fn Bid.revised(self, details: Details, sheet: Sheet) -> Bid {
   claim result.details == details and result.sheet == sheet and result.is_archived == @is_archived
@@ -60,9 +69,9 @@ pub type Unsignable = outdated | already_signed | not_ready
 pub fn Bid.signed(self, revision: Int, signature: Signature) -> Bid {
   claim succeeds
     == (revision == @revision
-      and signature.total == @estimate().total()
+      and signature.total == Estimate(@sheet).total()
       and @signature is none
-      and @estimate().is_ready())
+      and Estimate(@sheet).is_ready())
   claim if succeeds { result == Bid { ..self, signature } }
 
   if revision != @revision or signature.total != @estimate().total() { fail Unsignable.outdated }

@@ -53,7 +53,7 @@ pub fn Estimate.is_ready(self) -> Bool {
 }
 
 // ## What's proved
-// These are stated of the whole sheet, and share no helper with the code above.
+// These are stated of the whole sheet, and do their own counting and adding.
 
 spec fn times_priced(sheet: Sheet, item: Item) -> Int {
   sheet.quotes.count(quote => quote.is_chosen and quote.offer.item_ids.has(item.id))

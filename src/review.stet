@@ -27,8 +27,8 @@ pub data Summary {
 }
 
 pub fn Summary.new(saved: Bid) -> Summary {
-  claim result.total == saved.estimate().total()
-  claim result.guesswork == saved.estimate().guesswork()
+  claim result.total == Estimate(saved.sheet).total()
+  claim result.guesswork == Estimate(saved.sheet).guesswork()
   claim if saved.signature is some(signature) { result.total == signature.total }
 
   estimate = saved.estimate()

@@ -13,6 +13,7 @@ pub table Role.rank(self) -> Int {
 
 pub fn with_rank(rank: Int) -> Role {
   claim (result is :viewer) == (rank < 1)
+  claim (result is :estimator) == (rank == 1)
   claim (result is :executive) == (2 <= rank < 5)
 
   match rank {
@@ -35,4 +36,5 @@ pub table Role.may(self, action: Action) -> Bool {
 
 // Only an executive signs, and nobody who can sign a price can also set it.
 claim every role: Role { role.may(:sign) == (role is :executive) }
+claim every role: Role { role.may(:estimate) == (role is :estimator | :admin) }
 claim every role: Role { not (role.may(:sign) and role.may(:estimate)) }
