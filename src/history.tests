@@ -5,7 +5,7 @@ import ./bid { Details }
 import ./bids { library }
 import ./main { play }
 import ./people { invited }
-import ./workbench { empty_bid }
+import ./workbench { empty_bid, finished_bid }
 
 with scenarios
 
@@ -55,5 +55,20 @@ test "an executive leaves a note, and an estimator's open page shows it" with te
     expect desk.count(css(".history li")) == 50 and not desk.is_visible("ann started the bid")
     desk.click("Show earlier changes")
     expect desk.texts(css(".history p")).last() == "ann started the bid"
+  })
+}
+
+test "the history shows how far each change moved the total" with test_tabs {
+  play(() => {
+    ann = finished_bid()
+    expect ann.open("history").texts(css(".movement")) == [
+      "+$8,000 to $218,000.50",
+      "+$70,000 to $210,000.50",
+      "+$40,000.50 to $140,000.50",
+      "+$100,000 to $100,000",
+    ]
+
+    // The oldest entry of a page is measured from the one before it too.
+    expect ann.client.send(Server.history.latest(ann.id, 2)).newest_first[1].difference == 8_000
   })
 }

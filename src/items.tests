@@ -1,7 +1,7 @@
-import test_tabs { role }
+import test_tabs { css, role }
 import server/scenarios
 import ./main { play }
-import ./workbench { Workbench, bid_with_work, empty_bid }
+import ./workbench { Workbench, bid_with_quotes, bid_with_work, empty_bid }
 
 with scenarios
 
@@ -97,5 +97,17 @@ test "an executive is offered no way to change the work, and the server agrees" 
     expect not tab.is_visible("Remove Slab") and not tab.is_visible("Add to the list")
     expect eve.add_items("Concrete", "Curbs") fails e
       and e.message == "Only an estimator can change a bid."
+  })
+}
+
+test "the list counts every quote for an item, chosen or not" with test_tabs {
+  play(() => {
+    expect bid_with_quotes().open("work").texts(css("tbody tr")) == [
+      "Footings Concrete 1",
+      "Slab Concrete 2",
+      "Sidewalks Concrete 1",
+      "Membrane Roofing 1",
+      "Flashing Roofing 0",
+    ]
   })
 }

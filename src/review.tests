@@ -79,3 +79,18 @@ test "an empty grid leads to the list of work" with test_tabs {
     expect tab.is_visible("Add to the list")
   })
 }
+
+test "gaps stand out in the grid and in the form for a quote, and the filter keeps them"
+    with test_tabs {
+  play(() => {
+    ann = bid_with_quotes()
+    ann.acknowledge("Slab")
+    tab = ann.open("grid")
+    expect tab.texts(css(".item-name.open")) == ["Membrane", "Flashing"]
+    tab.click("Only trades with gaps or overlaps")
+    expect tab.texts(css(".trade-name")) == ["Roofing"]
+    tab.click("Enter a quote for Roofing")
+    expect tab.texts(css("dialog .choice"))
+      == ["Membrane Gap", "Flashing Gap", "Footings", "Slab", "Sidewalks"]
+  })
+}

@@ -4,7 +4,7 @@ import server/scenarios
 import ./estimate { item, quote }
 import ./main { play }
 import ./quotes
-import ./workbench { figures, finished_bid }
+import ./workbench { bid_with_quotes, figures, finished_bid }
 
 // Company 10 has items 1 and 2, Company 11 has 3 and 4, item 5 has an allowance, and 6 is a gap.
 fn swap_with(price: money.Price, item_ids: List<Int>) -> Swap? {
@@ -61,5 +61,21 @@ test "a swap is refused if it no longer does what was shown, and otherwise cance
     ann.client.send(Server.quotes.swap_in(ann.id, Seen.of(ann.review().swaps[0])))
     expect ann.review().signing is :canceled(_)
     expect ann.client.send(outdated) fails e and e.message.contains("no longer replaces anything")
+  })
+}
+
+test "the best saving comes first, and a swap owns up to all that it would do"
+    with scenarios, test_tabs {
+  play(() => {
+    ann = bid_with_quotes()
+    ann.add_quote("Dale", 39_000, ["Slab", "Sidewalks"])
+    ann.add_quote("Elm", 30_000, ["Slab", "Sidewalks", "Membrane", "Flashing"])
+    tab = ann.open("grid")
+    expect tab.texts(css(".saving strong"))
+      == ["Elm would save $10,000.50", "Dale would save $1,000.50"]
+    tab.click("Take the saving from Elm")
+    expect tab.is_visible(
+      "The total goes from $140,000.50 to $130,000. It also fills 2 gaps. It overlaps other quotes on 1 item."
+    )
   })
 }
