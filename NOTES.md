@@ -42,3 +42,17 @@ One server is one builder. Nobody can join without an admin's invitation, and a 
 - Every change to a bid is in its history, under the name of whoever made it.
 - Nobody can rewrite the history, or delete a bid.
 - An archived bid can't be changed or signed until it's restored.
+
+## Other rules that a user would notice
+- Amounts are in dollars, to the cent. A quote or an allowance is from $0.01 to $10 billion, so no gap is filled for nothing.
+- A bid has up to 500 items and 200 quotes.
+- A trade can't list the same item twice, in any capitals.
+- A quote includes at least one item, so its last item can't be removed from the work. The same company, price and items can't be entered twice.
+- Removing an item removes its allowance, and takes nothing off the quotes that included it.
+- An allowance can only be added to a gap, and an item has at most one.
+- An acknowledgment needs no reason. If an overlap goes back to exactly the prices that were last acknowledged, it's acknowledged again.
+- A swap chooses a quote, sets aside the chosen quotes that it fully covers, and removes the allowances for its items. The grid points out the three that would save most.
+- A new due date, a note, archiving, and anything done to a quote that isn't chosen all leave the signature.
+- Any executive can withdraw a signature. It stays if its signer leaves or changes role.
+- A viewer loses sight of a bid when its signature is canceled. While it's signed they see all of it, including the unchosen quotes and the notes.
+- The sample can only be loaded while there are no bids.

@@ -1,4 +1,4 @@
-// A bid as its screen shows it. The page draws these figures, and doesn't work them out again.
+// A bid as its screen shows it, with its figures worked out.
 import calls { Seen }
 import fields
 import server/backend { User }
