@@ -13,63 +13,60 @@ import ./workbench { bid_with_quotes, figures, finished_bid }
 
 with scenarios
 
+// Has several people act together, in many different orders, and returns their replies.
+fn at_once(count: Size, act: concurrent fn(Int) -> scenarios.Reply) -> List<scenarios.Reply> {
+  simulate(only: [], () => tasks.map_index(count, i => act(i)))
+}
+
 test "if a signature races a change, the bid never ends up signed" {
   play(() => {
-    simulate(only: [], () => {
-      ann = finished_bid()
-      eve = ann.colleague("eve", :executive)
-      crest = ann.quote("Crest")
-      signing_it = Server.signing.sign(ann.id, Seen.of(eve.review().proposal))
-      repricing = Server.quotes.update(ann.id, crest.id, calls.Edit.of(crest.offer, sheet.Offer {
-        ..crest.offer,
-        price: 1,
-      }))
+    ann = finished_bid()
+    eve = ann.colleague("eve", :executive)
+    crest = ann.quote("Crest")
+    signing_it = Server.signing.sign(ann.id, Seen.of(eve.review().proposal))
+    repricing = Server.quotes.update(ann.id, crest.id, calls.Edit.of(crest.offer, sheet.Offer {
+      ..crest.offer,
+      price: 1,
+    }))
 
-      replies = tasks.map_index(2, i => if i == 0 {
-        eve.client.post_call(signing_it)
-      } else {
-        ann.client.post_call(repricing)
-      })
-
-      now = ann.review()
-      expect now.summary.total == 148_001.50 and now.summary.status is :ready
-      expect (now.signing is :canceled(_)) == (replies[0].status() < 300)
+    replies = at_once(2, i => if i == 0 {
+      eve.client.post_call(signing_it)
+    } else {
+      ann.client.post_call(repricing)
     })
+
+    now = ann.review()
+    expect now.summary.total == 148_001.50 and now.summary.status is :ready
+    expect (now.signing is :canceled(_)) == (replies[0].status() < 300)
   })
 }
 
 test "of three executives who sign at once, one does" {
   play(() => {
-    simulate(only: [], () => {
-      ann = finished_bid()
-      executives = ["eve", "gil", "hal"].map(name => ann.colleague(name, :executive))
-      signing_it = Server.signing.sign(ann.id, Seen.of(ann.review().proposal))
-      replies = tasks.map_index(3, i => executives[i].client.post_call(signing_it))
-      expect replies.count(reply => reply.status() < 300) == 1
-      expect story(ann.client, ann.id).count(line => line.contains("signed for")) == 1
-    })
+    ann = finished_bid()
+    executives = ["eve", "gil", "hal"].map(name => ann.colleague(name, :executive))
+    signing_it = Server.signing.sign(ann.id, Seen.of(ann.review().proposal))
+    replies = at_once(3, i => executives[i].client.post_call(signing_it))
+    expect replies.count(reply => reply.status() < 300) == 1
+    expect story(ann.client, ann.id).count(line => line.contains("signed for")) == 1
   })
 }
 
 test "estimators who work at once lose nothing, and fill a gap only once" {
   play(() => {
-    simulate(only: [], () => {
-      ann = bid_with_quotes()
-      team = ["bo", "cy", "di"].map(name => ann.colleague(name, :estimator))
-      guessing = Server.allowances.add(ann.id, ann.item("Flashing").id, Allowance {
-        amount: 8_000,
-        basis: "",
-      })
+    ann = bid_with_quotes()
+    team = ["bo", "cy", "di"].map(name => ann.colleague(name, :estimator))
+    guessing =
+      Server.allowances.add(ann.id, ann.item("Flashing").id, Allowance { amount: 8_000, basis: "" })
 
-      replies = tasks.map_index(3, i => {
-        team[i].add_quote("Late {i}", 1_000, ["Membrane"])
-        team[i].choose("Late {i}")
-        team[i].client.post_call(guessing)
-      })
-
-      expect replies.count(reply => reply.status() < 300) == 1
-      expect ann.review().summary.total == 151_000.50
+    replies = at_once(3, i => {
+      team[i].add_quote("Late {i}", 1_000, ["Membrane"])
+      team[i].choose("Late {i}")
+      team[i].client.post_call(guessing)
     })
+
+    expect replies.count(reply => reply.status() < 300) == 1
+    expect ann.review().summary.total == 151_000.50
   })
 }
 
