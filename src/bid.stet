@@ -81,4 +81,8 @@ pub fn Bid.signed(self, revision: Int, signature: Signature) -> Bid {
 }
 
 // The revision goes up, so that a request to sign which arrives late can't undo this.
-pub fn Bid.unsigned(self) -> Bid { Bid { ..self, signature: none, revision: @revision + 1 } }
+pub fn Bid.unsigned(self) -> Bid {
+  claim result.signature is none and result.revision > @revision
+
+  Bid { ..self, signature: none, revision: @revision + 1 }
+}

@@ -25,6 +25,15 @@ pub fn changes_cancel_signature(was: Bid?, now: Bid) -> Bool {
   now.signature is none and now.revision > earlier.revision
 }
 
+// A signature is never replaced, and the revision goes up when it's lost. So each revision is
+// signed at most once, and a late request can neither bring a signature back nor withdraw a newer
+// one.
+pub fn revision_is_signed_once(was: Bid?, now: Bid) -> Bool {
+  earlier = was else return true
+  if earlier.signature is none or now.signature == earlier.signature { return true }
+  now.signature is none and now.revision > earlier.revision
+}
+
 pub fn archive_is_frozen(was: Bid?, now: Bid) -> Bool {
   earlier = was else return true
   not earlier.is_archived or now == Bid { ..earlier, is_archived: now.is_archived }

@@ -6,9 +6,27 @@ import ./access
 import ./bid { Bid, Signature, Unsignable }
 import ./changes
 import ./review { Proposal }
+import ./roles
 import ./state { State }
 
 export mutation sign(user: User, edit db: State, edit tx: Tx, bid_id: Text, seen: Seen<Proposal>) {
+  // An executive can sign just when the bid is finished, and is still the one that they saw.
+  claim succeeds
+    == (roles.with_rank(user.role) is :executive
+      and (old db).bid(bid_id) is some(was)
+      and was.revision == seen.value.revision
+      and was.estimate().total() == seen.value.total
+      and was.estimate().is_ready()
+      and was.signature is none
+      and not was.is_archived)
+
+  // What's saved is that same bid, with their signature for the total that they saw.
+  claim if succeeds {
+    (old db).bid(bid_id) is some(was)
+      and db.bid(bid_id)
+        == Bid { ..was, signature: Signature { by: user.id, at: tx.now, total: seen.value.total } }
+  }
+
   saved = access.bid_to(:sign, db, user, bid_id)
   Proposal { revision, total } = seen.value
   signed = saved.signed(revision, Signature { by: user.id, at: tx.now, total }) catch reason {
@@ -40,6 +58,17 @@ export mutation withdraw(
   bid_id: Text,
   seen: Seen<Proposal>,
 ) {
+  // An executive can withdraw just the signature that they saw.
+  claim succeeds
+    == (roles.with_rank(user.role) is :executive
+      and (old db).bid(bid_id) is some(was)
+      and was.revision == seen.value.revision
+      and was.signature?.total == seen.value.total
+      and not was.is_archived)
+  claim if succeeds {
+    db.bid(bid_id) is some(now) and now.signature is none and now.revision > seen.value.revision
+  }
+
   saved = access.bid_to(:sign, db, user, bid_id)
   if saved.signature is none { fail calls.invalid("This bid isn't signed any more.") }
   seen.check_unchanged(Proposal(saved))

@@ -71,6 +71,10 @@ pub State is saved_state.Stored {
     kept_is_canceled = tx.keeps_rule("a change to the terms cancels the signature", is_canceled)
     proved require kept_is_canceled
 
+    is_signed_once = every_bid(before, after, bid_rules.revision_is_signed_once)
+    kept_is_signed_once = tx.keeps_rule("a revision is signed at most once", is_signed_once)
+    proved require kept_is_signed_once
+
     is_frozen = every_bid(before, after, bid_rules.archive_is_frozen)
     kept_is_frozen = tx.keeps_rule("an archived bid doesn't change", is_frozen)
     proved require kept_is_frozen
@@ -98,6 +102,9 @@ fn every_bid(before: State, after: State, rule: fn(Bid?, Bid) -> Bool) -> Bool {
     opened(now) is some(changed) and rule(opened(was), changed)
   })
 }
+
+// The bid that's saved under this id. Only a claim can call this.
+pub spec fn State.bid(self, id: Str) -> Bid? { opened(@bids.row(id)) }
 
 fn opened<T: Copy + Owned>(stored: Private<T>?) -> T? {
   row = try stored

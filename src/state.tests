@@ -72,6 +72,14 @@ test "a change to the terms cancels the signature, and makes a new revision" {
   expect broken_by_saving(:estimator, ready_bid(), Bid { ..ready_bid(), revision: 0 }) == rule
 }
 
+test "a signature isn't replaced, and isn't withdrawn without a new revision" {
+  rule = "a revision is signed at most once"
+  by_ann = Bid { ..ready_bid(), signature: signature_of("ann"), revision: each(1, 2) }
+  expect broken_by_saving(:executive, signed_bid(), by_ann) == rule
+  expect broken_by_saving(:executive, signed_bid(), ready_bid()) == rule
+  expect broken_by_saving(:executive, signed_bid(), Bid { ..ready_bid(), revision: 2 }) == ""
+}
+
 test "an archived bid can only be restored" {
   archived = Bid { ..ready_bid(), is_archived: true }
   expect broken_by_saving(:estimator, archived, ready_bid()) == ""
