@@ -102,6 +102,40 @@ pub proof fn acknowledgment_is_for_these_prices(sheet: Sheet, item: Item) {
   }
 }
 
+// Nor does it hold once a quote that it lists has left the overlap, even if others are still in it.
+pub proof fn acknowledgment_lists_no_other_price(sheet: Sheet, item: Item) {
+  claim if Estimate(sheet).coverage(item) is :acknowledged and item.acknowledgment is some(seen) {
+    every listed in seen.charges.quotes {
+      any quote in sheet.quotes {
+        quote.id == listed.id
+          and quote.offer.price == listed.price
+          and quote.is_chosen
+          and quote.offer.item_ids.has(item.id)
+      }
+    }
+  }
+}
+
+// Whether the item's acknowledgment lists just what prices it now, in the sheet's order.
+pub spec fn has_present_acknowledgment(sheet: Sheet, item: Item) -> Bool {
+  seen = item.acknowledgment else return false
+  pricing = sheet.quotes.filter(it => it.is_chosen).filter(it => it.offer.item_ids.has(item.id))
+  seen.charges.allowance == item.allowance?.amount
+    and seen.charges.quotes.size == pricing.size
+    and every i, listed in seen.charges.quotes {
+      listed.id == pricing[i].id
+        and listed.company == pricing[i].offer.company
+        and listed.price == pricing[i].offer.price
+    }
+}
+
+pub proof fn present_prices_settle_an_overlap(sheet: Sheet, item: Item) {
+  claim (Estimate(sheet).coverage(item) is :acknowledged)
+    == (times_priced(sheet, item) > 1 and has_present_acknowledgment(sheet, item))
+
+  coverage_counts_prices(sheet, item)
+}
+
 pub proof fn ready_means_nothing_is_missed(sheet: Sheet) {
   claim Estimate(sheet).is_ready()
     == (sheet.items.size > 0 and every item in sheet.items {

@@ -61,6 +61,21 @@ test "an acknowledgment lapses if a price changes or another quote joins the ove
   expect coverages(sheet)[1] is :overlap
 }
 
+test "an acknowledgment lapses if one of three quotes leaves the overlap, and can be given again" {
+  var sheet = mixed_sheet()
+  sheet.quotes.push(quote(9, 5, [2, 5]))
+  acknowledge(edit sheet, 1)
+  match each(1, 2, 3) {
+    1 => sheet.quotes[3].is_chosen = false
+    2 => sheet.quotes[3].offer.item_ids = [5]
+    else => sheet.quotes.truncate(3)
+  }
+
+  expect coverages(sheet)[1] is :overlap
+  acknowledge(edit sheet, 1)
+  expect coverages(sheet)[1] is :acknowledged
+}
+
 test "an acknowledgment can't fill a gap" {
   var sheet = mixed_sheet()
   acknowledge(edit sheet, 4)

@@ -5,7 +5,7 @@ import ./account
 import ./changes
 import ./estimate { Estimate }
 import ./review { ShownItem }
-import ./sheet { Acknowledgment, Remark }
+import ./sheet { Acknowledgment, Remark, Sheet }
 import ./state { State }
 
 export mutation acknowledge(
@@ -19,20 +19,32 @@ export mutation acknowledge(
   person = account.name_of(db, user.id)
   changes.edit_sheet(user, edit db, edit tx, bid_id, sheet => {
     item = review.unchanged_item(sheet, seen)
-    estimate = Estimate(sheet)
-    if estimate.coverage(item) is not :overlap {
-      fail calls.invalid("“{item.work.name}” has no overlap to acknowledge.")
-    }
-
-    sheet.item(item.id).acknowledgment = Acknowledgment {
-      charges: estimate.charges(item),
-      reason: reason.trim(),
-      person,
-    }
-
+    settle(edit sheet, item.id, reason.trim(), person)
     because = if reason.is_blank() { "" } else { ": {reason.trim()}" }
     "acknowledged the overlap on “{item.work.name}”{because}"
   })
+}
+
+fn settle(edit sheet: Sheet, id: Int, reason: Remark, person: Str) {
+  // Any open overlap can be acknowledged. That settles it, and leaves the total alone.
+  claim succeeds
+    == ((old sheet).items.first_where(it => it.id == id) is some(item)
+      and Estimate(old sheet).coverage(item) is :overlap)
+  claim if succeeds {
+    any item in sheet.items {
+      item.id == id and Estimate(sheet).coverage(item) is :acknowledged
+    }
+  }
+
+  claim Estimate(sheet).total() == Estimate(old sheet).total()
+
+  estimate = Estimate(sheet)
+  edit item = sheet.item(id)
+  if estimate.coverage(item) is not :overlap {
+    fail calls.invalid("“{item.work.name}” has no overlap to acknowledge.")
+  }
+
+  item.acknowledgment = Acknowledgment { charges: estimate.charges(item), reason, person }
 }
 
 export mutation reopen(
