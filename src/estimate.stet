@@ -55,7 +55,7 @@ pub fn Estimate.is_ready(self) -> Bool {
 // ## What's proved
 // These are stated of the whole sheet, and do their own counting and adding.
 
-spec fn times_priced(sheet: Sheet, item: Item) -> Int {
+pub spec fn times_priced(sheet: Sheet, item: Item) -> Int {
   sheet.quotes.count(quote => quote.is_chosen and quote.offer.item_ids.has(item.id))
     + (if item.allowance is none { 0 } else { 1 })
 }
@@ -136,6 +136,22 @@ pub proof fn present_prices_settle_an_overlap(sheet: Sheet, item: Item) {
   coverage_counts_prices(sheet, item)
 }
 
+pub proof fn coverage_of_every_item(sheet: Sheet) {
+  claim every item in sheet.items { has_right_coverage(sheet, item) }
+
+  prove every item in sheet.items { has_right_coverage(sheet, item) } by {
+    coverage_counts_prices(sheet, item)
+    present_prices_settle_an_overlap(sheet, item)
+  }
+}
+
+spec fn has_right_coverage(sheet: Sheet, item: Item) -> Bool {
+  (coverage, times) = (Estimate(sheet).coverage(item), times_priced(sheet, item))
+  (coverage is :gap) == (times == 0)
+    and (coverage is :overlap | :acknowledged) == (times > 1)
+    and (coverage is :acknowledged) == (times > 1 and has_present_acknowledgment(sheet, item))
+}
+
 pub proof fn ready_means_nothing_is_missed(sheet: Sheet) {
   claim Estimate(sheet).is_ready()
     == (sheet.items.size > 0 and every item in sheet.items {
@@ -143,11 +159,5 @@ pub proof fn ready_means_nothing_is_missed(sheet: Sheet) {
         or (times_priced(sheet, item) > 1 and Estimate(sheet).coverage(item) is :acknowledged)
     })
 
-  prove every item in sheet.items {
-    (Estimate(sheet).coverage(item) is :gap) == (times_priced(sheet, item) == 0)
-      and (Estimate(sheet).coverage(item) is :overlap | :acknowledged)
-        == (times_priced(sheet, item) > 1)
-  } by {
-    coverage_counts_prices(sheet, item)
-  }
+  coverage_of_every_item(sheet)
 }

@@ -6,7 +6,9 @@ import ../share/money { Money, dollars }
 import ./access
 import ./account
 import ./bid { Bid, Details }
-import ./estimate { Coverage, Estimate }
+import ./estimate {
+  Coverage, Estimate, coverage_of_every_item, has_present_acknowledgment, times_priced,
+}
 import ./roles { Action }
 import ./sheet { Acknowledgment, Allowance, Charges, Item, Quote, Sheet, Work }
 import ./state { State }
@@ -30,7 +32,24 @@ pub fn Summary.new(saved: Bid) -> Summary {
   claim result.total == Estimate(saved.sheet).total()
   claim result.guesswork == Estimate(saved.sheet).guesswork()
   claim if saved.signature is some(signature) { result.total == signature.total }
+  claim result.quoted + result.guesswork == result.total
 
+  spec items = saved.sheet.items
+  claim result.items == items.size
+  claim result.gaps == items.count(it => times_priced(saved.sheet, it) == 0)
+  claim result.overlaps == items.count(
+    it => times_priced(saved.sheet, it) > 1 and not has_present_acknowledgment(saved.sheet, it)
+  )
+  claim result.acknowledged == items.count(
+    it => times_priced(saved.sheet, it) > 1 and has_present_acknowledgment(saved.sheet, it)
+  )
+
+  // A bid is never called signed, or ready to sign, beside a gap or an open overlap.
+  claim (result.status is :signed) == (saved.signature is not none)
+  claim (result.status is :in_progress)
+    == (result.items == 0 or result.gaps > 0 or result.overlaps > 0)
+
+  proof coverage_of_every_item(saved.sheet)
   estimate = saved.estimate()
   Summary {
     status: if saved.signature is not none {
@@ -126,6 +145,14 @@ pub data Review {
 }
 
 export query of_bid(user: User, db: State, id: Text) -> Review {
+  // The figures, the quotes and what an executive is asked to sign all come from the saved bid.
+  claim if succeeds {
+    db.bid(id) is some(shown)
+      and result.summary == Summary(shown)
+      and result.quotes == shown.sheet.quotes
+      and result.proposal == Proposal { revision: shown.revision, total: result.summary.total }
+  }
+
   saved = access.bid(db, user, id)
   estimate = saved.estimate()
   Review {

@@ -48,6 +48,10 @@ pub data Swap {
 
 // Returns none if the quote is chosen already, or would replace nothing.
 pub fn swap_for(sheet: Sheet, newcomer: Quote) -> Swap? {
+  claim if result is some(found) {
+    Estimate(sheet).total() + found.difference == Estimate(swapped_in(sheet, newcomer)).total()
+  }
+
   if newcomer.is_chosen { return none }
   after = swapped_in(sheet, newcomer)
   replaces = dropped(sheet, after)
