@@ -83,6 +83,7 @@ pub fn Bid.signed(self, revision: Int, signature: Signature) -> Bid {
 // The revision goes up, so that a request to sign which arrives late can't undo this.
 pub fn Bid.unsigned(self) -> Bid {
   claim result.signature is none and result.revision > @revision
+  claim identical(result, Bid { ..self, signature: none, revision: result.revision })
 
   Bid { ..self, signature: none, revision: @revision + 1 }
 }

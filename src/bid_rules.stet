@@ -2,6 +2,7 @@
 // it. `was` is none for a new bid.
 import ./bid { Bid }
 import ./roles { Role }
+import ./state { EventKind }
 
 pub fn only_estimators_edit(was: Bid?, now: Bid, role: Role) -> Bool {
   earlier = was else return role.may(:estimate)
@@ -37,4 +38,16 @@ pub fn revision_is_signed_once(was: Bid?, now: Bid) -> Bool {
 pub fn archive_is_frozen(was: Bid?, now: Bid) -> Bool {
   earlier = was else return true
   not earlier.is_archived or now == Bid { ..earlier, is_archived: now.is_archived }
+}
+
+// What a line of history has to call this change. The page goes by it to say why a signature is
+// gone.
+pub fn kind_of_change(was: Bid?, now: Bid) -> EventKind {
+  earlier = was else return :change
+  if now == earlier { return :note }
+  match (earlier.signature, now.signature) {
+    (none, some(_)) => :signature
+    (some(_), none) => if now.terms() == earlier.terms() { :withdrawal } else { :cancellation }
+    else => :change
+  }
 }

@@ -66,7 +66,10 @@ export mutation withdraw(
       and was.signature?.total == seen.value.total
       and not was.is_archived)
   claim if succeeds {
-    db.bid(bid_id) is some(now) and now.signature is none and now.revision > seen.value.revision
+    (old db).bid(bid_id) is some(was)
+      and db.bid(bid_id) is some(now)
+      and now.revision > was.revision
+      and now == Bid { ..was, signature: none, revision: now.revision }
   }
 
   saved = access.bid_to(:sign, db, user, bid_id)

@@ -92,6 +92,27 @@ pub State is saved_state.Stored {
 
     kept_is_honest = tx.keeps_rule("people only add to the history, in their own name", is_honest)
     proved require kept_is_honest
+
+    has_kind = every_event(before, after, (event, was, now) => {
+      event.kind == bid_rules.kind_of_change(was, now)
+    })
+
+    kept_has_kind = tx.keeps_rule("the history says what kind of change it was", has_kind)
+    proved require kept_has_kind
+
+    has_total = every_event(before, after, (event, _, now) => {
+      event.total == now.estimate().total() and event.at == tx.now
+    })
+
+    kept_has_total = tx.keeps_rule("the history has the new total and the time", has_total)
+    proved require kept_has_total
+
+    may_comment = every_event(before, after, (event, _, now) => {
+      event.kind is not :note or (role is not :viewer and not now.is_archived)
+    })
+
+    kept_may_comment = tx.keeps_rule("no note is from a viewer, or on an archived bid", may_comment)
+    proved require kept_may_comment
   }
 }
 
@@ -100,6 +121,17 @@ pub State is saved_state.Stored {
 fn every_bid(before: State, after: State, rule: fn(Bid?, Bid) -> Bool) -> Bool {
   after.bids.all_changes(before.bids, (_, was, now) => {
     opened(now) is some(changed) and rule(opened(was), changed)
+  })
+}
+
+// Whether each new line of history passes `rule`, which is also given its bid as it was and as it
+// is now. One that doesn't belong to a bid fails every rule.
+fn every_event(before: State, after: State, rule: fn(Event, Bid?, Bid) -> Bool) -> Bool {
+  after.history.all_changes(before.history, ((bid_id, _), _, stored) => {
+    stored?.owner == bid_id
+      and opened(stored) is some(event)
+      and opened(after.bids.get(bid_id)) is some(now)
+      and rule(event, opened(before.bids.get(bid_id)), now)
   })
 }
 

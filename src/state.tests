@@ -16,16 +16,27 @@ fn broken_by(role: Role, saved: Bid, make_edit: fn(edit State)) -> Text {
 
 // The same, for replacing that bid and recording it.
 fn broken_by_saving(role: Role, was: Bid, now: Bid) -> Text {
+  event = Event {
+    ..note_by("ann"),
+    kind: bid_rules.kind_of_change(was, now),
+    total: now.estimate().total(),
+  }
+
+  broken_by_recording(role, was, now, event)
+}
+
+fn broken_by_recording(role: Role, was: Bid, now: Bid, event: Event) -> Text {
   broken_by(role, was, db => {
     db.bids.put("1", Private("1", now))
-    record(edit db, "second", "ann")
+    db.history.put(("1", "second"), Private("1", event))
   })
 }
 
-fn record(edit db: State, id: Str, by: Str) {
-  event = Event { kind: :change, by, at: Moment.epoch(), text: "did something", total: 0 }
-  db.history.put(("1", id), Private("1", event))
+fn note_by(by: Str) -> Event {
+  Event { kind: :note, by, at: Moment.epoch(), text: "did something", total: 1_050 }
 }
+
+fn record(edit db: State, id: Str, by: Str) { db.history.put(("1", id), Private("1", note_by(by))) }
 
 // Swaps the chosen quote for one at the same price, and leaves the signature and the revision.
 fn swapped(was: Bid) -> Bid {
@@ -101,4 +112,50 @@ test "people only add to the history, in their own name" {
   expect broken_by(:admin, ready_bid(), db => record(edit db, "second", "bo")) == rule
   expect broken_by(:admin, ready_bid(), db => record(edit db, "first", "ann")) == rule
   expect broken_by(:admin, ready_bid(), db => db.history.remove(("1", "first"))) == rule
+}
+
+test "a line of history has the one kind that fits its change" {
+  by_ann = Bid { ..ready_bid(), signature: signature_of("ann") }
+  cases: List<(Role, Bid, Bid, EventKind)> = [
+    (:estimator, ready_bid(), revised(ready_bid()), :change),
+    (:estimator, signed_bid(), Bid { ..signed_bid(), is_archived: true }, :change),
+    (:estimator, signed_bid(), revised(signed_bid()), :cancellation),
+    (:executive, ready_bid(), by_ann, :signature),
+    (:executive, signed_bid(), signed_bid().unsigned(), :withdrawal),
+    (:executive, signed_bid(), signed_bid(), :note),
+  ]
+
+  for (role, was, now, right_kind) in cases {
+    for kind in EventKind.all {
+      expect broken_by_recording(role, was, now, Event { ..note_by("ann"), kind })
+        == (if kind == right_kind { "" } else { "the history says what kind of change it was" })
+    }
+  }
+}
+
+test "a line of history has its own bid's new total, and the time of the change" {
+  rule = "the history has the new total and the time"
+  was = ready_bid()
+  var sheet = copy was.sheet
+  sheet.quotes[0].offer.price = 900
+  (now, event) =
+    (was.revised(was.details, sheet), Event { ..note_by("ann"), kind: :change, total: 950 })
+  expect broken_by_recording(:estimator, was, now, event) == ""
+  expect broken_by_recording(:estimator, was, now, Event { ..event, total: each(900, 1_050) })
+    == rule
+  expect broken_by_recording(:estimator, was, now, Event { ..event, at: event.at + 1s }) == rule
+}
+
+test "a line of history belongs to a bid" {
+  (bid_id, owner) = each(("2", "2"), ("1", "2"))
+  stray = Private(owner, note_by("ann"))
+  expect broken_by(:estimator, ready_bid(), db => db.history.put((bid_id, "second"), stray))
+    == "the history says what kind of change it was"
+}
+
+test "no note is from a viewer, or on an archived bid" {
+  rule = "no note is from a viewer, or on an archived bid"
+  archived = Bid { ..ready_bid(), is_archived: true }
+  expect broken_by(:viewer, signed_bid(), db => record(edit db, "second", "ann")) == rule
+  expect broken_by(:admin, archived, db => record(edit db, "second", "ann")) == rule
 }
