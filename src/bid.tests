@@ -8,6 +8,7 @@ pub fn ready_bid() -> Bid {
     sheet: Sheet {
       items: [item(1), item(2, allowance: 50)],
       quotes: [quote(3, 1_000, [1]), quote(4, 1_000, [1], is_chosen: false)],
+      next_id: 5,
     },
   }
 }

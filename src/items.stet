@@ -7,11 +7,8 @@ import ../share/wording { listing }
 import ./changes
 import ./estimate { Estimate }
 import ./review { ShownItem }
-import ./sheet { Item, Name, Sheet, Work, is_same_name, tidy }
+import ./sheet { Item, Name, Sheet, Work, is_same_name, max_items, tidy }
 import ./state { State }
-
-// A bid is saved and sent whole, so its size needs a limit.
-pub const max_items = 500
 
 // `lines` has an item on each line, so that a list can be pasted in.
 export mutation add(

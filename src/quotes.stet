@@ -4,12 +4,9 @@ import server/backend { Tx, User }
 import ../share/money { dollars }
 import ../share/wording { listing, possessive }
 import ./changes
-import ./sheet { Offer, Quote, Sheet, is_same_name, tidy }
+import ./sheet { Offer, Quote, Sheet, is_same_name, max_quotes, tidy }
 import ./state { State }
 import ./swap { Swap }
-
-// A bid is saved and sent whole, so its size needs a limit.
-pub const max_quotes = 200
 
 export mutation add(user: User, edit db: State, edit tx: Tx, bid_id: Text, offer: Offer) {
   changes.edit_sheet(user, edit db, edit tx, bid_id, sheet => {

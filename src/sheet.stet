@@ -33,6 +33,10 @@ pub data Offer { company: Name, price: Price, item_ids: List<Int> = [], notes: R
 
 pub data Quote { id: Int, offer: Offer, is_chosen: Bool = false }
 
+// A bid is saved and sent whole, so its size needs limits.
+pub const max_items = 500
+pub const max_quotes = 200
+
 pub data Sheet { items: List<Item> = [], quotes: List<Quote> = [], next_id: Int = 1 }
 
 // An id is never used again, so a late call can't land on another item or quote.

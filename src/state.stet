@@ -8,6 +8,8 @@ import ../share/money { Money }
 import ./bid { Bid }
 import ./bid_rules
 import ./roles { Role }
+import ./shape
+import ./sheet { Sheet }
 
 pub type UserName = Text
   where not it.is_blank() and it.char_count() <= 100, "Enter a name of up to 100 characters."
@@ -79,6 +81,13 @@ pub State is saved_state.Stored {
     kept_is_frozen = tx.keeps_rule("an archived bid doesn't change", is_frozen)
     proved require kept_is_frozen
 
+    has_new_ids = every_bid(before, after, (was, now) => {
+      earlier = was else return true
+      shape.reuses_no_id(earlier.sheet, now.sheet)
+    })
+
+    tx.guard_rule("an id is never used again", has_new_ids)
+
     is_recorded = bids.all_changes(before.bids, (id, _, _) => {
       history.count_under(id) > before.history.count_under(id)
     })
@@ -114,6 +123,26 @@ pub State is saved_state.Stored {
     kept_may_comment = tx.keeps_rule("no note is from a viewer, or on an archived bid", may_comment)
     proved require kept_may_comment
   }
+
+  // This runs after every change too, and at a start on the rows that another release saved.
+  fn invariants(before: State, after: State, edit checks: saved_state.Checks) {
+    checks.guard_rule(
+      "a sheet is within its limits",
+      every_sheet(before, after, shape.is_within_limits),
+    )
+    checks.guard_rule(
+      "a sheet's ids are distinct",
+      every_sheet(before, after, shape.has_distinct_ids),
+    )
+    checks.guard_rule(
+      "a quote includes listed work",
+      every_sheet(before, after, shape.quotes_include_listed_work),
+    )
+    checks.guard_rule(
+      "a trade lists an item once",
+      every_sheet(before, after, shape.lists_work_once),
+    )
+  }
 }
 
 // Whether each bid that has changed passes `rule`, which is given the bid as it was and as it is
@@ -122,6 +151,13 @@ fn every_bid(before: State, after: State, rule: fn(Bid?, Bid) -> Bool) -> Bool {
   after.bids.all_changes(before.bids, (_, was, now) => {
     opened(now) is some(changed) and rule(opened(was), changed)
   })
+}
+
+fn every_sheet(before: State, after: State, rule: fn(Sheet) -> Bool) -> Bool {
+  after.bids.all_changes(
+    before.bids,
+    (_, _, now) => opened(now) is not some(changed) or rule(changed.sheet),
+  )
 }
 
 // Whether each new line of history passes `rule`, which is also given its bid as it was and as it

@@ -1,6 +1,8 @@
-// These tests break each rule in `State.rules` on purpose. The mutations never do, so nothing else
+// These tests break each of the store's rules on purpose. The mutations never do, so nothing else
 // would notice if a rule were weakened or removed.
 import ./bid { ready_bid, signature_of, signed_bid }
+import ./estimate { item, quote }
+import ./sheet { Work }
 
 // Returns the rule that Ann would break, in this role, by making this edit to a State that has one
 // bid. It's "" if she'd break none.
@@ -158,4 +160,63 @@ test "no note is from a viewer, or on an archived bid" {
   archived = Bid { ..ready_bid(), is_archived: true }
   expect broken_by(:viewer, signed_bid(), db => record(edit db, "second", "ann")) == rule
   expect broken_by(:admin, archived, db => record(edit db, "second", "ann")) == rule
+}
+
+// `ready_bid` has items 1 and 2, and quotes 3 and 4. Here 5 to 9 have been used and removed.
+fn broken_by_editing(change: fn(edit Sheet)) -> Text {
+  was = Bid { ..ready_bid(), sheet: Sheet { ..ready_bid().sheet, next_id: 10 } }
+  var sheet = copy was.sheet
+  change(edit sheet)
+  broken_by_saving(:estimator, was, was.revised(was.details, sheet))
+}
+
+test "an id is never used again" {
+  rule = "an id is never used again"
+  expect broken_by_editing(sheet => sheet.items.push(item(9))) == rule
+  expect broken_by_editing(sheet => sheet.quotes.push(quote(9, 1, [1]))) == rule
+  expect broken_by_editing(sheet => sheet.next_id = 9) == rule
+}
+
+test "a sheet's ids are distinct, and none is still to be given out" {
+  rule = "a sheet's ids are distinct"
+  expect broken_by_editing(sheet => sheet.items[1].id = 1) == rule
+  expect broken_by_editing(sheet => sheet.quotes[1].id = 3) == rule
+  expect broken_by_editing(sheet => sheet.items.push(item(10))) == rule
+  expect broken_by_editing(sheet => {
+    id = sheet.new_id()
+    sheet.items.push(item(id))
+    sheet.quotes.push(quote(id, 1, [1]))
+  }) == rule
+}
+
+test "a quote includes at least one item, each of them listed and given once" {
+  wrong: List<List<Int>> = [[], [9], [1, 3], [1, 1], [2, 1]]
+  for item_ids in wrong {
+    expect broken_by_editing(sheet => sheet.quotes[1].offer.item_ids = item_ids)
+      == "a quote includes listed work"
+  }
+
+  expect broken_by_editing(sheet => _ = sheet.items.remove(0)) == "a quote includes listed work"
+  expect broken_by_editing(sheet => sheet.quotes[1].offer.item_ids = [1, 2]) == ""
+}
+
+test "a trade lists an item once, in any capitals, and another trade may list it too" {
+  expect broken_by_editing(sheet => sheet.items[1].work = Work {
+    trade: "CONCRETE",
+    name: "item 1",
+  }) == "a trade lists an item once"
+
+  expect broken_by_editing(sheet => sheet.items[1].work = Work { trade: "Steel", name: "Item 1" })
+    == ""
+}
+
+test "a sheet has up to 500 items and 200 quotes" {
+  (items, quotes) = each((500, 200), (501, 200), (500, 201))
+  broken = broken_by_editing(sheet => {
+    for i in 2..items { sheet.items.push(item(1_000 + i)) }
+    for i in 2..quotes { sheet.quotes.push(quote(2_000 + i, 1, [1])) }
+    sheet.next_id = 3_000
+  })
+
+  expect broken == (if items + quotes == 700 { "" } else { "a sheet is within its limits" })
 }
