@@ -1,114 +1,229 @@
-// Runs generated bid days against the real server, and against a plain model of the brief.
-import calls { Seen }
+// Runs bid days against the real server, and against the plain model in day_model.tests.
+import calls { Edit, Seen }
+import random
 import server/scenarios
 import ../share/money { Money }
 import ./allowances
+import ./bid { Details }
+import ./bids
+import ./day_model { Amount, Company, Job, Model, Step }
+import ./history
+import ./items
 import ./main { play }
+import ./overlaps
+import ./quotes
+import ./review { Proposal, Review, Status }
+import ./signing
+import ./swap { Swap }
 import ./workbench { Workbench, empty_bid }
 
-// There are few of each, so that random steps often meet.
-type Company = acme | brook | crest
-type Job = slab | membrane
-type Amount = Int where 1 <= it <= 2
+// Ann estimates and Eve signs. `old_screen` is what Eve saw when she last took a `look`.
+data Day { ann: Workbench, eve: Workbench, old_screen: Proposal, model: Model = Model {} }
 
-type Step =
-  | choose(Company)
-  | set_aside(Company)
-  | reprice(Company, Amount)
-  | allow(Job, Amount)
-  | remove_allowance(Job)
-  | acknowledge(Job)
-  | sign
+// A day begins with a bid that's ready to sign, and two quotes that aren't chosen.
+fn Day.new() -> Day {
+  ann = empty_bid()
+  var day = Day { ann, eve: ann.colleague("eve", :executive), old_screen: ann.review().proposal }
+  opening: List<Step> = [
+    :list(:slab), :list(:membrane), :enter(:acme, :slab), :enter(:brook, :slab),
+    :toggle(:brook, :membrane), :enter(:crest, :membrane), :choose(:acme), :allow(:membrane, 1),
+    :look,
+  ]
 
-table includes(company: Company, job: Job) -> Bool {
-  :acme  | :membrane => false
-  :crest | :slab     => false
-  _      | _         => true
+  for step in opening { expect day.try_step(step) }
+  day
 }
 
-// Prices and allowances are in the order of their cases. 0 stands for no allowance.
-data Model {
-  prices: List<Int> = [100, 100, 100],
-  chosen: List<Bool> = [false, false, false],
-  allowances: List<Int> = [0, 0],
-  acknowledged: List<List<Int>> = [[], []],
-  is_signed: Bool = false,
+// Takes a step on the server and in the model, compares the two, and returns whether it was
+// allowed.
+fn Day.try_step(edit self, step: Step) -> Bool {
+  if not @model.can_try(step) { return false }
+  next = @model.after(step)
+  expect (step, @send(step) fails calls.CallError { kind: :invalid | :forbidden | :not_found, .. })
+    == (step, next is none)
+  if next is some(model) { @model = model }
+
+  shown = @ann.review()
+  if step is :look { @old_screen = shown.proposal }
+  compare_figures(shown, @model)
+  compare_grid(shown, @model)
+  lines = @ann.client.send(Server.history.latest(@ann.id, 3)).newest_first
+  expect lines.map(it => (Text(it.kind.name), it.total))
+    == @model.history.reversed()[..min(3, @model.history.size)]
+      .map(((kind, total)) => (copy kind, Money(total)))
+  next is not none
 }
 
-// What each company, and then the allowance, charges in a price that includes this job.
-fn Model.charges(self, job: Job) -> List<Int> {
-  Company.all.map(it => if @chosen[Int(it)] and includes(it, job) { @prices[Int(it)] } else { 0 })
-    + [@allowances[Int(job)]]
-}
-
-fn Model.times_priced(self, job: Job) -> Int { @charges(job).count(price => price > 0) }
-
-fn Model.is_open_overlap(self, job: Job) -> Bool {
-  @times_priced(job) > 1 and @acknowledged[Int(job)] != @charges(job)
-}
-
-fn Model.total(self) -> Int {
-  Company.all.sum(it => if @chosen[Int(it)] { @prices[Int(it)] } else { 0 }) + @allowances.sum()
-}
-
-// Returns whether the step is allowed.
-fn Model.apply(edit self, step: Step) -> Bool {
-  was = Job.all.map(job => @charges(job))
+fn Day.send(self, step: Step) {
+  (ann, eve, id) = (@ann, @eve, @ann.id)
   match step {
-    :choose(company) => @chosen[Int(company)] = true
-    :set_aside(company) => @chosen[Int(company)] = false
-    :reprice(company, amount) => @prices[Int(company)] = amount * 100
-    :allow(job, amount) if @times_priced(job) == 0 => @allowances[Int(job)] = amount
-    :remove_allowance(job) if @allowances[Int(job)] > 0 => @allowances[Int(job)] = 0
-    :acknowledge(job) if @is_open_overlap(job) => @acknowledged[Int(job)] = @charges(job)
-    :sign
-      if not @is_signed
-        and Job.all.all(job => @times_priced(job) > 0 and not @is_open_overlap(job)) =>
-          @is_signed = true
-    else => return false
-  }
-
-  if Job.all.map(job => @charges(job)) != was { @is_signed = false }
-  true
-}
-
-fn send(step: Step, ann: Workbench, eve: Workbench) {
-  match step {
+    :list(job) => ann.add_items("Everything", job.name)
+    :unlist(job) => ann.client.send(Server.items.remove(id, Seen.of(ann.item(job.name))))
+    :enter(company, job) => ann.add_quote(company.name, 100, [job.name])
+    :toggle(company, job) => ann.edit_quote(company.name, offer => {
+      item_id = ann.item(job.name).id
+      if offer.item_ids.has(item_id) {
+        offer.item_ids.retain(it => it != item_id)
+      } else {
+        offer.item_ids.push(item_id)
+      }
+    })
+    :reprice(company, amount) => ann.reprice(company.name, Money(amount * 100))
+    :discard(company) => ann.client.send(Server.quotes.remove(id, Seen.of(ann.quote(company.name))))
     :choose(company) => ann.choose(company.name)
     :set_aside(company) => ann.choose(company.name, is_chosen: false)
-    :reprice(company, amount) => ann.reprice(company.name, Money(amount * 100))
+    :swap(company) => ann.client.send(Server.quotes.swap_in(id, Seen.of(swap_of(ann, company))))
     :allow(job, amount) => ann.allow(job.name, Money(amount))
+    :reguess(job, amount) => ann.reguess(job.name, Money(amount))
     :remove_allowance(job) =>
-      ann.client.send(Server.allowances.remove(ann.id, Seen.of(ann.item(job.name))))
+      ann.client.send(Server.allowances.remove(id, Seen.of(ann.item(job.name))))
     :acknowledge(job) => ann.acknowledge(job.name)
+    :reopen(job) => ann.client.send(Server.overlaps.reopen(id, Seen.of(ann.item(job.name))))
+    :rename => ann.edit_details(details => details.project = "Library {@model.history.size}")
+    :postpone => ann.edit_details(details => details.due += 1h)
+    :archive => ann.client.send(Server.bids.set_archived(id, true))
+    :restore => ann.client.send(Server.bids.set_archived(id, false))
+    :note => eve.client.send(Server.history.add_note(id, "Call me."))
     :sign => eve.sign()
+    :withdraw => eve.withdraw()
+    :look => {}
+    :sign_from_old_screen => eve.client.send(Server.signing.sign(id, Seen.of(@old_screen)))
+    :withdraw_from_old_screen => eve.client.send(Server.signing.withdraw(id, Seen.of(@old_screen)))
   }
 }
 
-// The executive tries to sign after each step too, so that most changes meet a signature.
-test "any bid day goes as the brief says" (steps: List<Step>) with scenarios {
+// If the server offers no swap for this quote, this makes one up for it to refuse.
+fn swap_of(ann: Workbench, company: Company) -> Swap {
+  quote = ann.quote(company.name)
+  made_up = Swap {
+    quote_id: quote.id,
+    offer: quote.offer,
+    replaces: [],
+    difference: 0,
+    fills: 0,
+    doubles: 0,
+  }
+
+  copy (ann.review().swaps.first_where(it => it.quote_id == quote.id) else made_up)
+}
+
+fn compare_figures(shown: Review, model: Model) {
+  status: Status = if model.signing is :signed {
+    :signed
+  } else if model.is_ready() {
+    :ready
+  } else {
+    :in_progress
+  }
+
+  expect shown.summary == review.Summary {
+    status,
+    total: Money(model.total()),
+    quoted: Money(model.total() - model.guesswork()),
+    guesswork: Money(model.guesswork()),
+    items: model.items.size,
+    gaps: model.count("gap"),
+    overlaps: model.count("overlap"),
+    acknowledged: model.count("acknowledged"),
+  }
+
+  expect shown.is_archived == model.is_archived
+  expect (shown.signing, model.signing) is (:never_signed, :never_signed)
+    | (:signed(_), :signed)
+    | (:canceled(_), :canceled)
+    | (:withdrawn(_), :withdrawn)
+}
+
+fn compare_grid(shown: Review, model: Model) {
+  expect shown.items.map(it => "{it.work.name}: {it.coverage.name}")
+    == model.items.map(it => "{it.job.name}: {model.coverage(it)}")
+  expect shown.quotes.map(
+    it => (
+      Text(it.offer.company),
+      it.is_chosen,
+      shown.items.map(item => it.offer.item_ids.has(item.id)),
+    )
+  )
+    == model.quotes.map(
+      it => (Text(it.company.name), it.is_chosen, model.items.map(item => it.jobs.has(item.job)))
+    )
+
+  // An archived bid still shows its swaps, though they can't be made.
+  restored = Model { ..model, is_archived: false }
+  expect shown.swaps.map(it => (Text(it.offer.company), it.difference))
+    == model.quotes.filter_map(it => {
+      swapped = try restored.after(:swap(it.company))
+      (Text(it.company.name), Money(swapped.total() - model.total()))
+    })
+}
+
+// On some days the executive tries to sign after each step too, so that most changes meet a
+// signature.
+test "any bid day goes as the brief says" (steps: List<Step>, is_eager: Bool) with scenarios {
   set_time_limit(3m)
   play(() => {
-    ann = empty_bid()
-    eve = ann.colleague("eve", :executive)
-    ann.add_items("Everything", "slab\nmembrane")
-    for company in Company.all {
-      ann.add_quote(
-        company.name,
-        100,
-        Job.all.filter(job => includes(company, job)).map(job => job.name),
-      )
+    var day = Day()
+    for step in steps {
+      _ = day.try_step(step)
+      if is_eager { _ = day.try_step(:sign) }
+    }
+  })
+}
+
+fn every_kind_of_step(company: Company, job: Job, amount: Amount) -> List<Step> {
+  [
+    :list(job),
+    :unlist(job),
+    :enter(company, job),
+    :toggle(company, job),
+    :reprice(company, amount),
+    :discard(company),
+    :choose(company),
+    :set_aside(company),
+    :swap(company),
+    :allow(job, amount),
+    :reguess(job, amount),
+    :remove_allowance(job),
+    :acknowledge(job),
+    :reopen(job),
+    :rename,
+    :postpone,
+    :archive,
+    :restore,
+    :note,
+    :sign,
+    :withdraw,
+    :look,
+    :sign_from_old_screen,
+    :withdraw_from_old_screen,
+  ]
+}
+
+// A generated day is short, and seldom gets as far as reopening an overlap. So this one favors
+// whichever kind of step has been allowed least often, and fails unless it reaches them all.
+test "a long day with every kind of step goes as the brief says" with scenarios {
+  set_time_limit(3m)
+  var rng = random.new(each(1, 2, 3, 4)), choices = List<(Int, Step)>()
+  for company in Company.all {
+    for job in Job.all {
+      for kind, step in every_kind_of_step(company, job, 1 + rng.below(2)) {
+        choices.push((kind, step))
+      }
+    }
+  }
+
+  play(() => {
+    var day = Day(), times_allowed = every_kind_of_step(:acme, :slab, 1).map(_ => 0)
+    for turn in 0..300 {
+      if turn % 6 == 0 { _ = day.try_step(:look) }  // so that the screen isn't always out of date
+      rng.shuffle(edit choices)
+      allowed =
+        choices.filter(((_, it)) => day.model.can_try(it) and day.model.after(it) is not none)
+      rarest = allowed.min_by(it => times_allowed[it.0]) else panic("Eve can always look")
+      (kind, step) = if turn % 2 == 0 { rarest } else { choices[0] }
+      if day.try_step(step) { times_allowed[kind] += 1 }
     }
 
-    var model = Model {}
-    for step in steps.flat_map(it => [copy it, Step.sign]) {
-      expect model.apply(step) != (send(step, ann, eve) fails _)
-      summary = ann.review().summary
-      expect summary.total == Money(model.total())
-        and summary.guesswork == Money(model.allowances.sum())
-      expect summary.gaps == Job.all.count(job => model.times_priced(job) == 0)
-      expect summary.overlaps == Job.all.count(job => model.is_open_overlap(job))
-      expect (summary.status is :signed) == model.is_signed
-    }
+    expect not times_allowed.has(0)
   })
 }

@@ -3,6 +3,7 @@
 import calls { Edit, Seen }
 import test_tabs { BrowserTab, css }
 import server/scenarios { TestClient }
+import ./bid { Details }
 import ./bids { library }
 import ./history { story }
 import ./people { invited }
@@ -66,13 +67,32 @@ pub fn Workbench.choose(self, company: Str, is_chosen: Bool = true) {
 }
 
 pub fn Workbench.reprice(self, company: Str, price: Price) {
+  @edit_quote(company, offer => offer.price = price)
+}
+
+pub fn Workbench.edit_quote(self, company: Str, change: fn(edit Offer) fails calls.CallError) {
   quote = @quote(company)
-  change = Edit.of(quote.offer, Offer { ..quote.offer, price })
-  _ = @client.send(Server.quotes.update(@id, quote.id, change))
+  var typed = copy quote.offer
+  change(edit typed)
+  _ = @client.send(Server.quotes.update(@id, quote.id, Edit.of(quote.offer, typed)))
+}
+
+pub fn Workbench.edit_details(self, change: fn(edit Details)) {
+  was = @review().details
+  var typed = copy was
+  change(edit typed)
+  _ = @client.send(Server.bids.update(@id, Edit.of(was, typed)))
 }
 
 pub fn Workbench.allow(self, name: Str, amount: Price) {
   @client.send(Server.allowances.add(@id, @item(name).id, Allowance { amount, basis: "" }))
+}
+
+pub fn Workbench.reguess(self, name: Str, amount: Price, basis: Str = "") {
+  (item, typed) = (@item(name), Allowance { amount, basis })
+  _ = @client.send(
+    Server.allowances.update(@id, item.id, Edit.of(item.allowance else typed, typed))
+  )
 }
 
 pub fn Workbench.acknowledge(self, name: Str) {
@@ -81,6 +101,10 @@ pub fn Workbench.acknowledge(self, name: Str) {
 
 pub fn Workbench.sign(self) {
   @client.send(Server.signing.sign(@id, Seen.of(@review().proposal)))
+}
+
+pub fn Workbench.withdraw(self) {
+  @client.send(Server.signing.withdraw(@id, Seen.of(@review().proposal)))
 }
 
 // Acme and Brook are chosen and both include the slab. Crest isn't chosen, so the roof is two gaps.

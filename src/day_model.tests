@@ -1,0 +1,195 @@
+// A plain model of one bid, written from SPEC.md and NOTES.md. It shares no code with the server.
+
+// There are few of each, so that random steps often meet.
+pub type Company = acme | brook | crest
+pub type Job = slab | membrane | flashing
+pub type Amount = Int where 1 <= it <= 2
+
+// A quote is entered for one job and then grows or shrinks, as `toggle` puts a job in or takes it
+// out. `look` opens the screen that the executive later signs or withdraws from, however old it is.
+pub type Step =
+  | list(Job)
+  | unlist(Job)
+  | enter(Company, Job)
+  | toggle(Company, Job)
+  | reprice(Company, Amount)
+  | discard(Company)
+  | choose(Company)
+  | set_aside(Company)
+  | swap(Company)
+  | allow(Job, Amount)
+  | reguess(Job, Amount)
+  | remove_allowance(Job)
+  | acknowledge(Job)
+  | reopen(Job)
+  | rename
+  | postpone
+  | archive
+  | restore
+  | note
+  | sign
+  | withdraw
+  | look
+  | sign_from_old_screen
+  | withdraw_from_old_screen
+
+// `serial` tells a quote from an earlier one of the same company's, which was discarded.
+pub data Quote { company: Company, serial: Int, price: Int, jobs: List<Job>, is_chosen: Bool }
+
+// An allowance of 0 stands for none.
+pub data Item { job: Job, allowance: Int = 0, acknowledged: List<(Int, Int)> = [] }
+
+pub type Signing = never_signed | signed | canceled | withdrawn
+
+// `history` has each line's kind and total, oldest first.
+pub data Model {
+  items: List<Item> = [],
+  quotes: List<Quote> = [],
+  signing: Signing = :never_signed,
+  is_archived: Bool = false,
+  is_screen_current: Bool = true,
+  history: List<(Text, Int)> = [("change", 0)],
+}
+
+// The serial and the price of each chosen quote that includes the item, and then its allowance.
+fn Model.charges(self, item: Item) -> List<(Int, Int)> {
+  pricing = @quotes.filter(it => it.is_chosen and it.jobs.has(item.job))
+  var charges = pricing.map(it => (it.serial, it.price))
+  if item.allowance > 0 { charges.push((0, item.allowance)) }
+  charges
+}
+
+pub fn Model.coverage(self, item: Item) -> Text {
+  charges = @charges(item)
+  if charges.is_empty() { return "gap" }
+  if charges.size == 1 {
+    return if item.allowance > 0 { "allowance" } else { "quoted" }
+  }
+
+  if charges == item.acknowledged { "acknowledged" } else { "overlap" }
+}
+
+pub fn Model.count(self, coverage: Str) -> Int { @items.count(it => @coverage(it) == coverage) }
+
+pub fn Model.is_ready(self) -> Bool { @items.size > 0 and @count("gap") + @count("overlap") == 0 }
+
+pub fn Model.guesswork(self) -> Int { @items.sum(it => it.allowance) }
+
+pub fn Model.total(self) -> Int { @chosen().sum(it => it.price) + @guesswork() }
+
+fn Model.chosen(self) -> List<Quote> { @quotes.filter(it => it.is_chosen) }
+
+fn Model.item(self, job: Job) -> edit Item {
+  @items.first_where(it => it.job == job) else panic("it isn't listed")
+}
+
+fn Model.quote(self, company: Company) -> edit Quote {
+  @quotes.first_where(it => it.company == company) else panic("they haven't quoted")
+}
+
+// Whether what the step names is there to be named. Each company has one quote at a time.
+pub fn Model.can_try(self, step: Step) -> Bool {
+  (jobs, companies) = (@items.map(it => it.job), @quotes.map(it => it.company))
+  match step {
+    :enter(company, job) => jobs.has(job) and not companies.has(company)
+    :toggle(company, job) => jobs.has(job) and companies.has(company)
+    :reprice(company, _)
+      | :discard(company)
+      | :choose(company)
+      | :set_aside(company)
+      | :swap(company) => companies.has(company)
+    :unlist(job)
+      | :allow(job, _)
+      | :reguess(job, _)
+      | :remove_allowance(job)
+      | :acknowledge(job)
+      | :reopen(job) => jobs.has(job)
+    else => true
+  }
+}
+
+// Returns none if the step is refused.
+pub fn Model.after(self, step: Step) -> Model? {
+  if @is_archived and step is not :archive | :restore | :look { return none }
+  var next = copy self
+  if not next.apply(step) or next.quotes.any(it => it.jobs.is_empty()) { return none }
+
+  if step is :rename or next.items != @items or next.chosen() != @chosen() {
+    next.is_screen_current = false
+    if @signing is :signed { next.signing = :canceled }
+  }
+
+  if step is :rename | :postpone | :note or (step is not :look and next != self) {
+    kind = if step is :note { "note" } else { kind_of(@signing, next.signing) }
+    next.history.push((kind, next.total()))
+  }
+
+  next
+}
+
+table kind_of(was: Signing, now: Signing) -> Text {
+  :signed | :canceled  => "cancellation"
+  :signed | :withdrawn => "withdrawal"
+  :signed | _          => "change"
+  _       | :signed    => "signature"
+  _       | _          => "change"
+}
+
+fn Model.apply(edit self, step: Step) -> Bool {
+  match step {
+    :list(job) if @items.all(it => it.job != job) => @items.push(Item { job })
+    :unlist(job) => {
+      @items.retain(it => it.job != job)
+      for edit quote in @quotes { quote.jobs.retain(it => it != job) }
+    }
+    :enter(company, job) => @quotes.push(Quote {
+      company,
+      serial: @history.size,
+      price: 100,
+      jobs: [job],
+      is_chosen: false,
+    })
+    :toggle(company, job) => {
+      jobs = Job.all.filter(it => @quote(company).jobs.has(it) != (it == job))
+      @quote(company).jobs = jobs
+    }
+    :reprice(company, amount) => @quote(company).price = amount * 100
+    :discard(company) => @quotes.retain(it => it.company != company)
+    :choose(company) => @quote(company).is_chosen = true
+    :set_aside(company) => @quote(company).is_chosen = false
+    :swap(company) => return @swap_in(company)
+    :allow(job, amount) if @coverage(@item(job)) == "gap" => @item(job).allowance = amount
+    :reguess(job, amount) if @item(job).allowance > 0 => @item(job).allowance = amount
+    :remove_allowance(job) if @item(job).allowance > 0 => @item(job).allowance = 0
+    :acknowledge(job) if @coverage(@item(job)) == "overlap" => {
+      charges = @charges(@item(job))
+      @item(job).acknowledged = charges
+    }
+    :reopen(job) if @coverage(@item(job)) == "acknowledged" => @item(job).acknowledged = []
+    :archive => @is_archived = true
+    :restore => @is_archived = false
+    :look => @is_screen_current = true
+    :sign_from_old_screen | :withdraw_from_old_screen if not @is_screen_current => return false
+    :sign | :sign_from_old_screen if @is_ready() and @signing is not :signed => @signing = :signed
+    :withdraw | :withdraw_from_old_screen if @signing is :signed => {
+      @signing = :withdrawn
+      @is_screen_current = false
+    }
+    else => return step is :rename | :postpone | :note
+  }
+
+  true
+}
+
+// Returns false if the quote is chosen already, or would replace nothing.
+fn Model.swap_in(edit self, company: Company) -> Bool {
+  (newcomer, total) = (copy @quote(company), @total())
+  for edit quote in @quotes {
+    if quote.jobs.all(job => newcomer.jobs.has(job)) { quote.is_chosen = false }
+  }
+
+  for job in newcomer.jobs { @item(job).allowance = 0 }
+  if newcomer.is_chosen or @total() == total { return false }
+  @quote(company).is_chosen = true
+  true
+}
