@@ -6,6 +6,7 @@ import ./access
 import ./bid { Bid, Details }
 import ./changes
 import ./review { Summary }
+import ./shape
 import ./sheet { Item, Sheet }
 import ./state { State }
 
@@ -31,17 +32,21 @@ export mutation start(
   access.permit(user, :estimate)
   var sheet = Sheet {}, text = "started the bid"
   if work_from is some(id) {
-    earlier = access.bid(db, user, id)
-    for item in earlier.sheet.items {
-      item_id = sheet.new_id()
-      sheet.items.push(Item { id: item_id, work: item.work })
-    }
+    sheet = work_of(access.bid(db, user, id).sheet)
 
     // This doesn't name the other bid, which a viewer may not be allowed to know of.
     text.add(" with the work of an earlier one")
   }
 
   changes.start(edit db, edit tx, Bid { details, sheet }, text)
+}
+
+// A new sheet with the same work, and no prices.
+fn work_of(earlier: Sheet) -> Sheet {
+  claim if shape.is_well_formed(earlier) { shape.is_well_formed(result) }
+
+  items = List.filled_by(earlier.items.size, i => Item { id: i + 1, work: earlier.items[i].work })
+  Sheet { items, next_id: earlier.items.size + 1 }
 }
 
 export mutation update(

@@ -4,6 +4,7 @@ import server/backend { Tx, User }
 import server/private_rows { Private }
 import ./access
 import ./bid { Bid, Details }
+import ./shape
 import ./sheet { Sheet }
 import ./state { Event, EventKind, State }
 
@@ -36,6 +37,8 @@ pub fn revise(
   sheet: Sheet,
   text: Str,
 ) {
+  proved require shape.keeps_shape(was.sheet, sheet)
+
   now = was.revised(details, sheet)
   if now == was { return }
   kind: EventKind = if now.signature == was.signature { :change } else { :cancellation }

@@ -7,7 +7,8 @@ import ../share/wording { listing }
 import ./changes
 import ./estimate { Estimate }
 import ./review { ShownItem }
-import ./sheet { Item, Name, Sheet, Work, is_same_name, max_items, tidy }
+import ./shape { is_listed, keeps_shape, work_key }
+import ./sheet { Item, Name, Quote, Sheet, Work, is_same_name, max_items, tidy }
 import ./state { State }
 
 // `lines` has an item on each line, so that a list can be pasted in.
@@ -29,9 +30,11 @@ export mutation add(
       fail calls.invalid("A bid can list up to {max_items} items.")
     }
 
-    for name in names {
-      id = sheet.new_id()
-      place(edit sheet, Item { id, work: checked_work(sheet, id, trade, name) })
+    spec was = sheet
+    for done, name in names {
+      invariant sheet.items.size == was.items.size + done and keeps_shape(was, sheet)
+
+      add_item(edit sheet, trade, name)
     }
 
     "added to {tidy(trade)}: {listing(names)}"
@@ -51,13 +54,7 @@ export mutation update(
     was = copy sheet.item(id)
     typed = change.over(was.work)
     work = checked_work(sheet, id, typed.trade, typed.name)
-    if work.trade == was.work.trade {
-      sheet.item(id).work = work
-    } else {
-      sheet.items.retain(item => item.id != id)
-      place(edit sheet, Item { ..was, work })
-    }
-
+    set_work(edit sheet, id, work)
     saved = work
     "changed “{was.work.name}” ({was.work.trade}) to “{work.name}” ({work.trade})"
   })
@@ -82,8 +79,7 @@ export mutation remove(
       )
     }
 
-    sheet.items.retain(other => other.id != item.id)
-    for edit quote in sheet.quotes { quote.offer.item_ids.retain(id => id != item.id) }
+    remove_item(edit sheet, item.id)
     match item.allowance {
       some(guess) => "removed “{item.work.name}” and its allowance of {dollars(guess.amount)}"
       none => "removed “{item.work.name}”"
@@ -91,9 +87,62 @@ export mutation remove(
   })
 }
 
+fn add_item(edit sheet: Sheet, trade: Str, name: Str) {
+  proved require sheet.items.size < max_items
+  claim if succeeds {
+    keeps_shape(old sheet, sheet) and sheet.items.size == (old sheet).items.size + 1
+  }
+
+  id = sheet.new_id()
+  place(edit sheet, Item { id, work: checked_work(sheet, id, trade, name) })
+}
+
+fn set_work(edit sheet: Sheet, id: Int, work: Work) {
+  claim if has_no_twin(old sheet, id, work) { keeps_shape(old sheet, sheet) }
+
+  was = copy sheet.item(id)
+  if work.trade == was.work.trade {
+    sheet.item(id).work = work
+  } else {
+    sheet.items.retain(item => item.id != id)
+    place(edit sheet, Item { ..was, work })
+    prove every item in (old sheet).items { is_listed(sheet.items, item.id) }
+  }
+}
+
+fn remove_item(edit sheet: Sheet, id: Int) {
+  claim if every quote in (old sheet).quotes { quote.offer.item_ids != [id] } {
+    keeps_shape(old sheet, sheet)
+  }
+
+  sheet.items.retain(item => item.id != id)
+  sheet.quotes = sheet.quotes.map(quote => without_item(quote, id))
+}
+
+fn without_item(quote: Quote, id: Int) -> Quote {
+  spec was = quote.offer.item_ids
+  claim result.id == quote.id
+  claim every other in result.offer.item_ids { other != id and was.has(other) }
+  claim if was.all_distinct(it => it) { result.offer.item_ids.all_distinct(it => it) }
+  claim if was.all_distinct(it => it) and was.size > 0 and was != [id] {
+    result.offer.item_ids.size > 0
+  }
+
+  prove if was.size > 1 and was.all_distinct(it => it) { was[0] != id or was[1] != id }
+  var left = copy quote
+  left.offer.item_ids.retain(other => other != id)
+  left
+}
+
+spec fn has_no_twin(sheet: Sheet, id: Int, work: Work) -> Bool {
+  every item in sheet.items { item.id == id or work_key(item.work) != work_key(work) }
+}
+
 // Spells the trade as its other items do. Work that's listed twice could be priced twice with no
 // overlap to show for it, so that's refused.
 fn checked_work(sheet: Sheet, id: Int, trade: Str, name: Str) -> Work {
+  claim if succeeds { has_no_twin(sheet, id, result) }
+
   work = Work { trade: tidy(trade), name: tidy(name) }
   others = sheet.items.filter(item => item.id != id and is_same_name(item.work.trade, work.trade))
   if others.first_where(item => is_same_name(item.work.name, work.name)) is some(twin) {

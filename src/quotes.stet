@@ -4,6 +4,7 @@ import server/backend { Tx, User }
 import ../share/money { dollars }
 import ../share/wording { listing, possessive }
 import ./changes
+import ./shape
 import ./sheet { Offer, Quote, Sheet, is_same_name, max_quotes, tidy }
 import ./state { State }
 import ./swap { Swap }
@@ -32,8 +33,7 @@ export mutation update(
   var saved: Offer? = none
   changes.edit_sheet(user, edit db, edit tx, bid_id, sheet => {
     was = copy sheet.quote(id).offer
-    offer = checked_offer(sheet, id, change.over(was))
-    sheet.quote(id).offer = offer
+    offer = set_offer(edit sheet, id, change.over(was))
     saved = offer
     "edited {possessive(was.company)} quote: {describe_update(sheet, was, offer)}"
   })
@@ -79,9 +79,22 @@ export mutation remove(user: User, edit db: State, edit tx: Tx, bid_id: Text, se
   })
 }
 
+// Returns the offer as it's saved.
+fn set_offer(edit sheet: Sheet, id: Int, typed: Offer) -> Offer {
+  claim if succeeds { shape.keeps_shape(old sheet, sheet) }
+
+  offer = checked_offer(sheet, id, typed)
+  sheet.quote(id).offer = offer
+  offer
+}
+
 // Lists the offer's items once each and in a fixed order, so that equal offers compare as equal.
 // An item that was removed while the form was open is left out, as it is from any other quote.
 fn checked_offer(sheet: Sheet, id: Int, typed: Offer) -> Offer {
+  claim if succeeds and sheet.items.all_distinct(item => item.id) {
+    shape.includes_listed(sheet.items, result.item_ids)
+  }
+
   ticked = Set.of(typed.item_ids)
   item_ids = sheet.items.map(item => item.id).filter(item_id => ticked.has(item_id)).sorted()
   if item_ids.is_empty() {

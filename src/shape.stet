@@ -1,7 +1,9 @@
 // The shape that every saved sheet has. The store tests it on each save, and on older rows at a
 // start.
 import unicode
-import ./sheet { Sheet, max_items, max_quotes }
+import ../share/money { Money }
+import ./estimate { Estimate }
+import ./sheet { Item, Sheet, Work, max_items, max_quotes }
 
 pub fn is_within_limits(sheet: Sheet) -> Bool {
   sheet.items.size <= max_items and sheet.quotes.size <= max_quotes
@@ -45,4 +47,57 @@ fn is_rising(ids: [Int]) -> Bool {
   }
 
   true
+}
+
+// ## What's proved
+// This says it again, sharing no code with the checks above. `changes.revise` has every edit prove
+// `keeps_shape`.
+
+pub spec fn is_well_formed(sheet: Sheet) -> Bool {
+  Sheet { items, quotes, next_id } = sheet
+  items.size <= 500
+    and quotes.size <= 200
+    and items.all_distinct(item => item.id)
+    and quotes.all_distinct(quote => quote.id)
+    and items.all_distinct(item => work_key(item.work))
+    and (every item in items { item.id < next_id })
+    and (every quote in quotes {
+      quote.id < next_id
+        and not is_listed(items, quote.id)
+        and includes_listed(items, quote.offer.item_ids)
+    })
+}
+
+pub spec fn work_key(work: Work) -> (Text, Text) {
+  (unicode.name_key(work.trade), unicode.name_key(work.name))
+}
+
+pub spec fn is_listed(items: [Item], id: Int) -> Bool {
+  any item in items { item.id == id }
+}
+
+pub spec fn includes_listed(items: [Item], ids: [Int]) -> Bool {
+  ids.size > 0 and ids.all_distinct(id => id) and every id in ids { is_listed(items, id) }
+}
+
+// A sheet that was well formed still is, and no id has been used again.
+pub spec fn keeps_shape(was: Sheet, now: Sheet) -> Bool {
+  not is_well_formed(was)
+    or (is_well_formed(now)
+      and now.next_id >= was.next_id
+      and (every item in now.items { item.id >= was.next_id or is_listed(was.items, item.id) })
+      and (every quote in now.quotes {
+        quote.id >= was.next_id or any earlier in was.quotes { earlier.id == quote.id }
+      }))
+}
+
+pub proof fn a_new_sheet_is_well_formed() { claim is_well_formed(Sheet {}) }
+
+// The proofs about totals assume that a sum doesn't overflow. Nothing calls this, which shows that
+// the limits rule that out.
+pub fn total_within_limits(sheet: Sheet) -> Money {
+  require is_within_limits(sheet)
+  claim never panics
+
+  Estimate(sheet).total()
 }

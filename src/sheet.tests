@@ -4,7 +4,6 @@ import random
 import server/scenarios
 import ../share/money { Money }
 import ./allowances
-import ./bid { Details }
 import ./bids
 import ./day_model { Amount, Company, Job, Model, Step }
 import ./history

@@ -2,10 +2,13 @@
 // only be cheap because it leaves work out, so a swap replaces just what the quote fully covers.
 import ../share/money { Money }
 import ./estimate { Estimate }
+import ./shape
 import ./sheet { Item, Offer, Quote, Sheet }
 
 // The sheet with this quote chosen, in place of the quotes and allowances that it makes needless.
 pub fn swapped_in(sheet: Sheet, newcomer: Quote) -> Sheet {
+  claim shape.keeps_shape(sheet, result)
+
   covered = Set.of(newcomer.offer.item_ids)
   Sheet {
     ..sheet,
