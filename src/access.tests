@@ -7,8 +7,9 @@ import ./main { play }
 import ./people { invited }
 import ./bids { library }
 import ./sheet { Offer }
-import ./workbench { Workbench, bid_with_work }
+import ./workbench { Workbench, bid_with_work, finished_bid }
 import ./allowances
+import ./history
 import ./items
 import ./overlaps
 import ./quotes
@@ -53,6 +54,47 @@ test "a viewer can't learn a price in a bid that isn't signed" with scenarios {
       () => ann.client.post_call(Server.quotes.add(ann.id, quoting.1)),
     )
     expect vic.client.send(Server.sample.load()) fails e and e.kind is :forbidden
+  })
+}
+
+type Past = never_signed | canceled | withdrawn
+
+// The viewer may have seen this bid while it was signed, and can see another that's signed later.
+test "a viewer learns nothing of an unsigned bid's total, grid or notes, whatever its past"
+    with scenarios {
+  set_time_limit(5m)
+  past = each(Past.all)
+  two_worlds.run(play, worlds => {
+    ann = finished_bid()
+    (eve, vic) = (ann.colleague("eve", :executive), ann.colleague("vic", :viewer))
+    seen = Seen.of(eve.review().proposal)
+    if past is not :never_signed { eve.sign() }
+    if past is :withdrawn { eve.withdraw() }
+    _ = worlds.secretly_either(
+      owner: ann.client,
+      outsiders: [vic.client, anonymous()],
+      () => {
+        ann.reprice("Crest", 61_000)
+        ann.reguess("Flashing", 17_000, "From the last job")
+        ann.client.post_call(Server.history.add_note(ann.id, "It's ready, at the same total."))
+      },
+      () => {
+        ann.reprice("Brook", 940_000)
+        ann.reguess("Flashing", 5, "A hunch")
+        ann.choose("Crest", is_chosen: false)
+        ann.client.post_call(Server.history.add_note(ann.id, "It has a gap and an overlap."))
+      },
+    )
+
+    // This is a right guess at the total in only one of the worlds.
+    expect vic.client.send(Server.signing.sign(ann.id, seen)) fails e and e.kind is :forbidden
+    expect vic.client.send(Server.sample.load()) fails e and e.kind is :forbidden
+
+    other = Workbench { ..ann, id: ann.client.send(Server.bids.start(none, library())) }
+    other.add_items("Roofing", "Gutters")
+    other.allow("Gutters", 900)
+    Workbench { ..eve, id: other.id }.sign()
+    expect vic.client.send(Server.bids.list()).map(it => it.summary.total) == [900]
   })
 }
 

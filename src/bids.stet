@@ -14,6 +14,11 @@ pub data ListedBid { key id: Text, project: Text, client: Text, due: Moment, sum
 pub ListedBid is fields.Fields
 
 export query list(user: User, db: State, is_archived: Bool = false) -> List<ListedBid> {
+  // A viewer's list has only signed bids.
+  claim if succeeds and user.role < 1 {
+    every row in result { row.summary.status is :signed }
+  }
+
   wanted = access.all_bids(db, user).filter(((_, saved)) => saved.is_archived == is_archived)
   wanted.map(((id, saved)) => {
     Details { project, client, due } = saved.details
