@@ -3,7 +3,9 @@ import calls { Seen }
 import tasks
 import test_tabs { wait }
 import server/scenarios { kill }
+import ../share/money { Money }
 import ./allowances
+import ./items
 import ./history { story }
 import ./main { play }
 import ./quotes
@@ -68,6 +70,104 @@ test "estimators who work at once lose nothing, and fill a gap only once" {
     expect replies.count(reply => reply.status() < 300) == 1
     expect ann.review().summary.total == 151_000.50
   })
+}
+
+// The store makes one change at a time, so a race ends as some order of its calls would. A
+// simulation samples those orders, and a test that calls this is run for every one.
+fn each_order<T: Copy + Owned>(racers: [T]) -> List<T> {
+  var left = racers.map(it => copy it), order = List<T>()
+  while not left.is_empty() { order.push(left.remove(each(0..left.size))) }
+  order
+}
+
+fn accepted_in<T: Copy + Owned>(order: [T], act: fn(T) fails calls.CallError) -> List<T> {
+  order.filter(racer => act(racer) succeeds)
+}
+
+fn is_before<T: Equal>(order: [T], first: T, second: T) -> Bool {
+  order.first_where(it => it == first or it == second) == first
+}
+
+type AtSigning = eve_signs | gil_signs | gil_withdraws | ann_reprices
+
+test "two signatures, a withdrawal and a new price go right in every order" {
+  set_time_limit(3m)
+  order = each_order(AtSigning.all)
+  play(() => {
+    ann = finished_bid()
+    (eve, gil) = (ann.colleague("eve", :executive), ann.colleague("gil", :executive))
+    (seen, earlier) = (Seen.of(ann.review().proposal), story(ann.client, ann.id).reversed())
+    accepted = accepted_in(order, racer => match racer {
+      :eve_signs => eve.client.send(Server.signing.sign(ann.id, seen))
+      :gil_signs => gil.client.send(Server.signing.sign(ann.id, seen))
+      :gil_withdraws => gil.client.send(Server.signing.withdraw(ann.id, seen))
+      :ann_reprices => ann.reprice("Crest", 1)
+    })
+
+    // Only the first signature can count, and only if it beats the new price.
+    (signing_first, signer) = if is_before(order, :eve_signs, :gil_signs) {
+      (AtSigning.eve_signs, "eve")
+    } else {
+      (AtSigning.gil_signs, "gil")
+    }
+
+    was_signed = is_before(order, signing_first, :ann_reprices)
+    was_withdrawn = is_before(order, signing_first, :gil_withdraws)
+      and is_before(order, :gil_withdraws, :ann_reprices)
+    var lines = List<Text>()
+    if was_signed { lines.push("{signer} signed for $218,000.50") }
+    if was_withdrawn { lines.push("gil withdrew the signature") }
+    lines.push("ann edited Crest’s quote: $70,000 became $1")
+    expect story(ann.client, ann.id).reversed() == earlier + lines and accepted.size == lines.size
+
+    now = ann.review()
+    expect now.summary.total == 148_001.50 and now.summary.status is :ready
+    expect (now.signing is :never_signed, now.signing is :withdrawn(_))
+      == (not was_signed, was_withdrawn)
+  })
+}
+
+type AtGap = guess | choose | reprice | remove_item
+
+test "an allowance, a choice, a new price and a removal go right in every order" {
+  set_time_limit(3m)
+  order = each_order(AtGap.all)
+  play(() => {
+    ann = bid_with_quotes()
+    ann.add_quote("Dale", 9_000, ["Membrane", "Flashing"])
+    (id, dale, flashing) = (ann.id, ann.quote("Dale"), ann.item("Flashing"))
+    guess = Allowance { amount: 500, basis: "" }
+    repricing = calls.Edit.of(dale.offer, sheet.Offer { ..dale.offer, price: 20_000 })
+    accepted = accepted_in(order, racer => match racer {
+      :guess => ann.client.send(Server.allowances.add(id, flashing.id, guess))
+      :choose => ann.client.send(Server.quotes.set_chosen(id, dale.id, Seen.of(dale.offer), true))
+      :reprice => _ = ann.client.send(Server.quotes.update(id, dale.id, repricing))
+      :remove_item => ann.client.send(Server.items.remove(id, Seen.of(flashing)))
+    })
+
+    // Each is refused just when something that its sender saw has been changed first.
+    var expected = List<AtGap>()
+    for racer in order {
+      if not expected.any(earlier => outdates(earlier, racer)) { expected.push(racer) }
+    }
+
+    expect accepted == expected
+    var total: Money = 140_000.50
+    if accepted.has(:guess) { total += 500 }
+    if accepted.has(:choose) {
+      total += if accepted.has(:reprice) { 20_000 } else { 9_000 }
+    }
+
+    expect ann.review().summary.total == total
+  })
+}
+
+table outdates(earlier: AtGap, later: AtGap) -> Bool {
+  :remove_item      | _            => true
+  :guess or :choose | :remove_item => true
+  :choose           | :guess       => true
+  :reprice          | :choose      => true
+  _                 | _            => false
 }
 
 test "a quote is entered once, whatever the network does" with test_tabs {
