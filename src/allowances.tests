@@ -1,4 +1,4 @@
-import test_tabs
+import test_tabs { css }
 import server/scenarios
 import ./main { play }
 import ./workbench { bid_with_quotes, figures, grid_rows }
@@ -78,5 +78,15 @@ test "someone who is typing an allowance is told that a colleague has filled the
     tab.click("Save allowance")
     expect tab.is_visible("Someone has just covered “Membrane”, so it needs no allowance.")
     expect ann.review().summary.guesswork == 0
+  })
+}
+
+test "the form for an allowance mentions an unchosen quote only if that includes the item"
+    with test_tabs {
+  play(() => {
+    tab = bid_with_quotes().open("grid")
+    name = each("Membrane", "Flashing")
+    tab.click("Add an allowance for {name}")
+    expect tab.has_text(css("dialog"), "Crest’s quote includes this item") == (name == "Membrane")
   })
 }

@@ -115,3 +115,42 @@ test "the spreadsheet has each line of the total, and owns up to the gaps" with 
     ]
   })
 }
+
+test "a signed bid's ledger and spreadsheet have its exclusions, and no note runs as a formula"
+    with test_tabs {
+  play(() => {
+    ann = finished_bid()
+    ann.edit_quote("Crest", offer => offer.notes = "No crane.")
+    ann.reguess("Flashing", 8_000, "=400*20")
+    ann.colleague("eve", :executive).sign()
+    tab = ann.open("sign_off")
+    expect tab.texts(css(".ledger tbody tr"))[2..]
+      == ["Crest Membrane No crane. $70,000", "Allowance Flashing =400*20 $8,000"]
+
+    tab.click("More for this bid")
+    tab.click("Download a spreadsheet")
+    file = tab.downloads().first() else panic("nothing was downloaded")
+    expect file.text().lines()[3..] == [
+      "Crest,Membrane,No crane.,70000.00",
+      `"Allowance","Flashing","'=400*20","8000.00"`,
+      "Bid total,Library,Signed by eve,218000.50",
+    ]
+  })
+}
+
+test "the archive has the latest deadline first, and doesn't offer an executive Restore"
+    with test_tabs {
+  play(() => {
+    ann = empty_bid()
+    later = Details { ..library(), project: "School", due: library().due + 24h }
+    for id in [copy ann.id, ann.client.send(Server.bids.start(none, later))] {
+      ann.client.send(Server.bids.set_archived(id, true))
+    }
+
+    tab = invited("eve", :executive).0.open_tab("/")
+    tab.click("Archived")
+    expect tab.texts(css(".row-link")) == ["School", "Library"]
+    tab.click("Library")
+    expect tab.texts(css(".notice")) == ["This bid is archived, so it can't be changed or signed."]
+  })
+}

@@ -1,5 +1,6 @@
 import test_tabs { css, role }
 import server/scenarios
+import ./bids { library }
 import ./main { play }
 import ./workbench { Workbench, bid_with_quotes, bid_with_work, empty_bid }
 
@@ -63,6 +64,17 @@ test "an item is removed once, and whoever tries next is told" {
   })
 }
 
+test "a bid takes exactly 500 items, and so does one that reuses its work" {
+  play(() => {
+    ann = bid_with_work()
+    ann.add_items("Steel", List.filled_by(495, i => "Beam {i}").join("\n"))
+    next = Workbench { ..ann, id: ann.client.send(Server.bids.start(ann.id, library())) }
+    expect listed(ann).size == 500 and listed(next) == listed(ann)
+    expect next.add_items("Steel", "Stairs") fails e
+      and e.message == "A bid can list up to 500 items."
+  })
+}
+
 // ## Through the page
 
 test "an estimator lists work, edits an item and removes another" with test_tabs {
@@ -109,5 +121,17 @@ test "the list counts every quote for an item, chosen or not" with test_tabs {
       "Membrane Roofing 1",
       "Flashing Roofing 0",
     ]
+  })
+}
+
+test "removing an item warns that its allowance goes too, and the history says so" with test_tabs {
+  play(() => {
+    ann = bid_with_quotes()
+    ann.allow("Flashing", 8_000)
+    tab = ann.open("work")
+    tab.click("Remove Flashing")
+    expect tab.has_text(css("dialog"), "Its allowance of $8,000 goes too.")
+    tab.click("Remove")
+    expect ann.last_event() == "ann removed “Flashing” and its allowance of $8,000"
   })
 }

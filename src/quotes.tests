@@ -80,6 +80,14 @@ test "an item that's removed while a quote is being typed is left out of it" {
   })
 }
 
+test "the history says which items went into a quote, and which came out" {
+  play(() => {
+    ann = bid_with_quotes()
+    ann.edit_quote("Crest", offer => offer.item_ids = [ann.item("Flashing").id])
+    expect ann.last_event() == "ann edited Crest’s quote: “Membrane” is out, “Flashing” is in"
+  })
+}
+
 // ## Through the page
 
 test "an estimator enters a quote as it's written, chooses it, and corrects it" with test_tabs {

@@ -94,3 +94,36 @@ test "gaps stand out in the grid and in the form for a quote, and the filter kee
       == ["Membrane Gap", "Flashing Gap", "Footings", "Slab", "Sidewalks"]
   })
 }
+
+test "someone who can't edit the grid still reads each allowance, and which quotes are chosen"
+    with test_tabs {
+  play(() => {
+    ann = bid_with_quotes()
+    ann.allow("Membrane", 65_000)
+    ann.allow("Flashing", 8_000)
+    tab = ann.colleague("eve", :executive).open("grid")
+    expect tab.texts(css(".guess")) == ["$65,000", "$8,000"]
+    expect tab.texts(css("th.quote")) == [
+      "Acme $100,000 Chosen",
+      "Brook $40,000.50 Chosen",
+      "Crest $70,000 Swap: +$5,000 Not chosen",
+    ]
+  })
+}
+
+test "a long bid loses no row from the grid, the ledger or the list of work" with test_tabs {
+  set_time_limit(2m)
+  play(() => {
+    ann = empty_bid()
+    names = List.filled_by(101, i => "Pour {i + 1}")
+    ann.add_items("Concrete", names.join("\n"))
+    for name in names { ann.allow(name, 10) }
+    expect ann.open("grid").texts(css(".item-name")) == names
+    expect ann.open("sign_off").texts(css(".ledger tbody tr"))
+      == names.map(name => "Allowance {name} $10")
+
+    tab = ann.open("work")
+    tab.click("Next page")
+    expect tab.texts(css("tbody tr")) == ["Pour 101 Concrete 0"]
+  })
+}

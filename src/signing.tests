@@ -260,3 +260,39 @@ test "a bid that's past due can still be signed, after a warning" with test_tabs
     expect eve.review().summary.status is :signed
   })
 }
+
+test "the executive confirms the whole total, and each screen then says who signed it and when"
+    with test_tabs {
+  play(() => {
+    ann = finished_bid()
+    tab = ann.colleague("eve", :executive).open("sign_off")
+    expect tab.texts(css(".checklist .covered")) == ["Every item is covered", "No overlap is open"]
+    wait(1h)
+    tab.click("Sign for $218,000.50")
+    expect tab.is_visible("Sign Library for $218,000.50?")
+    tab.click("Sign")
+
+    wait(1h)
+    lobby = ann.colleague("vic", :viewer).open("grid")
+    expect lobby.texts(css(".bid-header .badge")) == ["Signed"]
+    expect lobby.texts(css(".notice")) == ["eve signed for $218,000.50 on Mar 1, 2027, 10:00 AM."]
+    expect ann.open("history").texts(css(".history li > div > small"))[..2]
+      == ["Mar 1, 2027, 10:00 AM", "Mar 1, 2027, 9:00 AM"]
+  })
+}
+
+test "the sign-off marks what's open as a fault, and lists the overlaps that nobody acknowledged"
+    with test_tabs {
+  play(() => {
+    ann = bid_with_quotes()
+    ann.allow("Membrane", 65_000)
+    ann.choose("Crest")
+    tab = ann.open("sign_off")
+    expect tab.texts(css(".checklist .gap"))
+      == ["Not covered: Flashing", "Not acknowledged: Slab, Membrane"]
+    expect tab.texts(css(".overlaps li")) == [
+      "Slab is priced by Acme and Brook Nobody has acknowledged this.",
+      "Membrane is priced by Crest and an allowance Nobody has acknowledged this.",
+    ]
+  })
+}

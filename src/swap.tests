@@ -79,3 +79,34 @@ test "the best saving comes first, and a swap owns up to all that it would do"
     )
   })
 }
+
+test "the grid points out the three best savings, and an equal price isn't one"
+    with scenarios, test_tabs {
+  play(() => {
+    ann = finished_bid()
+    ann.add_quote("Dale", 70_000, ["Membrane"])
+    expect ann.open("grid").count(css(".saving")) == 0
+
+    ann.add_quote("Elm", 69_000, ["Membrane"])
+    ann.add_quote("Fir", 66_000, ["Membrane"])
+    ann.add_quote("Glen", 68_000, ["Membrane"])
+    ann.add_quote("Holt", 67_000, ["Membrane"])
+    expect ann.open("grid").texts(css(".saving strong"))
+      == ["Fir would save $4,000", "Holt would save $3,000", "Glen would save $2,000"]
+  })
+}
+
+test "a swap warns of the quote's exclusions, and that it cancels the signature"
+    with scenarios, test_tabs {
+  play(() => {
+    ann = finished_bid()
+    ann.add_quote("Dale", 60_000, ["Membrane"])
+    ann.edit_quote("Dale", offer => offer.notes = "No crane.")
+    ann.colleague("eve", :executive).sign()
+    tab = ann.open("grid")
+    tab.click("Swap in Dale")
+    expect tab.is_visible(
+      "The total goes from $218,000.50 to $208,000.50. Its notes say: “No crane.” This cancels eve’s signature."
+    )
+  })
+}
