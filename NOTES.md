@@ -22,6 +22,12 @@ One server is one builder. Nobody can join without an admin's invitation, and a 
 | Sign a bid, or withdraw its signature | | | yes | |
 | Invite people, give roles, load the sample | | | | yes |
 
+### The sheet
+- A bid has up to 500 items and 200 quotes.
+- No two of a bid's items and quotes share an id, and an id is never used again, so a late call can't land on the wrong one.
+- A trade can't list the same item twice, in any capitals.
+- A quote includes at least one item, and only items that are listed.
+
 ### The total
 - A chosen quote counts at its whole price, once, however much of it overlaps other quotes.
 - A quote that isn't chosen counts for nothing, and covers nothing.
@@ -35,22 +41,21 @@ One server is one builder. Nobody can join without an admin's invitation, and a 
 ### Signing
 - No bid is signed while it has a gap, an overlap that isn't acknowledged, or no work at all.
 - Only an executive signs, and only in their own name.
+- A signature is never replaced. Once it's withdrawn, a request to sign from before then is refused.
 - Nobody signs an outdated total. If the bid has changed since they saw it, they're refused, even if the total came out the same.
 - Any change to the chosen quotes or the allowances cancels the signature. So does a change to the required work, an acknowledgment, or the name of the project or the client. Undoing the change doesn't bring the signature back.
 
 ### The record
-- Every change to a bid is in its history, under the name of whoever made it.
+- Every change to a bid is in its history, under the name of whoever made it, with the time, the new total and what it did to the signature.
 - Nobody can rewrite the history, or delete a bid.
 - An archived bid can't be changed or signed until it's restored.
 
 ## Other rules that a user would notice
 - Amounts are in dollars, to the cent. A quote or an allowance is from $0.01 to $10 billion, so no gap is filled for nothing.
-- A bid has up to 500 items and 200 quotes.
-- A trade can't list the same item twice, in any capitals.
-- A quote includes at least one item, so its last item can't be removed from the work. The same company, price and items can't be entered twice.
+- A quote's last item can't be removed from the work. The same company, price and items can't be entered twice.
 - Removing an item removes its allowance, and takes nothing off the quotes that included it.
 - An allowance can only be added to a gap, and an item has at most one.
-- An acknowledgment needs no reason. If an overlap goes back to exactly the prices that were last acknowledged, it's acknowledged again.
+- An acknowledgment needs no reason. It lapses if one of its quotes leaves the overlap or has its company renamed. If an overlap goes back to exactly the prices that were last acknowledged, it's acknowledged again.
 - A swap chooses a quote, sets aside the chosen quotes that it fully covers, and removes the allowances for its items. The grid points out the three that would save most.
 - A new due date, a note, archiving, and anything done to a quote that isn't chosen all leave the signature.
 - Any executive can withdraw a signature. It stays if its signer leaves or changes role.
