@@ -141,7 +141,6 @@ pub proof fn coverage_of_every_item(sheet: Sheet) {
 
   prove every item in sheet.items { has_right_coverage(sheet, item) } by {
     coverage_counts_prices(sheet, item)
-    present_prices_settle_an_overlap(sheet, item)
   }
 }
 

@@ -128,7 +128,6 @@ fn without_item(quote: Quote, id: Int) -> Quote {
     result.offer.item_ids.size > 0
   }
 
-  prove if was.size > 1 and was.all_distinct(it => it) { was[0] != id or was[1] != id }
   var left = copy quote
   left.offer.item_ids.retain(other => other != id)
   left
