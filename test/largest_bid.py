@@ -1,40 +1,14 @@
 #!/usr/bin/env python3
 """Gives the built server the largest bid that it allows, and checks its figures after a kill."""
-import http.cookiejar
 import json
-import os
-import subprocess
+import sys
 import time
 import urllib.error
-import urllib.request
-import uuid
+
+sys.dont_write_bytecode = True
+from server import ADMIN, call, start_server
 
 ITEMS, QUOTES, TOP_PRICE = 500, 200, 10_000_000_000
-URL = os.environ["URL"]
-ADMIN = {"email": "admin@example.com", "password": "a-long-password"}
-browser = urllib.request.build_opener(urllib.request.HTTPCookieProcessor(http.cookiejar.CookieJar()))
-
-
-def call(name, **arguments):
-    headers = {"Content-Type": "application/json", "Idempotency-Key": str(uuid.uuid4()), "Origin": URL}
-    request = urllib.request.Request(f"{URL}/_calls/{name}", json.dumps(arguments).encode(), headers)
-    with browser.open(request, timeout=30) as reply:
-        return json.loads(reply.read() or "null")
-
-
-def start_server():
-    settings = {"ADMIN_EMAIL": ADMIN["email"], "ADMIN_PASSWORD": ADMIN["password"], "SMTP": "log"}
-    server = subprocess.Popen(
-        [os.environ["PROGRAM"]], env=os.environ | settings, stderr=subprocess.DEVNULL
-    )
-    for _ in range(300):
-        try:
-            urllib.request.urlopen(f"{URL}/healthz", timeout=5)
-            return server
-        except OSError:
-            time.sleep(0.1)
-    server.kill()
-    raise SystemExit("The server didn't start.")
 
 
 def fill_bid():
