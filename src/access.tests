@@ -1,10 +1,12 @@
 import calls { Edit, Seen }
+import tasks
 import server/access_test { Customer }
 import server/scenarios { TestClient, anonymous }
 import server/two_worlds
 import ./account { joined, signed_in }
 import ./main { play }
 import ./people { invited }
+import ./bid { signed_bid }
 import ./bids { library }
 import ./sheet { Offer }
 import ./workbench { Workbench, bid_with_work, finished_bid }
@@ -13,6 +15,7 @@ import ./history
 import ./items
 import ./overlaps
 import ./quotes
+import ./review
 import ./sample
 import ./signing
 
@@ -161,4 +164,32 @@ fn work_on_a_bid(estimator: TestClient, executive: TestClient) {
   proposal = Seen.of(ann.review().proposal)
   executive.send(Server.signing.sign(id, proposal))
   executive.send(Server.signing.withdraw(id, proposal))
+}
+
+// No bid and no line of history is ever deleted, so a query that holds them all fails in the end.
+// These take over 10 MB each. A viewer reads them, since that's the only user a test can make.
+test "a query holds one bid at a time, and only the history that it sends" {
+  var db = State {}, large = signed_bid()
+  large.sheet.quotes.append(List.filled_by(100, i => sheet.Quote {
+    id: 10 + i,
+    offer: Offer { company: "Acme", price: 1, item_ids: [1], notes: "x".repeat(1_000) },
+  }))
+
+  for i in 0..120 {
+    db.bids.put("{i}", Private("{i}", Bid { ..large, is_archived: i >= 20 }))
+  }
+
+  note = Event { kind: :note, by: "ann", at: Moment.epoch(), text: "x".repeat(1_000), total: 1_050 }
+  for i in 0..12_000 { db.history.put(("0", "{i}"), Private("0", note)) }
+
+  (query, rows) = each(("current", 20), ("archive", 100), ("bid", 2), ("history", 50))
+  expect rows == tasks.isolated(limits: tasks.Limits { memory: 2 << 20 }, () => {
+    vic = backend.fake_user("vic")
+    match query {
+      "current" => bids.list(vic, db).size
+      "archive" => bids.list(vic, db, is_archived: true).size
+      "bid" => review.of_bid(vic, db, "0").items.size
+      else => history.latest(vic, db, "0", 50).newest_first.size
+    }
+  })
 }
