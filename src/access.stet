@@ -30,15 +30,13 @@ pub fn open(user: User, stored: Private<Bid>) -> Bid? {
   if saved.signature is not none or may(user, :see_unsigned) { saved } else { none }
 }
 
-// Every bid that the user may see, with its id.
-pub fn all_bids(db: State, user: User) -> List<(Text, Bid)> {
-  db.bids.all().to_list().filter_map(((id, stored)) => (copy id, try open(user, stored)))
-}
+// Returns none if there's no such bid, or if the user may not see it.
+pub fn find_bid(db: State, user: User, id: Str) -> Bid? { open(user, try db.bids.get(id)) }
 
 // A bid that's hidden gets the same answer as one that doesn't exist.
 pub fn bid(db: State, user: User, id: Str) -> Bid {
-  if db.bids.get(id) is some(stored) and open(user, stored) is some(saved) { return saved }
-  fail calls.not_found("There's no such bid, or it can't be shown to you until it's signed.")
+  find_bid(db, user, id)
+    else fail calls.not_found("There's no such bid, or it can't be shown to you until it's signed.")
 }
 
 // Returns a bid that the user may do `action` to. Otherwise the page shows why they may not.

@@ -19,8 +19,10 @@ export query list(user: User, db: State, is_archived: Bool = false) -> List<List
     every row in result { row.summary.status is :signed }
   }
 
-  wanted = access.all_bids(db, user).filter(((_, saved)) => saved.is_archived == is_archived)
-  wanted.map(((id, saved)) => {
+  // Bids are opened one at a time, since years of them wouldn't fit in a request's memory.
+  db.bids.all().keys().filter_map(id => {
+    saved = try access.find_bid(db, user, id)
+    if saved.is_archived != is_archived { return none }
     Details { project, client, due } = saved.details
     ListedBid { id, project, client, due, summary: Summary(saved) }
   })
