@@ -40,6 +40,15 @@ test "a list with a mistake in it adds nothing, and says why" {
   })
 }
 
+test "a pasted item isn't listed again because of a stray space inside it" {
+  play(() => {
+    ann = empty_bid()
+    ann.add_items("Concrete", "Slab on grade")
+    expect ann.add_items("Concrete", each("Slab  on grade", "Slab\u{a0}on grade")) fails e
+      and e.message == "“Slab on grade” is already listed under Concrete."
+  })
+}
+
 test "an item can be renamed or moved to another trade, but not over someone else's edit" {
   play(() => {
     ann = bid_with_work()
