@@ -144,3 +144,42 @@ test "removing an item warns that its allowance goes too, and the history says s
     expect ann.last_event() == "ann removed “Flashing” and its allowance of $8,000"
   })
 }
+
+// ## Names that look alike
+
+// The ways in which two words come out of a PDF, a spreadsheet or an email.
+fn spellings(first: Str, second: Str) -> List<Text> {
+  var found = List<Text>()
+  for gap in [" ", "  ", "\t", "\u{a0}", " \u{2009}", "\u{202f}", "\u{3000}"] {
+    for unseen in ["", "\u{ad}", "\u{200b}", "\u{200e}", "\u{2060}", "\u{feff}"] {
+      found.push("{first[..2]}{unseen}{first[2..]}{gap}{second}")
+      found.push("{unseen} {first}{gap}{unseen}{gap}{second.upper_ascii()}{unseen}")
+    }
+  }
+
+  found
+}
+
+test "names that look alike are one trade, one item or one company" {
+  set_time_limit(2m)
+  (trades, names) = (spellings("Fire", "protection"), spellings("Dry", "pipe"))
+  first = each(0, names.size - 1)
+  play(() => {
+    ann = empty_bid()
+    ann.add_items(trades[first], "{names[first]}\nPump")
+    pump = ann.item("Pump")
+    ann.add_quote(trades[first], 5, ["Pump"])
+    for i, name in names {
+      expect ann.add_items(trades[i], name) fails e and e.message.contains("already listed")
+      renaming = Edit.of(pump.work, Work { trade: trades[i], name })
+      expect ann.client.send(Server.items.update(ann.id, pump.id, renaming)) fails e
+        and e.message.contains("already listed")
+      expect ann.add_quote(trades[i], 5, ["Pump"]) fails e
+        and e.message == "That quote has already been entered."
+    }
+
+    // Having a space or not is still a difference, so this is another item of the same trade.
+    ann.add_items("Fire protection", "Drypipe")
+    expect ann.item("Drypipe").work.trade == pump.work.trade
+  })
+}

@@ -3,7 +3,7 @@
 import unicode
 import ../share/money { Money }
 import ./estimate { Estimate }
-import ./sheet { Item, Sheet, Work, max_items, max_quotes }
+import ./sheet { Item, Sheet, Work, max_items, max_quotes, name_key }
 
 pub fn is_within_limits(sheet: Sheet) -> Bool {
   sheet.items.size <= max_items and sheet.quotes.size <= max_quotes
@@ -68,9 +68,7 @@ pub spec fn is_well_formed(sheet: Sheet) -> Bool {
     })
 }
 
-pub spec fn work_key(work: Work) -> (Text, Text) {
-  (unicode.name_key(work.trade), unicode.name_key(work.name))
-}
+pub spec fn work_key(work: Work) -> (Text, Text) { (name_key(work.trade), name_key(work.name)) }
 
 pub spec fn is_listed(items: [Item], id: Int) -> Bool {
   any item in items { item.id == id }

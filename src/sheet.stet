@@ -60,4 +60,10 @@ pub fn tidy(name: Str) -> Name {
   Name.of(unicode.trim(name)) else fail calls.invalid("Each name needs 1 to 120 characters.")
 }
 
+// Names that look alike have one key, whatever their capitals, spacing and invisible characters.
+pub fn name_key(name: Str) -> Text {
+  visible = unicode.split_where(name, unicode.is_default_ignorable).join("")
+  unicode.name_key(unicode.words(visible).join(" "))
+}
+
 pub fn is_same_name(a: Str, b: Str) -> Bool { unicode.name_key(a) == unicode.name_key(b) }
