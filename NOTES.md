@@ -25,7 +25,7 @@ One server is one builder. Nobody can join without an admin's invitation, and a 
 ### The sheet
 - A bid has up to 500 items and 200 quotes.
 - No two of a bid's items and quotes share an id, and an id is never used again, so a late call can't land on the wrong one.
-- A trade can't list the same item twice, in any capitals.
+- A trade can't list the same item twice, whatever its capitals, spacing or invisible characters. Trades and companies are matched in the same way.
 - A quote includes at least one item, and only items that are listed.
 
 ### The total

@@ -8,7 +8,7 @@ import ./changes
 import ./estimate { Estimate }
 import ./review { ShownItem }
 import ./shape { is_listed, keeps_shape, work_key }
-import ./sheet { Item, Name, Quote, Sheet, Work, is_same_name, max_items, tidy }
+import ./sheet { Item, Name, Quote, Sheet, Work, is_same_name, max_items, name_key, tidy }
 import ./state { State }
 
 // `lines` has an item on each line, so that a list can be pasted in.
@@ -144,7 +144,8 @@ fn checked_work(sheet: Sheet, id: Int, trade: Str, name: Str) -> Work {
 
   work = Work { trade: tidy(trade), name: tidy(name) }
   others = sheet.items.filter(item => item.id != id and is_same_name(item.work.trade, work.trade))
-  if others.first_where(item => is_same_name(item.work.name, work.name)) is some(twin) {
+  key = name_key(work.name)
+  if others.first_where(item => name_key(item.work.name) == key) is some(twin) {
     fail calls.invalid("“{twin.work.name}” is already listed under {twin.work.trade}.")
   }
 

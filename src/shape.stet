@@ -23,7 +23,8 @@ pub fn quotes_include_listed_work(sheet: Sheet) -> Bool {
   })
 }
 
-// Work that's listed twice could be priced twice, with no overlap to show for it.
+// Work that's listed twice could be priced twice, with no overlap to show for it. Unlike
+// `work_key`, this allows names that differ in their spacing, since older sheets may have those.
 pub fn lists_work_once(sheet: Sheet) -> Bool {
   are_distinct(
     sheet.items.map(item => (unicode.name_key(item.work.trade), unicode.name_key(item.work.name)))

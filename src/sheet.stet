@@ -66,4 +66,4 @@ pub fn name_key(name: Str) -> Text {
   unicode.name_key(unicode.words(visible).join(" "))
 }
 
-pub fn is_same_name(a: Str, b: Str) -> Bool { unicode.name_key(a) == unicode.name_key(b) }
+pub fn is_same_name(a: Str, b: Str) -> Bool { a == b or name_key(a) == name_key(b) }
