@@ -1,4 +1,4 @@
-import test_tabs { css }
+import test_tabs { css, wait }
 import server/scenarios
 import ./items
 import ./main { play }
@@ -138,5 +138,16 @@ test "an edit doesn't overwrite a colleague's new price until the person says so
     tab.click("Keep mine")
     tab.click("Save quote")
     expect ann.quote("Acme").offer.price == 99_000
+  })
+}
+
+test "two estimators who both go to choose a quote leave it chosen" with test_tabs {
+  play(() => {
+    ann = bid_with_quotes()
+    tab = ann.open("grid")
+    ann.colleague("bo", :estimator).choose("Crest")
+    wait(200ms)
+    tab.click("Choose Crest")
+    expect ann.last_event() == "bo chose Crest’s quote of $70,000"
   })
 }
