@@ -1,17 +1,19 @@
 // What happens between people: calls that race, replies that are lost, and a server that crashes.
 import calls { Seen }
 import tasks
-import test_tabs { wait }
+import test_tabs { BrowserTab, css, wait }
 import server/scenarios { kill }
 import ../share/money { Money }
+import ./account { signed_in }
 import ./allowances
 import ./items
 import ./history { story }
 import ./main { play }
+import ./people { invited }
 import ./quotes
 import ./sheet { Allowance }
 import ./signing
-import ./workbench { bid_with_quotes, figures, finished_bid }
+import ./workbench { Workbench, bid_with_quotes, figures, finished_bid }
 
 with scenarios
 
@@ -168,6 +170,51 @@ table outdates(earlier: AtGap, later: AtGap) -> Bool {
   :choose           | :guess       => true
   :reprice          | :choose      => true
   _                 | _            => false
+}
+
+// Each control that goes one way or the other, by what its screen shows.
+type Switch = on_grid | in_list | account
+
+test "nobody undoes what a colleague has just switched, unless they're told and press again"
+    with test_tabs {
+  set_time_limit(2m)
+  (switch, was_on, delay) = (each(Switch.all), each(true, false), each(0s, 200ms))
+  play(() => {
+    bo = bid_with_quotes().colleague("bo", :admin)
+    _ = invited("cy")
+    address = match switch {
+      :on_grid => "/bids/{bo.id}?tab=grid"
+      :in_list => "/bids/{bo.id}?tab=quotes"
+      :account => "/people"
+    }
+
+    (first, second) = (bo.client.open_tab(address), signed_in("admin").open_tab(address))
+    if was_on {
+      flip(switch, first)
+      wait(5s)
+      second.reload()
+    }
+
+    flip(switch, first)
+    wait(delay)
+    flip(switch, second)
+    expect is_on(switch, bo) != was_on and second.has_text(css("body"), "has changed since")
+
+    wait(5s)
+    flip(switch, second)
+    expect is_on(switch, bo) == was_on
+  })
+}
+
+fn flip(switch: Switch, tab: BrowserTab) {
+  if switch is not :account { return tab.click("Choose Crest") }
+  tab.click("Change cy@example.com")
+  tab.click(css("[role=menuitem]", showing: "able"))
+}
+
+fn is_on(switch: Switch, admin: Workbench) -> Bool {
+  if switch is not :account { return admin.quote("Crest").is_chosen }
+  admin.client.send(Server.people.list()).any(it => it.is_disabled)
 }
 
 test "a quote is entered once, whatever the network does" with test_tabs {
