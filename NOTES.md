@@ -57,6 +57,7 @@ One server is one builder. Nobody can join without an admin's invitation, and a 
 - An allowance can only be added to a gap, and an item has at most one.
 - An acknowledgment needs no reason. It lapses if one of its quotes leaves the overlap or has its company renamed. If an overlap goes back to exactly the prices that were last acknowledged, it's acknowledged again.
 - A swap chooses a quote, sets aside the chosen quotes that it fully covers, and removes the allowances for its items. The grid points out the three that would save most.
+- If someone else has just chosen a quote or set it aside, or changed an account's role or disabled it, the next press on it is stopped once, and says so.
 - A new due date, a note, archiving, and anything done to a quote that isn't chosen all leave the signature.
 - Any executive can withdraw a signature. It stays if its signer leaves or changes role.
 - A viewer loses sight of a bid when its signature is canceled. While it's signed they see all of it, including the unchosen quotes and the notes.

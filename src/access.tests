@@ -5,7 +5,7 @@ import server/scenarios { TestClient, anonymous }
 import server/two_worlds
 import ./account { joined, signed_in }
 import ./main { play }
-import ./people { invited }
+import ./people { invited, seen_account }
 import ./bid { signed_bid }
 import ./bids { library }
 import ./sheet { Offer }
@@ -16,6 +16,7 @@ import ./items
 import ./overlaps
 import ./quotes
 import ./review
+import ./roles { Role }
 import ./sample
 import ./signing
 
@@ -122,7 +123,11 @@ fn set_up_users(name: Str) -> Customer {
   (executive, _) = invited("executive-{name}", :executive)
   (viewer, _) = invited("viewer-{name}", :viewer)
   (leaver, leaver_id) = invited("left-{name}", :estimator)
-  admin.send(Server.people.set_disabled(leaver_id, true))
+  for role in [Role.viewer, Role.admin, Role.executive, Role.estimator] {
+    admin.send(Server.people.set_role(seen_account(admin, leaver_id), role))
+  }
+
+  admin.send(Server.people.set_disabled(seen_account(admin, leaver_id), true))
   work_on_a_bid(estimator, executive)
   Customer {
     people: [copy estimator, copy executive, copy viewer],

@@ -142,7 +142,7 @@ test "an allowance, a choice, a new price and a removal go right in every order"
     repricing = calls.Edit.of(dale.offer, sheet.Offer { ..dale.offer, price: 20_000 })
     accepted = accepted_in(order, racer => match racer {
       :guess => ann.client.send(Server.allowances.add(id, flashing.id, guess))
-      :choose => ann.client.send(Server.quotes.set_chosen(id, dale.id, Seen.of(dale.offer), true))
+      :choose => ann.client.send(Server.quotes.set_chosen(id, Seen.of(dale), true))
       :reprice => _ = ann.client.send(Server.quotes.update(id, dale.id, repricing))
       :remove_item => ann.client.send(Server.items.remove(id, Seen.of(flashing)))
     })

@@ -3,6 +3,7 @@
 //
 // Nothing here sets a password or an address, since whoever can do that can sign in as anyone, and
 // read what's private to them. People choose their own passwords, by a link that's mailed to them.
+import calls { Seen }
 import fields
 import server/backend { After, Staff, Tx }
 import server/members
@@ -74,7 +75,25 @@ export mutation withdraw(staff: Staff, edit db: State, edit tx: Tx, id: Text) {
   db.names.remove(id)
 }
 
-export mutation set_role(staff: Staff, edit _db: State, edit tx: Tx, id: Text, role: Role) {
+// What an admin's decision about an account rests on.
+pub data Standing { id: Text, role: Role, is_disabled: Bool }
+
+// Returns the account's id, and refuses if another admin has changed it since it was seen.
+fn unchanged_id(tx: Tx, seen: Seen<Standing>) -> Text {
+  member = tx.members.get(seen.value.id) else fail calls.not_found("There's no such account.")
+  role = roles.with_rank(member.role)
+  seen.check_unchanged(Standing { id: member.id, role, is_disabled: member.disabled })
+  member.id
+}
+
+export mutation set_role(
+  staff: Staff,
+  edit _db: State,
+  edit tx: Tx,
+  seen: Seen<Standing>,
+  role: Role,
+) {
+  id = unchanged_id(tx, seen)
   members.set_role(edit tx, id, role.rank(), members.as_staff(staff), database)
 }
 
@@ -83,9 +102,10 @@ export mutation set_disabled(
   staff: Staff,
   edit _db: State,
   edit tx: Tx,
-  id: Text,
+  seen: Seen<Standing>,
   is_disabled: Bool,
 ) {
+  id = unchanged_id(tx, seen)
   if is_disabled {
     members.disable(edit tx, id, members.as_staff(staff), database)
   } else {

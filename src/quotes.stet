@@ -41,19 +41,19 @@ export mutation update(
   saved else panic("the edit has run")
 }
 
-// This takes the offer that the person saw, so nobody chooses a price that has just been changed.
+// This takes the quote that the person saw, so nobody chooses a price that has just been changed,
+// or sets aside what a colleague has just chosen.
 export mutation set_chosen(
   user: User,
   edit db: State,
   edit tx: Tx,
   bid_id: Text,
-  id: Int,
-  seen: Seen<Offer>,
+  seen: Seen<Quote>,
   is_chosen: Bool,
 ) {
   changes.edit_sheet(user, edit db, edit tx, bid_id, sheet => {
-    edit quote = sheet.quote(id)
-    seen.check_unchanged(quote.offer)
+    edit quote = sheet.quote(seen.value.id)
+    seen.check_unchanged(quote)
     quote.is_chosen = is_chosen
     "{if is_chosen { "chose" } else { "set aside" }} {describe(quote.offer)}"
   })

@@ -49,9 +49,8 @@ test "nobody chooses or removes a quote that has changed since they saw it" {
     seen = ann.quote("Crest")
     ann.colleague("bo", :estimator).reprice("Crest", 700_000)
     expect ann.last_event() == "bo edited Crest’s quote: $70,000 became $700,000"
-    expect ann.client.send(
-      Server.quotes.set_chosen(ann.id, seen.id, Seen.of(seen.offer), true)
-    ) fails e and e.code == "changed_elsewhere"
+    expect ann.client.send(Server.quotes.set_chosen(ann.id, Seen.of(seen), true)) fails e
+      and e.code == "changed_elsewhere"
     expect ann.client.send(Server.quotes.remove(ann.id, Seen.of(seen))) fails e
       and e.code == "changed_elsewhere"
     expect ann.review().summary.total == 140_000.50 and ann.review().quotes.size == 3

@@ -62,8 +62,7 @@ pub fn Workbench.add_quote(self, company: Str, price: Price, includes: [Str]) {
 }
 
 pub fn Workbench.choose(self, company: Str, is_chosen: Bool = true) {
-  quote = @quote(company)
-  @client.send(Server.quotes.set_chosen(@id, quote.id, Seen.of(quote.offer), is_chosen))
+  @client.send(Server.quotes.set_chosen(@id, Seen.of(@quote(company)), is_chosen))
 }
 
 pub fn Workbench.reprice(self, company: Str, price: Price) {

@@ -21,7 +21,7 @@ def fill_bid():
         offer = {"company": f"Company {i}", "price": TOP_PRICE - i, "item_ids": item_ids, "notes": ""}
         call("quotes/add", bid_id=bid_id, offer=offer)
     for quote in call("review/of_bid", id=bid_id)["quotes"][::2]:
-        call("quotes/set_chosen", bid_id=bid_id, id=quote["id"], seen=quote["offer"], is_chosen=True)
+        call("quotes/set_chosen", bid_id=bid_id, seen=quote, is_chosen=True)
     return bid_id, item_ids
 
 

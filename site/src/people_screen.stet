@@ -1,8 +1,9 @@
 // The admins' list of accounts. For anyone else the query is refused, and they get the error page.
+import calls
 import icons { Icon }
 import extra/data_table { column }
 import widgets/menus
-import ../../src/people { Person }
+import ../../src/people { Person, Standing }
 import ../../src/roles { Role }
 import ./layout { Field, Shell }
 
@@ -48,14 +49,19 @@ view PersonCell(person: Person, field: Str) {
 }
 
 view PersonMenu(person: Person) {
+  live standing = Standing { id: person.id, role: person.role, is_disabled: person.is_disabled }
+  live decision = calls.deciding_on(@standing)
+
   <menus.Menu class="ghost icon small" aria-label="Change {person.email}">
     view label() { <Icon name={icons.ellipsis}/> }
     for role in Role.all.filter(it => it != person.role) key role {
-      <menus.MenuItem on.click={await Server.people.set_role(person.id, role)}>
+      <menus.MenuItem on.click={await Server.people.set_role(@decision.seen, role)}>
         "Make {role.name}"
       </menus.MenuItem>
     }
-    <menus.MenuItem on.click={await Server.people.set_disabled(person.id, not person.is_disabled)}>
+    <menus.MenuItem
+      on.click={await Server.people.set_disabled(@decision.seen, not person.is_disabled)}
+    >
       if person.is_disabled { "Enable" } else { "Disable" }
     </menus.MenuItem>
     if person.is_invited {

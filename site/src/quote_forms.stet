@@ -115,7 +115,7 @@ view TradeBoxes(edit ticked: Draft<List<Int>>, trade: Trade) {
 
 // For someone who can't change the bid, this only says whether the quote is chosen.
 pub view ChooseButton(bid: Review, quote: Quote) {
-  live decision = calls.deciding_on(quote.offer)
+  live decision = calls.deciding_on(quote)
 
   if bid.allowed.has(:estimate) {
     <button
@@ -125,7 +125,7 @@ pub view ChooseButton(bid: Review, quote: Quote) {
       on.click={
         is_chosen = not quote.is_chosen
         if await may_cancel_signature(bid) {
-          await Server.quotes.set_chosen(bid.id, quote.id, @decision.seen, is_chosen)
+          await Server.quotes.set_chosen(bid.id, @decision.seen, is_chosen)
         }
       }
     >
