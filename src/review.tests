@@ -1,8 +1,8 @@
 // These read the grid back from the page, and compare it with answers that were worked out by hand.
-import test_tabs { becomes_true, css }
+import test_tabs { BrowserTab, becomes_true, css }
 import server/scenarios
 import ./main { play }
-import ./workbench { bid_with_quotes, empty_bid, figures, finished_bid, grid_rows }
+import ./workbench { Workbench, bid_with_quotes, empty_bid, figures, finished_bid, grid_rows }
 
 with scenarios
 
@@ -125,5 +125,27 @@ test "a long bid loses no row from the grid, the ledger or the list of work" wit
     tab = ann.open("work")
     tab.click("Next page")
     expect tab.texts(css("tbody tr")) == ["Pour 101 Concrete 0"]
+  })
+}
+
+// ## On paper
+
+// This is as wide as a letter or A4 page, inside its margins.
+fn print_preview(reader: Workbench, tab_name: Str) -> BrowserTab {
+  tab = reader.open(tab_name)
+  tab.resize(700, 1_000)
+  tab.set_printing(true)
+  tab
+}
+
+test "a quote's exclusions don't push the next quote off a printed grid" with test_tabs {
+  set_time_limit(2m)
+  play(() => {
+    ann = bid_with_quotes()
+    ann.edit_quote("Acme", offer => {
+      offer.notes = "Excludes crane, hoisting, permits, rock, dewatering and all winter protection."
+    })
+
+    expect not print_preview(ann, "grid").overflows_horizontally(css(".trade"))
   })
 }
