@@ -149,3 +149,28 @@ test "a quote's exclusions don't push the next quote off a printed grid" with te
     expect not print_preview(ann, "grid").overflows_horizontally(css(".trade"))
   })
 }
+
+test "nothing is cut off the side of any printed tab, however many quotes a trade has"
+    with test_tabs {
+  set_time_limit(3m)
+  play(() => {
+    ann = finished_bid()
+    ann.edit_quote("Crest", offer => offer.notes = "No crane. ".repeat(100))
+    for count in [4, 10, 40] {
+      for i in ann.review().quotes.size..count {
+        ann.add_quote("Weatherproofing Contractors {i}", 12_345_678.90, ["Sidewalks", "Membrane"])
+      }
+
+      for reader in [copy ann, ann.colleague("eve{count}", :executive)] {
+        tab = print_preview(reader, "grid")
+        expect not tab.overflows_horizontally(css("html, .trade, .coverage-grid, th.quote, td"))
+        tab.close()
+      }
+    }
+
+    for name in ["quotes", "work", "sign_off", "history"] {
+      expect not print_preview(ann, name)
+        .overflows_horizontally(css("html, main, table, :has(> table)"))
+    }
+  })
+}
