@@ -39,14 +39,16 @@ th.chosen, .coverage-grid :global(td:has(.chosen)) { background-image: linear-gr
 .remedies { display: grid; justify-self: end; justify-items: end; gap: 0.2rem }
 .guess { font-weight: 600; font-variant-numeric: tabular-nums; color: var(--tone) }
 
-@media (max-width: 60rem) {
+@media (max-width: 60rem), print {
   th.trade-heading { width: 9rem }
   th.quote { width: 7.5rem }
   .item { grid-template-columns: 1fr; padding-block: 0.25rem }
   .remedies { justify-self: start; justify-items: start }
 }
 
+/* Paper can't be scrolled, so a trade with more than four quotes is shrunk to fit. */
 @media print {
-  .coverage-grid :global(table) { table-layout: auto }
+  .coverage-grid { zoom: min(1, 5.25 / (var(--quotes) + 1.25)) }
+  .notes { white-space: normal; overflow-wrap: anywhere }
   .remedies > .small { display: none }
 }
