@@ -96,7 +96,8 @@ test "a new bid can start with another's work, and takes none of its prices" wit
   })
 }
 
-test "the spreadsheet has each line of the total, and owns up to the gaps" with test_tabs {
+test "the spreadsheet has each line of the total, and owns up to the gaps and the open overlaps"
+    with test_tabs {
   play(() => {
     ann = bid_with_quotes()
     ann.allow("Flashing", 8_000)
@@ -110,6 +111,7 @@ test "the spreadsheet has each line of the total, and owns up to the gaps" with 
       `Acme,"Footings, Slab",,100000.00`,
       `Brook,"Slab, Sidewalks",,40000.50`,
       "Allowance,Flashing,,8000.00",
+      "Priced twice,Slab,,",
       "Not covered,Membrane,,",
       "Bid total,Library,Not signed,148000.50",
     ]
