@@ -118,6 +118,27 @@ test "the spreadsheet has each line of the total, and owns up to the gaps and th
   })
 }
 
+test "the spreadsheet has an unpriced row for just the items that stop the signing" with test_tabs {
+  play(() => {
+    ann = bid_with_quotes()
+    if each(true, false) { ann.acknowledge("Slab") }
+    if each(true, false) { ann.allow("Membrane", 65_000) }
+    if each(true, false) { ann.choose("Crest") }
+    ann.allow("Flashing", 8_000)
+    tab = ann.open("grid")
+    tab.click("More for this bid")
+    tab.click("Download a spreadsheet")
+    unpriced = tab.downloads()[0]
+      .text()
+      .lines()
+      .filter(row => row.ends_with(","))
+      .map(row => Text(row.split(',').list()[1]))
+
+    expect unpriced == tab.texts(css(".item-name.open"))
+    expect unpriced.is_empty() == (ann.review().summary.status is :ready)
+  })
+}
+
 test "a signed bid's ledger and spreadsheet have its exclusions, and no note runs as a formula"
     with test_tabs {
   play(() => {
