@@ -4,7 +4,8 @@ import csv
 import ../../src/review { Review }
 import ./ledger { lines_of }
 
-// The gaps are listed too, so that the total of an unfinished bid can't pass for a finished one.
+// The gaps and the open overlaps are listed too, so that the total of an unfinished bid can't pass
+// for a finished one.
 pub fn file_of(bid: Review) -> File {
   var out = csv.Writer.for_people(',', [:words, :words, :words, :general])
   out.write_row(["Priced by", "Covers", "Notes", "Amount"])
@@ -12,8 +13,12 @@ pub fn file_of(bid: Review) -> File {
     out.write_row([line.name, line.covers, line.notes, "{line.amount}"])
   }
 
-  for item in bid.items.filter(it => it.coverage is :gap) {
-    out.write_row(["Not covered", item.work.name, "", ""])
+  for item in bid.items {
+    match item.coverage {
+      :gap => out.write_row(["Not covered", item.work.name, "", ""])
+      :overlap => out.write_row(["Priced twice", item.work.name, "", ""])
+      :quoted | :allowance | :acknowledged => {}
+    }
   }
 
   signature = if bid.signing is :signed(stamp) { "Signed by {stamp.person}" } else { "Not signed" }
