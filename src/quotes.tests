@@ -68,6 +68,16 @@ test "removing an item takes nothing off a quote's price, and never leaves a quo
   })
 }
 
+test "a quote still takes notes once a removed item has made it the same as another" {
+  play(() => {
+    ann = bid_with_quotes()
+    ann.add_quote("Acme", 100_000, ["Footings"])
+    ann.client.send(Server.items.remove(ann.id, Seen.of(ann.item("Slab"))))
+    ann.edit_quote("Acme", offer => offer.notes = "Excludes rock.")
+    expect ann.quote("Acme").offer.notes == "Excludes rock."
+  })
+}
+
 test "an item that's removed while a quote is being typed is left out of it" {
   play(() => {
     ann = bid_with_work()
