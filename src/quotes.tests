@@ -1,5 +1,6 @@
 import test_tabs { css, wait }
 import server/scenarios
+import ./estimate { item }
 import ./items
 import ./main { play }
 import ./workbench { bid_with_quotes, bid_with_work, figures }
@@ -76,6 +77,31 @@ test "a quote still takes notes once a removed item has made it the same as anot
     ann.edit_quote("Acme", offer => offer.notes = "Excludes rock.")
     expect ann.quote("Acme").offer.notes == "Excludes rock."
   })
+}
+
+// Old sheets, and those that have lost an item, may hold twins.
+test "an edit is refused just when it turns a quote into the twin of another" {
+  var offers = List<Offer>()
+  for company in ["Acme", "ACME", "Brook"] {
+    offers.push(Offer { company, price: 100, item_ids: [1] })
+    offers.push(Offer { company, price: 200, item_ids: [1] })
+    offers.push(Offer { company, price: 100, item_ids: [2] })
+  }
+
+  (was, other, typed) = (each(offers), each(offers), Offer { ..each(offers), notes: "No rock." })
+  var sheet = Sheet {
+    items: [item(1), item(2)],
+    quotes: [Quote { id: 3, offer: was }, Quote { id: 4, offer: other }],
+    next_id: 5,
+  }
+
+  is_new_twin = terms_of(typed) == terms_of(other) and terms_of(typed) != terms_of(was)
+  expect (set_offer(edit sheet, 3, typed) succeeds) == not is_new_twin
+  expect sheet.quotes.map(it => copy it.offer) == [if is_new_twin { was } else { typed }, other]
+}
+
+fn terms_of(offer: Offer) -> Text {
+  "{offer.company.lower_ascii()}, {offer.price}, {offer.item_ids[0]}"
 }
 
 test "an item that's removed while a quote is being typed is left out of it" {
