@@ -52,7 +52,7 @@ One server is one builder. Nobody can join without an admin's invitation, and a 
 
 ## Other rules that a user would notice
 - Amounts are in dollars, to the cent. A quote or an allowance is from $0.01 to $10 billion, so no gap is filled for nothing.
-- A quote's last item can't be removed from the work. The same company, price and items can't be entered twice.
+- A quote's last item can't be removed from the work. The same company, price and items can't be entered twice. If removing an item leaves two quotes the same, both stay, and can be edited.
 - Removing an item removes its allowance, and takes nothing off the quotes that included it.
 - An allowance can only be added to a gap, and an item has at most one.
 - An acknowledgment needs no reason. It lapses if one of its quotes leaves the overlap or has its company renamed. If an overlap goes back to exactly the prices that were last acknowledged, it's acknowledged again.

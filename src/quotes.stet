@@ -102,7 +102,10 @@ fn checked_offer(sheet: Sheet, id: Int, typed: Offer) -> Offer {
   }
 
   offer = Offer { ..typed, company: tidy(typed.company), item_ids }
-  if sheet.quotes.any(other => other.id != id and is_same_offer(other.offer, offer)) {
+
+  // Removing an item can leave two quotes the same, and each must still take its own notes.
+  same = sheet.quotes.filter(quote => is_same_offer(quote.offer, offer))
+  if not same.is_empty() and not same.any(quote => quote.id == id) {
     fail calls.invalid("That quote has already been entered.")
   }
 
