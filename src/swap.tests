@@ -1,5 +1,5 @@
 import calls { Seen }
-import test_tabs { css }
+import test_tabs { becomes_true, css }
 import server/scenarios
 import ./estimate { item, quote }
 import ./main { play }
@@ -107,6 +107,24 @@ test "a swap warns of the quote's exclusions, and that it cancels the signature"
     tab.click("Swap in Dale")
     expect tab.is_visible(
       "The total goes from $218,000.50 to $208,000.50. Its notes say: “No crane.” This cancels eve’s signature."
+    )
+  })
+}
+
+test "an executive with only a keyboard can find out what a swap replaces"
+    with scenarios, test_tabs {
+  play(() => {
+    ann = finished_bid()
+    ann.add_quote("Dale", 80_000, ["Membrane", "Flashing"])
+    tab = ann.colleague("eve", :executive).open("grid")
+    tab.focus("Only trades with gaps or overlaps")
+    for _ in 0..10 {
+      if not tab.is_focused(css(".swap")) { tab.press("tab") }
+    }
+
+    expect becomes_true(
+      1s,
+      () => tab.is_visible("In place of Crest and the allowance for Flashing"),
     )
   })
 }
