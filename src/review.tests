@@ -2,6 +2,7 @@
 import test_tabs { BrowserTab, becomes_true, css }
 import server/scenarios
 import ./main { play }
+import ./roles { Role }
 import ./workbench { Workbench, bid_with_quotes, empty_bid, figures, finished_bid, grid_rows }
 
 with scenarios
@@ -125,6 +126,21 @@ test "a long bid loses no row from the grid, the ledger or the list of work" wit
     tab = ann.open("work")
     tab.click("Next page")
     expect tab.texts(css("tbody tr")) == ["Pour 101 Concrete 0"]
+  })
+}
+
+// A square repeats a row of the grid, and a quote's notes are in full in the list of quotes.
+test "every tooltip that says something new takes the focus, for every role" with test_tabs {
+  play(() => {
+    ann = finished_bid()
+    ann.add_quote("Dale", 80_000, ["Membrane", "Flashing"])
+    ann.edit_quote("Dale", offer => offer.notes = "No crane.")
+    ann.colleague("eve", :executive).sign()
+    reader = ann.colleague("bo", each(Role.all))
+    for name in ["grid", "quotes", "work", "sign_off", "history"] {
+      out_of_reach = css("[data-tip]:not(button, a, [tabindex='0'], .square, .notes)")
+      expect reader.open(name).texts(out_of_reach).is_empty()
+    }
   })
 }
 
