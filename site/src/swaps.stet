@@ -49,7 +49,7 @@ pub view SwapLink(bid: Review, swap: Swap) {
       {@words}
     </SwapButton>
   } else {
-    <span class="swap" data-tip={@tip}>{@words}</span>
+    <span class="swap" tabindex="0" data-tip={@tip}>{@words}</span>
   }
 }
 
