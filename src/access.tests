@@ -39,6 +39,7 @@ test "only an admin can tell what a member's email address is" with scenarios {
       () => admin.post_call(Server.people.invite("Ann", "ann@example.com", :viewer)),
       () => admin.post_call(Server.people.invite("Ann", "amy@example.com", :viewer)),
     )
+    expect bo.send(Server.sample.load()) fails e and e.kind is :forbidden
   })
 }
 

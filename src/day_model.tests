@@ -6,10 +6,12 @@ pub type Job = slab | membrane | flashing
 pub type Amount = Int where 1 <= it <= 2
 
 // A quote is entered for one job and then grows or shrinks, as `toggle` puts a job in or takes it
-// out. `look` opens the screen that the executive later signs or withdraws from, however old it is.
+// out. `relabel` renames an item. `look` opens the screen that the executive later signs or
+// withdraws from, however old it is.
 pub type Step =
   | list(Job)
   | unlist(Job)
+  | relabel(Job, Job)
   | enter(Company, Job)
   | toggle(Company, Job)
   | reprice(Company, Amount)
@@ -99,6 +101,7 @@ pub fn Model.can_try(self, step: Step) -> Bool {
       | :set_aside(company)
       | :swap(company) => companies.has(company)
     :unlist(job)
+      | :relabel(job, _)
       | :allow(job, _)
       | :reguess(job, _)
       | :remove_allowance(job)
@@ -141,6 +144,16 @@ fn Model.apply(edit self, step: Step) -> Bool {
     :unlist(job) => {
       @items.retain(it => it.job != job)
       for edit quote in @quotes { quote.jobs.retain(it => it != job) }
+    }
+    :relabel(was, now) if was == now or @items.all(it => it.job != now) => {
+      @item(was).job = now
+      for edit quote in @quotes {
+        quote.jobs = Job.all.filter(it => if it == now {
+          quote.jobs.has(was)
+        } else {
+          it != was and quote.jobs.has(it)
+        })
+      }
     }
     :enter(company, job) => @quotes.push(Quote {
       company,

@@ -58,6 +58,11 @@ fn Day.send(self, step: Step) {
   match step {
     :list(job) => ann.add_items("Everything", job.name)
     :unlist(job) => ann.client.send(Server.items.remove(id, Seen.of(ann.item(job.name))))
+    :relabel(was, now) => {
+      item = ann.item(was.name)
+      renaming = Edit.of(item.work, Work { ..item.work, name: now.name })
+      _ = ann.client.send(Server.items.update(id, item.id, renaming))
+    }
     :enter(company, job) => ann.add_quote(company.name, 100, [job.name])
     :toggle(company, job) => ann.edit_quote(company.name, offer => {
       item_id = ann.item(job.name).id
@@ -173,6 +178,7 @@ fn every_kind_of_step(company: Company, job: Job, amount: Amount) -> List<Step> 
   [
     :list(job),
     :unlist(job),
+    :relabel(job, Job.all[(Int(job) + amount) % Job.all.size]),
     :enter(company, job),
     :toggle(company, job),
     :reprice(company, amount),

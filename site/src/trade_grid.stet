@@ -19,7 +19,13 @@ pub view TradeGrid(bid: Review, trade: Trade, on.open: Form) {
   live whole_trade = Query { page_size: data_table.max_server_page_size }
   live table = data_table.table(trade.items, item => "{item.id}", @columns, @whole_trade)
 
-  <section class="card trade" style.--quotes="{@quotes.size}" id={anchor_of(trade)} tabindex="-1" aria-label={trade.name}>
+  <section
+    class="card trade"
+    style.--quotes="{@quotes.size}"
+    id={anchor_of(trade)}
+    tabindex="-1"
+    aria-label={trade.name}
+  >
     <data_table.Table
       table={@table}
       label="Quotes for {trade.name}"
