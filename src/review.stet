@@ -153,6 +153,18 @@ export query of_bid(user: User, db: State, id: Text) -> Review {
       and result.proposal == Proposal { revision: shown.revision, total: result.summary.total }
   }
 
+  // So do the grid's rows. No item is left out, and each has the coverage that signing goes by.
+  claim if succeeds {
+    db.bid(id) is some(shown)
+      and result.items.size == shown.sheet.items.size
+      and every i, item in shown.sheet.items {
+        result.items[i].id == item.id
+          and result.items[i].work == item.work
+          and result.items[i].allowance == item.allowance
+          and result.items[i].coverage == Estimate(shown.sheet).coverage(item)
+      }
+  }
+
   saved = access.bid(db, user, id)
   estimate = saved.estimate()
   Review {
