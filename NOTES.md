@@ -6,7 +6,12 @@ The brief is silent on these. Each says what the app does until the owner decide
 - **Does an allowance still count once a chosen quote includes its item?** Yes. The item is then priced twice, so it's an overlap until someone removes the allowance or acknowledges it. Money never leaves the total unless a person takes it out.
 - **May a bid be signed after it's due?** Yes, with a warning, since clients often extend a deadline by phone.
 - **Does the total include the builder's own costs and markup?** Only if they're listed as work and priced like the rest. The app adds nothing of its own.
-- **May one person both price a bid and sign it?** Not in one role. Executives can't change prices, and admins can't sign.
+- **May one person both price a bid and sign it?** Not in one role. Executives can't change prices, and admins can't sign. But an estimator who's made an executive can sign their own prices, and an admin can invite a second address of their own as one. The app could instead refuse a signer who has changed that bid, which would stop the first.
+- **Should an acknowledgment lapse when one of its quotes gains or loses other items?** It doesn't, if the price is the same. So a quote can be cut down to just the doubled item, and stay acknowledged though all of its price is now waste. It also survives a renaming of the item. It could lapse on any change to those quotes or that item, at the cost of acknowledging more often.
+- **Should a swap's saving include an overlap that it removes?** It does. If quotes of $70,000 and $1,200,000 are both chosen for one item, a third of $1,200,000 "would save $70,000", though setting the dearer one aside saves far more. Savings could be hidden until the overlap is settled.
+- **May a viewer see the losing quotes and the team's notes?** Yes, while the bid is signed, including those that came after the signature. They could see just the sign-off.
+- **Must the history be able to show exactly what was signed?** It can't. It keeps every total and price, but not the earlier wording of a quote's exclusions or an allowance's basis, an earlier deadline, or the items of a removed quote. Each signature could keep a copy of the bid.
+- **Should a change be refused if its sender hadn't seen the signature?** It isn't. A change from a screen that's behind, or one that arrives late, cancels the signature without asking, and everyone is told who did it. It could be refused once, so that they confirm.
 
 ## Rules that must always hold
 
@@ -42,7 +47,7 @@ One server is one builder. Nobody can join without an admin's invitation, and a 
 - No bid is signed while it has a gap, an overlap that isn't acknowledged, or no work at all.
 - Only an executive signs, and only in their own name.
 - A signature is never replaced. Once it's withdrawn, a request to sign from before then is refused.
-- Nobody signs an outdated total. If the bid has changed since they saw it, they're refused, even if the total came out the same.
+- Nobody signs an outdated total. If anything that would cancel a signature has changed since they saw it, they're refused, even if the total came out the same.
 - Any change to the chosen quotes or the allowances cancels the signature. So does a change to the required work, an acknowledgment, or the name of the project or the client. Undoing the change doesn't bring the signature back.
 
 ### The record
@@ -53,6 +58,7 @@ One server is one builder. Nobody can join without an admin's invitation, and a 
 ## Other rules that a user would notice
 - Amounts are in dollars, to the cent. A quote or an allowance is from $0.01 to $10 billion, so no gap is filled for nothing.
 - A quote's last item can't be removed from the work. The same company, price and items can't be entered twice. If removing an item leaves two quotes the same, both stay, and can be edited.
+- A trade keeps the spelling that it was first given, for as long as it has another item. Each pasted line is one item, even if a spreadsheet's cell had several.
 - Removing an item removes its allowance, and takes nothing off the quotes that included it.
 - An allowance can only be added to a gap, and an item has at most one.
 - An acknowledgment needs no reason. It lapses if one of its quotes leaves the overlap or has its company renamed. If an overlap goes back to exactly the prices that were last acknowledged, it's acknowledged again.
@@ -63,4 +69,4 @@ One server is one builder. Nobody can join without an admin's invitation, and a 
 - A viewer loses sight of a bid when its signature is canceled. While it's signed they see all of it, including the unchosen quotes and the notes.
 - The spreadsheet has a row for each line of the total, each gap and each open overlap.
 - A printed grid has every quote, so a trade with more than four is shrunk to fit the page. The lists of quotes, work and history print only the rows that are on the screen.
-- The sample can only be loaded while there are no bids.
+- The sample can only be loaded while there are no bids, counting archived ones.
