@@ -30,13 +30,10 @@ pub fn open(user: User, stored: Private<Bid>) -> Bid? {
   if saved.signature is not none or may(user, :see_unsigned) { saved } else { none }
 }
 
-// Returns none if there's no such bid, or if the user may not see it.
-pub fn find_bid(db: State, user: User, id: Str) -> Bid? { open(user, try db.bids.get(id)) }
-
 // A bid that's hidden gets the same answer as one that doesn't exist.
 pub fn bid(db: State, user: User, id: Str) -> Bid {
-  find_bid(db, user, id)
-    else fail calls.not_found("There's no such bid, or it can't be shown to you until it's signed.")
+  if db.bids.get(id) is some(stored) and open(user, stored) is some(saved) { return saved }
+  fail calls.not_found("There's no such bid, or it can't be shown to you until it's signed.")
 }
 
 // Returns a bid that the user may do `action` to. Otherwise the page shows why they may not.

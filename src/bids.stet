@@ -21,7 +21,7 @@ export query list(user: User, db: State, is_archived: Bool = false) -> List<List
 
   // Bids are opened one at a time, since years of them wouldn't fit in a request's memory.
   db.bids.all().keys().filter_map(id => {
-    saved = try access.find_bid(db, user, id)
+    saved = try access.open(user, try db.bids.get(id))
     if saved.is_archived != is_archived { return none }
     Details { project, client, due } = saved.details
     ListedBid { id, project, client, due, summary: Summary(saved) }
