@@ -1,8 +1,5 @@
 #!/usr/bin/env python3
 """Gives the built server years of large bids, and checks that it still lists them."""
-import sys
-
-sys.dont_write_bytecode = True
 from server import ADMIN, call, start_server
 
 ARCHIVED = 1500

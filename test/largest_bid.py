@@ -1,11 +1,9 @@
 #!/usr/bin/env python3
 """Gives the built server the largest bid that it allows, and checks its figures after a kill."""
 import json
-import sys
 import time
 import urllib.error
 
-sys.dont_write_bytecode = True
 from server import ADMIN, call, start_server
 
 ITEMS, QUOTES, TOP_PRICE = 500, 200, 10_000_000_000
