@@ -1,7 +1,8 @@
 import test_tabs { css }
 import server/scenarios
 import ./main { play }
-import ./workbench { bid_with_quotes, figures, finished_bid }
+import ./workbench { Workbench, acknowledged_bid, bid_with_quotes, figures, finished_bid }
+import ../share/money
 
 with scenarios
 
@@ -38,6 +39,57 @@ test "a new price reopens an overlap, and the old price has its acknowledgment s
     expect ann.review().summary.status is :in_progress and ann.item("Slab").acknowledgment is none
     ann.reprice("Brook", 40_000.50)
     expect ann.review().summary.status is :ready
+  })
+}
+
+// ## When a quote gains or loses an item
+
+fn total_and_coverage(reader: Workbench, name: Str) -> (money.Money, estimate.Coverage) {
+  (reader.review().summary.total, reader.item(name).coverage)
+}
+
+test "cutting a quote down reopens its overlap, and undoing that doesn't settle it" {
+  play(() => {
+    ann = acknowledged_bid()
+    eve = ann.colleague("eve", :executive)
+    ann.set_includes("Brook", ["Footings"])
+    ann.allow("Rebar", 25_000)
+    expect total_and_coverage(ann, "Footings") == (155_000, :overlap)
+    expect eve.sign() fails e and e.message.contains("every overlap is acknowledged")
+
+    ann.remove_allowance("Rebar")
+    ann.set_includes("Brook", ["Footings", "Rebar"])
+    expect total_and_coverage(ann, "Footings") == (130_000, :overlap)
+    ann.acknowledge("Footings")
+    eve.sign()
+    expect ann.last_event() == "eve signed for $130,000"
+  })
+}
+
+test "an acknowledgment outlasts new notes and a new name, but not another item's removal" {
+  play(() => {
+    ann = acknowledged_bid()
+    ann.edit_quote("Brook", offer => offer.notes = "No pump.")
+    ann.rename_item("Footings", "Strip footings")
+    expect total_and_coverage(ann, "Strip footings") == (130_000, :acknowledged)
+    ann.remove_item("Rebar")
+    expect total_and_coverage(ann, "Strip footings") == (130_000, :overlap)
+  })
+}
+
+test "cutting down a quote that's set aside leaves the signature, but not the acknowledgment" {
+  play(() => {
+    ann = acknowledged_bid()
+    ann.choose("Brook", is_chosen: false)
+    ann.allow("Rebar", 25_000)
+    ann.colleague("eve", :executive).sign()
+    expect ann.last_event() == "eve signed for $125,000"
+    ann.set_includes("Brook", ["Footings"])
+    expect ann.review().summary.status is :signed
+
+    ann.choose("Brook")
+    expect ann.review().signing is :canceled(_)
+    expect total_and_coverage(ann, "Footings") == (155_000, :overlap)
   })
 }
 
@@ -89,5 +141,26 @@ test "a price that changes while the overlap is being read isn't acknowledged un
     expect tab.texts(css(".charges li")) == ["Acme $100,000", "Brook $90,000"]
     tab.click("Acknowledge")
     expect ann.item("Slab").coverage is :acknowledged
+  })
+}
+
+// With no delay, the press is sent before the screen has heard of the removal.
+test "an overlap isn't acknowledged from a screen that hadn't shown an item's removal"
+    with test_tabs {
+  delay = each(0s, 5s)
+  play(() => {
+    ann = acknowledged_bid()
+    bo = ann.colleague("bo", :estimator)
+    tab = ann.open("grid")
+    tab.click("Why the overlap on Footings stays")
+    tab.click("Reopen")
+    tab.click("Review the overlap on Footings")
+    bo.remove_item("Rebar")
+    test_tabs.wait(delay)
+    tab.click("Acknowledge")
+    expect ann.item("Footings").coverage is :overlap and tab.has_text(css("body"), "changed since")
+    expect tab.texts(css(".item-name")) == ["Slab", "Footings"]
+    tab.click("Acknowledge")
+    expect total_and_coverage(ann, "Footings") == (130_000, :acknowledged)
   })
 }

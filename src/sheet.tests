@@ -57,12 +57,8 @@ fn Day.send(self, step: Step) {
   (ann, eve, id) = (@ann, @eve, @ann.id)
   match step {
     :list(job) => ann.add_items("Everything", job.name)
-    :unlist(job) => ann.client.send(Server.items.remove(id, Seen.of(ann.item(job.name))))
-    :relabel(was, now) => {
-      item = ann.item(was.name)
-      renaming = Edit.of(item.work, Work { ..item.work, name: now.name })
-      _ = ann.client.send(Server.items.update(id, item.id, renaming))
-    }
+    :unlist(job) => ann.remove_item(job.name)
+    :relabel(was, now) => ann.rename_item(was.name, now.name)
     :enter(company, job) => ann.add_quote(company.name, 100, [job.name])
     :toggle(company, job) => ann.edit_quote(company.name, offer => {
       item_id = ann.item(job.name).id
@@ -79,8 +75,7 @@ fn Day.send(self, step: Step) {
     :swap(company) => ann.client.send(Server.quotes.swap_in(id, Seen.of(swap_of(ann, company))))
     :allow(job, amount) => ann.allow(job.name, Money(amount))
     :reguess(job, amount) => ann.reguess(job.name, Money(amount))
-    :remove_allowance(job) =>
-      ann.client.send(Server.allowances.remove(id, Seen.of(ann.item(job.name))))
+    :remove_allowance(job) => ann.remove_allowance(job.name)
     :acknowledge(job) => ann.acknowledge(job.name)
     :reopen(job) => ann.client.send(Server.overlaps.reopen(id, Seen.of(ann.item(job.name))))
     :rename => ann.edit_details(details => details.project = "Library {@model.history.size}")

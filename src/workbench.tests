@@ -9,7 +9,7 @@ import ./history { story }
 import ./people { invited }
 import ./review { Review, ShownItem }
 import ./roles { Role }
-import ./sheet { Allowance, Offer, Quote }
+import ./sheet { Allowance, Offer, Quote, Work }
 import ./allowances
 import ./overlaps
 import ../share/money { Price }
@@ -52,6 +52,16 @@ pub fn Workbench.add_items(self, trade: Str, lines: Str) {
   @client.send(Server.items.add(@id, trade, lines))
 }
 
+pub fn Workbench.rename_item(self, name: Str, new_name: Str) {
+  item = @item(name)
+  renaming = Edit.of(item.work, Work { ..item.work, name: new_name })
+  _ = @client.send(Server.items.update(@id, item.id, renaming))
+}
+
+pub fn Workbench.remove_item(self, name: Str) {
+  @client.send(Server.items.remove(@id, Seen.of(@item(name))))
+}
+
 pub fn Workbench.quote(self, company: Str) -> Quote {
   copy (@review().quotes.first_where(it => it.offer.company == company) else panic("no such quote"))
 }
@@ -67,6 +77,10 @@ pub fn Workbench.choose(self, company: Str, is_chosen: Bool = true) {
 
 pub fn Workbench.reprice(self, company: Str, price: Price) {
   @edit_quote(company, offer => offer.price = price)
+}
+
+pub fn Workbench.set_includes(self, company: Str, includes: [Str]) {
+  @edit_quote(company, offer => offer.item_ids = includes.map(name => @item(name).id))
 }
 
 pub fn Workbench.edit_quote(self, company: Str, change: fn(edit Offer) fails calls.CallError) {
@@ -92,6 +106,10 @@ pub fn Workbench.reguess(self, name: Str, amount: Price, basis: Str = "") {
   _ = @client.send(
     Server.allowances.update(@id, item.id, Edit.of(item.allowance else typed, typed))
   )
+}
+
+pub fn Workbench.remove_allowance(self, name: Str) {
+  @client.send(Server.allowances.remove(@id, Seen.of(@item(name))))
 }
 
 pub fn Workbench.acknowledge(self, name: Str) {
@@ -123,6 +141,18 @@ pub fn finished_bid() -> Workbench {
   ann.choose("Crest")
   ann.allow("Flashing", 8_000)
   ann.acknowledge("Slab")
+  ann
+}
+
+// It's ready to sign at $130,000. Acme and Brook both include the footings, which is acknowledged.
+pub fn acknowledged_bid() -> Workbench {
+  ann = empty_bid()
+  ann.add_items("Concrete", "Slab\nFootings\nRebar")
+  ann.add_quote("Acme", 100_000, ["Slab", "Footings"])
+  ann.add_quote("Brook", 30_000, ["Footings", "Rebar"])
+  ann.choose("Acme")
+  ann.choose("Brook")
+  ann.acknowledge("Footings")
   ann
 }
 
