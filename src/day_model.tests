@@ -6,8 +6,8 @@ pub type Job = slab | membrane | flashing
 pub type Amount = Int where 1 <= it <= 2
 
 // A quote is entered for one job and then grows or shrinks, as `toggle` puts a job in or takes it
-// out. `relabel` renames an item. `look` opens the screen that the executive later signs or
-// withdraws from, however old it is.
+// out. `relabel` renames an item, and `annotate` changes a quote's notes. `look` opens the screen
+// that someone later acknowledges, signs or withdraws from, however old it is.
 pub type Step =
   | list(Job)
   | unlist(Job)
@@ -15,6 +15,7 @@ pub type Step =
   | enter(Company, Job)
   | toggle(Company, Job)
   | reprice(Company, Amount)
+  | annotate(Company)
   | discard(Company)
   | choose(Company)
   | set_aside(Company)
@@ -32,14 +33,23 @@ pub type Step =
   | sign
   | withdraw
   | look
+  | acknowledge_from_old_screen(Job)
   | sign_from_old_screen
   | withdraw_from_old_screen
 
 // `serial` tells a quote from an earlier one of the same company's, which was discarded.
-pub data Quote { company: Company, serial: Int, price: Int, jobs: List<Job>, is_chosen: Bool }
+pub data Quote { company: Company, serial: Int, price: Int, jobs: List<Job>, is_chosen: Bool, notes: Int = 0 }
 
-// An allowance of 0 stands for none.
-pub data Item { job: Job, allowance: Int = 0, acknowledged: List<(Int, Int)> = [] }
+// An allowance of 0 stands for none. `shown_as` is the item's name on the old screen, and
+// `shown_open` is the overlap that can still be acknowledged from there.
+pub data Item {
+  job: Job,
+  allowance: Int = 0,
+  acknowledged: List<(Int, Int)> = [],
+  has_lapsed: Bool = false,
+  shown_as: Job? = none,
+  shown_open: List<(Int, Int)> = [],
+}
 
 pub type Signing = never_signed | signed | canceled | withdrawn
 
@@ -68,7 +78,7 @@ pub fn Model.coverage(self, item: Item) -> Text {
     return if item.allowance > 0 { "allowance" } else { "quoted" }
   }
 
-  if charges == item.acknowledged { "acknowledged" } else { "overlap" }
+  if charges == item.acknowledged and not item.has_lapsed { "acknowledged" } else { "overlap" }
 }
 
 pub fn Model.count(self, coverage: Str) -> Int { @items.count(it => @coverage(it) == coverage) }
@@ -80,6 +90,11 @@ pub fn Model.guesswork(self) -> Int { @items.sum(it => it.allowance) }
 pub fn Model.total(self) -> Int { @chosen().sum(it => it.price) + @guesswork() }
 
 fn Model.chosen(self) -> List<Quote> { @quotes.filter(it => it.is_chosen) }
+
+// What a signature says of the items.
+fn Model.work(self) -> List<(Job, Int, List<(Int, Int)>, Text)> {
+  @items.map(it => (it.job, it.allowance, copy it.acknowledged, @coverage(it)))
+}
 
 fn Model.item(self, job: Job) -> edit Item {
   @items.first_where(it => it.job == job) else panic("it isn't listed")
@@ -96,6 +111,7 @@ pub fn Model.can_try(self, step: Step) -> Bool {
     :enter(company, job) => jobs.has(job) and not companies.has(company)
     :toggle(company, job) => jobs.has(job) and companies.has(company)
     :reprice(company, _)
+      | :annotate(company)
       | :discard(company)
       | :choose(company)
       | :set_aside(company)
@@ -107,6 +123,7 @@ pub fn Model.can_try(self, step: Step) -> Bool {
       | :remove_allowance(job)
       | :acknowledge(job)
       | :reopen(job) => jobs.has(job)
+    :acknowledge_from_old_screen(job) => jobs.has(job) and @item(job).shown_as is not none
     else => true
   }
 }
@@ -117,7 +134,7 @@ pub fn Model.after(self, step: Step) -> Model? {
   var next = copy self
   if not next.apply(step) or next.quotes.any(it => it.jobs.is_empty()) { return none }
 
-  if step is :rename or next.items != @items or next.chosen() != @chosen() {
+  if step is :rename or next.work() != @work() or next.chosen() != @chosen() {
     next.is_screen_current = false
     if @signing is :signed { next.signing = :canceled }
   }
@@ -142,6 +159,10 @@ fn Model.apply(edit self, step: Step) -> Bool {
   match step {
     :list(job) if @items.all(it => it.job != job) => @items.push(Item { job })
     :unlist(job) => {
+      for company in @quotes.filter(it => it.jobs.has(job)).map(it => it.company) {
+        @lapse(company)
+      }
+
       @items.retain(it => it.job != job)
       for edit quote in @quotes { quote.jobs.retain(it => it != job) }
     }
@@ -165,8 +186,10 @@ fn Model.apply(edit self, step: Step) -> Bool {
     :toggle(company, job) => {
       jobs = Job.all.filter(it => @quote(company).jobs.has(it) != (it == job))
       @quote(company).jobs = jobs
+      @lapse(company)
     }
     :reprice(company, amount) => @quote(company).price = amount * 100
+    :annotate(company) => @quote(company).notes += 1
     :discard(company) => @quotes.retain(it => it.company != company)
     :choose(company) => @quote(company).is_chosen = true
     :set_aside(company) => @quote(company).is_chosen = false
@@ -177,11 +200,23 @@ fn Model.apply(edit self, step: Step) -> Bool {
     :acknowledge(job) if @coverage(@item(job)) == "overlap" => {
       charges = @charges(@item(job))
       @item(job).acknowledged = charges
+      @item(job).has_lapsed = false
+    }
+    :acknowledge_from_old_screen(job) => {
+      item = copy @item(job)
+      return item.shown_as == job and item.shown_open == @charges(item) and @apply(:acknowledge(job))
     }
     :reopen(job) if @coverage(@item(job)) == "acknowledged" => @item(job).acknowledged = []
     :archive => @is_archived = true
     :restore => @is_archived = false
-    :look => @is_screen_current = true
+    :look => {
+      @is_screen_current = true
+      @items = @items.map(it => Item {
+        ..it,
+        shown_as: it.job,
+        shown_open: if @coverage(it) == "overlap" { @charges(it) } else { [] },
+      })
+    }
     :sign_from_old_screen | :withdraw_from_old_screen if not @is_screen_current => return false
     :sign | :sign_from_old_screen if @is_ready() and @signing is not :signed => @signing = :signed
     :withdraw | :withdraw_from_old_screen if @signing is :signed => {
@@ -192,6 +227,15 @@ fn Model.apply(edit self, step: Step) -> Bool {
   }
 
   true
+}
+
+// This company's quote has gained or lost an item, whether or not it's chosen.
+fn Model.lapse(edit self, company: Company) {
+  serial = @quote(company).serial
+  for edit item in @items {
+    if item.acknowledged.any(it => it.0 == serial) { item.has_lapsed = true }
+    if item.shown_open.any(it => it.0 == serial) { item.shown_open = [] }
+  }
 }
 
 // Returns false if the quote is chosen already, or would replace nothing.

@@ -11,18 +11,18 @@ import ./items
 import ./main { play }
 import ./overlaps
 import ./quotes
-import ./review { Proposal, Review, Status }
+import ./review { Review, Status }
 import ./signing
 import ./swap { Swap }
 import ./workbench { Workbench, empty_bid }
 
-// Ann estimates and Eve signs. `old_screen` is what Eve saw when she last took a `look`.
-data Day { ann: Workbench, eve: Workbench, old_screen: Proposal, model: Model = Model {} }
+// Ann estimates and Eve signs. `old_screen` is what they saw when they last took a `look`.
+data Day { ann: Workbench, eve: Workbench, old_screen: Review, model: Model = Model {} }
 
 // A day begins with a bid that's ready to sign, and two quotes that aren't chosen.
 fn Day.new() -> Day {
   ann = empty_bid()
-  var day = Day { ann, eve: ann.colleague("eve", :executive), old_screen: ann.review().proposal }
+  var day = Day { ann, eve: ann.colleague("eve", :executive), old_screen: ann.review() }
   opening: List<Step> = [
     :list(:slab), :list(:membrane), :enter(:acme, :slab), :enter(:brook, :slab),
     :toggle(:brook, :membrane), :enter(:crest, :membrane), :choose(:acme), :allow(:membrane, 1),
@@ -43,7 +43,7 @@ fn Day.try_step(edit self, step: Step) -> Bool {
   if next is some(model) { @model = model }
 
   shown = @ann.review()
-  if step is :look { @old_screen = shown.proposal }
+  if step is :look { @old_screen = shown }
   compare_figures(shown, @model)
   compare_grid(shown, @model)
   lines = @ann.client.send(Server.history.latest(@ann.id, 3)).newest_first
@@ -69,6 +69,8 @@ fn Day.send(self, step: Step) {
       }
     })
     :reprice(company, amount) => ann.reprice(company.name, Money(amount * 100))
+    :annotate(company) =>
+      ann.edit_quote(company.name, offer => offer.notes = "Note {@model.history.size}")
     :discard(company) => ann.client.send(Server.quotes.remove(id, Seen.of(ann.quote(company.name))))
     :choose(company) => ann.choose(company.name)
     :set_aside(company) => ann.choose(company.name, is_chosen: false)
@@ -86,8 +88,14 @@ fn Day.send(self, step: Step) {
     :sign => eve.sign()
     :withdraw => eve.withdraw()
     :look => {}
-    :sign_from_old_screen => eve.client.send(Server.signing.sign(id, Seen.of(@old_screen)))
-    :withdraw_from_old_screen => eve.client.send(Server.signing.withdraw(id, Seen.of(@old_screen)))
+    :acknowledge_from_old_screen(job) => {
+      item_id = ann.item(job.name).id
+      seen = @old_screen.items.first_where(it => it.id == item_id) else panic("it was shown")
+      ann.client.send(Server.overlaps.acknowledge(id, Seen.of(seen), "Credit to come"))
+    }
+    :sign_from_old_screen => eve.client.send(Server.signing.sign(id, Seen.of(@old_screen.proposal)))
+    :withdraw_from_old_screen =>
+      eve.client.send(Server.signing.withdraw(id, Seen.of(@old_screen.proposal)))
   }
 }
 
@@ -169,6 +177,37 @@ test "any bid day goes as the brief says" (steps: List<Step>, is_eager: Bool) wi
   })
 }
 
+// A generated day seldom disturbs an acknowledged overlap and then restores it. Here Acme and Brook
+// overlap on the slab, and the acknowledgment is either saved before the edit, or sent after it
+// from a screen that's older.
+test "every edit, and its undoing, keeps or ends an acknowledgment as the rules say"
+    with scenarios {
+  set_time_limit(3m)
+  edits: List<(Step, Step)> = [
+    (:toggle(:acme, :flashing), :toggle(:acme, :flashing)),
+    (:toggle(:brook, :membrane), :toggle(:brook, :membrane)),
+    (:toggle(:brook, :slab), :toggle(:brook, :slab)),
+    (:toggle(:crest, :slab), :toggle(:crest, :slab)),
+    (:unlist(:membrane), :list(:membrane)),
+    (:unlist(:flashing), :list(:flashing)),
+    (:reprice(:brook, 2), :reprice(:brook, 1)),
+    (:annotate(:brook), :annotate(:acme)),
+  ]
+
+  ((change, undo), is_set_aside, is_late) = (each(edits), each(true, false), each(true, false))
+  play(() => {
+    var day = Day()
+    var steps: List<Step> = [:list(:flashing), :toggle(:crest, :flashing), :allow(:flashing, 1)]
+    steps.append([:choose(:brook), :acknowledge(:membrane), :look])
+    if not is_late { steps.push(:acknowledge(:slab)) }
+    if is_set_aside { steps.append([:set_aside(:brook), :sign]) }
+    steps.append([change, undo, :choose(:brook)])
+    for step in steps { expect day.try_step(step) }
+    _ = day.try_step(:acknowledge_from_old_screen(:slab))
+    _ = day.try_step(:sign)
+  })
+}
+
 fn every_kind_of_step(company: Company, job: Job, amount: Amount) -> List<Step> {
   [
     :list(job),
@@ -177,6 +216,7 @@ fn every_kind_of_step(company: Company, job: Job, amount: Amount) -> List<Step> 
     :enter(company, job),
     :toggle(company, job),
     :reprice(company, amount),
+    :annotate(company),
     :discard(company),
     :choose(company),
     :set_aside(company),
@@ -194,6 +234,7 @@ fn every_kind_of_step(company: Company, job: Job, amount: Amount) -> List<Step> 
     :sign,
     :withdraw,
     :look,
+    :acknowledge_from_old_screen(job),
     :sign_from_old_screen,
     :withdraw_from_old_screen,
   ]
