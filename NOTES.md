@@ -7,7 +7,6 @@ The brief is silent on these. Each says what the app does until the owner decide
 - **May a bid be signed after it's due?** Yes, with a warning, since clients often extend a deadline by phone.
 - **Does the total include the builder's own costs and markup?** Only if they're listed as work and priced like the rest. The app adds nothing of its own.
 - **May one person both price a bid and sign it?** Not in one role. Executives can't change prices, and admins can't sign. But an estimator who's made an executive can sign their own prices, and an admin can invite a second address of their own as one. The app could instead refuse a signer who has changed that bid, which would stop the first.
-- **Should an acknowledgment lapse when one of its quotes gains or loses other items?** It doesn't, if the price is the same. So a quote can be cut down to just the doubled item, and stay acknowledged though all of its price is now waste. It also survives a renaming of the item. It could lapse on any change to those quotes or that item, at the cost of acknowledging more often.
 - **Should a swap's saving include an overlap that it removes?** It does. If quotes of $70,000 and $1,200,000 are both chosen for one item, a third of $1,200,000 "would save $70,000", though setting the dearer one aside saves far more. Savings could be hidden until the overlap is settled.
 - **May a viewer see the losing quotes and the team's notes?** Yes, while the bid is signed, including those that came after the signature. They could see just the sign-off.
 - **Must the history be able to show exactly what was signed?** It can't. It keeps every total and price, but not the earlier wording of a quote's exclusions or an allowance's basis, an earlier deadline, or the items of a removed quote. Each signature could keep a copy of the bid.
@@ -41,7 +40,8 @@ One server is one builder. Nobody can join without an admin's invitation, and a 
 ### Gaps and overlaps
 - An item is a gap if no chosen quote includes it and it has no allowance.
 - An item is an overlap if it's priced more than once, by chosen quotes or its allowance.
-- An acknowledgment is for the prices that the person saw. It doesn't hold for any others, and it never changes the total.
+- An acknowledgment is for the prices that the person saw, and for the work that those quotes then included. No bid is signed on one that was given for anything else, and it never changes the total.
+- It lapses when one of its quotes gains or loses an item, whether or not that quote is chosen, and that includes an item's removal from the work. Undoing the edit doesn't bring it back, and a screen that hadn't shown the edit can't acknowledge the overlap.
 
 ### Signing
 - No bid is signed while it has a gap, an overlap that isn't acknowledged, or no work at all.
@@ -49,6 +49,7 @@ One server is one builder. Nobody can join without an admin's invitation, and a 
 - A signature is never replaced. Once it's withdrawn, a request to sign from before then is refused.
 - Nobody signs an outdated total. If anything that would cancel a signature has changed since they saw it, they're refused, even if the total came out the same.
 - Any change to the chosen quotes or the allowances cancels the signature. So does a change to the required work, an acknowledgment, or the name of the project or the client. Undoing the change doesn't bring the signature back.
+- Anything done to a quote that isn't chosen leaves the signature.
 
 ### The record
 - Every change to a bid is in its history, under the name of whoever made it, with the time, the new total and what it did to the signature.
@@ -61,10 +62,11 @@ One server is one builder. Nobody can join without an admin's invitation, and a 
 - A trade keeps the spelling that it was first given, for as long as it has another item. Each pasted line is one item, even if a spreadsheet's cell had several.
 - Removing an item removes its allowance, and takes nothing off the quotes that included it.
 - An allowance can only be added to a gap, and an item has at most one.
-- An acknowledgment needs no reason. It lapses if one of its quotes leaves the overlap or has its company renamed. If an overlap goes back to exactly the prices that were last acknowledged, it's acknowledged again.
+- An acknowledgment needs no reason. It also lapses if one of its quotes is set aside or has its company renamed, but not if a quote's notes change, or an item is renamed or moved to another trade. If an overlap goes back to exactly the prices that were last acknowledged, and none of those quotes has gained or lost an item since, it's acknowledged again.
+- An acknowledgment that the first release saved counts as given for the items that its quotes had at the upgrade.
 - A swap chooses a quote, sets aside the chosen quotes that it fully covers, and removes the allowances for its items. The grid points out the three that would save most.
 - If someone else has just chosen a quote or set it aside, or changed an account's role or disabled it, the next press on it is stopped once, and says so.
-- A new due date, a note, archiving, and anything done to a quote that isn't chosen all leave the signature.
+- A new due date, a note and archiving all leave the signature.
 - Any executive can withdraw a signature. It stays if its signer leaves or changes role.
 - A viewer loses sight of a bid when its signature is canceled. While it's signed they see all of it, including the unchosen quotes and the notes.
 - The spreadsheet has a row for each line of the total, each gap and each open overlap.

@@ -60,7 +60,7 @@ export mutation remove(
   seen: Seen<ShownItem>,
 ) {
   changes.edit_sheet(user, edit db, edit tx, bid_id, sheet => {
-    item = review.unchanged_item(sheet, seen)
+    item = review.item_for_removal(sheet, seen)
     allowance = item.allowance else fail calls.not_found("That item has no allowance.")
     sheet.item(item.id).allowance = none
     "removed the allowance of {dollars(allowance.amount)} for “{item.work.name}”"

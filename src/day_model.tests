@@ -38,7 +38,14 @@ pub type Step =
   | withdraw_from_old_screen
 
 // `serial` tells a quote from an earlier one of the same company's, which was discarded.
-pub data Quote { company: Company, serial: Int, price: Int, jobs: List<Job>, is_chosen: Bool, notes: Int = 0 }
+pub data Quote {
+  company: Company,
+  serial: Int,
+  price: Int,
+  jobs: List<Job>,
+  is_chosen: Bool,
+  notes: Int = 0,
+}
 
 // An allowance of 0 stands for none. `shown_as` is the item's name on the old screen, and
 // `shown_open` is the overlap that can still be acknowledged from there.
@@ -204,7 +211,9 @@ fn Model.apply(edit self, step: Step) -> Bool {
     }
     :acknowledge_from_old_screen(job) => {
       item = copy @item(job)
-      return item.shown_as == job and item.shown_open == @charges(item) and @apply(:acknowledge(job))
+      return item.shown_as == job
+        and item.shown_open == @charges(item)
+        and @apply(:acknowledge(job))
     }
     :reopen(job) if @coverage(@item(job)) == "acknowledged" => @item(job).acknowledged = []
     :archive => @is_archived = true

@@ -28,6 +28,7 @@ pub fn Estimate.charges(self, item: Item) -> Charges {
     id: quote.id,
     company: quote.offer.company,
     price: quote.offer.price,
+    scope_revision: quote.scope_revision,
   })
 
   Charges { quotes, allowance: item.allowance?.amount }
@@ -126,6 +127,7 @@ pub spec fn has_present_acknowledgment(sheet: Sheet, item: Item) -> Bool {
       listed.id == pricing[i].id
         and listed.company == pricing[i].offer.company
         and listed.price == pricing[i].offer.price
+        and listed.scope_revision == pricing[i].scope_revision
     }
 }
 

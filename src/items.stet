@@ -70,7 +70,7 @@ export mutation remove(
   seen: Seen<ShownItem>,
 ) {
   changes.edit_sheet(user, edit db, edit tx, bid_id, sheet => {
-    item = review.unchanged_item(sheet, seen)
+    item = review.item_for_removal(sheet, seen)
 
     // A chosen quote with no items would be in the total, and nowhere on the grid.
     if sheet.quotes.first_where(quote => quote.offer.item_ids == [item.id]) is some(quote) {
@@ -128,9 +128,9 @@ fn without_item(quote: Quote, id: Int) -> Quote {
     result.offer.item_ids.size > 0
   }
 
-  var left = copy quote
-  left.offer.item_ids.retain(other => other != id)
-  left
+  var left = copy quote.offer
+  left.item_ids.retain(other => other != id)
+  quote.with_offer(left)
 }
 
 spec fn has_no_twin(sheet: Sheet, id: Int, work: Work) -> Bool {

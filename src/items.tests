@@ -183,3 +183,27 @@ test "names that look alike are one trade, one item or one company" {
     expect ann.item("Drypipe").work.trade == pump.work.trade
   })
 }
+
+// ## Changes that only an acknowledgment rests on
+
+test "removing an item doesn't stop the removal of its quote's next item, or of an allowance"
+    with test_tabs {
+  delay = each(0s, 5s)
+  play(() => {
+    ann = bid_with_work()
+    ann.allow("Slab", 500)
+    ann.add_quote("Acme", 9_000, ["Footings", "Slab", "Sidewalks", "Membrane"])
+    ann.choose("Acme")
+    (grid, first, second) = (ann.open("grid"), ann.open("work"), ann.open("work"))
+    grid.click("Edit the allowance for Slab")
+    for (tab, name) in [(first, "Footings"), (first, "Sidewalks"), (second, "Membrane")] {
+      tab.click("Remove {name}")
+      tab.click("Remove")
+      test_tabs.wait(delay)
+    }
+
+    grid.click("Remove allowance")
+    expect listed(ann) == ["Concrete: Slab", "Roofing: Flashing"]
+    expect ann.item("Slab").allowance is none
+  })
+}

@@ -53,7 +53,7 @@ export mutation set_chosen(
 ) {
   changes.edit_sheet(user, edit db, edit tx, bid_id, sheet => {
     edit quote = sheet.quote(seen.value.id)
-    seen.check_unchanged(quote)
+    check_unchanged(seen, quote)
     quote.is_chosen = is_chosen
     "{if is_chosen { "chose" } else { "set aside" }} {describe(quote.offer)}"
   })
@@ -73,10 +73,15 @@ export mutation swap_in(user: User, edit db: State, edit tx: Tx, bid_id: Text, s
 
 export mutation remove(user: User, edit db: State, edit tx: Tx, bid_id: Text, seen: Seen<Quote>) {
   changes.edit_sheet(user, edit db, edit tx, bid_id, sheet => {
-    seen.check_unchanged(sheet.quote(seen.value.id))
+    check_unchanged(seen, sheet.quote(seen.value.id))
     sheet.quotes.retain(quote => quote.id != seen.value.id)
     "removed {describe(seen.value.offer)}"
   })
+}
+
+// An edit that has been undone only matters to an acknowledgment.
+fn check_unchanged(seen: Seen<Quote>, quote: Quote) {
+  seen.check_unchanged(Quote { ..quote, scope_revision: seen.value.scope_revision })
 }
 
 // Returns the offer as it's saved.
@@ -84,7 +89,8 @@ fn set_offer(edit sheet: Sheet, id: Int, typed: Offer) -> Offer {
   claim if succeeds { shape.keeps_shape(old sheet, sheet) }
 
   offer = checked_offer(sheet, id, typed)
-  sheet.quote(id).offer = offer
+  edit quote = sheet.quote(id)
+  quote = quote.with_offer(offer)
   offer
 }
 

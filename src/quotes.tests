@@ -186,3 +186,18 @@ test "two estimators who both go to choose a quote leave it chosen" with test_ta
     expect ann.last_event() == "bo chose Crest’s quote of $70,000"
   })
 }
+
+test "an edit that has been undone doesn't stop a quote from being chosen or removed" {
+  play(() => {
+    ann = bid_with_quotes()
+    (acme, crest) = (Seen.of(ann.quote("Acme")), Seen.of(ann.quote("Crest")))
+    for (company, includes) in [("Acme", ["Footings", "Slab"]), ("Crest", ["Membrane"])] {
+      ann.set_includes(company, ["Flashing"])
+      ann.set_includes(company, includes)
+    }
+
+    ann.client.send(Server.quotes.remove(ann.id, acme))
+    ann.client.send(Server.quotes.set_chosen(ann.id, crest, true))
+    expect ann.review().summary.total == 110_000.50
+  })
+}

@@ -100,6 +100,21 @@ pub fn unchanged_item(sheet: Sheet, seen: Seen<ShownItem>) -> Item {
   item
 }
 
+// The same, for removing the item or its allowance. That doesn't rest on what else its quotes
+// include, or removing one of a quote's items would stop the removal of the next.
+pub fn item_for_removal(sheet: Sheet, seen: Seen<ShownItem>) -> Item {
+  item = sheet.item(seen.value.id)
+  current = ShownItem(Estimate(sheet), item)
+  Seen.of(without_scopes(seen.value)).check_unchanged(without_scopes(current))
+  item
+}
+
+fn without_scopes(item: ShownItem) -> ShownItem {
+  var left = copy item
+  for edit quote in left.charges.quotes { quote.scope_revision = 0 }
+  left
+}
+
 // What an executive is asked to sign. The revision tells apart two bids that have the same total.
 pub data Proposal { revision: Int, total: Money }
 

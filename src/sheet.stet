@@ -14,9 +14,10 @@ pub data Work { trade: Name, name: Name }
 // An estimator's own guess at an item's price. `basis` says how they arrived at it.
 pub data Allowance { amount: Price, basis: Remark }
 
-// All the ways in which one item is priced. A quote's price is for everything that it includes.
+// All the ways in which one item is priced. A quote's price is for everything that it includes,
+// and `scope_revision` says which version of that it was.
 pub data Charges { quotes: List<QuotedPrice>, allowance: Price? }
-pub data QuotedPrice { key id: Int, company: Text, price: Price }
+pub data QuotedPrice { key id: Int, company: Text, price: Price, scope_revision: Int = 0 }
 
 // Someone's word that an item may stay priced by all of these charges. `person` is their name.
 pub data Acknowledgment { charges: Charges, reason: Remark, person: Text }
@@ -31,7 +32,15 @@ pub data Item {
 // What a subcontractor has offered. There's one price for all of the items, and it can't be split.
 pub data Offer { company: Name, price: Price, item_ids: List<Int> = [], notes: Remark = "" }
 
-pub data Quote { id: Int, offer: Offer, is_chosen: Bool = false }
+// `scope_revision` goes up whenever the quote gains or loses an item, and never comes back down. So
+// an earlier acknowledgment stops matching it for good, and no item has to be edited for that,
+// which would cancel a signature.
+pub data Quote { id: Int, offer: Offer, is_chosen: Bool = false, scope_revision: Int = 0 }
+
+pub fn Quote.with_offer(self, offer: Offer) -> Quote {
+  if offer.item_ids == @offer.item_ids { return Quote { ..self, offer } }
+  Quote { ..self, offer, scope_revision: @scope_revision + 1 }
+}
 
 // A bid is saved and sent whole, so its size needs limits.
 pub const max_items = 500

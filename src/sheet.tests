@@ -3,11 +3,9 @@ import calls { Edit, Seen }
 import random
 import server/scenarios
 import ../share/money { Money }
-import ./allowances
 import ./bids
 import ./day_model { Amount, Company, Job, Model, Step }
 import ./history
-import ./items
 import ./main { play }
 import ./overlaps
 import ./quotes

@@ -64,8 +64,15 @@ view AllowanceFields(edit allowance: Draft<Allowance>) {
   <div><label>"What it's based on" <textarea value={edit @allowance.basis}></textarea></label></div>
 }
 
+// What a removal decides on, as in the server's `review.item_for_removal`.
+pub fn without_scopes(item: ShownItem) -> ShownItem {
+  var left = copy item
+  for edit quote in left.charges.quotes { quote.scope_revision = 0 }
+  left
+}
+
 view RemoveAllowance(bid_id: Text, item: ShownItem, on.done) {
-  live decision = calls.deciding_on(item)
+  live decision = calls.deciding_on(without_scopes(item))
 
   <button
     type="button"

@@ -9,6 +9,7 @@ import widgets/dialog
 import ../../share/money { dollars }
 import ../../src/items
 import ../../src/review { Review, ShownItem }
+import ./item_forms { without_scopes }
 import ./layout { Field, FormButtons }
 
 const usual_trades: List<Text> = [
@@ -63,7 +64,7 @@ view WorkTable(bid: Review) {
 }
 
 view ItemButtons(bid_id: Text, item: ShownItem, on.edit) {
-  live decision = calls.deciding_on(item)
+  live decision = calls.deciding_on(without_scopes(item))
   live consequences = match item.allowance {
     some(guess) => "Its allowance of {dollars(guess.amount)} goes too. Quotes that include it keep their whole price."
     none => "Quotes that include it keep their whole price."
