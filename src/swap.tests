@@ -4,7 +4,7 @@ import server/scenarios
 import ./estimate { item, quote }
 import ./main { play }
 import ./quotes
-import ./workbench { bid_with_quotes, figures, finished_bid }
+import ./workbench { acknowledged_bid, bid_with_quotes, empty_bid, figures, finished_bid }
 
 // Company 10 has items 1 and 2, Company 11 has 3 and 4, item 5 has an allowance, and 6 is a gap.
 fn swap_with(price: money.Price, item_ids: List<Int>) -> Swap? {
@@ -93,6 +93,59 @@ test "the grid points out the three best savings, and an equal price isn't one"
     ann.add_quote("Holt", 67_000, ["Membrane"])
     expect ann.open("grid").texts(css(".saving strong"))
       == ["Fir would save $4,000", "Holt would save $3,000", "Glen would save $2,000"]
+  })
+}
+
+test "no saving is announced in place of an allowance that could just be removed"
+    with scenarios, test_tabs {
+  play(() => {
+    ann = empty_bid()
+    ann.add_items("Concrete", "Slab")
+    ann.allow("Slab", 50_000)
+    ann.add_quote("Acme", 40_000, ["Slab"])
+    ann.choose("Acme")
+    ann.add_quote("Brook", 45_000, ["Slab"])
+    ann.add_quote("Crest", 38_000, ["Slab"])
+    if each(false, true) { ann.acknowledge("Slab") }
+    tab = ann.open("grid")
+    expect tab.texts(css(".saving strong")).is_empty()
+    expect tab.texts(css(".swap")) == ["Swap: −$45,000", "Swap: −$52,000"]
+
+    tab.click("Edit the allowance for Slab")
+    tab.click("Remove allowance")
+    expect tab.texts(css(".saving strong")) == ["Crest would save $2,000"]
+  })
+}
+
+test "a saving is announced in place of quotes that overlap, if neither could go by itself"
+    with scenarios, test_tabs {
+  play(() => {
+    ann = acknowledged_bid()
+    ann.add_quote("Crest", 120_000, ["Slab", "Footings", "Rebar"])
+    expect ann.open("grid").texts(css(".saving strong")) == ["Crest would save $10,000"]
+  })
+}
+
+// Dale is needless, since Acme and Brook have its items between them.
+test "the three savings are the best of those that replace nothing needless"
+    with scenarios, test_tabs {
+  play(() => {
+    ann = acknowledged_bid()
+    ann.add_quote("Dale", 50_000, ["Slab", "Rebar"])
+    ann.add_items("Roofing", "Membrane")
+    ann.allow("Membrane", 9_000)
+    ann.choose("Dale")
+    ann.add_quote("Elm", 1_000, ["Slab", "Rebar", "Membrane"])
+    for i, company in ["Fir", "Glen", "Holt", "Ivy"] {
+      ann.add_quote(company, money.Money(8_000 - 1_000 * i), ["Membrane"])
+    }
+
+    tab = ann.open("grid")
+    expect tab.texts(css(".saving strong"))
+      == ["Ivy would save $4,000", "Holt would save $3,000", "Glen would save $2,000"]
+    tab.click(css("section[aria-label=Roofing] [aria-label='Swap in Elm']"))
+    tab.click("Make the swap")
+    expect figures(tab)[0] == "$131,000"
   })
 }
 
