@@ -103,6 +103,18 @@ fn Model.work(self) -> List<(Job, Int, List<(Int, Int)>, Text)> {
   @items.map(it => (it.job, it.allowance, copy it.acknowledged, @coverage(it)))
 }
 
+// What swapping this quote in would save. It's none if that would take out something which could
+// have gone by itself, with no new gap.
+pub fn Model.saving(self, company: Company) -> Int? {
+  swapped = try @after(:swap(company))
+  set_aside = @chosen().filter(it => not swapped.quote(it.company).is_chosen)
+  removed = @items.filter(it => it.allowance != swapped.item(it.job).allowance)
+  drops = set_aside.map(it => Step.set_aside(it.company))
+    + removed.map(it => Step.remove_allowance(it.job))
+  if drops.any(drop => @after(drop)?.count("gap") == @count("gap")) { return none }
+  if swapped.total() < @total() { @total() - swapped.total() } else { none }
+}
+
 fn Model.item(self, job: Job) -> edit Item {
   @items.first_where(it => it.job == job) else panic("it isn't listed")
 }

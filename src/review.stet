@@ -155,6 +155,7 @@ pub data Review {
   items: List<ShownItem>,
   quotes: List<Quote>,
   swaps: List<Swap>,
+  savings: List<Swap>,
   allowed: List<Action>,
   may_restore: Bool,
 }
@@ -182,6 +183,7 @@ export query of_bid(user: User, db: State, id: Text) -> Review {
 
   saved = access.bid(db, user, id)
   estimate = saved.estimate()
+  swaps = saved.sheet.quotes.filter_map(quote => swap.swap_for(saved.sheet, quote))
   Review {
     id,
     details: saved.details,
@@ -191,7 +193,8 @@ export query of_bid(user: User, db: State, id: Text) -> Review {
     signing: signing_of(db, user, id, saved),
     items: saved.sheet.items.map(item => ShownItem(estimate, item)),
     quotes: saved.sheet.quotes,
-    swaps: saved.sheet.quotes.filter_map(quote => swap.swap_for(saved.sheet, quote)),
+    swaps,
+    savings: swap.best_savings(saved.sheet, swaps),
     allowed: Action.all.filter(action => access.may(user, action) and not saved.is_archived),
     may_restore: access.may(user, :estimate) and saved.is_archived,
   }

@@ -160,6 +160,11 @@ fn compare_grid(shown: Review, model: Model) {
       swapped = try restored.after(:swap(it.company))
       (Text(it.company.name), Money(swapped.total() - model.total()))
     })
+
+  expect shown.savings.map(it => (Text(it.offer.company), -it.difference))
+    == model.quotes
+      .filter_map(it => (Text(it.company.name), Money(try restored.saving(it.company))))
+      .sorted_by(it => -it.1)
 }
 
 // On some days the executive tries to sign after each step too, so that most changes meet a

@@ -1,11 +1,11 @@
 // Compares a quote that isn't chosen with what the bid uses now, like for like. A cheap quote may
 // only be cheap because it leaves work out, so a swap replaces just what the quote fully covers.
 import ../share/money { Money }
-import ./estimate { Estimate }
+import ./estimate { Estimate, times_priced }
 import ./shape
 import ./sheet { Item, Offer, Quote, Sheet }
 
-// The sheet with this quote chosen, in place of the quotes and allowances that it makes needless.
+// The sheet with this quote chosen, in place of the quotes and allowances that it fully covers.
 pub fn swapped_in(sheet: Sheet, newcomer: Quote) -> Sheet {
   claim shape.keeps_shape(sheet, result)
 
@@ -51,6 +51,7 @@ pub data Swap {
 
 // Returns none if the quote is chosen already, or would replace nothing.
 pub fn swap_for(sheet: Sheet, newcomer: Quote) -> Swap? {
+  claim if result is some(found) { found.offer == newcomer.offer }
   claim if result is some(found) {
     Estimate(sheet).total() + found.difference == Estimate(swapped_in(sheet, newcomer)).total()
   }
@@ -97,4 +98,59 @@ fn quoted_items(estimate: Estimate, left_out: Quote) -> Set<Int> {
       .filter(quote => quote.id != left_out.id)
       .flat_map(quote => copy quote.offer.item_ids)
   )
+}
+
+// ## Savings
+
+// The swaps to announce, best first, so that a late low quote isn't missed.
+pub fn best_savings(sheet: Sheet, swaps: [Swap]) -> List<Swap> {
+  claim every saving in result { swaps.has(saving) and is_saving(sheet, saving) }
+  claim result.size == min(3, swaps.count(swap => is_saving(sheet, swap)))
+  claim every swap in swaps {
+    if is_saving(sheet, swap) and not result.has(swap) {
+      every saving in result { saving.difference <= swap.difference }
+    }
+  }
+
+  _ = sheet
+  var savings = swaps.filter(swap => swap.difference < 0).sorted_by(swap => swap.difference)
+  savings.truncate(3)
+  savings
+}
+
+// A chosen quote or an allowance is needless if it could go, by itself, without opening a gap.
+spec fn is_needless_quote(sheet: Sheet, quote: Quote) -> Bool {
+  quote.is_chosen and every item in sheet.items {
+    if quote.offer.item_ids.has(item.id) { times_priced(sheet, item) > 1 }
+  }
+}
+
+spec fn has_needless_allowance(sheet: Sheet, item: Item) -> Bool {
+  item.allowance is not none and times_priced(sheet, item) > 1
+}
+
+spec fn is_saving(sheet: Sheet, swap: Swap) -> Bool {
+  swap.difference < 0
+    and (every quote in sheet.quotes {
+      if is_needless_quote(sheet, quote) {
+        any id in quote.offer.item_ids { not swap.offer.item_ids.has(id) }
+      }
+    })
+    and (every item in sheet.items {
+      if has_needless_allowance(sheet, item) { not swap.offer.item_ids.has(item.id) }
+    })
+}
+
+// Whatever could just be dropped is still in the total after the swap, so none of its money is part
+// of the saving.
+pub proof fn a_saving_counts_nothing_needless(sheet: Sheet, newcomer: Quote, swap: Swap) {
+  require swap.offer == newcomer.offer and is_saving(sheet, swap)
+
+  spec after = swapped_in(sheet, newcomer)
+  claim every i, quote in sheet.quotes {
+    if is_needless_quote(sheet, quote) { after.quotes[i] == quote }
+  }
+  claim every i, item in sheet.items {
+    if has_needless_allowance(sheet, item) { after.items[i] == item }
+  }
 }

@@ -9,11 +9,8 @@ import ../../src/quotes
 import ../../src/review { Review }
 import ../../src/swap { Swap }
 
-// The three swaps that would lower the total most, so that a late low quote isn't missed.
 pub view Savings(bid: Review) {
-  live savings = bid.swaps.filter(it => it.difference < 0).sorted_by(it => it.difference)
-
-  for swap in @savings[..min(3, @savings.size)] {
+  for swap in bid.savings {
     <div class="alert notice saving covered screen-only">
       <Icon name={icons.trending_down}/>
       <p>
