@@ -7,7 +7,6 @@ The brief is silent on these. Each says what the app does until the owner decide
 - **May a bid be signed after it's due?** Yes, with a warning, since clients often extend a deadline by phone.
 - **Does the total include the builder's own costs and markup?** Only if they're listed as work and priced like the rest. The app adds nothing of its own.
 - **May one person both price a bid and sign it?** Not in one role. Executives can't change prices, and admins can't sign. But an estimator who's made an executive can sign their own prices, and an admin can invite a second address of their own as one. The app could instead refuse a signer who has changed that bid, which would stop the first.
-- **Should a swap's saving include an overlap that it removes?** It does. If quotes of $70,000 and $1,200,000 are both chosen for one item, a third of $1,200,000 "would save $70,000", though setting the dearer one aside saves far more. Savings could be hidden until the overlap is settled.
 - **May a viewer see the losing quotes and the team's notes?** Yes, while the bid is signed, including those that came after the signature. They could see just the sign-off.
 - **Must the history be able to show exactly what was signed?** It can't. It keeps every total and price, but not the earlier wording of a quote's exclusions or an allowance's basis, an earlier deadline, or the items of a removed quote. Each signature could keep a copy of the bid.
 - **Should a change be refused if its sender hadn't seen the signature?** It isn't. A change from a screen that's behind, or one that arrives late, cancels the signature without asking, and everyone is told who did it. It could be refused once, so that they confirm.
@@ -43,6 +42,10 @@ One server is one builder. Nobody can join without an admin's invitation, and a 
 - An acknowledgment is for the prices that the person saw, and for the work that those quotes then included. No bid is signed on one that was given for anything else, and it never changes the total.
 - It lapses when one of its quotes gains or loses an item, whether or not that quote is chosen, and that includes an item's removal from the work. Undoing the edit doesn't bring it back, and a screen that hadn't shown the edit can't acknowledge the overlap.
 
+### Savings
+- A chosen quote or an allowance is needless if it could go, by itself, without opening a gap, whether or not its overlaps are acknowledged.
+- An announced saving never counts money that could be saved just by dropping something needless that the swap replaces.
+
 ### Signing
 - No bid is signed while it has a gap, an overlap that isn't acknowledged, or no work at all.
 - Only an executive signs, and only in their own name.
@@ -64,7 +67,7 @@ One server is one builder. Nobody can join without an admin's invitation, and a 
 - An allowance can only be added to a gap, and an item has at most one.
 - An acknowledgment needs no reason. It also lapses if one of its quotes is set aside or has its company renamed, but not if a quote's notes change, or an item is renamed or moved to another trade. If an overlap goes back to exactly the prices that were last acknowledged, and none of those quotes has gained or lost an item since, it's acknowledged again.
 - An acknowledgment that the first release saved counts as given for the items that its quotes had at the upgrade.
-- A swap chooses a quote, sets aside the chosen quotes that it fully covers, and removes the allowances for its items. The grid points out the three that would save most.
+- A swap chooses a quote, sets aside the chosen quotes that it fully covers, and removes the allowances for its items. Of the swaps that replace nothing needless, the grid announces the three that would save most. Every swap has its link and its figure, announced or not.
 - If someone else has just chosen a quote or set it aside, or changed an account's role or disabled it, the next press on it is stopped once, and says so.
 - A new due date, a note and archiving all leave the signature.
 - Any executive can withdraw a signature. It stays if its signer leaves or changes role.

@@ -1,7 +1,7 @@
 // Compares a quote that isn't chosen with what the bid uses now, like for like. A cheap quote may
 // only be cheap because it leaves work out, so a swap replaces just what the quote fully covers.
 import ../share/money { Money }
-import ./estimate { Estimate, times_priced }
+import ./estimate { Estimate, coverage_of_every_item, times_priced }
 import ./shape
 import ./sheet { Item, Offer, Quote, Sheet }
 
@@ -112,10 +112,63 @@ pub fn best_savings(sheet: Sheet, swaps: [Swap]) -> List<Swap> {
     }
   }
 
-  _ = sheet
-  var savings = swaps.filter(swap => swap.difference < 0).sorted_by(swap => swap.difference)
+  needless = Needless(sheet)
+  var savings = List<Swap>()
+  for done, swap in swaps {
+    invariant savings == swaps[..done].filter(it => is_saving(sheet, it))
+
+    is_real = swap.difference < 0 and not needless.is_replaced_by(swap.offer)
+    prove is_real == is_saving(sheet, swap)
+    if is_real { savings.push(swap) }
+  }
+
+  savings.sort_by(swap => swap.difference)
   savings.truncate(3)
   savings
+}
+
+// The chosen quotes, and the items' allowances, that could each go without opening a gap.
+data Needless { quotes: List<Quote>, allowances: List<Item> }
+
+fn Needless.new(sheet: Sheet) -> Needless {
+  claim result.quotes == sheet.quotes.filter(quote => is_needless_quote(sheet, quote))
+  claim result.allowances == sheet.items.filter(item => has_needless_allowance(sheet, item))
+
+  proof coverage_of_every_item(sheet)
+  estimate = Estimate(sheet)
+  single = sheet.items.filter(item => estimate.coverage(item) is not :overlap | :acknowledged)
+  needed = Set.of(single.map(item => item.id))
+  prove every item in sheet.items { times_priced(sheet, item) > 1 or needed.has(item.id) }
+  prove every id: Int {
+    if needed.has(id) {
+      any item in sheet.items { item.id == id and times_priced(sheet, item) <= 1 }
+    }
+  }
+
+  prove every quote in sheet.quotes {
+    is_needless_quote(sheet, quote)
+      == (quote.is_chosen and every id in quote.offer.item_ids { not needed.has(id) })
+  }
+
+  Needless {
+    quotes: sheet.quotes.filter(
+      it => it.is_chosen and not it.offer.item_ids.any(id => needed.has(id))
+    ),
+    allowances: sheet.items.filter(
+      it => it.allowance is not none and estimate.coverage(it) is not :allowance
+    ),
+  }
+}
+
+fn Needless.is_replaced_by(self, offer: Offer) -> Bool {
+  claim result
+    == ((any quote in @quotes {
+      every id in quote.offer.item_ids { offer.item_ids.has(id) }
+    }) or any item in @allowances { offer.item_ids.has(item.id) })
+
+  covered = Set.of(offer.item_ids)
+  @quotes.any(quote => quote.offer.item_ids.all(id => covered.has(id)))
+    or @allowances.any(item => covered.has(item.id))
 }
 
 // A chosen quote or an allowance is needless if it could go, by itself, without opening a gap.
@@ -150,6 +203,7 @@ pub proof fn a_saving_counts_nothing_needless(sheet: Sheet, newcomer: Quote, swa
   claim every i, quote in sheet.quotes {
     if is_needless_quote(sheet, quote) { after.quotes[i] == quote }
   }
+
   claim every i, item in sheet.items {
     if has_needless_allowance(sheet, item) { after.items[i] == item }
   }
