@@ -44,8 +44,10 @@ pub fn Workbench.review(self) -> Review { @client.send(Server.review.of_bid(@id)
 
 pub fn Workbench.last_event(self) -> Text { copy story(@client, @id)[0] }
 
+// `name` may begin with the item's trade, as in "Roofing/Permits".
 pub fn Workbench.item(self, name: Str) -> ShownItem {
-  copy (@review().items.first_where(item => item.work.name == name) else panic("no such item"))
+  named = @review().items.filter(it => name == it.work.name or name == "{it.work.trade}/{it.work.name}")
+  copy (named.first() else panic("no such item"))
 }
 
 pub fn Workbench.add_items(self, trade: Str, lines: Str) {

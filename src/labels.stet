@@ -1,0 +1,1 @@
+// How an item is written where its trade isn't shown with it.
