@@ -63,11 +63,12 @@ One server is one builder. Nobody can join without an admin's invitation, and a 
 - Amounts are in dollars, to the cent. A quote or an allowance is from $0.01 to $10 billion, so no gap is filled for nothing.
 - A quote's last item can't be removed from the work. The same company, price and items can't be entered twice. If removing an item leaves two quotes the same, both stay, and can be edited.
 - A trade keeps the spelling that it was first given, for as long as it has another item. Each pasted line is one item, even if a spreadsheet's cell had several.
+- If another trade of the bid lists the same name, an item is written as "Permits (Roofing)" wherever its trade isn't shown with it. That includes tooltips, and the names that a screen reader gives to buttons. A line of the history keeps the wording that was right just before its change.
 - Removing an item removes its allowance, and takes nothing off the quotes that included it.
 - An allowance can only be added to a gap, and an item has at most one.
 - An acknowledgment needs no reason. It also lapses if one of its quotes is set aside or has its company renamed, but not if a quote's notes change, or an item is renamed or moved to another trade. If an overlap goes back to exactly the prices that were last acknowledged, and none of those quotes has gained or lost an item since, it's acknowledged again.
 - An acknowledgment that the first release saved counts as given for the items that its quotes had at the upgrade.
-- A swap chooses a quote, sets aside the chosen quotes that it fully covers, and removes the allowances for its items. Of the swaps that replace nothing needless, the grid announces the three that would save most. Every swap has its link and its figure, announced or not.
+- A swap chooses a quote, sets aside the chosen quotes that it fully covers, and removes the allowances for its items. Of the swaps that replace nothing needless, the grid announces the three that would save most. Every swap has its link and its figure, announced or not. If a swap's wording changes before it's confirmed, as when an item gains a namesake in another trade, it's stopped once.
 - If someone else has just chosen a quote or set it aside, or changed an account's role or disabled it, the next press on it is stopped once, and says so.
 - A new due date, a note and archiving all leave the signature.
 - Any executive can withdraw a signature. It stays if its signer leaves or changes role.

@@ -16,3 +16,8 @@ pub fn possessive(name: Str) -> Text {
 }
 
 expect possessive("Acme") == "Acme’s" and possessive("Ortega & Sons") == "Ortega & Sons’"
+
+// An item's name, for wherever its trade isn't shown with it.
+pub fn item_label(name: Str, trade: Str, has_namesake: Bool) -> Text {
+  if has_namesake { "{name} ({trade})" } else { name }
+}

@@ -4,6 +4,7 @@ import server/backend { Tx, User }
 import ../share/money { dollars }
 import ./changes
 import ./estimate { Estimate }
+import ./labels { label_of }
 import ./review { ShownItem }
 import ./sheet { Allowance }
 import ./state { State }
@@ -17,13 +18,13 @@ export mutation add(
   allowance: Allowance,
 ) {
   changes.edit_sheet(user, edit db, edit tx, bid_id, sheet => {
-    name = copy sheet.item(item_id).work.name
+    label = label_of(sheet, sheet.item(item_id))
     if Estimate(sheet).coverage(sheet.item(item_id)) is not :gap {
-      fail calls.invalid("Someone has just covered “{name}”, so it needs no allowance.")
+      fail calls.invalid("Someone has just covered “{label}”, so it needs no allowance.")
     }
 
     sheet.item(item_id).allowance = allowance
-    "allowed {dollars(allowance.amount)} for “{name}”"
+    "allowed {dollars(allowance.amount)} for “{label}”"
   })
 }
 
@@ -37,16 +38,15 @@ export mutation update(
 ) -> Allowance {
   var saved: Allowance? = none
   changes.edit_sheet(user, edit db, edit tx, bid_id, sheet => {
+    label = label_of(sheet, sheet.item(item_id))
     edit item = sheet.item(item_id)
     was = copy (item.allowance else fail calls.not_found("Someone has removed that allowance."))
     now = change.over(was)
     item.allowance = now
     saved = now
-    if now.amount == was.amount {
-      return "changed the basis of the allowance for “{item.work.name}”"
-    }
+    if now.amount == was.amount { return "changed the basis of the allowance for “{label}”" }
 
-    "changed the allowance for “{item.work.name}” from {dollars(was.amount)} to {dollars(now.amount)}"
+    "changed the allowance for “{label}” from {dollars(was.amount)} to {dollars(now.amount)}"
   })
 
   saved else panic("the edit has run")
@@ -63,6 +63,6 @@ export mutation remove(
     item = review.item_for_removal(sheet, seen)
     allowance = item.allowance else fail calls.not_found("That item has no allowance.")
     sheet.item(item.id).allowance = none
-    "removed the allowance of {dollars(allowance.amount)} for “{item.work.name}”"
+    "removed the allowance of {dollars(allowance.amount)} for “{label_of(sheet, item)}”"
   })
 }

@@ -6,6 +6,7 @@ import ../share/money { dollars }
 import ../share/wording { listing }
 import ./changes
 import ./estimate { Estimate }
+import ./labels { label_of }
 import ./review { ShownItem }
 import ./shape { is_listed, keeps_shape, work_key }
 import ./sheet { Item, Name, Quote, Sheet, Work, is_same_name, max_items, name_key, tidy }
@@ -79,10 +80,11 @@ export mutation remove(
       )
     }
 
+    label = label_of(sheet, item)
     remove_item(edit sheet, item.id)
     match item.allowance {
-      some(guess) => "removed “{item.work.name}” and its allowance of {dollars(guess.amount)}"
-      none => "removed “{item.work.name}”"
+      some(guess) => "removed “{label}” and its allowance of {dollars(guess.amount)}"
+      none => "removed “{label}”"
     }
   })
 }

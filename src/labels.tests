@@ -2,7 +2,8 @@ import calls { Seen }
 import test_tabs { BrowserTab, css }
 import server/scenarios
 import ./main { play }
-import ./workbench { Workbench, empty_bid }
+import ./sheet { Work }
+import ./workbench { Workbench, bid_with_quotes, empty_bid }
 import ./overlaps
 import ./quotes
 import ./history
@@ -48,6 +49,41 @@ test "the sign-off, the spreadsheet, the history and a swap say whose permits th
   })
 }
 
+fn labels_for(work: [(Str, Str)]) -> List<Text> {
+  items =
+    List.filled_by(work.size, id => Item { id, work: Work { trade: work[id].0, name: work[id].1 } })
+  items.map(item => label_of(Sheet { items }, item))
+}
+
+test "names are matched as they look, and each item keeps its own spelling" {
+  expect labels_for([
+    ("Steel", "Shop drawings"),
+    ("Steel", "Deck"),
+    ("Roofing", "SHOP\u{a0} draw\u{ad}ings"),
+  ]) == ["Shop drawings (Steel)", "Deck", "SHOP\u{a0} draw\u{ad}ings (Roofing)"]
+  expect labels_for([("Steel", "Dry pipe"), ("Roofing", "Drypipe")]) == ["Dry pipe", "Drypipe"]
+}
+
+test "an older sheet's twins in one trade aren't taken for two trades" {
+  expect labels_for([("Site work", "Top soil"), ("Site  work", "Top  soil")])
+    == ["Top soil", "Top  soil"]
+}
+
+test "a new namesake changes no old line of the history, and doesn't stop an acknowledgment" {
+  play(() => {
+    ann = bid_with_quotes()
+    ann.allow("Flashing", 8_000)
+    acknowledging = Server.overlaps.acknowledge(ann.id, Seen.of(ann.item("Slab")), "")
+    ann.add_items("Masonry", "Slab\nFlashing")
+    ann.client.send(acknowledging)
+    expect history.story(ann.client, ann.id)[..3] == [
+      "ann acknowledged the overlap on “Slab (Concrete)”",
+      "ann added to Masonry: Slab, Flashing",
+      "ann allowed $8,000 for “Flashing”",
+    ]
+  })
+}
+
 // ## Everywhere
 
 // Each trade has only Permits. It's acknowledged in Concrete, an open overlap in Steel, an
@@ -70,7 +106,7 @@ fn times_bare(text: Str) -> Int { text.replace("Permits (", "").split_text("Perm
 // Only a row that's under its trade, or beside it, may say just "Permits".
 fn expect_trades_are_shown(tab: BrowserTab) {
   with_trade = css(".item-name, .scope .choice, [aria-label='Required work'] tbody tr")
-  expect times_bare(tab.screen()) == tab.count(with_trade)
+  expect times_bare(tab.texts(css("body"))[0]) == tab.count(with_trade)
   for name in ["aria-label", "data-tip"] {
     expect tab.count(css("[{name}*='Permits']:not([{name}*='Permits ('])")) == 0
   }

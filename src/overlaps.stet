@@ -4,6 +4,7 @@ import server/backend { Tx, User }
 import ./account
 import ./changes
 import ./estimate { Estimate }
+import ./labels { label_of }
 import ./review { ShownItem }
 import ./sheet { Acknowledgment, Remark, Sheet }
 import ./state { State }
@@ -21,7 +22,7 @@ export mutation acknowledge(
     item = review.unchanged_item(sheet, seen)
     settle(edit sheet, item.id, reason.trim(), person)
     because = if reason.is_blank() { "" } else { ": {reason.trim()}" }
-    "acknowledged the overlap on “{item.work.name}”{because}"
+    "acknowledged the overlap on “{label_of(sheet, item)}”{because}"
   })
 }
 
@@ -39,11 +40,11 @@ fn settle(edit sheet: Sheet, id: Int, reason: Remark, person: Str) {
   claim Estimate(sheet).total() == Estimate(old sheet).total()
 
   estimate = Estimate(sheet)
-  edit item = sheet.item(id)
-  if estimate.coverage(item) is not :overlap {
-    fail calls.invalid("“{item.work.name}” has no overlap to acknowledge.")
+  if estimate.coverage(sheet.item(id)) is not :overlap {
+    fail calls.invalid("“{label_of(sheet, sheet.item(id))}” has no overlap to acknowledge.")
   }
 
+  edit item = sheet.item(id)
   item.acknowledgment = Acknowledgment { charges: estimate.charges(item), reason, person }
 }
 
@@ -57,10 +58,10 @@ export mutation reopen(
   changes.edit_sheet(user, edit db, edit tx, bid_id, sheet => {
     item = review.unchanged_item(sheet, seen)
     if Estimate(sheet).coverage(item) is not :acknowledged {
-      fail calls.invalid("“{item.work.name}” has no acknowledged overlap.")
+      fail calls.invalid("“{label_of(sheet, item)}” has no acknowledged overlap.")
     }
 
     sheet.item(item.id).acknowledgment = none
-    "reopened the overlap on “{item.work.name}”"
+    "reopened the overlap on “{label_of(sheet, item)}”"
   })
 }

@@ -4,6 +4,7 @@ import server/backend { Tx, User }
 import ../share/money { dollars }
 import ../share/wording { listing, possessive }
 import ./changes
+import ./labels { label_among, namesakes_in }
 import ./shape
 import ./sheet { Offer, Quote, Sheet, is_same_name, max_quotes, tidy }
 import ./state { State }
@@ -63,7 +64,7 @@ export mutation set_chosen(
 export mutation swap_in(user: User, edit db: State, edit tx: Tx, bid_id: Text, seen: Seen<Swap>) {
   changes.edit_sheet(user, edit db, edit tx, bid_id, sheet => {
     newcomer = copy sheet.quote(seen.value.quote_id)
-    current = swap.swap_for(sheet, newcomer)
+    current = swap.swap_for(sheet, newcomer, namesakes_in(sheet))
       else fail calls.invalid("The bid has changed, and that quote no longer replaces anything.")
     seen.check_unchanged(current)
     sheet = swap.swapped_in(sheet, newcomer)
@@ -133,10 +134,11 @@ fn describe_update(sheet: Sheet, was: Offer, now: Offer) -> Text {
     parts.push("{dollars(was.price)} became {dollars(now.price)}")
   }
 
+  namesakes = namesakes_in(sheet)
   for item in sheet.items {
     match (was.item_ids.has(item.id), now.item_ids.has(item.id)) {
-      (false, true) => parts.push("“{item.work.name}” is in")
-      (true, false) => parts.push("“{item.work.name}” is out")
+      (false, true) => parts.push("“{label_among(namesakes, item)}” is in")
+      (true, false) => parts.push("“{label_among(namesakes, item)}” is out")
       else => {}
     }
   }

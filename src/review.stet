@@ -9,6 +9,7 @@ import ./bid { Bid, Details }
 import ./estimate {
   Coverage, Estimate, coverage_of_every_item, has_present_acknowledgment, times_priced,
 }
+import ./labels
 import ./roles { Action }
 import ./sheet { Acknowledgment, Allowance, Charges, Item, Quote, Sheet, Work }
 import ./state { State }
@@ -144,7 +145,9 @@ fn signing_of(db: State, user: User, id: Str, saved: Bid) -> Signing {
   if event.kind is :withdrawal { :withdrawn(stamp) } else { :canceled(stamp) }
 }
 
-// `allowed` is what the reader may do to this bid as it stands.
+// `namesakes` has the ids of the items whose name another trade lists too. It's kept out of `items`,
+// so that a change in one trade doesn't stop a decision on another's item. `allowed` is what the
+// reader may do to this bid as it stands.
 pub data Review {
   id: Text,
   details: Details,
@@ -153,6 +156,7 @@ pub data Review {
   proposal: Proposal,
   signing: Signing,
   items: List<ShownItem>,
+  namesakes: Set<Int>,
   quotes: List<Quote>,
   swaps: List<Swap>,
   savings: List<Swap>,
@@ -183,7 +187,8 @@ export query of_bid(user: User, db: State, id: Text) -> Review {
 
   saved = access.bid(db, user, id)
   estimate = saved.estimate()
-  swaps = saved.sheet.quotes.filter_map(quote => swap.swap_for(saved.sheet, quote))
+  namesakes = labels.namesakes_in(saved.sheet)
+  swaps = saved.sheet.quotes.filter_map(quote => swap.swap_for(saved.sheet, quote, namesakes))
   Review {
     id,
     details: saved.details,
@@ -192,6 +197,7 @@ export query of_bid(user: User, db: State, id: Text) -> Review {
     proposal: Proposal(saved),
     signing: signing_of(db, user, id, saved),
     items: saved.sheet.items.map(item => ShownItem(estimate, item)),
+    namesakes,
     quotes: saved.sheet.quotes,
     swaps,
     savings: swap.best_savings(saved.sheet, swaps),

@@ -2,6 +2,7 @@
 // only be cheap because it leaves work out, so a swap replaces just what the quote fully covers.
 import ../share/money { Money }
 import ./estimate { Estimate, coverage_of_every_item, times_priced }
+import ./labels { label_among }
 import ./shape
 import ./sheet { Item, Offer, Quote, Sheet }
 
@@ -50,7 +51,7 @@ pub data Swap {
 }
 
 // Returns none if the quote is chosen already, or would replace nothing.
-pub fn swap_for(sheet: Sheet, newcomer: Quote) -> Swap? {
+pub fn swap_for(sheet: Sheet, newcomer: Quote, namesakes: Set<Int>) -> Swap? {
   claim if result is some(found) { found.offer == newcomer.offer }
   claim if result is some(found) {
     Estimate(sheet).total() + found.difference == Estimate(swapped_in(sheet, newcomer)).total()
@@ -58,7 +59,7 @@ pub fn swap_for(sheet: Sheet, newcomer: Quote) -> Swap? {
 
   if newcomer.is_chosen { return none }
   after = swapped_in(sheet, newcomer)
-  replaces = dropped(sheet, after)
+  replaces = dropped(sheet, after, namesakes)
   if replaces.is_empty() { return none }
 
   (was, now) = (Estimate(sheet), Estimate(after))
@@ -76,7 +77,7 @@ pub fn swap_for(sheet: Sheet, newcomer: Quote) -> Swap? {
   }
 }
 
-fn dropped(before: Sheet, after: Sheet) -> List<Text> {
+fn dropped(before: Sheet, after: Sheet, namesakes: Set<Int>) -> List<Text> {
   var names = List<Text>()
   for i, quote in before.quotes {
     if quote.is_chosen and not after.quotes[i].is_chosen { names.push(quote.offer.company) }
@@ -84,7 +85,7 @@ fn dropped(before: Sheet, after: Sheet) -> List<Text> {
 
   for i, item in before.items {
     if item.allowance != after.items[i].allowance {
-      names.push("the allowance for {item.work.name}")
+      names.push("the allowance for {label_among(namesakes, item)}")
     }
   }
 

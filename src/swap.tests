@@ -14,7 +14,7 @@ fn swap_with(price: money.Price, item_ids: List<Int>) -> Swap? {
     quotes: [quote(10, 500, [1, 2]), quote(11, 200, [3, 4]), copy newcomer],
   }
 
-  swap_for(sheet, newcomer)
+  swap_for(sheet, newcomer, labels.namesakes_in(sheet))
 }
 
 test "a cheaper quote that leaves work out replaces nothing" {

@@ -1,9 +1,9 @@
 // The badges and marks that show how the work is covered.
 import icons { Icon }
 import ../../src/estimate { Coverage }
-import ../../src/review { ShownItem }
+import ../../src/review { Review, ShownItem }
 import ../../src/sheet { Quote }
-import ./trades { Trade }
+import ./trades { Trade, label_of }
 
 table words(coverage: Coverage) -> Str {
   :gap          => "Gap"
@@ -39,7 +39,7 @@ pub view CoverageBadge(coverage: Coverage) {
 }
 
 // Each item is a square, and each trade is a link to its part of the grid.
-pub view CoverageStrip(trades: List<Trade>, on.pick: Text) {
+pub view CoverageStrip(bid: Review, trades: List<Trade>, on.pick: Text) {
   <div class="strip screen-only" role="group" aria-label="Coverage by trade">
     for trade in trades {
       <button class="plain" aria-label="Go to {trade.name}" on.click={on.pick(trade.name)}>
@@ -47,7 +47,7 @@ pub view CoverageStrip(trades: List<Trade>, on.pick: Text) {
           for item in trade.items {
             <span
               class="square {tone(item.coverage)}"
-              data-tip="{item.work.name}: {words(item.coverage)}"
+              data-tip="{label_of(bid, item)}: {words(item.coverage)}"
             >
               <CoverageIcon coverage={item.coverage}/>
             </span>

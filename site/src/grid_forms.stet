@@ -28,10 +28,10 @@ pub view OpenForm(bid: Review, which: Form, on.close) {
 
 view ItemForm(bid: Review, item: ShownItem, which: Form, on.close) {
   match (which, item.allowance) {
-    (:overlap(_), _) => <OverlapForm bid_id={bid.id} item={item} on.close={on.close()}/>
+    (:overlap(_), _) => <OverlapForm bid={bid} item={item} on.close={on.close()}/>
     (:acknowledgment(_), _) => <AcknowledgedOverlap bid={bid} item={item} on.close={on.close()}/>
     (:allowance(_), some(allowance)) => <AllowanceEditor
-      bid_id={bid.id}
+      bid={bid}
       item={item}
       allowance={allowance}
       on.close={on.close()}

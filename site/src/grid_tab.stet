@@ -31,7 +31,7 @@ pub view GridTab(bid: Review, on.list_work) {
     return
   }
 
-  <CoverageStrip trades={@trades} on.pick={go_to(value)}/>
+  <CoverageStrip bid={bid} trades={@trades} on.pick={go_to(value)}/>
   <Savings bid={bid}/>
   <div class="row screen-only">
     <label>

@@ -9,6 +9,7 @@ import ../../src/overlaps
 import ../../src/review { Review, ShownItem }
 import ../../src/sheet { Allowance, Charges }
 import ./layout { FormButtons, MoneyField }
+import ./trades { label_of }
 
 pub view NewAllowance(bid: Review, item: ShownItem, on.close) {
   var draft = Draft<Allowance>.blank()
@@ -25,7 +26,7 @@ pub view NewAllowance(bid: Review, item: ShownItem, on.close) {
         await on.close()
       }
     >
-      <h2>"Allowance for {item.work.name}"</h2>
+      <h2>"Allowance for {label_of(bid, item)}"</h2>
       <p class="muted">
         "This is your own guess at a price, and counts as guesswork."
         if @offers.first() is some(quote) {
@@ -38,7 +39,7 @@ pub view NewAllowance(bid: Review, item: ShownItem, on.close) {
   </dialog.AlertDialog>
 }
 
-pub view AllowanceEditor(bid_id: Text, item: ShownItem, allowance: Allowance, on.close) {
+pub view AllowanceEditor(bid: Review, item: ShownItem, allowance: Allowance, on.close) {
   var draft = Draft.of(allowance)
 
   <dialog.AlertDialog aria-label="Edit an allowance" on.close={on.close()}>
@@ -46,14 +47,14 @@ pub view AllowanceEditor(bid_id: Text, item: ShownItem, allowance: Allowance, on
       edits={edit @draft}
       key={item.id}
       on.submit={
-        await Server.allowances.update(bid_id, item.id, form)
+        await Server.allowances.update(bid.id, item.id, form)
         await on.close()
       }
     >
-      <h2>"Allowance for {item.work.name}"</h2>
+      <h2>"Allowance for {label_of(bid, item)}"</h2>
       <AllowanceFields allowance={edit @draft}/>
       <FormButtons save="Save allowance" on.cancel={on.close()}>
-        <RemoveAllowance bid_id={bid_id} item={item} on.done={on.close()}/>
+        <RemoveAllowance bid_id={bid.id} item={item} on.done={on.close()}/>
       </FormButtons>
     </form>
   </dialog.AlertDialog>
@@ -86,18 +87,18 @@ view RemoveAllowance(bid_id: Text, item: ShownItem, on.done) {
   </button>
 }
 
-pub view OverlapForm(bid_id: Text, item: ShownItem, on.close) {
+pub view OverlapForm(bid: Review, item: ShownItem, on.close) {
   live decision = calls.deciding_on(item)
 
   <dialog.AlertDialog aria-label="Acknowledge an overlap" on.close={on.close()}>
     <form
       on.submit={
-        await Server.overlaps.acknowledge(bid_id, @decision.seen, form)
+        await Server.overlaps.acknowledge(bid.id, @decision.seen, form)
         await on.close()
       }
     >
       <hgroup>
-        <h2>"Overlap on {item.work.name}"</h2>
+        <h2>"Overlap on {label_of(bid, item)}"</h2>
         <p>"If you acknowledge it, each of these stays in the total at its whole price."</p>
       </hgroup>
       <ChargeList charges={item.charges}/>
@@ -113,7 +114,7 @@ pub view OverlapForm(bid_id: Text, item: ShownItem, on.close) {
       </div>
       <FormButtons save="Acknowledge" on.cancel={on.close()}>
         if item.allowance is not none {
-          <RemoveAllowance bid_id={bid_id} item={item} on.done={on.close()}/>
+          <RemoveAllowance bid_id={bid.id} item={item} on.done={on.close()}/>
         }
       </FormButtons>
     </form>
@@ -125,7 +126,7 @@ pub view AcknowledgedOverlap(bid: Review, item: ShownItem, on.close) {
 
   <dialog.Dialog aria-label="An acknowledged overlap" on.close={on.close()}>
     <div class="stack">
-      <h2>"Overlap on {item.work.name}"</h2>
+      <h2>"Overlap on {label_of(bid, item)}"</h2>
       <ChargeList charges={item.charges}/>
       <p>{acknowledgment_text(item)}</p>
       <footer class="row">

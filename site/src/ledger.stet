@@ -3,7 +3,7 @@ import fields
 import extra/data_table { Query, column }
 import ../../share/money { Money, dollars }
 import ../../src/review { Review }
-import ./trades { included }
+import ./trades { included, label_of }
 
 pub data Line { id: Text, name: Text, is_allowance: Bool, covers: Text, notes: Text, amount: Money }
 pub Line is fields.Fields
@@ -14,7 +14,7 @@ pub fn lines_of(bid: Review) -> List<Line> {
     id: "quote {quote.id}",
     name: quote.offer.company,
     is_allowance: false,
-    covers: included(quote.offer, bid.items).map(item => Text(item.work.name)).join(", "),
+    covers: included(quote.offer, bid.items).map(item => label_of(bid, item)).join(", "),
     notes: quote.offer.notes,
     amount: quote.offer.price,
   })
@@ -23,7 +23,7 @@ pub fn lines_of(bid: Review) -> List<Line> {
     id: "allowance {item.id}",
     name: "Allowance",
     is_allowance: true,
-    covers: item.work.name,
+    covers: label_of(bid, item),
     notes: guess.basis,
     amount: guess.amount,
   }))

@@ -7,7 +7,7 @@ import ../../share/wording { possessive }
 import ../../src/review { Review }
 import ../../src/sheet { Quote }
 import ./quote_forms { ChooseButton, NewQuote, QuoteEditor }
-import ./trades { included, trades_of }
+import ./trades { included, label_of, trades_of }
 
 data QuoteRow {
   id: Int,
@@ -27,7 +27,7 @@ fn QuoteRow.new(bid: Review, quote: Quote) -> QuoteRow {
     id: quote.id,
     company: quote.offer.company,
     trades: trades_of(items).map(trade => copy trade.name).join(", "),
-    includes: items.map(item => Text(item.work.name)).join(", "),
+    includes: items.map(item => label_of(bid, item)).join(", "),
     notes: quote.offer.notes,
     price: quote.offer.price,
     is_chosen: quote.is_chosen,

@@ -10,6 +10,7 @@ import ../../src/review { Review, ShownItem, Stamp }
 import ../../src/signing
 import ./item_forms { acknowledgment_text }
 import ./ledger { Ledger }
+import ./trades { label_of }
 
 pub view SignOffTab(bid: Review) {
   live overlaps = bid.items.filter(item => item.coverage is :overlap | :acknowledged)
@@ -22,20 +23,20 @@ pub view SignOffTab(bid: Review) {
       if not @overlaps.is_empty() {
         <h2>"Priced more than once"</h2>
         <ul class="list overlaps">
-          for item in @overlaps { <OverlapRow item={item}/> }
+          for item in @overlaps { <OverlapRow bid={bid} item={item}/> }
         </ul>
       }
     </div>
   </div>
 }
 
-view OverlapRow(item: ShownItem) {
+view OverlapRow(bid: Review, item: ShownItem) {
   live sources = item.charges.quotes.map(quote => copy quote.company)
     + (if item.allowance is none { [] } else { ["an allowance"] })
 
   <li>
     <div>
-      <p><strong>{item.work.name}</strong> " is priced by {locale.list(@sources)}"</p>
+      <p><strong>{label_of(bid, item)}</strong> " is priced by {locale.list(@sources)}"</p>
       <small>{acknowledgment_text(item)}</small>
     </div>
   </li>
@@ -121,7 +122,7 @@ view Checklist(bid: Review) {
 }
 
 fn names_with(coverage: Coverage, bid: Review) -> List<Text> {
-  bid.items.filter(item => item.coverage == coverage).map(item => Text(item.work.name))
+  bid.items.filter(item => item.coverage == coverage).map(item => label_of(bid, item))
 }
 
 view Check(is_met: Bool, children: view()) {

@@ -3,6 +3,7 @@ import browser
 import csv
 import ../../src/review { Review }
 import ./ledger { lines_of }
+import ./trades { label_of }
 
 // The gaps and the open overlaps are listed too, so that the total of an unfinished bid can't pass
 // for a finished one.
@@ -15,8 +16,8 @@ pub fn file_of(bid: Review) -> File {
 
   for item in bid.items {
     match item.coverage {
-      :gap => out.write_row(["Not covered", item.work.name, "", ""])
-      :overlap => out.write_row(["Priced twice", item.work.name, "", ""])
+      :gap => out.write_row(["Not covered", label_of(bid, item), "", ""])
+      :overlap => out.write_row(["Priced twice", label_of(bid, item), "", ""])
       :quoted | :allowance | :acknowledged => {}
     }
   }

@@ -9,7 +9,7 @@ import ./coverage { CoverageBadge, Mark, mark_for, needs_attention, tone }
 import ./grid_forms { Form }
 import ./quote_forms { ChooseButton }
 import ./swaps { SwapLink }
-import ./trades { Trade, included, trades_of }
+import ./trades { Trade, included, label_of, trades_of }
 
 pub fn anchor_of(trade: Trade) -> HtmlName { "trade-{trade.items.first()?.id else 0}" }
 
@@ -130,7 +130,7 @@ view ItemCell(bid: Review, item: ShownItem, on.open: Form) {
 
 // An item's allowance, and the button that settles its gap or its overlap.
 view Remedies(bid: Review, item: ShownItem, on.open: Form) {
-  (name, may_edit) = (item.work.name, bid.allowed.has(:estimate))
+  (name, may_edit) = (label_of(bid, item), bid.allowed.has(:estimate))
 
   if item.allowance is some(guess) {
     if may_edit {

@@ -1,5 +1,6 @@
 // Groups a bid's items by their trade.
-import ../../src/review { ShownItem }
+import ../../share/wording { item_label }
+import ../../src/review { Review, ShownItem }
 import ../../src/sheet { Offer }
 
 pub data Trade { key name: Text, items: List<ShownItem> }
@@ -13,4 +14,9 @@ pub fn trades_of(items: [ShownItem]) -> List<Trade> {
 
 pub fn included(offer: Offer, items: [ShownItem]) -> List<ShownItem> {
   items.filter(item => offer.item_ids.has(item.id))
+}
+
+// Write an item with this wherever its trade isn't shown with it.
+pub fn label_of(bid: Review, item: ShownItem) -> Text {
+  item_label(item.work.name, item.work.trade, bid.namesakes.has(item.id))
 }

@@ -11,6 +11,7 @@ import ../../src/items
 import ../../src/review { Review, ShownItem }
 import ./item_forms { without_scopes }
 import ./layout { Field, FormButtons }
+import ./trades { label_of }
 
 const usual_trades: List<Text> = [
   "General conditions", "Demolition", "Sitework", "Concrete", "Masonry", "Steel", "Carpentry",
@@ -52,7 +53,7 @@ view WorkTable(bid: Review) {
         "work.trade" => <span class="muted">{item.work.trade}</span>
         "quotes" => "{bid.quotes.count(quote => quote.offer.item_ids.has(item.id))}"
         else => if bid.allowed.has(:estimate) {
-          <ItemButtons bid_id={bid.id} item={item} on.edit={@editing_id = item.id}/>
+          <ItemButtons bid={bid} item={item} on.edit={@editing_id = item.id}/>
         }
       }
     }
@@ -63,23 +64,24 @@ view WorkTable(bid: Review) {
   }
 }
 
-view ItemButtons(bid_id: Text, item: ShownItem, on.edit) {
+view ItemButtons(bid: Review, item: ShownItem, on.edit) {
   live decision = calls.deciding_on(without_scopes(item))
+  live label = label_of(bid, item)
   live consequences = match item.allowance {
     some(guess) => "Its allowance of {dollars(guess.amount)} goes too. Quotes that include it keep their whole price."
     none => "Quotes that include it keep their whole price."
   }
 
-  <button class="ghost icon small" aria-label="Edit {item.work.name}" on.click={on.edit()}>
+  <button class="ghost icon small" aria-label="Edit {@label}" on.click={on.edit()}>
     <Icon name={icons.pencil}/>
   </button>
   <button
     class="ghost icon small"
-    aria-label="Remove {item.work.name}"
+    aria-label="Remove {@label}"
     on.click={
-      question = "Remove “{item.work.name}” from the required work?"
+      question = "Remove “{@label}” from the required work?"
       if await dialog.confirm(question, @consequences, accept: "Remove", is_destructive: true) {
-        await Server.items.remove(bid_id, @decision.seen)
+        await Server.items.remove(bid.id, @decision.seen)
       }
     }
   >
