@@ -1,6 +1,7 @@
 import test_tabs { BrowserTab, css, wait }
 import time
 import server/scenarios
+import ./account { signed_in }
 import ./main { play }
 import ./people { invited }
 import ./workbench { bid_with_quotes, empty_bid, figures, finished_bid }
@@ -77,6 +78,22 @@ test "an archived bid leaves the list, offers no changes, and can be restored" w
     tab.click("Restore")
     tab.click("Bids")
     expect tab.is_visible("Library")
+  })
+}
+
+test "a server whose only bid is archived doesn't look empty, unless it's hidden from the reader"
+    with test_tabs {
+  play(() => {
+    vic = invited("vic", :viewer).0
+    on_empty_server = vic.open_tab("/").screen()
+    ann = empty_bid()
+    ann.client.send(Server.bids.set_archived(ann.id, true))
+
+    office = signed_in("admin").open_tab("/")
+    expect office.texts(css(".empty")) == ["No current bids Earlier ones are under Archived."]
+    expect not office.is_visible("Load sample bids")
+    tab = vic.open_tab("/")
+    expect tab.is_visible("No bids yet") and tab.screen() == on_empty_server
   })
 }
 
