@@ -4,7 +4,9 @@ import server/scenarios
 import ./account { signed_in }
 import ./main { play }
 import ./people { invited }
-import ./workbench { bid_with_quotes, empty_bid, figures, finished_bid }
+import ./roles { Role }
+import ./sample
+import ./workbench { Workbench, bid_with_quotes, empty_bid, figures, finished_bid }
 
 with scenarios
 
@@ -94,6 +96,40 @@ test "a server whose only bid is archived doesn't look empty, unless it's hidden
     expect not office.is_visible("Load sample bids")
     tab = vic.open_tab("/")
     expect tab.is_visible("No bids yet") and tab.screen() == on_empty_server
+  })
+}
+
+type Kept = absent | unsigned | signed
+
+test "the first screen says what each role can find, and offers the sample just when it loads"
+    with test_tabs {
+  set_time_limit(3m)
+  (current, archived) = (each(Kept.all), each(Kept.all))
+  play(() => {
+    readers = Role.all.map(role => (role, invited("{role.name}1", role).0))
+    for (kept, is_archived) in [(current, false), (archived, true)] {
+      if kept is :absent { continue }
+      client = signed_in("admin")
+      ann = Workbench { client, id: client.send(Server.bids.start(none, library())) }
+      ann.add_items("Roofing", "Gutters")
+      ann.allow("Gutters", 900)
+      if kept is :signed { Workbench { ..ann, client: signed_in("executive1") }.sign() }
+      client.send(Server.bids.set_archived(ann.id, is_archived))
+    }
+
+    for (role, reader) in readers {
+      in_sight: List<Kept> = if role is :viewer { [:signed] } else { [:unsigned, :signed] }
+      headings: List<Text> = match (in_sight.has(current), in_sight.has(archived)) {
+        (true, _) => []
+        (false, true) => ["No current bids"]
+        (false, false) => ["No bids yet"]
+      }
+
+      tab = reader.open_tab("/")
+      expect tab.texts(css(".empty h2")) == headings
+      is_offered = tab.is_visible("Load sample bids")
+      expect is_offered == (reader.send(Server.sample.load()) succeeds)
+    }
   })
 }
 
