@@ -75,4 +75,5 @@ One server is one builder. Nobody can join without an admin's invitation, and a 
 - A viewer loses sight of a bid when its signature is canceled. While it's signed they see all of it, including the unchosen quotes and the notes.
 - The spreadsheet has a row for each line of the total, each gap and each open overlap.
 - A printed grid has every quote, so a trade with more than four is shrunk to fit the page. The lists of quotes, work and history print only the rows that are on the screen.
-- The sample can only be loaded while there are no bids, counting archived ones.
+- Someone who has no current bids is told "No current bids" if they can see an archived one, and otherwise "No bids yet".
+- The sample can only be loaded, and is only offered, while there are no bids, counting archived ones.

@@ -111,7 +111,7 @@ const for_visitors = """
 
 const for_everyone = """
   /_calls/* except /_calls/account/* /_calls/reset/* /_calls/session /_calls/sign_out
-  /_calls/bids/list /_calls/history/latest /_calls/review/of_bid
+  /_calls/bids/list /_calls/bids/has_archived /_calls/history/latest /_calls/review/of_bid
   """
 
 const for_executives = "{for_everyone} /_calls/history/add_note /_calls/signing/*"
@@ -188,12 +188,14 @@ test "a query holds one bid at a time, and only the history that it sends" {
   note = Event { kind: :note, by: "ann", at: Moment.epoch(), text: "x".repeat(1_000), total: 1_050 }
   for i in 0..12_000 { db.history.put(("0", "{i}"), Private("0", note)) }
 
-  (query, rows) = each(("current", 20), ("archive", 100), ("bid", 2), ("history", 50))
+  (query, rows) =
+    each(("current", 20), ("archive", 100), ("any archived", 1), ("bid", 2), ("history", 50))
   expect rows == tasks.isolated(limits: tasks.Limits { memory: 2 << 20 }, () => {
     vic = backend.fake_user("vic")
     match query {
       "current" => bids.list(vic, db).size
       "archive" => bids.list(vic, db, is_archived: true).size
+      "any archived" => if bids.has_archived(vic, db) { 1 } else { 0 }
       "bid" => review.of_bid(vic, db, "0").items.size
       else => history.latest(vic, db, "0", 50).newest_first.size
     }

@@ -28,6 +28,17 @@ export query list(user: User, db: State, is_archived: Bool = false) -> List<List
   })
 }
 
+// Whether the user's list of archived bids has any. This stops at the first, and adds nothing up.
+export query has_archived(user: User, db: State) -> Bool {
+  for id in db.bids.all().keys() {
+    if db.bids.get(id) is some(stored) and access.open(user, stored)?.is_archived == true {
+      return true
+    }
+  }
+
+  false
+}
+
 // Returns the new bid's id. `work_from` is the id of a bid whose required work it starts with.
 export mutation start(
   user: User,

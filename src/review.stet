@@ -145,9 +145,9 @@ fn signing_of(db: State, user: User, id: Str, saved: Bid) -> Signing {
   if event.kind is :withdrawal { :withdrawn(stamp) } else { :canceled(stamp) }
 }
 
-// `namesakes` has the ids of the items whose name another trade lists too. It's kept out of `items`,
-// so that a change in one trade doesn't stop a decision on another's item. `allowed` is what the
-// reader may do to this bid as it stands.
+// `namesakes` has the ids of the items whose name another trade lists too. It's kept out of
+// `items`, so that a change in one trade doesn't stop a decision on another's item. `allowed` is
+// what the reader may do to this bid as it stands.
 pub data Review {
   id: Text,
   details: Details,

@@ -46,7 +46,8 @@ pub fn Workbench.last_event(self) -> Text { copy story(@client, @id)[0] }
 
 // `name` may begin with the item's trade, as in "Roofing/Permits".
 pub fn Workbench.item(self, name: Str) -> ShownItem {
-  named = @review().items.filter(it => name == it.work.name or name == "{it.work.trade}/{it.work.name}")
+  named =
+    @review().items.filter(it => name == it.work.name or name == "{it.work.trade}/{it.work.name}")
   copy (named.first() else panic("no such item"))
 }
 

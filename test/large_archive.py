@@ -17,6 +17,7 @@ try:
 
     assert [bid["id"] for bid in call("bids/list", is_archived=False)] == [current]
     assert [bid["summary"]["gaps"] for bid in call("bids/list", is_archived=True)] == [500] * ARCHIVED
+    assert call("bids/has_archived") is True
 finally:
     server.kill()
     server.wait()

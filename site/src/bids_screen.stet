@@ -34,9 +34,24 @@ view BidsScreen(edit archived: Bool = false) at "/" in Shell {
   } else if @archived {
     <div class="empty"><h2>"Nothing is archived"</h2></div>
   } else {
-    <NoBids me={@me}/>
+    <NoCurrentBids me={@me}/>
   }
   if @is_starting { <NewBid on.close={@is_starting = false}/> }
+}
+
+// An admin can see every bid, so `NoBids` only offers the sample on a server that has none.
+view NoCurrentBids(me: Me) {
+  live has_archived = Server.bids.has_archived()
+
+  match @has_archived {
+    none => {}
+    some(false) => <NoBids me={me}/>
+    some(true) => <div class="empty">
+      <Icon name={icons.archive}/>
+      <h2>"No current bids"</h2>
+      <p>"Earlier ones are under Archived."</p>
+    </div>
+  }
 }
 
 view NoBids(me: Me) {
