@@ -88,14 +88,14 @@ pub proof fn coverage_counts_prices(sheet: Sheet, item: Item) {
     == sheet.quotes.count(quote => quote.is_chosen and quote.offer.item_ids.has(item.id))
 }
 
-// An acknowledgment doesn't stretch to a quote or a price that its author didn't see.
+// An acknowledgment doesn't stretch to a quote, a price or a scope that its author didn't see.
 pub proof fn acknowledgment_is_for_these_prices(sheet: Sheet, item: Item) {
   claim if Estimate(sheet).coverage(item) is :acknowledged {
     item.acknowledgment is some(seen)
       and (every quote in sheet.quotes {
         if quote.is_chosen and quote.offer.item_ids.has(item.id) {
           any listed in seen.charges.quotes {
-            listed.id == quote.id and listed.price == quote.offer.price
+            listed.id == quote.id and listed.price == quote.offer.price and listed.scope_revision == quote.scope_revision
           }
         }
       })
@@ -110,6 +110,7 @@ pub proof fn acknowledgment_lists_no_other_price(sheet: Sheet, item: Item) {
       any quote in sheet.quotes {
         quote.id == listed.id
           and quote.offer.price == listed.price
+          and quote.scope_revision == listed.scope_revision
           and quote.is_chosen
           and quote.offer.item_ids.has(item.id)
       }

@@ -123,7 +123,7 @@ fn remove_item(edit sheet: Sheet, id: Int) {
 
 fn without_item(quote: Quote, id: Int) -> Quote {
   spec was = quote.offer.item_ids
-  claim result.id == quote.id
+  claim result.id == quote.id and shape.follows_scope(quote, result)
   claim every other in result.offer.item_ids { other != id and was.has(other) }
   claim if was.all_distinct(it => it) { result.offer.item_ids.all_distinct(it => it) }
   claim if was.all_distinct(it => it) and was.size > 0 and was != [id] {

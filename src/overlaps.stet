@@ -6,7 +6,8 @@ import ./changes
 import ./estimate { Estimate }
 import ./labels { label_of }
 import ./review { ShownItem }
-import ./sheet { Acknowledgment, Remark, Sheet }
+import ./shape
+import ./sheet { Acknowledgment, Item, Remark, Sheet }
 import ./state { State }
 
 export mutation acknowledge(
@@ -64,4 +65,27 @@ export mutation reopen(
     sheet.item(item.id).acknowledgment = none
     "reopened the overlap on “{label_of(sheet, item)}”"
   })
+}
+
+// ## What's proved
+
+// However many edits lead from `was` to `now`, an acknowledgment that holds at both ends has quotes
+// whose prices and items are what they were.
+pub proof fn acknowledgment_is_for_the_same_work(was: Sheet, now: Sheet, given: Item, kept: Item) {
+  require shape.is_well_formed(was) and shape.keeps_shape(was, now)
+  require Estimate(was).coverage(given) is :acknowledged
+  require Estimate(now).coverage(kept) is :acknowledged and kept.acknowledgment == given.acknowledgment
+
+  claim every quote in now.quotes {
+    if quote.is_chosen and quote.offer.item_ids.has(kept.id) {
+      any earlier in was.quotes {
+        earlier.id == quote.id
+          and earlier.offer.price == quote.offer.price
+          and earlier.offer.item_ids == quote.offer.item_ids
+      }
+    }
+  }
+
+  estimate.acknowledgment_is_for_these_prices(now, kept)
+  estimate.acknowledgment_lists_no_other_price(was, given)
 }

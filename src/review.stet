@@ -185,6 +185,12 @@ export query of_bid(user: User, db: State, id: Text) -> Review {
       }
   }
 
+  // Only a true saving is announced.
+  claim if succeeds {
+    db.bid(id) is some(shown)
+      and every saving in result.savings { swap.is_saving(shown.sheet, saving) }
+  }
+
   saved = access.bid(db, user, id)
   estimate = saved.estimate()
   namesakes = labels.namesakes_in(saved.sheet)

@@ -3,7 +3,7 @@
 import unicode
 import ../share/money { Money }
 import ./estimate { Estimate }
-import ./sheet { Item, Sheet, Work, max_items, max_quotes, name_key }
+import ./sheet { Item, Quote, Sheet, Work, max_items, max_quotes, name_key }
 
 pub fn is_within_limits(sheet: Sheet) -> Bool {
   sheet.items.size <= max_items and sheet.quotes.size <= max_quotes
@@ -38,6 +38,16 @@ pub fn reuses_no_id(was: Sheet, now: Sheet) -> Bool {
   now.next_id >= was.next_id
     and now.items.all(item => item.id >= was.next_id or items.has(item.id))
     and now.quotes.all(quote => quote.id >= was.next_id or quotes.has(quote.id))
+}
+
+// Otherwise an acknowledgment could outlast a change to one of its quotes' items.
+pub fn counts_scope_changes(was: Sheet, now: Sheet) -> Bool {
+  now.quotes.all(quote => {
+    earlier = was.quotes.first_where(it => it.id == quote.id) else return true
+    quote.scope_revision > earlier.scope_revision
+      or (quote.scope_revision == earlier.scope_revision
+        and quote.offer.item_ids == earlier.offer.item_ids)
+  })
 }
 
 fn are_distinct<T: Key + Copy + Owned>(keys: [T]) -> Bool { Set.of(keys).size == keys.size }
@@ -79,15 +89,27 @@ pub spec fn includes_listed(items: [Item], ids: [Int]) -> Bool {
   ids.size > 0 and ids.all_distinct(id => id) and every id in ids { is_listed(items, id) }
 }
 
-// A sheet that was well formed still is, and no id has been used again.
+// A quote's scope revision never comes down, and only stays the same if its items do.
+pub spec fn follows_scope(was: Quote, now: Quote) -> Bool {
+  now.scope_revision >= was.scope_revision
+    and (now.scope_revision > was.scope_revision or now.offer.item_ids == was.offer.item_ids)
+}
+
+// A sheet that was well formed still is, no id has been used again, and no quote's items have
+// changed unmarked.
 pub spec fn keeps_shape(was: Sheet, now: Sheet) -> Bool {
   not is_well_formed(was)
     or (is_well_formed(now)
       and now.next_id >= was.next_id
       and (every item in now.items { item.id >= was.next_id or is_listed(was.items, item.id) })
       and (every quote in now.quotes {
-        quote.id >= was.next_id or any earlier in was.quotes { earlier.id == quote.id }
+        quote.id >= was.next_id or any earlier in was.quotes { earlier.id == quote.id and follows_scope(earlier, quote) }
       }))
+}
+
+// So what holds for one edit holds for any run of them.
+pub proof fn edits_add_up(first: Sheet, second: Sheet, third: Sheet) {
+  claim if keeps_shape(first, second) and keeps_shape(second, third) { keeps_shape(first, third) }
 }
 
 pub proof fn a_new_sheet_is_well_formed() { claim is_well_formed(Sheet {}) }

@@ -88,6 +88,13 @@ pub State is saved_state.Stored {
 
     tx.guard_rule("an id is never used again", has_new_ids)
 
+    marks_scopes = every_bid(before, after, (was, now) => {
+      earlier = was else return true
+      shape.counts_scope_changes(earlier.sheet, now.sheet)
+    })
+
+    tx.guard_rule("a change to a quote's items raises its scope revision", marks_scopes)
+
     is_recorded = bids.all_changes(before.bids, (id, _, _) => {
       history.count_under(id) > before.history.count_under(id)
     })

@@ -2,7 +2,7 @@
 // would notice if a rule were weakened or removed.
 import ./bid { ready_bid, signature_of, signed_bid }
 import ./estimate { item, quote }
-import ./sheet { Work }
+import ./sheet { Offer, Quote, Work }
 
 // Returns the rule that Ann would break, in this role, by making this edit to a State that has one
 // bid. It's "" if she'd break none.
@@ -192,12 +192,24 @@ test "a sheet's ids are distinct, and none is still to be given out" {
 test "a quote includes at least one item, each of them listed and given once" {
   wrong: List<List<Int>> = [[], [9], [1, 3], [1, 1], [2, 1]]
   for item_ids in wrong {
-    expect broken_by_editing(sheet => sheet.quotes[1].offer.item_ids = item_ids)
+    expect broken_by_editing(sheet => set_items(edit sheet.quotes[1], item_ids))
       == "a quote includes listed work"
   }
 
   expect broken_by_editing(sheet => _ = sheet.items.remove(0)) == "a quote includes listed work"
-  expect broken_by_editing(sheet => sheet.quotes[1].offer.item_ids = [1, 2]) == ""
+  expect broken_by_editing(sheet => set_items(edit sheet.quotes[1], [1, 2])) == ""
+}
+
+fn set_items(edit changed: Quote, item_ids: List<Int>) {
+  changed = changed.with_offer(Offer { ..changed.offer, item_ids })
+}
+
+test "a quote's items don't change without a new scope revision, which never comes down" {
+  rule = "a change to a quote's items raises its scope revision"
+  at = each(0, 1)
+  expect broken_by_editing(sheet => sheet.quotes[at].offer.item_ids = [1, 2]) == rule
+  expect broken_by_editing(sheet => sheet.quotes[at].scope_revision -= 1) == rule
+  expect broken_by_editing(sheet => sheet.quotes[at].offer.notes = "No crane.") == ""
 }
 
 test "a trade lists an item once, in any capitals, and another trade may list it too" {

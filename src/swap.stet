@@ -183,7 +183,7 @@ spec fn has_needless_allowance(sheet: Sheet, item: Item) -> Bool {
   item.allowance is not none and times_priced(sheet, item) > 1
 }
 
-spec fn is_saving(sheet: Sheet, swap: Swap) -> Bool {
+pub spec fn is_saving(sheet: Sheet, swap: Swap) -> Bool {
   swap.difference < 0
     and (every quote in sheet.quotes {
       if is_needless_quote(sheet, quote) {
