@@ -95,7 +95,9 @@ pub proof fn acknowledgment_is_for_these_prices(sheet: Sheet, item: Item) {
       and (every quote in sheet.quotes {
         if quote.is_chosen and quote.offer.item_ids.has(item.id) {
           any listed in seen.charges.quotes {
-            listed.id == quote.id and listed.price == quote.offer.price and listed.scope_revision == quote.scope_revision
+            listed.id == quote.id
+              and listed.price == quote.offer.price
+              and listed.scope_revision == quote.scope_revision
           }
         }
       })

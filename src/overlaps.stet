@@ -74,7 +74,8 @@ export mutation reopen(
 pub proof fn acknowledgment_is_for_the_same_work(was: Sheet, now: Sheet, given: Item, kept: Item) {
   require shape.is_well_formed(was) and shape.keeps_shape(was, now)
   require Estimate(was).coverage(given) is :acknowledged
-  require Estimate(now).coverage(kept) is :acknowledged and kept.acknowledgment == given.acknowledgment
+  require Estimate(now).coverage(kept) is :acknowledged
+    and kept.acknowledgment == given.acknowledgment
 
   claim every quote in now.quotes {
     if quote.is_chosen and quote.offer.item_ids.has(kept.id) {

@@ -103,7 +103,8 @@ pub spec fn keeps_shape(was: Sheet, now: Sheet) -> Bool {
       and now.next_id >= was.next_id
       and (every item in now.items { item.id >= was.next_id or is_listed(was.items, item.id) })
       and (every quote in now.quotes {
-        quote.id >= was.next_id or any earlier in was.quotes { earlier.id == quote.id and follows_scope(earlier, quote) }
+        quote.id >= was.next_id
+          or any earlier in was.quotes { earlier.id == quote.id and follows_scope(earlier, quote) }
       }))
 }
 

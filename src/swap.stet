@@ -118,9 +118,7 @@ pub fn best_savings(sheet: Sheet, swaps: [Swap]) -> List<Swap> {
   for done, swap in swaps {
     invariant savings == swaps[..done].filter(it => is_saving(sheet, it))
 
-    is_real = swap.difference < 0 and not needless.is_replaced_by(swap.offer)
-    prove is_real == is_saving(sheet, swap)
-    if is_real { savings.push(swap) }
+    if swap.difference < 0 and not needless.is_replaced_by(swap.offer) { savings.push(swap) }
   }
 
   savings.sort_by(swap => swap.difference)
