@@ -1,15 +1,7 @@
 # Notes
 
 ## Open questions
-The brief is silent on these. Each says what the app does until the owner decides otherwise.
-
-- **Does an allowance still count once a chosen quote includes its item?** Yes. The item is then priced twice, so it's an overlap until someone removes the allowance or acknowledges it. Money never leaves the total unless a person takes it out.
-- **May a bid be signed after it's due?** Yes, with a warning, since clients often extend a deadline by phone.
-- **Does the total include the builder's own costs and markup?** Only if they're listed as work and priced like the rest. The app adds nothing of its own.
-- **May one person both price a bid and sign it?** Not in one role. Executives can't change prices, and admins can't sign. But an estimator who's made an executive can sign their own prices, and an admin can invite a second address of their own as one. The app could instead refuse a signer who has changed that bid, which would stop the first.
-- **May a viewer see the losing quotes and the team's notes?** Yes, while the bid is signed, including those that came after the signature. They could see just the sign-off.
-- **Must the history be able to show exactly what was signed?** It can't. It keeps every total and price, but not the earlier wording of a quote's exclusions or an allowance's basis, an earlier deadline, or the items of a removed quote. Each signature could keep a copy of the bid.
-- **Should a change be refused if its sender hadn't seen the signature?** It isn't. A change from a screen that's behind, or one that arrives late, cancels the signature without asking, and everyone is told who did it. It could be refused once, so that they confirm.
+There are none.
 
 ## Rules that must always hold
 
@@ -25,6 +17,9 @@ One server is one builder. Nobody can join without an admin's invitation, and a 
 | Sign a bid, or withdraw its signature | | | yes | |
 | Invite people, give roles, load the sample | | | | yes |
 
+- No role both prices and signs. Admins are trusted to give roles, so someone who's made an executive may sign what they priced.
+- Viewers are the builder's own staff, and see all of a signed bid, including the unchosen quotes and the notes.
+
 ### The sheet
 - A bid has up to 500 items and 200 quotes.
 - No two of a bid's items and quotes share an id, and an id is never used again, so a late call can't land on the wrong one.
@@ -35,6 +30,8 @@ One server is one builder. Nobody can join without an admin's invitation, and a 
 - A chosen quote counts at its whole price, once, however much of it overlaps other quotes.
 - A quote that isn't chosen counts for nothing, and covers nothing.
 - The total is the chosen quotes plus the allowances. The guesswork is the allowances.
+- An allowance still counts under a chosen quote. Its item is then an overlap, until someone removes the allowance or acknowledges it.
+- The app adds no costs or markup of its own. They only count if they're listed as work and priced like the rest.
 
 ### Gaps and overlaps
 - An item is a gap if no chosen quote includes it and it has no allowance.
@@ -52,6 +49,7 @@ One server is one builder. Nobody can join without an admin's invitation, and a 
 - A signature is never replaced. Once it's withdrawn, a request to sign from before then is refused.
 - Nobody signs an outdated total. If anything that would cancel a signature has changed since they saw it, they're refused, even if the total came out the same.
 - Any change to the chosen quotes or the allowances cancels the signature. So does a change to the required work, an acknowledgment, or the name of the project or the client. Undoing the change doesn't bring the signature back.
+- A late change goes through and cancels the signature, even if its sender hadn't seen it.
 - Anything done to a quote that isn't chosen leaves the signature.
 
 ### The record
@@ -71,8 +69,10 @@ One server is one builder. Nobody can join without an admin's invitation, and a 
 - A swap chooses a quote, sets aside the chosen quotes that it fully covers, and removes the allowances for its items. Of the swaps that replace nothing needless, the grid announces the three that would save most. Every swap has its link and its figure, announced or not. If a swap's wording changes before it's confirmed, as when an item gains a namesake in another trade, it's stopped once.
 - If someone else has just chosen a quote or set it aside, or changed an account's role or disabled it, the next press on it is stopped once, and says so.
 - A new due date, a note and archiving all leave the signature.
+- A bid may be signed after it's due, with a warning.
+- The history keeps no copy of a signed bid. It has every total and price, but not earlier exclusions, bases or deadlines.
 - Any executive can withdraw a signature. It stays if its signer leaves or changes role.
-- A viewer loses sight of a bid when its signature is canceled. While it's signed they see all of it, including the unchosen quotes and the notes.
+- A viewer loses sight of a bid when its signature is canceled.
 - The spreadsheet has a row for each line of the total, each gap and each open overlap.
 - A printed grid has every quote, so a trade with more than four is shrunk to fit the page. The lists of quotes, work and history print only the rows that are on the screen.
 - Someone who has no current bids is told "No current bids" if they can see an archived one, and otherwise "No bids yet".
