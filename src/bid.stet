@@ -40,6 +40,7 @@ pub proof fn terms_have_all_that_counts(a: Bid, b: Bid) {
     == (a.details.project == b.details.project
       and a.details.client == b.details.client
       and a.sheet.items == b.sheet.items
+      and a.sheet.markups == b.sheet.markups
       and a.sheet.quotes.filter(it => it.is_chosen) == b.sheet.quotes.filter(it => it.is_chosen))
 }
 
@@ -52,10 +53,12 @@ pub fn Bid.revised(self, details: Details, sheet: Sheet) -> Bid {
     result.signature is none and result.revision > @revision
   }
 
-  // Said without `terms`: a signature only survives if no chosen quote and no allowance changed.
+  // Said without `terms`: a signature only survives if no chosen quote, allowance or markup
+  // changed.
   claim if result.signature is not none {
     sheet.quotes.filter(it => it.is_chosen) == @sheet.quotes.filter(it => it.is_chosen)
       and sheet.items == @sheet.items
+      and sheet.markups == @sheet.markups
   }
 
   if Terms(details, sheet) == @terms() { return Bid { ..self, details, sheet } }

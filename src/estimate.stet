@@ -1,12 +1,17 @@
 // Works out a sheet's total, and where it has gaps and overlaps.
 import ../share/money { Money }
-import ./sheet { Charges, Item, Quote, QuotedPrice, Sheet }
+import ./markup_amounts { MarkupLine, lines_on }
+import ./sheet { Charges, Item, Markup, Quote, QuotedPrice, Sheet }
 
 // The part of a sheet that counts, which is all of it but the quotes that aren't chosen.
-pub data Estimate { items: List<Item>, quotes: List<Quote> }
+pub data Estimate { items: List<Item>, quotes: List<Quote>, markups: List<Markup> }
 
 pub fn Estimate.new(sheet: Sheet) -> Estimate {
-  Estimate { items: sheet.items, quotes: sheet.quotes.filter(quote => quote.is_chosen) }
+  Estimate {
+    items: sheet.items,
+    quotes: sheet.quotes.filter(quote => quote.is_chosen),
+    markups: sheet.markups,
+  }
 }
 
 // ## The total
@@ -15,7 +20,13 @@ pub fn Estimate.quoted(self) -> Money { @quotes.sum(quote => Money(quote.offer.p
 
 pub fn Estimate.guesswork(self) -> Money { @items.sum(guessed) }
 
-pub fn Estimate.total(self) -> Money { @quoted() + @guesswork() }
+pub fn Estimate.cost(self) -> Money { @quoted() + @guesswork() }
+
+pub fn Estimate.markup_lines(self) -> List<MarkupLine> { lines_on(@cost(), @markups) }
+
+pub fn Estimate.markup_sum(self) -> Money { @markup_lines().sum(line => line.amount) }
+
+pub fn Estimate.total(self) -> Money { @cost() + @markup_sum() }
 
 fn guessed(item: Item) -> Money { item.allowance?.amount else 0 }
 
@@ -50,7 +61,9 @@ pub fn Estimate.count(self, coverage: Coverage) -> Int {
 }
 
 pub fn Estimate.is_ready(self) -> Bool {
-  not @items.is_empty() and @items.all(item => @coverage(item) is not :gap | :overlap)
+  not @items.is_empty()
+    and @items.all(item => @coverage(item) is not :gap | :overlap)
+    and not @markups.any(markup => markup.is_blank())
 }
 
 // ## What's proved
@@ -65,7 +78,7 @@ pub proof fn total_has_whole_prices(sheet: Sheet) {
   spec quotes = sheet.quotes.sum(quote => if quote.is_chosen { quote.offer.price.units } else { 0 })
   spec allowances =
     sheet.items.sum(item => if item.allowance is some(guess) { guess.amount.units } else { 0 })
-  claim Estimate(sheet).total().units == quotes + allowances
+  claim Estimate(sheet).cost().units == quotes + allowances
   claim Estimate(sheet).guesswork().units == allowances
 }
 
@@ -158,10 +171,12 @@ spec fn has_right_coverage(sheet: Sheet, item: Item) -> Bool {
 
 pub proof fn ready_means_nothing_is_missed(sheet: Sheet) {
   claim Estimate(sheet).is_ready()
-    == (sheet.items.size > 0 and every item in sheet.items {
-      times_priced(sheet, item) == 1
-        or (times_priced(sheet, item) > 1 and Estimate(sheet).coverage(item) is :acknowledged)
-    })
+    == (sheet.items.size > 0
+      and (every markup in sheet.markups { markup.rule.pricing != :lump_sum(none) })
+      and every item in sheet.items {
+        times_priced(sheet, item) == 1
+          or (times_priced(sheet, item) > 1 and Estimate(sheet).coverage(item) is :acknowledged)
+      })
 
   coverage_of_every_item(sheet)
 }

@@ -65,7 +65,7 @@ fn is_rising(ids: [Int]) -> Bool {
 // `keeps_shape`.
 
 pub spec fn is_well_formed(sheet: Sheet) -> Bool {
-  Sheet { items, quotes, next_id } = sheet
+  Sheet { items, quotes, markups: _, next_id } = sheet
   items.size <= 500
     and quotes.size <= 200
     and items.all_distinct(item => item.id)

@@ -1,7 +1,8 @@
-// A bid sheet has the required work, and the quotes that have come in for it.
+// A bid sheet has the required work, the quotes that have come in for it, and the markups.
 import calls { CallError }
 import unicode
 import ../share/money { Price }
+import ../share/pricing { Percent, Pricing }
 
 // A form shows the message that follows each `where`.
 pub type Name = Text
@@ -42,11 +43,32 @@ pub fn Quote.with_offer(self, offer: Offer) -> Quote {
   Quote { ..self, offer, scope_revision: @scope_revision + 1 }
 }
 
+pub data MarkupRule { name: Name, pricing: Pricing }
+
+// Something that the builder adds to the cost, such as a fee or a bond. It covers no item.
+pub data Markup { id: Int, rule: MarkupRule }
+
+pub fn Markup.is_of_total(self) -> Bool { @rule.pricing is :of_total(_) }
+
+pub fn Markup.is_blank(self) -> Bool { @rule.pricing is :lump_sum(none) }
+
+pub fn Markup.rate(self) -> Percent {
+  match @rule.pricing {
+    :lump_sum(_) => 0
+    :of_subtotal(rate) | :of_total(rate) => rate
+  }
+}
+
 // A bid is saved and sent whole, so its size needs limits.
 pub const max_items = 500
 pub const max_quotes = 200
 
-pub data Sheet { items: List<Item> = [], quotes: List<Quote> = [], next_id: Int = 1 }
+pub data Sheet {
+  items: List<Item> = [],
+  quotes: List<Quote> = [],
+  markups: List<Markup> = [],
+  next_id: Int = 1,
+}
 
 // An id is never used again, so a late call can't land on another item or quote.
 pub fn Sheet.new_id(edit self) -> Int {

@@ -39,7 +39,7 @@ pub proof fn a_swap_opens_no_gap(sheet: Sheet, newcomer: Quote, at: Int) {
 }
 
 // What a swap would do. `replaces` names what would leave the bid, and `difference` is how far the
-// total would move. `fills` and `doubles` count the gaps that it closes and the overlaps that it
+// cost would move. `fills` and `doubles` count the gaps that it closes and the overlaps that it
 // makes.
 pub data Swap {
   key quote_id: Int,
@@ -54,7 +54,7 @@ pub data Swap {
 pub fn swap_for(sheet: Sheet, newcomer: Quote, namesakes: Set<Int>) -> Swap? {
   claim if result is some(found) { found.offer == newcomer.offer }
   claim if result is some(found) {
-    Estimate(sheet).total() + found.difference == Estimate(swapped_in(sheet, newcomer)).total()
+    Estimate(sheet).cost() + found.difference == Estimate(swapped_in(sheet, newcomer)).cost()
   }
 
   if newcomer.is_chosen { return none }
@@ -69,7 +69,7 @@ pub fn swap_for(sheet: Sheet, newcomer: Quote, namesakes: Set<Int>) -> Swap? {
     quote_id: newcomer.id,
     offer: newcomer.offer,
     replaces,
-    difference: now.total() - was.total(),
+    difference: now.cost() - was.cost(),
     fills: sheet.items.count(
       item => covered.has(item.id) and item.allowance is none and not was_quoted.has(item.id)
     ),
