@@ -3,14 +3,14 @@
 import unicode
 import ../share/money { Money }
 import ./estimate { Estimate }
-import ./sheet { Item, Quote, Sheet, Work, max_items, max_quotes, name_key }
+import ./sheet { Item, Markup, Quote, Sheet, Work, max_items, max_markups, max_quotes, max_rates, name_key }
 
 pub fn is_within_limits(sheet: Sheet) -> Bool {
-  sheet.items.size <= max_items and sheet.quotes.size <= max_quotes
+  sheet.items.size <= max_items and sheet.quotes.size <= max_quotes and sheet.markups.size <= max_markups and sheet.markups.sum(markup => markup.rate()) <= max_rates
 }
 
 pub fn has_distinct_ids(sheet: Sheet) -> Bool {
-  ids = sheet.items.map(item => item.id) + sheet.quotes.map(quote => quote.id)
+  ids = sheet.items.map(item => item.id) + sheet.quotes.map(quote => quote.id) + sheet.markups.map(markup => markup.id)
   are_distinct(ids) and ids.all(id => id < sheet.next_id)
 }
 
@@ -31,13 +31,25 @@ pub fn lists_work_once(sheet: Sheet) -> Bool {
   )
 }
 
-// Each item or quote either was one before, or has an id that had never been given out.
+pub fn names_markups_once(sheet: Sheet) -> Bool {
+  are_distinct(sheet.markups.map(markup => name_key(markup.rule.name)))
+}
+
+// Each percent of the total is below every line of the other kinds.
+pub fn are_in_order(markups: [Markup]) -> Bool {
+  first = markups.find_where(markup => markup.is_of_total()) else return true
+  markups[first..].all(markup => markup.is_of_total())
+}
+
+// Each item, quote or markup either was one before, or has an id that had never been given out.
 pub fn reuses_no_id(was: Sheet, now: Sheet) -> Bool {
   items = Set.of(was.items.map(item => item.id))
   quotes = Set.of(was.quotes.map(quote => quote.id))
+  markups = Set.of(was.markups.map(markup => markup.id))
   now.next_id >= was.next_id
     and now.items.all(item => item.id >= was.next_id or items.has(item.id))
     and now.quotes.all(quote => quote.id >= was.next_id or quotes.has(quote.id))
+    and now.markups.all(markup => markup.id >= was.next_id or markups.has(markup.id))
 }
 
 // Otherwise an acknowledgment could outlast a change to one of its quotes' items.

@@ -62,6 +62,10 @@ pub fn Markup.rate(self) -> Percent {
 // A bid is saved and sent whole, so its size needs limits.
 pub const max_items = 500
 pub const max_quotes = 200
+pub const max_markups = 20
+
+// The most that a bid's rates may come to together.
+pub const max_rates: Percent = 75
 
 pub data Sheet {
   items: List<Item> = [],

@@ -149,6 +149,14 @@ pub State is saved_state.Stored {
       "a trade lists an item once",
       every_sheet(before, after, shape.lists_work_once),
     )
+    checks.guard_rule(
+      "no two markups share a name",
+      every_sheet(before, after, shape.names_markups_once),
+    )
+    checks.guard_rule(
+      "the percents of the total come last",
+      every_sheet(before, after, sheet => shape.are_in_order(sheet.markups)),
+    )
   }
 }
 

@@ -2,6 +2,7 @@
 // would notice if a rule were weakened or removed.
 import ./bid { ready_bid, signature_of, signed_bid }
 import ./estimate { item, quote }
+import ./markup_amounts { markup }
 import ./sheet { Offer, Quote, Work }
 
 // Returns the rule that Ann would break, in this role, by making this edit to a State that has one
@@ -174,6 +175,7 @@ test "an id is never used again" {
   rule = "an id is never used again"
   expect broken_by_editing(sheet => sheet.items.push(item(9))) == rule
   expect broken_by_editing(sheet => sheet.quotes.push(quote(9, 1, [1]))) == rule
+  expect broken_by_editing(sheet => sheet.markups.push(markup(9, :lump_sum(1)))) == rule
   expect broken_by_editing(sheet => sheet.next_id = 9) == rule
 }
 
@@ -182,6 +184,7 @@ test "a sheet's ids are distinct, and none is still to be given out" {
   expect broken_by_editing(sheet => sheet.items[1].id = 1) == rule
   expect broken_by_editing(sheet => sheet.quotes[1].id = 3) == rule
   expect broken_by_editing(sheet => sheet.items.push(item(10))) == rule
+  expect broken_by_markups([markup(10, :lump_sum(1)), markup(10, :of_total(1))]) == rule
   expect broken_by_editing(sheet => {
     id = sheet.new_id()
     sheet.items.push(item(id))
@@ -231,4 +234,24 @@ test "a sheet has up to 500 items and 200 quotes" {
   })
 
   expect broken == (if items + quotes == 700 { "" } else { "a sheet is within its limits" })
+}
+
+fn broken_by_markups(markups: List<sheet.Markup>) -> Text {
+  broken_by_editing(sheet => sheet = Sheet { ..sheet, markups, next_id: 100 })
+}
+
+test "a sheet has up to 20 markups, whose rates come to at most 75%" {
+  rule = "a sheet is within its limits"
+  expect broken_by_markups(List.filled_by(20, i => markup(10 + i, :of_subtotal(3.75)))) == ""
+  expect broken_by_markups(List.filled_by(21, i => markup(10 + i, :lump_sum(1)))) == rule
+  expect broken_by_markups([markup(10, :of_subtotal(5)), markup(11, :of_total(70.001))]) == rule
+}
+
+test "no two markups share a name, and the percents of the total come last" {
+  var fee = markup(10, :of_subtotal(5))
+  bond = markup(11, :of_total(1))
+  expect broken_by_markups([fee, bond]) == ""
+  expect broken_by_markups([bond, fee]) == "the percents of the total come last"
+  fee.rule.name = "MARKUP  11"
+  expect broken_by_markups([fee, bond]) == "no two markups share a name"
 }
