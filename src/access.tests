@@ -81,11 +81,14 @@ test "a viewer learns nothing of an unsigned bid's total, grid or notes, whateve
       () => {
         ann.reprice("Crest", 61_000)
         ann.reguess("Flashing", 17_000, "From the last job")
+        ann.add_markup("Fee", :of_subtotal(5))
+        ann.remove_markup("Fee")
         ann.client.post_call(Server.history.add_note(ann.id, "It's ready, at the same total."))
       },
       () => {
         ann.reprice("Brook", 940_000)
         ann.reguess("Flashing", 5, "A hunch")
+        ann.add_markup("Trailer", :lump_sum(none))
         ann.choose("Crest", is_chosen: false)
         ann.client.post_call(Server.history.add_note(ann.id, "It has a gap and an overlap."))
       },
@@ -166,6 +169,12 @@ fn work_on_a_bid(estimator: TestClient, executive: TestClient) {
   ann.add_quote("Brook", 80, ["Footings", "Slab"])
   estimator.send(Server.quotes.swap_in(id, Seen.of(ann.review().swaps[0])))
   estimator.send(Server.quotes.remove(id, Seen.of(ann.quote("Acme"))))
+
+  ann.add_markup("Fee", :of_subtotal(5))
+  ann.add_markup("Trailer", :lump_sum(none))
+  ann.set_pricing("Fee", :of_subtotal(4))
+  ann.move_markup("Trailer", above: "Fee")
+  ann.remove_markup("Trailer")
 
   proposal = Seen.of(ann.review().proposal)
   executive.send(Server.signing.sign(id, proposal))

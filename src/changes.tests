@@ -14,6 +14,7 @@ import ./quotes
 import ./sheet { Allowance }
 import ./signing
 import ./workbench { Workbench, bid_with_quotes, figures, finished_bid }
+import ./markups
 
 with scenarios
 
@@ -71,6 +72,21 @@ test "estimators who work at once lose nothing, and fill a gap only once" {
 
     expect replies.count(reply => reply.status() < 300) == 1
     expect ann.review().summary.total == 151_000.50
+  })
+}
+
+test "estimators who add markups at once can't share a name, or pass 75% between them" {
+  play(() => {
+    ann = finished_bid()
+    team = ["bo", "cy", "di"].map(name => ann.colleague(name, :estimator))
+    (names, accepted) = each((["Fee", "Tax", "Bond"], 2), (["Fee", "FEE", " fee"], 1))
+    replies = at_once(3, i => {
+      rule = sheet.MarkupRule { name: names[i], pricing: :of_total(30) }
+      team[i].client.post_call(Server.markups.add(ann.id, rule))
+    })
+
+    expect replies.count(reply => reply.status() < 300) == accepted
+    expect replies.all(reply => reply.status() < 500) and ann.review().markups.size == accepted
   })
 }
 

@@ -10,6 +10,7 @@ import ./estimate {
   Coverage, Estimate, coverage_of_every_item, has_present_acknowledgment, times_priced,
 }
 import ./labels
+import ./markup_amounts { MarkupLine }
 import ./roles { Action }
 import ./sheet { Acknowledgment, Allowance, Charges, Item, Quote, Sheet, Work }
 import ./state { State }
@@ -17,23 +18,28 @@ import ./swap { Swap }
 
 pub type Status = in_progress | ready | signed
 
-// `overlaps` counts only those that nobody has acknowledged.
+// `overlaps` counts only those that nobody has acknowledged, and `unpriced` the blank lump sums.
 pub data Summary {
   status: Status,
   total: Money,
+  cost: Money,
+  markup_sum: Money,
   quoted: Money,
   guesswork: Money,
   items: Int,
   gaps: Int,
   overlaps: Int,
   acknowledged: Int,
+  unpriced: Int,
 }
 
 pub fn Summary.new(saved: Bid) -> Summary {
   claim result.total == Estimate(saved.sheet).total()
   claim result.guesswork == Estimate(saved.sheet).guesswork()
   claim if saved.signature is some(signature) { result.total == signature.total }
-  claim result.quoted + result.guesswork == result.total
+  claim result.quoted + result.guesswork == result.cost
+  claim result.cost + result.markup_sum == result.total
+  claim result.unpriced == saved.sheet.markups.count(it => it.rule.pricing == :lump_sum(none))
 
   spec items = saved.sheet.items
   claim result.items == items.size
@@ -45,10 +51,10 @@ pub fn Summary.new(saved: Bid) -> Summary {
     it => times_priced(saved.sheet, it) > 1 and has_present_acknowledgment(saved.sheet, it)
   )
 
-  // A bid is never called signed, or ready to sign, beside a gap or an open overlap.
+  // A bid is never called signed, or ready to sign, beside a gap, an open overlap or a blank sum.
   claim (result.status is :signed) == (saved.signature is not none)
   claim (result.status is :in_progress)
-    == (result.items == 0 or result.gaps > 0 or result.overlaps > 0)
+    == (result.items == 0 or result.gaps > 0 or result.overlaps > 0 or result.unpriced > 0)
 
   proof coverage_of_every_item(saved.sheet)
   estimate = saved.estimate()
@@ -61,12 +67,15 @@ pub fn Summary.new(saved: Bid) -> Summary {
       :in_progress
     },
     total: estimate.total(),
+    cost: estimate.cost(),
+    markup_sum: estimate.markup_sum(),
     quoted: estimate.quoted(),
     guesswork: estimate.guesswork(),
     items: estimate.items.size,
     gaps: estimate.count(:gap),
     overlaps: estimate.count(:overlap),
     acknowledged: estimate.count(:acknowledged),
+    unpriced: estimate.markups.count(markup => markup.is_blank()),
   }
 }
 
@@ -158,6 +167,7 @@ pub data Review {
   items: List<ShownItem>,
   namesakes: Set<Int>,
   quotes: List<Quote>,
+  markups: List<MarkupLine>,
   swaps: List<Swap>,
   savings: List<Swap>,
   allowed: List<Action>,
@@ -205,6 +215,7 @@ export query of_bid(user: User, db: State, id: Text) -> Review {
     items: saved.sheet.items.map(item => ShownItem(estimate, item)),
     namesakes,
     quotes: saved.sheet.quotes,
+    markups: estimate.markup_lines(),
     swaps,
     savings: swap.best_savings(saved.sheet, swaps),
     allowed: Action.all.filter(action => access.may(user, action) and not saved.is_archived),

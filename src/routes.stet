@@ -7,6 +7,7 @@ import ./allowances
 import ./bids
 import ./history
 import ./items
+import ./markups
 import ./overlaps
 import ./people
 import ./quotes
@@ -30,6 +31,7 @@ pub fn add(edit router: backend.Router) {
   bids.add_routes(edit router)
   history.add_routes(edit router)
   items.add_routes(edit router)
+  markups.add_routes(edit router)
   overlaps.add_routes(edit router)
   people.add_routes(edit router)
   quotes.add_routes(edit router)

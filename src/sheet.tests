@@ -124,12 +124,15 @@ fn compare_figures(shown: Review, model: Model) {
   expect shown.summary == review.Summary {
     status,
     total: Money(model.total()),
+    cost: Money(model.total()),
+    markup_sum: 0,
     quoted: Money(model.total() - model.guesswork()),
     guesswork: Money(model.guesswork()),
     items: model.items.size,
     gaps: model.count("gap"),
     overlaps: model.count("overlap"),
     acknowledged: model.count("acknowledged"),
+    unpriced: 0,
   }
 
   expect shown.is_archived == model.is_archived

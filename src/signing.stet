@@ -46,7 +46,7 @@ fn refusal(saved: Bid, reason: Unsignable) -> CallError {
     ).with_code("changed_elsewhere")
     :already_signed => calls.invalid("This bid has already been signed.")
     :not_ready => calls.invalid(
-      "A bid can't be signed until its work is listed, every item is covered and every overlap is acknowledged."
+      "A bid can't be signed until its work is listed, every item is covered, every overlap is acknowledged and every lump sum is priced."
     )
   }
 }

@@ -9,10 +9,12 @@ import ./history { story }
 import ./people { invited }
 import ./review { Review, ShownItem }
 import ./roles { Role }
-import ./sheet { Allowance, Offer, Quote, Work }
+import ./sheet { Allowance, Markup, MarkupRule, Offer, Quote, Work }
 import ./allowances
 import ./overlaps
 import ../share/money { Price }
+import ../share/pricing { Pricing }
+import ./markups
 import ./quotes
 import ./signing
 import ./items
@@ -119,6 +121,33 @@ pub fn Workbench.acknowledge(self, name: Str) {
   @client.send(Server.overlaps.acknowledge(@id, Seen.of(@item(name)), "Credit to come"))
 }
 
+pub fn Workbench.markup(self, name: Str) -> Markup {
+  @review().markups.first_where(it => it.markup.rule.name == name)?.markup else panic("no such markup")
+}
+
+pub fn Workbench.add_markup(self, name: Str, pricing: Pricing) {
+  @client.send(Server.markups.add(@id, MarkupRule { name, pricing }))
+}
+
+pub fn Workbench.set_pricing(self, name: Str, pricing: Pricing) {
+  @edit_markup(name, rule => rule.pricing = pricing)
+}
+
+pub fn Workbench.edit_markup(self, name: Str, change: fn(edit MarkupRule)) {
+  markup = @markup(name)
+  var typed = copy markup.rule
+  change(edit typed)
+  _ = @client.send(Server.markups.update(@id, markup.id, Edit.of(markup.rule, typed)))
+}
+
+pub fn Workbench.move_markup(self, name: Str, above: Str? = none) {
+  @client.send(Server.markups.move(@id, @markup(name).id, above.map(other => @markup(other).id)))
+}
+
+pub fn Workbench.remove_markup(self, name: Str) {
+  @client.send(Server.markups.remove(@id, Seen.of(@markup(name))))
+}
+
 pub fn Workbench.sign(self) {
   @client.send(Server.signing.sign(@id, Seen.of(@review().proposal)))
 }
@@ -156,6 +185,21 @@ pub fn acknowledged_bid() -> Workbench {
   ann.choose("Acme")
   ann.choose("Brook")
   ann.acknowledge("Footings")
+  ann
+}
+
+// It's ready to sign at $1,183,053.43, on a cost of $1,000,000.
+pub fn marked_up_bid() -> Workbench {
+  ann = empty_bid()
+  ann.add_items("Concrete", "Slab\nRebar")
+  ann.add_quote("Acme", 900_000, ["Slab"])
+  ann.choose("Acme")
+  ann.allow("Rebar", 100_000)
+  ann.add_markup("Bond", :of_total(1))
+  ann.add_markup("General conditions", :lump_sum(80_000))
+  ann.add_markup("Contingency", :of_subtotal(2.5))
+  ann.add_markup("Fee", :of_subtotal(5))
+  ann.add_markup("Insurance", :of_total(0.75))
   ann
 }
 

@@ -1,0 +1,160 @@
+import server/scenarios
+import ../share/money { Money }
+import ./history { story }
+import ./main { play }
+import ./signing
+import ./workbench { Workbench, acknowledged_bid, empty_bid, marked_up_bid }
+
+with scenarios
+
+fn amounts(reader: Workbench) -> List<Text> {
+  reader.review().markups.map(it => "{it.markup.rule.name} {money.dollars(it.amount)}")
+}
+
+fn names(reader: Workbench) -> Text {
+  reader.review().markups.map(it => Text(it.markup.rule.name)).join(", ")
+}
+
+fn total(reader: Workbench) -> Money { reader.review().summary.total }
+
+test "each new line goes as low as its kind allows, and the executive signs for them all" {
+  play(() => {
+    ann = marked_up_bid()
+    expect amounts(ann) == [
+      "General conditions $80,000",
+      "Contingency $27,000",
+      "Fee $55,350",
+      "Bond $11,830.53",
+      "Insurance $8,872.90",
+    ]
+    expect ann.last_event() == "ann added the markup “Insurance” (0.75% of the total)"
+    ann.colleague("eve", :executive).sign()
+    expect ann.last_event() == "eve signed for $1,183,053.43"
+
+    reader = ann.colleague("bo", each(:viewer, :executive))
+    expect amounts(reader) == amounts(ann)
+    expect reader.set_pricing("Fee", :of_subtotal(6)) fails e and e.kind is :forbidden
+  })
+}
+
+test "a move outdates the executive's screen even at the same total, and saving no change doesn't" {
+  play(() => {
+    ann = marked_up_bid()
+    eve = ann.colleague("eve", :executive)
+    from_old_screen = Server.signing.sign(ann.id, Seen.of(eve.review().proposal))
+    ann.move_markup("Fee", above: "Contingency")
+    expect amounts(ann)[1..3] == ["Fee $54,000", "Contingency $28,350"]
+    expect total(ann) == 1_183_053.43
+    expect ann.last_event()
+      == "ann moved the markup “Fee” (5% of the subtotal) from line 3 to line 2"
+    expect eve.client.send(from_old_screen) fails e and e.code == "changed_elsewhere"
+
+    eve.sign()
+    ann.edit_markup("Fee", rule => rule.name = each("Fee", " Fee "))
+    ann.move_markup("Fee", above: each("Fee", "Contingency"))
+    expect ann.review().summary.status is :signed
+    expect ann.last_event() == "eve signed for $1,183,053.43"
+
+    ann.move_markup("General conditions")
+    expect ann.review().signing is :canceled(_) and total(ann) == 1_176_844.79
+    for name in ["Fee", "Contingency", "General conditions"] {
+      expect ann.move_markup("Bond", above: name) fails e and e.message.contains("stay below")
+      expect ann.move_markup(name, above: "Insurance") fails e and e.message.contains("stay below")
+    }
+
+    ann.move_markup("Bond")
+    expect names(ann) == "Fee, Contingency, General conditions, Insurance, Bond"
+  })
+}
+
+test "a line that someone else has just changed isn't edited or removed" {
+  play(() => {
+    ann = marked_up_bid()
+    (bo, fee) = (ann.colleague("bo", :estimator), ann.markup("Fee"))
+    ann.set_pricing("Fee", :of_subtotal(4.5))
+    line = ann.client.send(Server.history.latest(ann.id, 1)).newest_first[0]
+    expect line.text == "changed the markup “Fee” from 5% of the subtotal to 4.5% of the subtotal"
+    expect (line.total, line.difference) == (1_177_419.85, -5_633.58)
+
+    raising = Edit.of(fee.rule, MarkupRule { name: "Fee", pricing: :of_subtotal(6) })
+    expect bo.client.send(Server.markups.update(ann.id, fee.id, raising)) fails e
+      and e.code == "changed_elsewhere"
+    expect bo.client.send(Server.markups.remove(ann.id, Seen.of(fee))) fails e
+      and e.code == "changed_elsewhere"
+    expect total(ann) == 1_177_419.85
+
+    // A new place or a new cost isn't a change to the line.
+    removing = Server.markups.remove(ann.id, Seen.of(bo.markup("Fee")))
+    ann.move_markup("Fee", above: "Contingency")
+    ann.reprice("Acme", 1)
+    bo.client.send(removing)
+    expect ann.last_event() == "bo removed the markup “Fee” (4.5% of the subtotal)"
+    expect names(ann) == "General conditions, Contingency, Bond, Insurance"
+    expect ann.client.send(Server.markups.move(ann.id, fee.id, none)) fails e
+      and e.message == "Someone has removed that markup."
+  })
+}
+
+test "a line moves only if its new kind needs it to, and the history has each old and new value" {
+  play(() => {
+    ann = marked_up_bid()
+    ann.set_pricing("General conditions", :lump_sum(none))
+    ann.set_pricing("Contingency", :lump_sum(30_000))
+    ann.edit_markup("Bond", rule => rule.name = "BOND")
+    expect names(ann) == "General conditions, Contingency, Fee, BOND, Insurance"
+    ann.edit_markup("Fee", rule => rule = MarkupRule { name: "Profit", pricing: :of_total(5) })
+    expect story(ann.client, ann.id)[..4].reversed() == [
+      "ann changed the markup “General conditions” from a lump sum of $80,000 to a blank lump sum",
+      "ann changed the markup “Contingency” from 2.5% of the subtotal to a lump sum of $30,000",
+      "ann renamed the markup “Bond” (1% of the total) to “BOND”",
+      "ann changed the markup “Fee” from 5% of the subtotal to 5% of the total, and renamed it “Profit”",
+    ]
+    ann.set_pricing("Insurance", :of_subtotal(1))
+    expect names(ann) == "General conditions, Contingency, Insurance, BOND, Profit"
+  })
+}
+
+test "a name that's taken, rates past 75% and a 21st line are refused" {
+  play(() => {
+    ann = empty_bid()
+    ann.add_items("Concrete", "Slab")
+    ann.allow("Slab", 100.10)
+    ann.add_markup("Fee", :of_subtotal(5))
+    expect ann.add_markup(each(" fee", "F\u{200b}EE"), :lump_sum(1)) fails e
+      and e.message == "There's already a markup named “Fee”."
+    expect ann.add_markup("Tax", :of_total(70.001)) fails e
+      and e.message == "That would take the rates together to 75.001%. They can't pass 75%."
+    ann.add_markup("Tax", :of_total(70))
+    expect amounts(ann) == ["Fee $5.01", "Tax $245.26"] and total(ann) == 350.37
+
+    expect ann.edit_markup("Tax", rule => rule.name = "FEE") fails e
+      and e.message.contains("already")
+    expect ann.set_pricing("Fee", :of_total(30)) fails e and e.message.contains("to 100%")
+    ann.set_pricing("Tax", :of_subtotal(70))
+
+    for i in 2..20 { ann.add_markup("Line {i}", :lump_sum(1)) }
+    expect ann.add_markup("More", :lump_sum(1)) fails e
+      and e.message == "A bid can have up to 20 markups."
+    ann.set_pricing("Line 2", :lump_sum(2))
+  })
+}
+
+test "a blank lump sum cancels the signature and stops another, but leaves an acknowledgment" {
+  play(() => {
+    ann = acknowledged_bid()
+    (eve, vic) = (ann.colleague("eve", :executive), ann.colleague("vic", :viewer))
+    eve.sign()
+    expect total(vic) == 130_000
+    ann.add_markup("General conditions", :lump_sum(none))
+    now = ann.review()
+    expect (now.summary.total, now.summary.status, now.summary.acknowledged)
+      == (130_000, :in_progress, 1)
+    expect now.signing is :canceled(_)
+    expect vic.review() fails e and e.kind is :not_found
+    expect eve.sign() fails e and e.message.contains("every lump sum is priced")
+
+    ann.set_pricing("General conditions", :lump_sum(0.01))
+    eve.sign()
+    expect total(vic) == 130_000.01
+  })
+}
