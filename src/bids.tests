@@ -28,7 +28,7 @@ test "an estimator starts a bid, and an executive sees it listed" with test_tabs
 
     boss = invited("eve", :executive).0.open_tab("/")
     expect boss.texts(css("tbody tr")) == [
-      "Library City of Alder Mar 1, 2027, 2:00 PM 4 h 59 min left In progress No work listed $0 $0 0%",
+      "Library City of Alder Mar 1, 2027, 2:00 PM 4 h 59 min left In progress No work listed $0 $0 0% of the cost",
     ]
     expect not boss.is_visible("New bid")
   })
@@ -166,6 +166,7 @@ test "the spreadsheet has each line of the total, and owns up to the gaps and th
       "Allowance,Flashing,,8000.00",
       "Priced twice,Slab,,",
       "Not covered,Membrane,,",
+      "Cost,,,148000.50",
       "Bid total,Library,Not signed,148000.50",
     ]
   })
@@ -209,6 +210,7 @@ test "a signed bid's ledger and spreadsheet have its exclusions, and no note run
     expect file.text().lines()[3..] == [
       "Crest,Membrane,No crane.,70000.00",
       `"Allowance","Flashing","'=400*20","8000.00"`,
+      "Cost,,,218000.50",
       "Bid total,Library,Signed by eve,218000.50",
     ]
   })

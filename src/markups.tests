@@ -1,3 +1,4 @@
+import test_tabs { BrowserTab, css }
 import server/scenarios
 import ../share/money { Money }
 import ./history { story }
@@ -156,5 +157,77 @@ test "a blank lump sum cancels the signature and stops another, but leaves an ac
     ann.set_pricing("General conditions", :lump_sum(0.01))
     eve.sign()
     expect total(vic) == 130_000.01
+  })
+}
+
+// ## Through the page
+
+fn spreadsheet(tab: BrowserTab) -> List<Text> {
+  tab.click("More for this bid")
+  tab.click("Download a spreadsheet")
+  tab.downloads()[0].text().lines().map(row => Text(row))
+}
+
+test "the figures, the sign-off, the spreadsheet and the list all have the marked-up total"
+    with test_tabs {
+  play(() => {
+    tab = marked_up_bid().colleague("eve", :executive).open("sign_off")
+    expect tab.texts(css(".figures > div"))[..2] == [
+      "Bid total $1,183,053.43 $1,000,000 cost + $183,053.43 markups $900,000 in chosen quotes",
+      "Guesswork $100,000 10.0% of the cost",
+    ]
+    expect tab.texts(css(".ledger dl > div")) == [
+      "Chosen quotes $900,000",
+      "Allowances $100,000",
+      "Cost $1,000,000",
+      "General conditions Lump sum $80,000",
+      "Contingency 2.5% of the subtotal $27,000",
+      "Fee 5% of the subtotal $55,350",
+      "Bond 1% of the total $11,830.53",
+      "Insurance 0.75% of the total $8,872.90",
+      "Bid total $1,183,053.43",
+    ]
+
+    tab.click("Sign for $1,183,053.43")
+    expect tab.is_visible("Sign Library for $1,183,053.43?")
+    expect tab.is_visible("Guesswork is $100,000, or 10.0% of the cost.")
+    tab.click("Sign")
+    expect tab.texts(css(".checklist li"))[2..] == ["Every markup is priced"]
+    expect tab.texts(css(".signature")) == ["eve signed for $1,183,053.43 on Mar 1, 2027, 9:00 AM"]
+    expect spreadsheet(tab)[3..] == [
+      "Cost,,,1000000.00",
+      "Markup,General conditions,Lump sum,80000.00",
+      "Markup,Contingency,2.5% of the subtotal,27000.00",
+      "Markup,Fee,5% of the subtotal,55350.00",
+      "Markup,Bond,1% of the total,11830.53",
+      "Markup,Insurance,0.75% of the total,8872.90",
+      "Bid total,Library,Signed by eve,1183053.43",
+    ]
+
+    tab.click("Bids")
+    expect tab.texts(css("tbody tr"))[0]
+      .ends_with("Signed Nothing $1,183,053.43 $100,000 10.0% of the cost")
+  })
+}
+
+test "the sign-off, the spreadsheet and the list each flag a blank lump sum" with test_tabs {
+  play(() => {
+    ann = marked_up_bid()
+    ann.set_pricing("General conditions", :lump_sum(none))
+    tab = ann.colleague("eve", :executive).open("sign_off")
+    expect tab.texts(css(".checklist .gap")) == ["Not priced: General conditions"]
+    expect tab.texts(css(".ledger dl > div"))[3] == "General conditions Lump sum Not priced"
+    expect tab.is_disabled("Sign for $1,095,419.85")
+    expect spreadsheet(tab)[4] == "Not priced,General conditions,Lump sum,"
+    tab.click("Bids")
+    expect tab.texts(css("tbody .badge")) == ["In progress", "1 markup not priced"]
+  })
+}
+
+test "a signed bid with no markups still says so" with test_tabs {
+  play(() => {
+    eve = acknowledged_bid().colleague("eve", :executive)
+    eve.sign()
+    expect eve.open("sign_off").is_visible("No markup is included")
   })
 }

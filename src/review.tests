@@ -11,8 +11,8 @@ test "the grid shows what's covered, what's priced twice and what's left out" wi
   play(() => {
     tab = bid_with_quotes().open("grid")
     expect tab.texts(css(".figures > div")) == [
-      "Bid total $140,000.50 $140,000.50 in chosen quotes",
-      "Guesswork $0 0% of the total",
+      "Bid total $140,000.50 $140,000.50 cost + $0 markups $140,000.50 in chosen quotes",
+      "Guesswork $0 0% of the cost",
       "Gaps 2 3 of 5 items covered",
       "Open overlaps 1 0 acknowledged",
     ]
@@ -33,8 +33,8 @@ test "an allowance is shown as guesswork, and an acknowledged overlap stays mark
   play(() => {
     tab = finished_bid().open("grid")
     expect tab.texts(css(".figures > div")) == [
-      "Bid total $218,000.50 $210,000.50 in chosen quotes",
-      "Guesswork $8,000 3.7% of the total",
+      "Bid total $218,000.50 $218,000.50 cost + $0 markups $210,000.50 in chosen quotes",
+      "Guesswork $8,000 3.7% of the cost",
       "Gaps 0 5 of 5 items covered",
       "Open overlaps 0 1 acknowledged",
     ]

@@ -3,14 +3,21 @@
 import unicode
 import ../share/money { Money }
 import ./estimate { Estimate }
-import ./sheet { Item, Markup, Quote, Sheet, Work, max_items, max_markups, max_quotes, max_rates, name_key }
+import ./sheet {
+  Item, Markup, Quote, Sheet, Work, max_items, max_markups, max_quotes, max_rates, name_key,
+}
 
 pub fn is_within_limits(sheet: Sheet) -> Bool {
-  sheet.items.size <= max_items and sheet.quotes.size <= max_quotes and sheet.markups.size <= max_markups and sheet.markups.sum(markup => markup.rate()) <= max_rates
+  sheet.items.size <= max_items
+    and sheet.quotes.size <= max_quotes
+    and sheet.markups.size <= max_markups
+    and sheet.markups.sum(markup => markup.rate()) <= max_rates
 }
 
 pub fn has_distinct_ids(sheet: Sheet) -> Bool {
-  ids = sheet.items.map(item => item.id) + sheet.quotes.map(quote => quote.id) + sheet.markups.map(markup => markup.id)
+  ids = sheet.items.map(item => item.id)
+    + sheet.quotes.map(quote => quote.id)
+    + sheet.markups.map(markup => markup.id)
   are_distinct(ids) and ids.all(id => id < sheet.next_id)
 }
 

@@ -174,12 +174,12 @@ test "an executive reads what the total is made of, signs, and withdraws" with t
       "Crest Membrane $70,000",
       "Allowance Flashing $8,000",
     ]
-    expect tab.texts(css(".ledger dd")) == ["$210,000.50", "$8,000", "$218,000.50"]
+    expect tab.texts(css(".ledger dd")) == ["$210,000.50", "$8,000", "$218,000.50", "$218,000.50"]
     expect tab.texts(css(".overlaps li"))
       == ["Slab is priced by Acme and Brook Acknowledged by ann: Credit to come"]
 
     tab.click("Sign for $218,000.50")
-    expect tab.is_visible("Guesswork is $8,000, or 3.7% of that.")
+    expect tab.is_visible("Guesswork is $8,000, or 3.7% of the cost. No markup is included.")
     tab.click("Sign")
     expect tab.texts(css(".signature")) == ["eve signed for $218,000.50 on Mar 1, 2027, 9:00 AM"]
 
@@ -196,7 +196,7 @@ test "the sign-off names what's still open, and only offers an executive the but
     ann = bid_with_quotes()
     tab = ann.colleague("eve", :executive).open("sign_off")
     expect tab.texts(css(".checklist li"))
-      == ["Not covered: Membrane, Flashing", "Not acknowledged: Slab"]
+      == ["Not covered: Membrane, Flashing", "Not acknowledged: Slab", "No markup is included"]
     expect tab.is_disabled("Sign for $140,000.50")
     expect not ann.open("sign_off").is_visible("Sign for $140,000.50")
   })

@@ -12,7 +12,7 @@ pub fn swapped_in(sheet: Sheet, newcomer: Quote) -> Sheet {
 
   covered = Set.of(newcomer.offer.item_ids)
   Sheet {
-    ..sheet,
+    ..copy sheet,
     items: sheet.items.map(item => Item {
       ..item,
       allowance: if covered.has(item.id) { none } else { item.allowance },

@@ -122,7 +122,8 @@ pub fn Workbench.acknowledge(self, name: Str) {
 }
 
 pub fn Workbench.markup(self, name: Str) -> Markup {
-  @review().markups.first_where(it => it.markup.rule.name == name)?.markup else panic("no such markup")
+  @review().markups.first_where(it => it.markup.rule.name == name)?.markup
+    else panic("no such markup")
 }
 
 pub fn Workbench.add_markup(self, name: Str, pricing: Pricing) {

@@ -24,7 +24,7 @@ pub view SignatureNotice(bid: Review) {
       <p>
         "{stamp.person} {stamp.text} on {locale.date_time(stamp.at)}."
         if bid.allowed.has(:estimate) {
-          " Changing the chosen quotes, the allowances or the work will cancel the signature."
+          " Changing the chosen quotes, the allowances, the markups or the work will cancel the signature."
         }
       </p>
     </div>

@@ -108,7 +108,7 @@ view BidCell(row: ListedBid, field: Str, is_archive: Bool) {
     "summary.total" => <strong>{dollars(summary.total)}</strong>
     else => <div class="titled">
       <span>{dollars(summary.guesswork)}</span>
-      <small>{percent(summary.guesswork, summary.total)}</small>
+      <small>"{percent(summary.guesswork, summary.cost)} of the cost"</small>
     </div>
   }
 }
@@ -120,6 +120,9 @@ view OpenPoints(summary: Summary) {
     }
     if summary.overlaps > 0 {
       <span class="badge overlap">{summary.overlaps.with_noun("overlap", "overlaps")}</span>
+    }
+    if summary.unpriced > 0 {
+      <span class="badge gap">"{summary.unpriced.with_noun("markup", "markups")} not priced"</span>
     }
     if summary.items == 0 {
       <span class="muted">"No work listed"</span>

@@ -54,12 +54,13 @@ pub view Figures(summary: Summary) {
     <div class="total">
       <dt>"Bid total"</dt>
       <dd>{dollars(summary.total)}</dd>
+      <dd>"{dollars(summary.cost)} cost + {dollars(summary.markup_sum)} markups"</dd>
       <dd>"{dollars(summary.quoted)} in chosen quotes"</dd>
     </div>
     <div class.guessed={summary.guesswork > 0}>
       <dt>"Guesswork"</dt>
       <dd>{dollars(summary.guesswork)}</dd>
-      <dd>"{percent(summary.guesswork, summary.total)} of the total"</dd>
+      <dd>"{percent(summary.guesswork, summary.cost)} of the cost"</dd>
     </div>
     <div class.gap={summary.gaps > 0}>
       <dt>"Gaps"</dt>

@@ -3,6 +3,7 @@ import fields
 import extra/data_table { Query, column }
 import ../../share/money { Money, dollars }
 import ../../src/review { Review }
+import ./markup_words { amount_text, kind_text }
 import ./trades { included, label_of }
 
 pub data Line { id: Text, name: Text, is_allowance: Bool, covers: Text, notes: Text, amount: Money }
@@ -65,6 +66,15 @@ pub view Ledger(bid: Review) {
     <dl>
       <div><dt>"Chosen quotes"</dt><dd>{dollars(bid.summary.quoted)}</dd></div>
       <div><dt>"Allowances"</dt><dd>{dollars(bid.summary.guesswork)}</dd></div>
+      <div class="cost"><dt>"Cost"</dt><dd>{dollars(bid.summary.cost)}</dd></div>
+      for line in bid.markups key line.markup.id {
+        <div>
+          <dt class="titled">
+            <span>{line.markup.rule.name}</span><small>{kind_text(line.markup.rule.pricing)}</small>
+          </dt>
+          <dd>{amount_text(line)}</dd>
+        </div>
+      }
       <div class="total"><dt>"Bid total"</dt><dd>{dollars(bid.summary.total)}</dd></div>
     </dl>
   </div>

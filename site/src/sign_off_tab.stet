@@ -51,8 +51,9 @@ view SignatureCard(bid: Review) {
     summary = bid.summary
     late = if Clock.now() >= bid.details.due { " The deadline has already passed." } else { "" }
     question = "Sign {bid.details.project} for {dollars(summary.total)}?"
-    share = percent(summary.guesswork, summary.total)
-    detail = "Guesswork is {dollars(summary.guesswork)}, or {share} of that.{late}"
+    share = percent(summary.guesswork, summary.cost)
+    bare = if bid.markups.is_empty() { " No markup is included." } else { "" }
+    detail = "Guesswork is {dollars(summary.guesswork)}, or {share} of the cost.{bare}{late}"
     if await dialog.confirm(question, detail, accept: "Sign") {
       await Server.signing.sign(bid.id, @decision.seen)
     }
@@ -104,6 +105,9 @@ view Signed(stamp: Stamp) {
 
 view Checklist(bid: Review) {
   (gaps, overlaps) = (names_with(:gap, bid), names_with(:overlap, bid))
+  blanks = bid.markups
+    .filter(it => it.markup.rule.pricing is :lump_sum(none))
+    .map(it => Text(it.markup.rule.name))
 
   <ul class="checklist">
     if bid.items.is_empty() {
@@ -117,6 +121,15 @@ view Checklist(bid: Review) {
       <Check is_met={true}>"No overlap is open"</Check>
     } else {
       <Check is_met={false}>"Not acknowledged: {listing(overlaps)}"</Check>
+    }
+    if bid.markups.is_empty() {
+      <li class="overlap">
+        <Icon name={icons.triangle_alert}/><span>"No markup is included"</span>
+      </li>
+    } else if blanks.is_empty() {
+      <Check is_met={true}>"Every markup is priced"</Check>
+    } else {
+      <Check is_met={false}>"Not priced: {listing(blanks)}"</Check>
     }
   </ul>
 }

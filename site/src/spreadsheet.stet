@@ -3,10 +3,11 @@ import browser
 import csv
 import ../../src/review { Review }
 import ./ledger { lines_of }
+import ./markup_words { kind_text }
 import ./trades { label_of }
 
-// The gaps and the open overlaps are listed too, so that the total of an unfinished bid can't pass
-// for a finished one.
+// The gaps, the open overlaps and the blank lump sums are listed too, so that the total of an
+// unfinished bid can't pass for a finished one.
 pub fn file_of(bid: Review) -> File {
   var out = csv.Writer.for_people(',', [:words, :words, :words, :general])
   out.write_row(["Priced by", "Covers", "Notes", "Amount"])
@@ -19,6 +20,16 @@ pub fn file_of(bid: Review) -> File {
       :gap => out.write_row(["Not covered", label_of(bid, item), "", ""])
       :overlap => out.write_row(["Priced twice", label_of(bid, item), "", ""])
       :quoted | :allowance | :acknowledged => {}
+    }
+  }
+
+  out.write_row(["Cost", "", "", "{bid.summary.cost}"])
+  for line in bid.markups {
+    (name, pricing) = (line.markup.rule.name, line.markup.rule.pricing)
+    if pricing is :lump_sum(none) {
+      out.write_row(["Not priced", name, kind_text(pricing), ""])
+    } else {
+      out.write_row(["Markup", name, kind_text(pricing), "{line.amount}"])
     }
   }
 
