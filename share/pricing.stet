@@ -7,8 +7,15 @@ pub type Percent = Decimal(3)
 pub type Rate = Percent
   where 0 < it <= 75, "Enter a rate above 0 and up to 75, with up to three decimals."
 
-// A lump sum is none until it's known.
-pub type Pricing = lump_sum(Price?) | of_subtotal(Rate) | of_total(Rate)
+// `amount` is none until it's known. It's in a record, since a form can't edit a case that holds
+// just an optional.
+pub data LumpSum { amount: Price? }
+
+pub type Pricing = lump_sum(LumpSum) | of_subtotal(Rate) | of_total(Rate)
+
+pub fn lump_sum(amount: Price?) -> Pricing { :lump_sum(LumpSum { amount }) }
+
+pub fn Pricing.is_blank(self) -> Bool { self is :lump_sum(sum) and sum.amount is none }
 
 pub fn rate_text(rate: Percent) -> Text { "{rate.text().without_trailing_zeros()}%" }
 
@@ -16,8 +23,7 @@ expect [rate_text(70), rate_text(0.75), rate_text(0.001)] == ["70%", "0.75%", "0
 
 pub fn pricing_text(pricing: Pricing) -> Text {
   match pricing {
-    :lump_sum(none) => "a blank lump sum"
-    :lump_sum(some(sum)) => "a lump sum of {dollars(sum)}"
+    :lump_sum(sum) => sum.amount.map(it => "a lump sum of {dollars(it)}") else "a blank lump sum"
     :of_subtotal(rate) => "{rate_text(rate)} of the subtotal"
     :of_total(rate) => "{rate_text(rate)} of the total"
   }

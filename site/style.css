@@ -37,13 +37,16 @@
 .form-buttons > .end { margin-inline-start: auto }
 textarea.tall { min-height: 8rem }
 
+/* A bid's tabs don't all fit across a phone, and one that had scrolled out of sight would be missed. */
+[role=tablist] { flex-wrap: wrap; row-gap: 0 }
+
 /* A line across the page, with an icon, a sentence and perhaps a button. */
 .notice { display: flex; align-items: center; gap: 0.75rem }
 .notice > svg { flex: none }
 .notice > p { flex: 1; max-width: none }
 
 /* What has the focus mustn't be hidden behind a bid's figures, which stay at the top. */
-:root:has(.figures) { scroll-padding-top: 11rem }
+:root:has(.figures) { scroll-padding-top: 13.5rem }
 
 @media print {
   .screen-only { display: none !important }

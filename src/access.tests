@@ -3,6 +3,7 @@ import tasks
 import server/access_test { Customer }
 import server/scenarios { TestClient, anonymous }
 import server/two_worlds
+import ../share/pricing { lump_sum }
 import ./account { joined, signed_in }
 import ./main { play }
 import ./people { invited, seen_account }
@@ -88,7 +89,7 @@ test "a viewer learns nothing of an unsigned bid's total, grid or notes, whateve
       () => {
         ann.reprice("Brook", 940_000)
         ann.reguess("Flashing", 5, "A hunch")
-        ann.add_markup("Trailer", :lump_sum(none))
+        ann.add_markup("Trailer", lump_sum(none))
         ann.choose("Crest", is_chosen: false)
         ann.client.post_call(Server.history.add_note(ann.id, "It has a gap and an overlap."))
       },
@@ -171,7 +172,7 @@ fn work_on_a_bid(estimator: TestClient, executive: TestClient) {
   estimator.send(Server.quotes.remove(id, Seen.of(ann.quote("Acme"))))
 
   ann.add_markup("Fee", :of_subtotal(5))
-  ann.add_markup("Trailer", :lump_sum(none))
+  ann.add_markup("Trailer", lump_sum(none))
   ann.set_pricing("Fee", :of_subtotal(4))
   ann.move_markup("Trailer", above: "Fee")
   ann.remove_markup("Trailer")

@@ -1,5 +1,6 @@
 // Works out a sheet's total, and where it has gaps and overlaps.
 import ../share/money { Money }
+import ../share/pricing { lump_sum }
 import ./markup_amounts { MarkupLine, lines_on }
 import ./sheet { Charges, Item, Markup, Quote, QuotedPrice, Sheet }
 
@@ -63,7 +64,7 @@ pub fn Estimate.count(self, coverage: Coverage) -> Int {
 pub fn Estimate.is_ready(self) -> Bool {
   not @items.is_empty()
     and @items.all(item => @coverage(item) is not :gap | :overlap)
-    and not @markups.any(markup => markup.is_blank())
+    and not @markups.any(markup => markup.rule.pricing.is_blank())
 }
 
 // ## What's proved
@@ -172,7 +173,7 @@ spec fn has_right_coverage(sheet: Sheet, item: Item) -> Bool {
 pub proof fn ready_means_nothing_is_missed(sheet: Sheet) {
   claim Estimate(sheet).is_ready()
     == (sheet.items.size > 0
-      and (every markup in sheet.markups { markup.rule.pricing != :lump_sum(none) })
+      and (every markup in sheet.markups { markup.rule.pricing != lump_sum(none) })
       and every item in sheet.items {
         times_priced(sheet, item) == 1
           or (times_priced(sheet, item) > 1 and Estimate(sheet).coverage(item) is :acknowledged)

@@ -12,7 +12,7 @@ pub fn lines_on(cost: Money, markups: [Markup]) -> List<MarkupLine> {
   var lines = List<MarkupLine>(), subtotal = cost
   for markup in markups {
     amount: Money = match markup.rule.pricing {
-      :lump_sum(sum) => sum else 0
+      :lump_sum(sum) => sum.amount else 0
       :of_subtotal(rate) => share(subtotal, rate, 100)
       :of_total(rate) => share(subtotal, rate, rest)
     }

@@ -1,4 +1,4 @@
-import ../share/pricing { Pricing }
+import ../share/pricing { Pricing, lump_sum }
 import ./estimate { Estimate, item, quote }
 import ./sheet { MarkupRule, Sheet }
 
@@ -12,9 +12,9 @@ fn amounts(cost: Money, pricings: [Pricing]) -> List<Money> {
 
 test "a percent of the subtotal is taken of what's above it, and those of the total share a base" {
   expect amounts(1_000_000, [
-    :lump_sum(80_000), :of_subtotal(2.5), :of_subtotal(5), :of_total(1), :of_total(0.75),
+    lump_sum(80_000), :of_subtotal(2.5), :of_subtotal(5), :of_total(1), :of_total(0.75),
   ]) == [80_000, 27_000, 55_350, 11_830.53, 8_872.90]
-  expect amounts(1_000, [:of_subtotal(10), :lump_sum(500), :lump_sum(none)]) == [100, 500, 0]
+  expect amounts(1_000, [:of_subtotal(10), lump_sum(500), lump_sum(none)]) == [100, 500, 0]
   expect amounts(0, [:of_subtotal(5), :of_total(1)]) == [0, 0]
 }
 
@@ -33,7 +33,7 @@ test "a markup adds to the total but not to the guesswork, and a blank one isn't
   var sheet = Sheet { items: [item(1), item(2, allowance: 100)], quotes: [quote(3, 900, [1])] }
   sheet.markups.push(markup(4, :of_subtotal(10)))
   expect Estimate(sheet).is_ready()
-  sheet.markups.push(markup(5, :lump_sum(none)))
+  sheet.markups.push(markup(5, lump_sum(none)))
   estimate = Estimate(sheet)
   expect (estimate.cost(), estimate.total(), estimate.guesswork()) == (1_000, 1_100, 100)
   expect not estimate.is_ready()

@@ -1,10 +1,13 @@
-import test_tabs { BrowserTab, css }
+import test_tabs { BrowserTab, css, wait }
 import server/scenarios
 import ../share/money { Money }
+import ../share/pricing { lump_sum }
 import ./history { story }
 import ./main { play }
 import ./signing
 import ./workbench { Workbench, acknowledged_bid, empty_bid, marked_up_bid }
+import ./roles
+import ./bids
 
 with scenarios
 
@@ -99,8 +102,8 @@ test "a line that someone else has just changed isn't edited or removed" {
 test "a line moves only if its new kind needs it to, and the history has each old and new value" {
   play(() => {
     ann = marked_up_bid()
-    ann.set_pricing("General conditions", :lump_sum(none))
-    ann.set_pricing("Contingency", :lump_sum(30_000))
+    ann.set_pricing("General conditions", lump_sum(none))
+    ann.set_pricing("Contingency", lump_sum(30_000))
     ann.edit_markup("Bond", rule => rule.name = "BOND")
     expect names(ann) == "General conditions, Contingency, Fee, BOND, Insurance"
     ann.edit_markup("Fee", rule => rule = MarkupRule { name: "Profit", pricing: :of_total(5) })
@@ -121,7 +124,7 @@ test "a name that's taken, rates past 75% and a 21st line are refused" {
     ann.add_items("Concrete", "Slab")
     ann.allow("Slab", 100.10)
     ann.add_markup("Fee", :of_subtotal(5))
-    expect ann.add_markup(each(" fee", "F\u{200b}EE"), :lump_sum(1)) fails e
+    expect ann.add_markup(each(" fee", "F\u{200b}EE"), lump_sum(1)) fails e
       and e.message == "There's already a markup named “Fee”."
     expect ann.add_markup("Tax", :of_total(70.001)) fails e
       and e.message == "That would take the rates together to 75.001%. They can't pass 75%."
@@ -133,10 +136,10 @@ test "a name that's taken, rates past 75% and a 21st line are refused" {
     expect ann.set_pricing("Fee", :of_total(30)) fails e and e.message.contains("to 100%")
     ann.set_pricing("Tax", :of_subtotal(70))
 
-    for i in 2..20 { ann.add_markup("Line {i}", :lump_sum(1)) }
-    expect ann.add_markup("More", :lump_sum(1)) fails e
+    for i in 2..20 { ann.add_markup("Line {i}", lump_sum(1)) }
+    expect ann.add_markup("More", lump_sum(1)) fails e
       and e.message == "A bid can have up to 20 markups."
-    ann.set_pricing("Line 2", :lump_sum(2))
+    ann.set_pricing("Line 2", lump_sum(2))
   })
 }
 
@@ -146,7 +149,7 @@ test "a blank lump sum cancels the signature and stops another, but leaves an ac
     (eve, vic) = (ann.colleague("eve", :executive), ann.colleague("vic", :viewer))
     eve.sign()
     expect total(vic) == 130_000
-    ann.add_markup("General conditions", :lump_sum(none))
+    ann.add_markup("General conditions", lump_sum(none))
     now = ann.review()
     expect (now.summary.total, now.summary.status, now.summary.acknowledged)
       == (130_000, :in_progress, 1)
@@ -154,7 +157,7 @@ test "a blank lump sum cancels the signature and stops another, but leaves an ac
     expect vic.review() fails e and e.kind is :not_found
     expect eve.sign() fails e and e.message.contains("every lump sum is priced")
 
-    ann.set_pricing("General conditions", :lump_sum(0.01))
+    ann.set_pricing("General conditions", lump_sum(0.01))
     eve.sign()
     expect total(vic) == 130_000.01
   })
@@ -213,7 +216,7 @@ test "the figures, the sign-off, the spreadsheet and the list all have the marke
 test "the sign-off, the spreadsheet and the list each flag a blank lump sum" with test_tabs {
   play(() => {
     ann = marked_up_bid()
-    ann.set_pricing("General conditions", :lump_sum(none))
+    ann.set_pricing("General conditions", lump_sum(none))
     tab = ann.colleague("eve", :executive).open("sign_off")
     expect tab.texts(css(".checklist .gap")) == ["Not priced: General conditions"]
     expect tab.texts(css(".ledger dl > div"))[3] == "General conditions Lump sum Not priced"
@@ -229,5 +232,153 @@ test "a signed bid with no markups still says so" with test_tabs {
     eve = acknowledged_bid().colleague("eve", :executive)
     eve.sign()
     expect eve.open("sign_off").is_visible("No markup is included")
+  })
+}
+
+fn tab_lines(tab: BrowserTab) -> List<Text> { tab.texts(css(".markups .line")) }
+
+test "every role reads the tab, with what each percent is taken of, and only estimators edit it"
+    with test_tabs {
+  play(() => {
+    ann = marked_up_bid()
+    ann.colleague("eve", :executive).sign()
+    (role, is_archived) = (each(roles.Role.all), each(false, true))
+    ann.client.send(Server.bids.set_archived(ann.id, is_archived))
+    tab = ann.colleague("bo", role).open("markups")
+    expect tab_lines(tab) == [
+      "Cost $1,000,000",
+      "General conditions Lump sum $80,000",
+      "Contingency 2.5% of the subtotal, $1,080,000 $27,000",
+      "Fee 5% of the subtotal, $1,107,000 $55,350",
+      "Bond 1% of the total, $1,183,053.43 $11,830.53",
+      "Insurance 0.75% of the total, $1,183,053.43 $8,872.90",
+      "Bid total $1,183,053.43",
+    ]
+    may_edit = role is :estimator | :admin and not is_archived
+    for control in ["Add a markup", "Edit Fee", "Move Fee"] {
+      expect tab.is_visible(control) == may_edit
+    }
+  })
+}
+
+test "the form refuses a bad name, rate or sum, and adds, edits and removes a good one"
+    with test_tabs {
+  play(() => {
+    ann = empty_bid()
+    ann.add_items("Concrete", "Slab")
+    ann.allow("Slab", 100.10)
+    tab = ann.open("markups")
+    expect tab.is_visible("No markup is included")
+    tab.click("Add a markup")
+    save_markup(tab, "Fee", "Percent of the subtotal", "5")
+
+    tab.click("Add a markup")
+    for (name, kind, figure, refusal) in [
+      (" fee", "Lump sum", "1", "already a markup named “Fee”"),
+      ("Tax", "Lump sum", "0", "from $0.01 to $10 billion"),
+      ("Tax", "Lump sum", "10000000000.01", "from $0.01 to $10 billion"),
+      ("Tax", "Percent of the total", "0", "a rate above 0"),
+      ("Tax", "Percent of the subtotal", "1.2345", "decimal"),
+      ("Tax", "Percent of the total", "70.001", "can't pass 75%"),
+    ] {
+      save_markup(tab, name, kind, figure)
+      expect tab.has_text(css("dialog"), refusal) and names(ann) == "Fee"
+    }
+
+    save_markup(tab, "Tax", "Percent of the total", "70")
+    expect tab.texts(css(".markups .amount")) == ["$100.10", "$5.01", "$245.26", "$350.37"]
+
+    tab.click("Edit Tax")
+    save_markup(tab, "Permit", "Lump sum", "")
+    tab.click("Edit Fee")
+    tab.click("Remove markup")
+    tab.click("Remove")
+    expect tab_lines(tab) == ["Cost $100.10", "Permit Lump sum Not priced", "Bid total $100.10"]
+  })
+}
+
+fn save_markup(tab: BrowserTab, name: Str, kind: Str, figure: Str) {
+  tab.type("Name", name)
+  tab.type("Kind", kind)
+  tab.type(if kind == "Lump sum" { "Amount" } else { "Rate" }, figure)
+  tab.click("Save markup")
+}
+
+test "of two estimators who have a line open, the second is stopped once" with test_tabs {
+  play(() => {
+    ann = marked_up_bid()
+    (first, second) = (ann.open("markups"), ann.colleague("bo", :estimator).open("markups"))
+    first.click("Edit Fee")
+    second.click("Edit Fee")
+    second.type("Rate", "6")
+    first.type("Rate", "4.5")
+    first.click("Save markup")
+    wait(each(0s, 5s))
+    is_removing = each(false, true)
+    presses: List<Text> = if is_removing { ["Remove markup", "Remove"] } else { ["Save markup"] }
+    for button in presses { second.click(button) }
+    expect total(ann) == 1_177_419.85 and second.has_text(css("body"), "changed")
+
+    if is_removing {
+      wait(5s)
+      for button in presses { second.click(button) }
+      expect names(ann) == "General conditions, Contingency, Bond, Insurance"
+    }
+  })
+}
+
+fn move_by_keys(tab: BrowserTab, name: Str, keys: [Str]) {
+  tab.press_in("Move {name}", "space")
+  for key in keys { tab.press(key) }
+  tab.press("space")
+}
+
+test "a line moves among its own kinds, and asks first if that would cancel a signature"
+    with test_tabs {
+  set_time_limit(2m)
+  play(() => {
+    ann = marked_up_bid()
+    tab = ann.open("markups")
+    move_by_keys(tab, "Fee", ["up"])
+    move_by_keys(tab, "Insurance", ["up", "up", "up"])
+    expect names(ann) == "General conditions, Fee, Contingency, Insurance, Bond"
+
+    ann.colleague("eve", :executive).sign()
+    wait(5s)
+    tab.click("Edit Fee")
+    tab.click("Save markup")
+    move_by_keys(tab, "General conditions", ["down", "down"])
+    tab.click("Leave it signed")
+    expect ann.last_event() == "eve signed for $1,183,053.43"
+
+    move_by_keys(tab, "General conditions", ["down", "down"])
+    tab.click("Make the change")
+    expect tab_lines(tab)[3..] == [
+      "General conditions Lump sum $80,000",
+      "Insurance 0.75% of the total, $1,176,844.79 $8,826.34",
+      "Bond 1% of the total, $1,176,844.79 $11,768.45",
+      "Bid total $1,176,844.79",
+    ]
+  })
+}
+
+test "long names and large amounts fit on a phone and on paper" with test_tabs {
+  set_time_limit(2m)
+  play(() => {
+    ann = marked_up_bid()
+    ann.add_markup("W".repeat(120), lump_sum(9_999_999_999.99))
+    ann.add_markup("M".repeat(120), lump_sum(none))
+    for name in ["markups", "sign_off"] {
+      tab = ann.open(name)
+      for (width, is_printing) in [(360, false), (700, true)] {
+        tab.resize(width, 800)
+        tab.set_printing(is_printing)
+        expect not tab.overflows_horizontally(
+          css("html, main, .figures > div, .line, .ledger dl > div")
+        )
+      }
+
+      expect not tab.is_visible("Move Fee") and not tab.is_visible("Edit Fee")
+    }
   })
 }

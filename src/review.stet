@@ -3,6 +3,7 @@ import calls { Seen }
 import fields
 import server/backend { User }
 import ../share/money { Money, dollars }
+import ../share/pricing { lump_sum }
 import ./access
 import ./account
 import ./bid { Bid, Details }
@@ -39,7 +40,7 @@ pub fn Summary.new(saved: Bid) -> Summary {
   claim if saved.signature is some(signature) { result.total == signature.total }
   claim result.quoted + result.guesswork == result.cost
   claim result.cost + result.markup_sum == result.total
-  claim result.unpriced == saved.sheet.markups.count(it => it.rule.pricing == :lump_sum(none))
+  claim result.unpriced == saved.sheet.markups.count(it => it.rule.pricing == lump_sum(none))
 
   spec items = saved.sheet.items
   claim result.items == items.size
@@ -75,7 +76,7 @@ pub fn Summary.new(saved: Bid) -> Summary {
     gaps: estimate.count(:gap),
     overlaps: estimate.count(:overlap),
     acknowledged: estimate.count(:acknowledged),
-    unpriced: estimate.markups.count(markup => markup.is_blank()),
+    unpriced: estimate.markups.count(markup => markup.rule.pricing.is_blank()),
   }
 }
 

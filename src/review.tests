@@ -137,7 +137,7 @@ test "every tooltip that says something new takes the focus, for every role" wit
     ann.edit_quote("Dale", offer => offer.notes = "No crane.")
     ann.colleague("eve", :executive).sign()
     reader = ann.colleague("bo", each(Role.all))
-    for name in ["grid", "quotes", "work", "sign_off", "history"] {
+    for name in ["grid", "quotes", "work", "markups", "sign_off", "history"] {
       out_of_reach = css("[data-tip]:not(button, a, [tabindex='0'], .square, .notes)")
       expect reader.open(name).texts(out_of_reach).is_empty()
     }

@@ -50,8 +50,6 @@ pub data Markup { id: Int, rule: MarkupRule }
 
 pub fn Markup.is_of_total(self) -> Bool { @rule.pricing is :of_total(_) }
 
-pub fn Markup.is_blank(self) -> Bool { @rule.pricing is :lump_sum(none) }
-
 pub fn Markup.rate(self) -> Percent {
   match @rule.pricing {
     :lump_sum(_) => 0

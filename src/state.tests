@@ -1,5 +1,6 @@
 // These tests break each of the store's rules on purpose. The mutations never do, so nothing else
 // would notice if a rule were weakened or removed.
+import ../share/pricing { lump_sum }
 import ./bid { ready_bid, signature_of, signed_bid }
 import ./estimate { item, quote }
 import ./markup_amounts { markup }
@@ -175,7 +176,7 @@ test "an id is never used again" {
   rule = "an id is never used again"
   expect broken_by_editing(sheet => sheet.items.push(item(9))) == rule
   expect broken_by_editing(sheet => sheet.quotes.push(quote(9, 1, [1]))) == rule
-  expect broken_by_editing(sheet => sheet.markups.push(markup(9, :lump_sum(1)))) == rule
+  expect broken_by_editing(sheet => sheet.markups.push(markup(9, lump_sum(1)))) == rule
   expect broken_by_editing(sheet => sheet.next_id = 9) == rule
 }
 
@@ -184,7 +185,7 @@ test "a sheet's ids are distinct, and none is still to be given out" {
   expect broken_by_editing(sheet => sheet.items[1].id = 1) == rule
   expect broken_by_editing(sheet => sheet.quotes[1].id = 3) == rule
   expect broken_by_editing(sheet => sheet.items.push(item(10))) == rule
-  expect broken_by_markups([markup(10, :lump_sum(1)), markup(10, :of_total(1))]) == rule
+  expect broken_by_markups([markup(10, lump_sum(1)), markup(10, :of_total(1))]) == rule
   expect broken_by_editing(sheet => {
     id = sheet.new_id()
     sheet.items.push(item(id))
@@ -243,7 +244,7 @@ fn broken_by_markups(markups: List<sheet.Markup>) -> Text {
 test "a sheet has up to 20 markups, whose rates come to at most 75%" {
   rule = "a sheet is within its limits"
   expect broken_by_markups(List.filled_by(20, i => markup(10 + i, :of_subtotal(3.75)))) == ""
-  expect broken_by_markups(List.filled_by(21, i => markup(10 + i, :lump_sum(1)))) == rule
+  expect broken_by_markups(List.filled_by(21, i => markup(10 + i, lump_sum(1)))) == rule
   expect broken_by_markups([markup(10, :of_subtotal(5)), markup(11, :of_total(70.001))]) == rule
 }
 

@@ -13,7 +13,7 @@ import ./sheet { Allowance, Markup, MarkupRule, Offer, Quote, Work }
 import ./allowances
 import ./overlaps
 import ../share/money { Price }
-import ../share/pricing { Pricing }
+import ../share/pricing { Pricing, lump_sum }
 import ./markups
 import ./quotes
 import ./signing
@@ -197,7 +197,7 @@ pub fn marked_up_bid() -> Workbench {
   ann.choose("Acme")
   ann.allow("Rebar", 100_000)
   ann.add_markup("Bond", :of_total(1))
-  ann.add_markup("General conditions", :lump_sum(80_000))
+  ann.add_markup("General conditions", lump_sum(80_000))
   ann.add_markup("Contingency", :of_subtotal(2.5))
   ann.add_markup("Fee", :of_subtotal(5))
   ann.add_markup("Insurance", :of_total(0.75))

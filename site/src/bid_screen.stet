@@ -10,6 +10,7 @@ import ./figures { Due, Figures, StatusBadge }
 import ./grid_tab { GridTab }
 import ./history_tab { HistoryTab }
 import ./layout { Shell }
+import ./markups_tab { MarkupsTab }
 import ./quotes_tab { QuotesTab }
 import ./sign_off_tab { SignOffTab }
 import ./spreadsheet
@@ -19,6 +20,7 @@ table Tab  | label: Str {
   grid     | "Grid"
   quotes   | "Quotes"
   work     | "Required work"
+  markups  | "Markups"
   sign_off | "Sign-off"
   history  | "History"
 }
@@ -49,6 +51,7 @@ view BidScreen(id: Text, edit tab: Tab = :grid) at "/bids/{id}" in Shell {
       :grid => <GridTab bid={@bid} on.list_work={@tab = :work}/>
       :quotes => <QuotesTab bid={@bid}/>
       :work => <WorkTab bid={@bid}/>
+      :markups => <MarkupsTab bid={@bid}/>
       :sign_off => <SignOffTab bid={@bid}/>
       :history => <HistoryTab bid={@bid}/>
     }

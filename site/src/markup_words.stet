@@ -8,5 +8,5 @@ pub fn kind_text(pricing: Pricing) -> Text {
 }
 
 pub fn amount_text(line: MarkupLine) -> Text {
-  if line.markup.rule.pricing is :lump_sum(none) { "Not priced" } else { dollars(line.amount) }
+  if line.markup.rule.pricing.is_blank() { "Not priced" } else { dollars(line.amount) }
 }

@@ -139,7 +139,7 @@ pub view ChooseButton(bid: Review, quote: Quote) {
 }
 
 // One stray click shouldn't undo a signature, so this asks first if the bid has one.
-fn may_cancel_signature(bid: Review) -> Bool {
+pub fn may_cancel_signature(bid: Review) -> Bool {
   :signed(stamp) = bid.signing else return true
   detail = "This changes what {stamp.person} signed, so the bid will have to be signed again."
   await dialog.confirm(

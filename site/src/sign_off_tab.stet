@@ -105,9 +105,8 @@ view Signed(stamp: Stamp) {
 
 view Checklist(bid: Review) {
   (gaps, overlaps) = (names_with(:gap, bid), names_with(:overlap, bid))
-  blanks = bid.markups
-    .filter(it => it.markup.rule.pricing is :lump_sum(none))
-    .map(it => Text(it.markup.rule.name))
+  blanks =
+    bid.markups.filter(it => it.markup.rule.pricing.is_blank()).map(it => Text(it.markup.rule.name))
 
   <ul class="checklist">
     if bid.items.is_empty() {

@@ -26,7 +26,7 @@ pub fn file_of(bid: Review) -> File {
   out.write_row(["Cost", "", "", "{bid.summary.cost}"])
   for line in bid.markups {
     (name, pricing) = (line.markup.rule.name, line.markup.rule.pricing)
-    if pricing is :lump_sum(none) {
+    if pricing.is_blank() {
       out.write_row(["Not priced", name, kind_text(pricing), ""])
     } else {
       out.write_row(["Markup", name, kind_text(pricing), "{line.amount}"])
