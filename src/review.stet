@@ -156,8 +156,9 @@ fn signing_of(db: State, user: User, id: Str, saved: Bid) -> Signing {
 }
 
 // `namesakes` has the ids of the items whose name another trade lists too. It's kept out of
-// `items`, so that a change in one trade doesn't stop a decision on another's item. `allowed` is
-// what the reader may do to this bid as it stands.
+// `items`, so that a change in one trade doesn't stop a decision on another's item. For the same
+// reason, `totals_after_swaps` is kept out of `swaps`. It goes by the quote's id. `allowed` is what
+// the reader may do to this bid as it stands.
 pub data Review {
   id: Text,
   details: Details,
@@ -170,6 +171,7 @@ pub data Review {
   quotes: List<Quote>,
   markups: List<MarkupLine>,
   swaps: List<Swap>,
+  totals_after_swaps: Map<Int, Money>,
   savings: List<Swap>,
   allowed: List<Action>,
   may_restore: Bool,
@@ -218,6 +220,7 @@ export query of_bid(user: User, db: State, id: Text) -> Review {
     quotes: saved.sheet.quotes,
     markups: estimate.markup_lines(),
     swaps,
+    totals_after_swaps: Map.of(swaps, it => (it.quote_id, swap.total_after(estimate, it))),
     savings: swap.best_savings(saved.sheet, swaps),
     allowed: Action.all.filter(action => access.may(user, action) and not saved.is_archived),
     may_restore: access.may(user, :estimate) and saved.is_archived,

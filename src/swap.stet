@@ -3,6 +3,7 @@
 import ../share/money { Money }
 import ./estimate { Estimate, coverage_of_every_item, times_priced }
 import ./labels { label_among }
+import ./markup_amounts { lines_on }
 import ./shape
 import ./sheet { Item, Offer, Quote, Sheet }
 
@@ -75,6 +76,12 @@ pub fn swap_for(sheet: Sheet, newcomer: Quote, namesakes: Set<Int>) -> Swap? {
     ),
     doubles: newcomer.offer.item_ids.count(id => still_quoted.has(id)),
   }
+}
+
+// The bid total that a swap would leave, with the markups worked out afresh.
+pub fn total_after(estimate: Estimate, swap: Swap) -> Money {
+  cost = estimate.cost() + swap.difference
+  cost + lines_on(cost, estimate.markups).sum(line => line.amount)
 }
 
 fn dropped(before: Sheet, after: Sheet, namesakes: Set<Int>) -> List<Text> {

@@ -4,7 +4,9 @@ import server/scenarios
 import ./estimate { item, quote }
 import ./main { play }
 import ./quotes
-import ./workbench { acknowledged_bid, bid_with_quotes, empty_bid, figures, finished_bid }
+import ./workbench {
+  acknowledged_bid, bid_with_quotes, empty_bid, figures, finished_bid, marked_up_bid,
+}
 
 // Company 10 has items 1 and 2, Company 11 has 3 and 4, item 5 has an allowance, and 6 is a gap.
 fn swap_with(price: money.Price, item_ids: List<Int>) -> Swap? {
@@ -45,6 +47,30 @@ test "the grid points out a late low quote, and one click swaps it in" with scen
     expect figures(tab) == ["$215,000.50", "$0", "0", "0"] and tab.count(css(".saving")) == 0
     expect ann.last_event()
       == "ann chose Dale’s quote of $75,000 in place of Crest and the allowance for Flashing"
+  })
+}
+
+test "a saving is at cost, and its confirmation has the markups worked out afresh"
+    with scenarios, test_tabs {
+  play(() => {
+    ann = marked_up_bid()
+    ann.colleague("eve", :executive).sign()
+    ann.add_quote("Crest", 950_000, ["Slab"])
+    ann.add_quote("Brook", 880_000, ["Slab"])
+    expect ann.review().summary.status is :signed
+    tab = ann.open("grid")
+    expect tab.texts(css(".saving strong")) == ["Brook would save $20,000"]
+    expect tab.texts(css(".swap")).sorted() == ["Swap: +$50,000", "Swap: −$20,000"]
+
+    tab.click(each("Swap in Brook", "Take the saving from Brook"))
+    expect tab.is_visible(
+      "The total goes from $1,183,053.43 to $1,161,145.04. This cancels eve’s signature."
+    )
+    tab.click("Make the swap")
+    expect ann.review().markups[2].amount == 54_325
+    expect ann.open("history")
+      .texts(css(".history li"))[0]
+      .ends_with("This canceled the signature −$21,908.39 to $1,161,145.04")
   })
 }
 

@@ -67,8 +67,8 @@ view SwapButton(bid: Review, swap: Swap, children: view(), ...button) {
 }
 
 fn consequences(bid: Review, swap: Swap) -> Text {
-  total = bid.summary.total
-  var text = "The total goes from {dollars(total)} to {dollars(total + swap.difference)}."
+  (before, after) = (bid.summary.total, bid.totals_after_swaps[swap.quote_id])
+  var text = "The total goes from {dollars(before)} to {dollars(after)}."
   if swap.fills > 0 {
     text.add(" It also fills {swap.fills.with_noun("gap", "gaps")}.")
   }
