@@ -2,12 +2,13 @@
 import calls { Edit }
 import fields
 import server/backend { Tx, User }
+import ../share/pricing { lump_sum }
 import ./access
 import ./bid { Bid, Details }
 import ./changes
 import ./review { Summary }
 import ./shape
-import ./sheet { Item, Sheet }
+import ./sheet { Item, Markup, MarkupRule, Sheet }
 import ./state { State }
 
 pub data ListedBid { key id: Text, project: Text, client: Text, due: Moment, summary: Summary }
@@ -39,7 +40,7 @@ export query has_archived(user: User, db: State) -> Bool {
   false
 }
 
-// Returns the new bid's id. `work_from` is the id of a bid whose required work it starts with.
+// Returns the new bid's id. `work_from` is the id of a bid whose work and markups it starts with.
 export mutation start(
   user: User,
   edit db: State,
@@ -53,18 +54,28 @@ export mutation start(
     sheet = work_of(access.bid(db, user, id).sheet)
 
     // This doesn't name the other bid, which a viewer may not be allowed to know of.
-    text.add(" with the work of an earlier one")
+    taken = if sheet.markups.is_empty() { "the work" } else { "the work and the markups" }
+    text.add(" with {taken} of an earlier one")
   }
 
   changes.start(edit db, edit tx, Bid { details, sheet }, text)
 }
 
-// A new sheet with the same work, and no prices.
+// A new sheet with the same work and markups, and no prices or lump sums.
 fn work_of(earlier: Sheet) -> Sheet {
   claim if shape.is_well_formed(earlier) { shape.is_well_formed(result) }
 
   items = List.filled_by(earlier.items.size, i => Item { id: i + 1, work: earlier.items[i].work })
-  Sheet { items, next_id: earlier.items.size + 1 }
+  markups = List.filled_by(earlier.markups.size, i => Markup {
+    id: items.size + i + 1,
+    rule: without_sum(earlier.markups[i].rule),
+  })
+
+  Sheet { items, markups, next_id: earlier.items.size + earlier.markups.size + 1 }
+}
+
+fn without_sum(rule: MarkupRule) -> MarkupRule {
+  if rule.pricing is :lump_sum(_) { MarkupRule { ..rule, pricing: lump_sum(none) } } else { rule }
 }
 
 export mutation update(

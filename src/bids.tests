@@ -6,7 +6,7 @@ import ./main { play }
 import ./people { invited }
 import ./roles { Role }
 import ./sample
-import ./workbench { Workbench, bid_with_quotes, empty_bid, figures, finished_bid }
+import ./workbench { Workbench, bid_with_quotes, empty_bid, figures, finished_bid, marked_up_bid }
 
 with scenarios
 
@@ -146,6 +146,43 @@ test "a new bid can start with another's work, and takes none of its prices" wit
     expect tab.texts(css("h1")) == ["School"] and figures(tab) == ["$0", "$0", "5", "0"]
     expect tab.texts(css("tbody tr"))[3] == "Membrane Roofing 0"
     expect ann.review().summary.total == 218_000.50
+  })
+}
+
+test "a new bid gets another's markups with their rates, and can't be signed until its sums are in"
+    with test_tabs {
+  play(() => {
+    earlier = marked_up_bid()
+    tab = earlier.open("grid")
+    tab.click("More for this bid")
+    tab.click("Start a bid with the same work")
+    expect tab.has_text(
+      css("dialog"),
+      "markups, in order, with their rates and with every lump sum blank",
+    )
+    tab.type("Project", "School")
+    tab.type("Client", "County")
+    tab.type("Bid due", "2027-04-01T14:00")
+    tab.click("Start bid")
+
+    ann = Workbench { ..earlier, id: earlier.client.send(Server.bids.list())[1].id }
+    expect ann.last_event() == "ann started the bid with the work and the markups of an earlier one"
+    var rules = earlier.review().markups.map(it => copy it.markup.rule)
+    rules[0].pricing = lump_sum(none)
+    expect ann.review().markups.map(it => copy it.markup.rule) == rules
+
+    ann.add_quote("Acme", 500_000, ["Slab", "Rebar"])
+    ann.choose("Acme")
+    eve = ann.colleague("eve", :executive)
+    office = eve.open("sign_off")
+    expect figures(office) == ["$547,709.92", "$0", "0", "0"]
+    expect office.is_visible("In progress") and office.is_visible("Not priced: General conditions")
+    expect eve.sign() fails e and e.message.contains("can't be signed until")
+
+    ann.set_pricing("General conditions", lump_sum(40_000))
+    eve.sign()
+    expect ann.last_event() == "eve signed for $591,526.72"
+    expect earlier.review().summary.total == 1_183_053.43
   })
 }
 

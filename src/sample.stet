@@ -3,10 +3,11 @@
 import calls
 import server/backend { Tx, User }
 import ../share/money { Price }
+import ../share/pricing { Pricing, lump_sum }
 import ./access
 import ./bid { Bid, Details }
 import ./changes
-import ./sheet { Allowance, Item, Name, Offer, Quote, Remark, Sheet, Work }
+import ./sheet { Allowance, Item, Markup, MarkupRule, Name, Offer, Quote, Remark, Sheet, Work }
 import ./state { State }
 
 export mutation load(user: User, edit db: State, edit tx: Tx) {
@@ -88,6 +89,10 @@ fn library() -> Sheet {
 
   made.allow("Landscaping", 65_000, "18,500 sq ft at $3.50, from the Eastside Clinic job.")
   made.allow("Skylights", 42_000, "Six units at $7,000, installed.")
+
+  made.mark_up("General conditions", lump_sum(285_000))
+  made.mark_up("Fee", :of_subtotal(4))
+  made.mark_up("Bond", :of_total(1))
   made.sheet
 }
 
@@ -143,4 +148,9 @@ fn SampleSheet.allow(edit self, name: Str, amount: Price, basis: Remark) {
   for edit item in @sheet.items {
     if item.work.name == name { item.allowance = Allowance { amount, basis } }
   }
+}
+
+fn SampleSheet.mark_up(edit self, name: Name, pricing: Pricing) {
+  id = @sheet.new_id()
+  @sheet.markups.push(Markup { id, rule: MarkupRule { name, pricing } })
 }

@@ -18,6 +18,9 @@ pub view NewBid(work_from: Review? = none, on.close) {
       if work_from is some(earlier) {
         <p class="muted">
           "It starts with the required work of {earlier.details.project}, and none of its prices."
+          if not earlier.markups.is_empty() {
+            " It also gets the same markups, in order, with their rates and with every lump sum blank."
+          }
         </p>
       }
       <Field label="Project" name="project" required autofocus/>
