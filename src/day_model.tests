@@ -4,6 +4,11 @@
 pub type Company = acme | brook | crest
 pub type Job = slab | membrane | flashing
 pub type Amount = Int where 1 <= it <= 2
+pub type Heading = fee | bond | trailer
+pub type Charge = blank | lump(Amount) | of_subtotal(Amount) | of_total(Amount)
+
+// In thousandths of a percent. The low rate needs rounding, and two high ones are just the limit.
+pub fn rate_of(amount: Amount) -> Int { if amount == 1 { 12_345 } else { 37_500 } }
 
 // A quote is entered for one job and then grows or shrinks, as `toggle` puts a job in or takes it
 // out. `relabel` renames an item, and `annotate` changes a quote's notes. `look` opens the screen
@@ -25,6 +30,11 @@ pub type Step =
   | remove_allowance(Job)
   | acknowledge(Job)
   | reopen(Job)
+  | mark_up(Heading, Charge)
+  | recharge(Heading, Charge)
+  | retitle(Heading, Heading)
+  | move_above(Heading, Heading?)
+  | remove_markup(Heading)
   | rename
   | postpone
   | archive
@@ -58,12 +68,15 @@ pub data Item {
   shown_open: List<(Int, Int)> = [],
 }
 
+pub data Markup { heading: Heading, charge: Charge }
+
 pub type Signing = never_signed | signed | canceled | withdrawn
 
-// `history` has each line's kind and total, oldest first.
+// `history` has each line's kind and total in cents, oldest first.
 pub data Model {
   items: List<Item> = [],
   quotes: List<Quote> = [],
+  markups: List<Markup> = [],
   signing: Signing = :never_signed,
   is_archived: Bool = false,
   is_screen_current: Bool = true,
@@ -90,11 +103,41 @@ pub fn Model.coverage(self, item: Item) -> Text {
 
 pub fn Model.count(self, coverage: Str) -> Int { @items.count(it => @coverage(it) == coverage) }
 
-pub fn Model.is_ready(self) -> Bool { @items.size > 0 and @count("gap") + @count("overlap") == 0 }
+pub fn Model.blanks(self) -> Int { @markups.count(it => it.charge is :blank) }
+
+pub fn Model.is_ready(self) -> Bool { @items.size > 0 and @count("gap") + @count("overlap") + @blanks() == 0 }
 
 pub fn Model.guesswork(self) -> Int { @items.sum(it => it.allowance) }
 
-pub fn Model.total(self) -> Int { @chosen().sum(it => it.price) + @guesswork() }
+pub fn Model.cost(self) -> Int { @chosen().sum(it => it.price) + @guesswork() }
+
+pub fn Model.total_cents(self) -> Int { @cost() * 100 + @markup_cents().sum() }
+
+pub fn Model.markup_cents(self) -> List<Int> {
+  var cents = List<Int>(), rates_of_total = List<Int>()
+  for markup in @markups {
+    match markup.charge {
+      :blank => cents.push(0)
+      :lump(amount) => cents.push(amount * 100)
+      :of_subtotal(amount) => cents.push(rounded((@cost() * 100 + cents.sum()) * rate_of(amount), 100_000))
+      :of_total(amount) => rates_of_total.push(rate_of(amount))
+    }
+  }
+
+  others = @cost() * 100 + cents.sum()
+  cents + rates_of_total.map(rate => rounded(others * rate, 100_000 - rates_of_total.sum()))
+}
+
+fn rounded(top: Int, bottom: Int) -> Int { top / bottom + (if top % bottom * 2 >= bottom { 1 } else { 0 }) }
+
+fn Model.has_valid_markups(self) -> Bool {
+  rates = @markups.sum(it => if it.charge is :of_subtotal(n) | :of_total(n) { rate_of(n) } else { 0 })
+  rates <= 75_000
+    and @markups == by_kind(@markups)
+    and Heading.all.all(heading => @markups.count(it => it.heading == heading) <= 1)
+}
+
+fn by_kind(markups: [Markup]) -> List<Markup> { markups.sorted_by(it => it.charge is :of_total(_)) }
 
 fn Model.chosen(self) -> List<Quote> { @quotes.filter(it => it.is_chosen) }
 
@@ -112,7 +155,7 @@ pub fn Model.saving(self, company: Company) -> Int? {
   drops = set_aside.map(it => Step.set_aside(it.company))
     + removed.map(it => Step.remove_allowance(it.job))
   if drops.any(drop => @after(drop)?.count("gap") == @count("gap")) { return none }
-  if swapped.total() < @total() { @total() - swapped.total() } else { none }
+  if swapped.cost() < @cost() { @cost() - swapped.cost() } else { none }
 }
 
 fn Model.item(self, job: Job) -> edit Item {
@@ -123,9 +166,14 @@ fn Model.quote(self, company: Company) -> edit Quote {
   @quotes.first_where(it => it.company == company) else panic("they haven't quoted")
 }
 
+fn Model.line_of(self, heading: Heading) -> Int {
+  @markups.find_where(it => it.heading == heading) else panic("there's no such markup")
+}
+
 // Whether what the step names is there to be named. Each company has one quote at a time.
 pub fn Model.can_try(self, step: Step) -> Bool {
   (jobs, companies) = (@items.map(it => it.job), @quotes.map(it => it.company))
+  headings = @markups.map(it => it.heading)
   match step {
     :enter(company, job) => jobs.has(job) and not companies.has(company)
     :toggle(company, job) => jobs.has(job) and companies.has(company)
@@ -143,6 +191,8 @@ pub fn Model.can_try(self, step: Step) -> Bool {
       | :acknowledge(job)
       | :reopen(job) => jobs.has(job)
     :acknowledge_from_old_screen(job) => jobs.has(job) and @item(job).shown_as is not none
+    :recharge(heading, _) | :retitle(heading, _) | :remove_markup(heading) => headings.has(heading)
+    :move_above(heading, other) => headings.has(heading) and headings.has(other else heading)
     else => true
   }
 }
@@ -152,15 +202,16 @@ pub fn Model.after(self, step: Step) -> Model? {
   if @is_archived and step is not :archive | :restore | :look { return none }
   var next = copy self
   if not next.apply(step) or next.quotes.any(it => it.jobs.is_empty()) { return none }
+  if not next.has_valid_markups() { return none }
 
-  if step is :rename or next.work() != @work() or next.chosen() != @chosen() {
+  if step is :rename or next.work() != @work() or next.chosen() != @chosen() or next.markups != @markups {
     next.is_screen_current = false
     if @signing is :signed { next.signing = :canceled }
   }
 
   if step is :rename | :postpone | :note or (step is not :look and next != self) {
     kind = if step is :note { "note" } else { kind_of(@signing, next.signing) }
-    next.history.push((kind, next.total()))
+    next.history.push((kind, next.total_cents()))
   }
 
   next
@@ -228,6 +279,25 @@ fn Model.apply(edit self, step: Step) -> Bool {
         and @apply(:acknowledge(job))
     }
     :reopen(job) if @coverage(@item(job)) == "acknowledged" => @item(job).acknowledged = []
+    :mark_up(heading, charge) => @markups = by_kind(@markups + [Markup { heading, charge }])
+    :recharge(heading, charge) => {
+      at = @line_of(heading)
+      if (charge is :of_total(_)) != (@markups[at].charge is :of_total(_)) {
+        return @apply(:remove_markup(heading)) and @apply(:mark_up(heading, charge))
+      }
+
+      @markups[at].charge = charge
+    }
+    :retitle(was, now) => @markups[@line_of(was)].heading = now
+    :move_above(heading, none) => {
+      moved = @markups.remove(@line_of(heading))
+      return @apply(:mark_up(heading, moved.charge))
+    }
+    :move_above(heading, some(other)) => if other != heading {
+      moved = @markups.remove(@line_of(heading))
+      @markups.insert(@line_of(other), moved)
+    }
+    :remove_markup(heading) => @markups.retain(it => it.heading != heading)
     :archive => @is_archived = true
     :restore => @is_archived = false
     :look => {
@@ -261,13 +331,13 @@ fn Model.lapse(edit self, company: Company) {
 
 // Returns false if the quote is chosen already, or would replace nothing.
 fn Model.swap_in(edit self, company: Company) -> Bool {
-  (newcomer, total) = (copy @quote(company), @total())
+  (newcomer, cost) = (copy @quote(company), @cost())
   for edit quote in @quotes {
     if quote.jobs.all(job => newcomer.jobs.has(job)) { quote.is_chosen = false }
   }
 
   for job in newcomer.jobs { @item(job).allowance = 0 }
-  if newcomer.is_chosen or @total() == total { return false }
+  if newcomer.is_chosen or @cost() == cost { return false }
   @quote(company).is_chosen = true
   true
 }

@@ -3,8 +3,9 @@ import calls { Edit, Seen }
 import random
 import server/scenarios
 import ../share/money { Money }
+import ../share/pricing { Percent, Pricing, lump_sum }
 import ./bids
-import ./day_model { Amount, Company, Job, Model, Step }
+import ./day_model { Amount, Charge, Company, Heading, Job, Model, Step, rate_of }
 import ./history
 import ./main { play }
 import ./overlaps
@@ -47,7 +48,7 @@ fn Day.try_step(edit self, step: Step) -> Bool {
   lines = @ann.client.send(Server.history.latest(@ann.id, 3)).newest_first
   expect lines.map(it => (Text(it.kind.name), it.total))
     == @model.history.reversed()[..min(3, @model.history.size)]
-      .map(((kind, total)) => (copy kind, Money(total)))
+      .map(((kind, total)) => (copy kind, Money.units(total)))
   next is not none
 }
 
@@ -78,6 +79,11 @@ fn Day.send(self, step: Step) {
     :remove_allowance(job) => ann.remove_allowance(job.name)
     :acknowledge(job) => ann.acknowledge(job.name)
     :reopen(job) => ann.client.send(Server.overlaps.reopen(id, Seen.of(ann.item(job.name))))
+    :mark_up(heading, charge) => ann.add_markup(heading.name, pricing_of(charge))
+    :recharge(heading, charge) => ann.set_pricing(heading.name, pricing_of(charge))
+    :retitle(was, now) => ann.edit_markup(was.name, rule => rule.name = now.name)
+    :move_above(heading, other) => ann.move_markup(heading.name, above: other?.name)
+    :remove_markup(heading) => ann.remove_markup(heading.name)
     :rename => ann.edit_details(details => details.project = "Library {@model.history.size}")
     :postpone => ann.edit_details(details => details.due += 1h)
     :archive => ann.client.send(Server.bids.set_archived(id, true))
@@ -95,6 +101,13 @@ fn Day.send(self, step: Step) {
     :withdraw_from_old_screen =>
       eve.client.send(Server.signing.withdraw(id, Seen.of(@old_screen.proposal)))
   }
+}
+
+table pricing_of(charge: Charge) -> Pricing {
+  :blank               => lump_sum(none)
+  :lump(amount)        => lump_sum(Money(amount))
+  :of_subtotal(amount) => :of_subtotal(Percent.units(rate_of(amount)))
+  :of_total(amount)    => :of_total(Percent.units(rate_of(amount)))
 }
 
 // If the server offers no swap for this quote, this makes one up for it to refuse.
@@ -123,18 +136,21 @@ fn compare_figures(shown: Review, model: Model) {
 
   expect shown.summary == review.Summary {
     status,
-    total: Money(model.total()),
-    cost: Money(model.total()),
-    markup_sum: 0,
-    quoted: Money(model.total() - model.guesswork()),
+    total: Money.units(model.total_cents()),
+    cost: Money(model.cost()),
+    markup_sum: Money.units(model.markup_cents().sum()),
+    quoted: Money(model.cost() - model.guesswork()),
     guesswork: Money(model.guesswork()),
     items: model.items.size,
     gaps: model.count("gap"),
     overlaps: model.count("overlap"),
     acknowledged: model.count("acknowledged"),
-    unpriced: 0,
+    unpriced: model.blanks(),
   }
 
+  expect shown.markups.map(it => it.amount.units) == model.markup_cents()
+  expect shown.markups.map(it => (Text(it.markup.rule.name), it.markup.rule.pricing))
+    == model.markups.map(it => (Text(it.heading.name), pricing_of(it.charge)))
   expect shown.is_archived == model.is_archived
   expect (shown.signing, model.signing) is (:never_signed, :never_signed)
     | (:signed(_), :signed)
@@ -158,10 +174,12 @@ fn compare_grid(shown: Review, model: Model) {
 
   // An archived bid still shows its swaps, though they can't be made.
   restored = Model { ..model, is_archived: false }
-  expect shown.swaps.map(it => (Text(it.offer.company), it.difference))
+  expect shown.swaps.map(
+    it => (Text(it.offer.company), it.difference, shown.totals_after_swaps[it.quote_id].units)
+  )
     == model.quotes.filter_map(it => {
       swapped = try restored.after(:swap(it.company))
-      (Text(it.company.name), Money(swapped.total() - model.total()))
+      (Text(it.company.name), Money(swapped.cost() - model.cost()), swapped.total_cents())
     })
 
   expect shown.savings.map(it => (Text(it.offer.company), -it.difference))
@@ -215,6 +233,8 @@ test "every edit, and its undoing, keeps or ends an acknowledgment as the rules 
 }
 
 fn every_kind_of_step(company: Company, job: Job, amount: Amount) -> List<Step> {
+  (heading, other) = (Heading.all[Int(company)], Heading.all[Int(job)])
+  charges: List<Charge> = [:lump(amount), :of_subtotal(amount), :of_total(amount), :blank]
   [
     :list(job),
     :unlist(job),
@@ -232,6 +252,11 @@ fn every_kind_of_step(company: Company, job: Job, amount: Amount) -> List<Step> 
     :remove_allowance(job),
     :acknowledge(job),
     :reopen(job),
+    :mark_up(heading, charges[Int(job)]),
+    :recharge(heading, charges[(Int(job) + amount) % charges.size]),
+    :retitle(heading, other),
+    :move_above(heading, if other == heading { none } else { other }),
+    :remove_markup(heading),
     :rename,
     :postpone,
     :archive,
@@ -261,7 +286,7 @@ test "a long day with every kind of step goes as the brief says" with scenarios 
 
   play(() => {
     var day = Day(), times_allowed = every_kind_of_step(:acme, :slab, 1).map(_ => 0)
-    for turn in 0..300 {
+    for turn in 0..360 {
       if turn % 6 == 0 { _ = day.try_step(:look) }  // so that the screen isn't always out of date
       rng.shuffle(edit choices)
       allowed =
