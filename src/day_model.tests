@@ -8,7 +8,9 @@ pub type Heading = fee | bond | trailer
 pub type Charge = blank | lump(Amount) | of_subtotal(Amount) | of_total(Amount)
 
 // In thousandths of a percent. The low rate needs rounding, and two high ones are just the limit.
-pub fn rate_of(amount: Amount) -> Int { if amount == 1 { 12_345 } else { 37_500 } }
+pub fn rate_of(amount: Amount) -> Int {
+  if amount == 1 { 12_345 } else { 37_500 }
+}
 
 // A quote is entered for one job and then grows or shrinks, as `toggle` puts a job in or takes it
 // out. `relabel` renames an item, and `annotate` changes a quote's notes. `look` opens the screen
@@ -105,7 +107,9 @@ pub fn Model.count(self, coverage: Str) -> Int { @items.count(it => @coverage(it
 
 pub fn Model.blanks(self) -> Int { @markups.count(it => it.charge is :blank) }
 
-pub fn Model.is_ready(self) -> Bool { @items.size > 0 and @count("gap") + @count("overlap") + @blanks() == 0 }
+pub fn Model.is_ready(self) -> Bool {
+  @items.size > 0 and @count("gap") + @count("overlap") + @blanks() == 0
+}
 
 pub fn Model.guesswork(self) -> Int { @items.sum(it => it.allowance) }
 
@@ -119,7 +123,8 @@ pub fn Model.markup_cents(self) -> List<Int> {
     match markup.charge {
       :blank => cents.push(0)
       :lump(amount) => cents.push(amount * 100)
-      :of_subtotal(amount) => cents.push(rounded((@cost() * 100 + cents.sum()) * rate_of(amount), 100_000))
+      :of_subtotal(amount) =>
+        cents.push(rounded((@cost() * 100 + cents.sum()) * rate_of(amount), 100_000))
       :of_total(amount) => rates_of_total.push(rate_of(amount))
     }
   }
@@ -128,10 +133,13 @@ pub fn Model.markup_cents(self) -> List<Int> {
   cents + rates_of_total.map(rate => rounded(others * rate, 100_000 - rates_of_total.sum()))
 }
 
-fn rounded(top: Int, bottom: Int) -> Int { top / bottom + (if top % bottom * 2 >= bottom { 1 } else { 0 }) }
+fn rounded(top: Int, bottom: Int) -> Int {
+  top / bottom + (if top % bottom * 2 >= bottom { 1 } else { 0 })
+}
 
 fn Model.has_valid_markups(self) -> Bool {
-  rates = @markups.sum(it => if it.charge is :of_subtotal(n) | :of_total(n) { rate_of(n) } else { 0 })
+  rates =
+    @markups.sum(it => if it.charge is :of_subtotal(n) | :of_total(n) { rate_of(n) } else { 0 })
   rates <= 75_000
     and @markups == by_kind(@markups)
     and Heading.all.all(heading => @markups.count(it => it.heading == heading) <= 1)
@@ -204,7 +212,10 @@ pub fn Model.after(self, step: Step) -> Model? {
   if not next.apply(step) or next.quotes.any(it => it.jobs.is_empty()) { return none }
   if not next.has_valid_markups() { return none }
 
-  if step is :rename or next.work() != @work() or next.chosen() != @chosen() or next.markups != @markups {
+  if step is :rename
+      or next.work() != @work()
+      or next.chosen() != @chosen()
+      or next.markups != @markups {
     next.is_screen_current = false
     if @signing is :signed { next.signing = :canceled }
   }

@@ -8,6 +8,7 @@ import ./signing
 import ./workbench { Workbench, acknowledged_bid, empty_bid, marked_up_bid }
 import ./roles
 import ./bids
+import ./quotes
 
 with scenarios
 
@@ -380,5 +381,28 @@ test "long names and large amounts fit on a phone and on paper" with test_tabs {
 
       expect not tab.is_visible("Move Fee") and not tab.is_visible("Edit Fee")
     }
+  })
+}
+
+test "75% of the total on 200 quotes of $10 billion is shown and signed exactly" with test_tabs {
+  set_time_limit(3m)
+  play(() => {
+    ann = empty_bid()
+    ann.add_items("Concrete", List.filled_by(200, i => "Pour {i}").join("\n"))
+    for item in ann.review().items {
+      offer = sheet.Offer { company: "Acme", price: 10_000_000_000, item_ids: [item.id] }
+      ann.client.send(Server.quotes.add(ann.id, offer))
+    }
+
+    for quote in ann.review().quotes {
+      ann.client.send(Server.quotes.set_chosen(ann.id, Seen.of(quote), true))
+    }
+
+    ann.add_markup("Tax", :of_total(75))
+    tab = ann.colleague("eve", :executive).open("sign_off")
+    expect tab.texts(css(".ledger dl > div"))[3] == "Tax 75% of the total $6,000,000,000,000"
+    tab.click("Sign for $8,000,000,000,000")
+    tab.click("Sign")
+    expect ann.last_event() == "eve signed for $8,000,000,000,000"
   })
 }

@@ -6,7 +6,7 @@ import urllib.error
 
 from server import ADMIN, call, start_server
 
-ITEMS, QUOTES, TOP_PRICE = 500, 200, 10_000_000_000
+ITEMS, QUOTES, MARKUPS, TOP_PRICE = 500, 200, 20, 10_000_000_000
 
 
 def fill_bid():
@@ -20,6 +20,9 @@ def fill_bid():
         call("quotes/add", bid_id=bid_id, offer=offer)
     for quote in call("review/of_bid", id=bid_id)["quotes"][::2]:
         call("quotes/set_chosen", bid_id=bid_id, seen=quote, is_chosen=True)
+    for i in range(MARKUPS):
+        pricing = {"of_total": 7.5} if i % 2 else {"lump_sum": {"amount": TOP_PRICE}}
+        call("markups/add", bid_id=bid_id, rule={"name": f"Markup {i}", "pricing": pricing})
     return bid_id, item_ids
 
 
@@ -37,7 +40,8 @@ def check_figures(bid_id):
     began = time.monotonic()
     summary = call("review/of_bid", id=bid_id)["summary"]
     print(f"The bid was read in {time.monotonic() - began:.2f} s.")
-    assert summary["total"] == sum(TOP_PRICE - i for i in range(0, QUOTES, 2)), summary
+    assert summary["cost"] == sum(TOP_PRICE - i for i in range(0, QUOTES, 2)), summary
+    assert summary["total"] == (summary["cost"] + 10 * TOP_PRICE) * 4, summary
     assert (summary["gaps"], summary["overlaps"]) == (1, ITEMS - 1), summary
 
 

@@ -83,7 +83,11 @@ view Line(bid: Review, line: MarkupLine, on.edit) {
       <strong>{line.markup.rule.name}</strong><small>"{kind_text(pricing)}{taken_of}"</small>
     </div>
     if bid.allowed.has(:estimate) {
-      <button class="ghost icon small screen-only" aria-label="Edit {line.markup.rule.name}" on.click={on.edit()}>
+      <button
+        class="ghost icon small screen-only"
+        aria-label="Edit {line.markup.rule.name}"
+        on.click={on.edit()}
+      >
         <Icon name={icons.pencil}/>
       </button>
     }
