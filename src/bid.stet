@@ -26,6 +26,12 @@ fn is_sound(sheet: Sheet, signature: Signature?) -> Bool {
   Estimate(sheet).is_ready() and signed.total == Estimate(sheet).total()
 }
 
+pub proof fn no_signed_bid_has_a_blank_sum(saved: Bid) {
+  claim every markup in saved.sheet.markups {
+    if markup.rule.pricing is :lump_sum(sum) and sum.amount is none { saved.signature is none }
+  }
+}
+
 pub fn Bid.estimate(self) -> Estimate { Estimate(@sheet) }
 
 pub fn Bid.terms(self) -> Terms { Terms(@details, @sheet) }

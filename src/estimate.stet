@@ -1,7 +1,7 @@
 // Works out a sheet's total, and where it has gaps and overlaps.
 import ../share/money { Money }
 import ../share/pricing { lump_sum }
-import ./markup_amounts { MarkupLine, lines_on }
+import ./markup_amounts { MarkupLine, lines_on, sum_on }
 import ./sheet { Charges, Item, Markup, Quote, QuotedPrice, Sheet }
 
 // The part of a sheet that counts, which is all of it but the quotes that aren't chosen.
@@ -25,7 +25,7 @@ pub fn Estimate.cost(self) -> Money { @quoted() + @guesswork() }
 
 pub fn Estimate.markup_lines(self) -> List<MarkupLine> { lines_on(@cost(), @markups) }
 
-pub fn Estimate.markup_sum(self) -> Money { @markup_lines().sum(line => line.amount) }
+pub fn Estimate.markup_sum(self) -> Money { sum_on(@cost(), @markups) }
 
 pub fn Estimate.total(self) -> Money { @cost() + @markup_sum() }
 
@@ -86,10 +86,19 @@ pub proof fn total_has_whole_prices(sheet: Sheet) {
 // The builder never bids less than they'd owe any one of the subcontractors whom they chose.
 pub proof fn total_pays_each_quote(sheet: Sheet) {
   claim every quote in sheet.quotes {
-    if quote.is_chosen { quote.offer.price <= Estimate(sheet).total() }
+    if quote.is_chosen { quote.offer.price <= Estimate(sheet).cost() }
   }
 
-  claim 0 <= Estimate(sheet).guesswork() <= Estimate(sheet).total()
+  claim 0 <= Estimate(sheet).guesswork() <= Estimate(sheet).cost()
+  claim if Estimate(sheet).total() returns total { Estimate(sheet).cost() <= total }
+}
+
+// A bid with no markups comes to its cost, as it did before there were any. Nor can a markup cover
+// an item, or end an acknowledgment.
+pub proof fn markups_only_add_to_the_total(sheet: Sheet, item: Item) {
+  spec bare = Estimate(Sheet { ..sheet, markups: [] })
+  claim if bare.total() returns total { total == Estimate(sheet).cost() }
+  claim bare.coverage(item) == Estimate(sheet).coverage(item)
 }
 
 pub proof fn coverage_counts_prices(sheet: Sheet, item: Item) {

@@ -38,3 +38,22 @@ test "a markup adds to the total but not to the guesswork, and a blank one isn't
   expect (estimate.cost(), estimate.total(), estimate.guesswork()) == (1_000, 1_100, 100)
   expect not estimate.is_ready()
 }
+
+// What's really owed for a bond is its rate of the final price, however its line was worked out.
+test "a percent of the total is within a cent of its rate of the final price" (
+  cents: u32,
+  rates: (u16, u16, u16),
+) {
+  cost = Money.units(cents)
+  [fee, bond, tax] =
+    [rates.0, rates.1, rates.2].map(it => Percent.units(1 + Int(it) % 25_000))[..] else never
+  lines = lines_on(cost, [
+    markup(1, :of_subtotal(fee)),
+    markup(2, :of_total(bond)),
+    markup(3, :of_total(tax)),
+  ])
+  total = cost + lines.sum(line => line.amount)
+  for line in lines[1..] {
+    expect (line.amount.units * 100_000 - total.units * line.markup.rate().units).abs() <= 100_000
+  }
+}

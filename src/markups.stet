@@ -23,10 +23,9 @@ export mutation update(
 ) -> MarkupRule {
   var saved: MarkupRule? = none
   changes.edit_sheet(user, edit db, edit tx, bid_id, sheet => {
-    was = copy sheet.markups[position_of(sheet.markups, id)].rule
-    rule = set_rule(edit sheet, id, change.over(was))
+    (rule, text) = update_markup(edit sheet, id, change)
     saved = rule
-    describe_update(was, rule)
+    text
   })
 
   saved else panic("the edit has run")
@@ -52,6 +51,8 @@ export mutation remove(user: User, edit db: State, edit tx: Tx, bid_id: Text, se
 
 // Returns the rule as it's saved.
 fn add_markup(edit sheet: Sheet, typed: MarkupRule) -> MarkupRule {
+  claim if succeeds { shape.keeps_shape(old sheet, sheet) }
+
   if sheet.markups.size >= max_markups {
     fail calls.invalid("A bid can have up to {max_markups} markups.")
   }
@@ -62,17 +63,21 @@ fn add_markup(edit sheet: Sheet, typed: MarkupRule) -> MarkupRule {
   markup.rule
 }
 
-// Returns the rule as it's saved.
-fn set_rule(edit sheet: Sheet, id: Int, typed: MarkupRule) -> MarkupRule {
+// Returns the rule as it's saved, and the words for the history.
+fn update_markup(edit sheet: Sheet, id: Int, change: Edit<MarkupRule>) -> (MarkupRule, Text) {
+  claim if succeeds { shape.keeps_shape(old sheet, sheet) }
+
   at = position_of(sheet.markups, id)
   was = sheet.markups.remove(at)
-  now = checked_markup(sheet.markups, id, typed)
+  now = checked_markup(sheet.markups, id, change.over(was.rule))
   stays = now.is_of_total() == was.is_of_total()
   sheet.markups.insert(if stays { at } else { lowest_place(sheet.markups, now) }, now)
-  now.rule
+  (copy now.rule, describe_update(was.rule, now.rule))
 }
 
 fn move_markup(edit sheet: Sheet, id: Int, above: Int?) {
+  claim if succeeds { shape.keeps_shape(old sheet, sheet) }
+
   if above == id { return }
   moved = sheet.markups.remove(position_of(sheet.markups, id))
   to = match above {

@@ -20,15 +20,22 @@ export mutation acknowledge(
 ) {
   person = account.name_of(db, user.id)
   changes.edit_sheet(user, edit db, edit tx, bid_id, sheet => {
-    item = review.unchanged_item(sheet, seen)
-    settle(edit sheet, item.id, reason.trim(), person)
-    because = if reason.is_blank() { "" } else { ": {reason.trim()}" }
-    "acknowledged the overlap on “{label_of(sheet, item)}”{because}"
+    acknowledge_seen(edit sheet, seen, reason, person)
   })
 }
 
+// Returns the words for the history.
+fn acknowledge_seen(edit sheet: Sheet, seen: Seen<ShownItem>, reason: Remark, person: Str) -> Text {
+  claim if succeeds { shape.keeps_shape(old sheet, sheet) }
+
+  item = review.unchanged_item(sheet, seen)
+  settle(edit sheet, item.id, reason.trim(), person)
+  because = if reason.is_blank() { "" } else { ": {reason.trim()}" }
+  "acknowledged the overlap on “{label_of(sheet, item)}”{because}"
+}
+
 fn settle(edit sheet: Sheet, id: Int, reason: Remark, person: Str) {
-  // Any open overlap can be acknowledged. That settles it, and leaves the total alone.
+  // Any open overlap can be acknowledged. That settles it, and changes no part of the total.
   claim succeeds
     == ((old sheet).items.first_where(it => it.id == id) is some(item)
       and Estimate(old sheet).coverage(item) is :overlap)
@@ -38,7 +45,9 @@ fn settle(edit sheet: Sheet, id: Int, reason: Remark, person: Str) {
     }
   }
 
-  claim Estimate(sheet).total() == Estimate(old sheet).total()
+  claim Estimate(sheet).cost() == Estimate(old sheet).cost()
+    and identical(sheet.markups, (old sheet).markups)
+  claim shape.keeps_shape(old sheet, sheet)
 
   estimate = Estimate(sheet)
   if estimate.coverage(sheet.item(id)) is not :overlap {

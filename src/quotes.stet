@@ -62,14 +62,19 @@ export mutation set_chosen(
 
 // Chooses a quote in place of what it covers, in one change.
 export mutation swap_in(user: User, edit db: State, edit tx: Tx, bid_id: Text, seen: Seen<Swap>) {
-  changes.edit_sheet(user, edit db, edit tx, bid_id, sheet => {
-    newcomer = copy sheet.quote(seen.value.quote_id)
-    current = swap.swap_for(sheet, newcomer, namesakes_in(sheet))
-      else fail calls.invalid("The bid has changed, and that quote no longer replaces anything.")
-    seen.check_unchanged(current)
-    sheet = swap.swapped_in(sheet, newcomer)
-    "chose {describe(newcomer.offer)} in place of {current.replaces.join(" and ")}"
-  })
+  changes.edit_sheet(user, edit db, edit tx, bid_id, sheet => make_swap(edit sheet, seen))
+}
+
+// Returns the words for the history.
+fn make_swap(edit sheet: Sheet, seen: Seen<Swap>) -> Text {
+  claim if succeeds { shape.keeps_shape(old sheet, sheet) }
+
+  newcomer = copy sheet.quote(seen.value.quote_id)
+  current = swap.swap_for(sheet, newcomer, namesakes_in(sheet))
+    else fail calls.invalid("The bid has changed, and that quote no longer replaces anything.")
+  seen.check_unchanged(current)
+  sheet = swap.swapped_in(sheet, newcomer)
+  "chose {describe(newcomer.offer)} in place of {current.replaces.join(" and ")}"
 }
 
 export mutation remove(user: User, edit db: State, edit tx: Tx, bid_id: Text, seen: Seen<Quote>) {

@@ -36,6 +36,7 @@ pub data Summary {
 
 pub fn Summary.new(saved: Bid) -> Summary {
   claim result.total == Estimate(saved.sheet).total()
+  claim result.cost == Estimate(saved.sheet).cost()
   claim result.guesswork == Estimate(saved.sheet).guesswork()
   claim if saved.signature is some(signature) { result.total == signature.total }
   claim result.quoted + result.guesswork == result.cost
@@ -59,6 +60,8 @@ pub fn Summary.new(saved: Bid) -> Summary {
 
   proof coverage_of_every_item(saved.sheet)
   estimate = saved.estimate()
+  unpriced = estimate.markups.count(markup => markup.rule.pricing.is_blank())
+  prove (unpriced > 0) == any markup in estimate.markups { markup.rule.pricing.is_blank() }
   Summary {
     status: if saved.signature is not none {
       :signed
@@ -76,7 +79,7 @@ pub fn Summary.new(saved: Bid) -> Summary {
     gaps: estimate.count(:gap),
     overlaps: estimate.count(:overlap),
     acknowledged: estimate.count(:acknowledged),
-    unpriced: estimate.markups.count(markup => markup.rule.pricing.is_blank()),
+    unpriced,
   }
 }
 
@@ -196,6 +199,13 @@ export query of_bid(user: User, db: State, id: Text) -> Review {
           and result.items[i].allowance == item.allowance
           and result.items[i].coverage == Estimate(shown.sheet).coverage(item)
       }
+  }
+
+  // The markups that are shown are the saved ones, and with the cost they add up to the total.
+  claim if succeeds {
+    db.bid(id) is some(shown)
+      and result.markups == markup_amounts.lines_on(result.summary.cost, shown.sheet.markups)
+      and result.summary.total == result.summary.cost + result.markups.sum(line => line.amount)
   }
 
   // Only a true saving is announced.

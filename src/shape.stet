@@ -84,7 +84,7 @@ fn is_rising(ids: [Int]) -> Bool {
 // `keeps_shape`.
 
 pub spec fn is_well_formed(sheet: Sheet) -> Bool {
-  Sheet { items, quotes, markups: _, next_id } = sheet
+  Sheet { items, quotes, markups, next_id } = sheet
   items.size <= 500
     and quotes.size <= 200
     and items.all_distinct(item => item.id)
@@ -96,6 +96,35 @@ pub spec fn is_well_formed(sheet: Sheet) -> Bool {
         and not is_listed(items, quote.id)
         and includes_listed(items, quote.offer.item_ids)
     })
+    and are_well_formed(markups)
+    and (every markup in markups {
+      markup.id < next_id
+        and not is_listed(items, markup.id)
+        and every quote in quotes { quote.id != markup.id }
+    })
+}
+
+pub spec fn are_well_formed(markups: [Markup]) -> Bool {
+  opaque
+
+  markups.size <= 20
+    and markups.all_distinct(markup => markup.id)
+    and markups.all_distinct(markup => name_key(markup.rule.name))
+    and markups.sum(thousandths) <= 75_000
+    and has_totals_last(markups)
+}
+
+// A markup's rate, in thousandths of a percent.
+pub spec fn thousandths(markup: Markup) -> Int {
+  if markup.rule.pricing is :of_subtotal(rate) | :of_total(rate) { rate.units } else { 0 }
+}
+
+pub spec fn has_totals_last(markups: [Markup]) -> Bool {
+  every i, upper in markups {
+    every j, lower in markups {
+      if i < j and upper.rule.pricing is :of_total(_) { lower.rule.pricing is :of_total(_) }
+    }
+  }
 }
 
 pub spec fn work_key(work: Work) -> (Text, Text) { (name_key(work.trade), name_key(work.name)) }
@@ -117,10 +146,15 @@ pub spec fn follows_scope(was: Quote, now: Quote) -> Bool {
 // A sheet that was well formed still is, no id has been used again, and no quote's items have
 // changed unmarked.
 pub spec fn keeps_shape(was: Sheet, now: Sheet) -> Bool {
+  opaque
+
   not is_well_formed(was)
     or (is_well_formed(now)
       and now.next_id >= was.next_id
       and (every item in now.items { item.id >= was.next_id or is_listed(was.items, item.id) })
+      and (every markup in now.markups {
+        markup.id >= was.next_id or any earlier in was.markups { earlier.id == markup.id }
+      })
       and (every quote in now.quotes {
         quote.id >= was.next_id
           or any earlier in was.quotes { earlier.id == quote.id and follows_scope(earlier, quote) }
@@ -140,5 +174,9 @@ pub fn total_within_limits(sheet: Sheet) -> Money {
   require is_within_limits(sheet)
   claim never panics
 
-  Estimate(sheet).total()
+  estimate = Estimate(sheet)
+  prove estimate.markups.sum(thousandths) <= 75_000
+  prove 0 <= estimate.quoted() <= 2_000_000_000_000
+  prove 0 <= estimate.guesswork() <= 5_000_000_000_000
+  estimate.total()
 }

@@ -3,7 +3,7 @@
 import ../share/money { Money }
 import ./estimate { Estimate, coverage_of_every_item, times_priced }
 import ./labels { label_among }
-import ./markup_amounts { lines_on }
+import ./markup_amounts { sum_on }
 import ./shape
 import ./sheet { Item, Offer, Quote, Sheet }
 
@@ -81,7 +81,15 @@ pub fn swap_for(sheet: Sheet, newcomer: Quote, namesakes: Set<Int>) -> Swap? {
 // The bid total that a swap would leave, with the markups worked out afresh.
 pub fn total_after(estimate: Estimate, swap: Swap) -> Money {
   cost = estimate.cost() + swap.difference
-  cost + lines_on(cost, estimate.markups).sum(line => line.amount)
+  cost + sum_on(cost, estimate.markups)
+}
+
+pub proof fn a_swap_leaves_the_total_shown(sheet: Sheet, newcomer: Quote, namesakes: Set<Int>) {
+  claim if swap_for(sheet, newcomer, namesakes) returns some(found)
+      and total_after(Estimate(sheet), found) returns shown
+      and Estimate(swapped_in(sheet, newcomer)).total() returns left {
+    shown == left
+  }
 }
 
 fn dropped(before: Sheet, after: Sheet, namesakes: Set<Int>) -> List<Text> {
