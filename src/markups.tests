@@ -369,13 +369,14 @@ test "long names and large amounts fit on a phone and on paper" with test_tabs {
     ann = marked_up_bid()
     ann.add_markup("W".repeat(120), lump_sum(9_999_999_999.99))
     ann.add_markup("M".repeat(120), lump_sum(none))
+    reader = ann.colleague("bo", each(:estimator, :executive))
     for name in ["markups", "sign_off"] {
-      tab = ann.open(name)
+      tab = reader.open(name)
       for (width, is_printing) in [(360, false), (700, true)] {
         tab.resize(width, 800)
         tab.set_printing(is_printing)
         expect not tab.overflows_horizontally(
-          css("html, main, .figures > div, .line, .ledger dl > div")
+          css("html, main, .figures > div, .line, small, .ledger dl > div")
         )
       }
 

@@ -64,7 +64,7 @@ view Lines(bid: Review, lines: List<MarkupLine>, on.edit: Int) {
       }
     </Sortable>
   } else {
-    <ul class="list">
+    <ul>
       for line in lines key line.markup.id { <li><Line bid={bid} line={line}/></li> }
     </ul>
   }
