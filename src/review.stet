@@ -61,7 +61,11 @@ pub fn Summary.new(saved: Bid) -> Summary {
   proof coverage_of_every_item(saved.sheet)
   estimate = saved.estimate()
   unpriced = estimate.markups.count(markup => markup.rule.pricing.is_blank())
-  prove (unpriced > 0) == any markup in estimate.markups { markup.rule.pricing.is_blank() }
+  prove estimate.is_ready()
+    == (items.size > 0
+      and estimate.count(:gap) == 0
+      and estimate.count(:overlap) == 0
+      and unpriced == 0)
   Summary {
     status: if saved.signature is not none {
       :signed
