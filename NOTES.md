@@ -1,7 +1,7 @@
 # Notes
 
 ## Open questions
-There are none.
+- **Which trade does a quote belong to if it includes work in several?** The ticket for subtotals doesn't say, and none of its cases has one, though the sample does. Its price can't be split, and counting it in each trade would make the list come to more than the cost. So it's in no trade's subtotal. It has a row of its own in "Cost by trade", and each of its trades says that part of it comes on top. A trade that only such quotes price shows $0, with that note. To check it against a budget, enter a quote for each trade.
 
 ## Rules that must always hold
 
@@ -32,6 +32,12 @@ One server is one builder. Nobody can join without an admin's invitation, and a 
 - The cost is the chosen quotes plus the allowances. The guesswork is the allowances, and its share is of the cost.
 - The bid total is the cost plus the markups shown, to the cent, and it's the same figure wherever it appears.
 - An allowance still counts under a chosen quote. Its item is then an overlap, until someone removes the allowance or acknowledges it.
+
+### Cost by trade
+- A trade's subtotal is the chosen quotes that include only its items, plus the allowances for its items. It has no markup in it, and overlaps count in full, acknowledged or not.
+- A chosen quote for several trades is listed once, at its whole price, and each of those trades says so. The subtotals and those quotes add up to the cost, to the cent.
+- A trade's subtotal is the same figure on the grid, the sign-off and the spreadsheet.
+- Subtotals are worked out whenever a bid is read, and never saved. Showing them changes no bid's total, signature or history.
 
 ### Markups
 - A lump sum is from $0.01 to $10 billion, or is blank, which counts as $0.
@@ -91,6 +97,10 @@ One server is one builder. Nobody can join without an admin's invitation, and a 
 - Any executive can withdraw a signature. It stays if its signer leaves or changes role.
 - A viewer loses sight of a bid when its signature is canceled.
 - The spreadsheet has a row for each line of the cost, each gap and each open overlap, and then the cost, each markup and the total. A blank lump sum's row says "Not priced", and has no amount. The sign-off and the list of bids flag one too.
-- A printed grid has every quote, so a trade with more than four is shrunk to fit the page. The lists of quotes, work and history print only the rows that are on the screen.
+- A trade's heading on the grid has its subtotal, and its guesswork if it has any. "Cost by trade" has the trades in the grid's order, each with its share of the cost and its count of gaps, then the quotes for several trades, and then the cost. Each share is rounded by itself, so they may not come to 100%.
+- The spreadsheet has that list, without the shares, after a blank row below the bid total. A bid with no work has no list.
+- "General conditions" is only suggested as a trade on a bid that already has it, and can always be typed.
+- A bid's six tabs stay on one row on a phone.
+- A printed grid has every quote, so a trade with more than four is shrunk to fit the page, apart from its name and subtotal. The lists of quotes, work and history print only the rows that are on the screen.
 - Someone who has no current bids is told "No current bids" if they can see an archived one, and otherwise "No bids yet".
 - The sample can only be loaded, and is only offered, while there are no bids, counting archived ones.
