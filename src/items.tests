@@ -110,6 +110,20 @@ test "an estimator lists work, edits an item and removes another" with test_tabs
   })
 }
 
+test "general conditions aren't suggested as a trade, but can be typed" with test_tabs {
+  play(() => {
+    ann = empty_bid()
+    tab = ann.open("work")
+    tab.type("Trade", "ition")
+    expect tab.texts(css("[role=option]")) == ["Demolition"]
+    tab.type("Trade", "General conditions")
+    expect tab.texts(css("[role=option]")).is_empty()
+    tab.type("Items, one on each line", "Trailer")
+    tab.click("Add to the list")
+    expect listed(ann) == ["General conditions: Trailer"]
+  })
+}
+
 test "an executive is offered no way to change the work, and the server agrees" with test_tabs {
   play(() => {
     eve = bid_with_work().colleague("eve", :executive)

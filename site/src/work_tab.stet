@@ -13,9 +13,10 @@ import ./item_forms { without_scopes }
 import ./layout { Field, FormButtons }
 import ./trades { label_of }
 
+// General conditions are usually a markup, so suggesting them would invite pricing them twice.
 const usual_trades: List<Text> = [
-  "General conditions", "Demolition", "Sitework", "Concrete", "Masonry", "Steel", "Carpentry",
-  "Roofing", "Doors and windows", "Finishes", "Fire protection", "Plumbing", "HVAC", "Electrical",
+  "Demolition", "Sitework", "Concrete", "Masonry", "Steel", "Carpentry", "Roofing",
+  "Doors and windows", "Finishes", "Fire protection", "Plumbing", "HVAC", "Electrical",
 ]
 
 pub view WorkTab(bid: Review) {
