@@ -37,8 +37,12 @@
 .form-buttons > .end { margin-inline-start: auto }
 textarea.tall { min-height: 8rem }
 
-/* A bid's tabs don't all fit across a phone, and one that had scrolled out of sight would be missed. */
-[role=tablist] { flex-wrap: wrap; row-gap: 0 }
+/* A tab that had scrolled out of sight would be missed, so on a phone a bid's tabs share the width. */
+@media (max-width: 30rem) {
+  [role=tablist] { gap: 0 }
+  [role=tab] { flex: 1 0 auto; justify-content: center; height: auto; padding: 0.4rem 0.125rem; font-size: min(0.875rem, 3.9vw) }
+  [role=tab] > .two-words { width: min-content; line-height: 1.15; white-space: normal }
+}
 
 /* A line across the page, with an icon, a sentence and perhaps a button. */
 .notice { display: flex; align-items: center; gap: 0.75rem }

@@ -144,6 +144,24 @@ test "every tooltip that says something new takes the focus, for every role" wit
   })
 }
 
+test "on a phone the six tabs are side by side, all in sight, and each opens" with test_tabs {
+  set_time_limit(2m)
+  play(() => {
+    tab = empty_bid().open("grid")
+    for width in [390, 360, 320] {
+      tab.resize(width, 800)
+      boxes = tab.bounding_boxes(css("[role=tab]"))
+      expect boxes.size == 6
+      expect boxes.all(it => it.y == boxes[0].y and it.width >= 24 and it.height >= 24)
+      expect not tab.overflows_horizontally(css("html, [role=tablist], [role=tab]"))
+      for name in ["History", "Sign-off", "Markups", "Required work", "Quotes", "Grid"] {
+        tab.click(name)
+        expect tab.texts(css("[role=tab][aria-selected=true]")) == [name]
+      }
+    }
+  })
+}
+
 // ## On paper
 
 // This is as wide as a letter or A4 page, inside its margins.
