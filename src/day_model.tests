@@ -3,6 +3,7 @@
 // There are few of each, so that random steps often meet.
 pub type Company = acme | brook | crest
 pub type Job = slab | membrane | flashing
+pub type Trade = shell | roof | site
 pub type Amount = Int where 1 <= it <= 2
 pub type Heading = fee | bond | trailer
 pub type Charge = blank | lump(Amount) | of_subtotal(Amount) | of_total(Amount)
@@ -13,12 +14,14 @@ pub fn rate_of(amount: Amount) -> Int {
 }
 
 // A quote is entered for one job and then grows or shrinks, as `toggle` puts a job in or takes it
-// out. `relabel` renames an item, and `annotate` changes a quote's notes. `look` opens the screen
-// that someone later acknowledges, signs or withdraws from, however old it is.
+// out. An item is listed in the first trade, `relabel` renames it, and `transfer` moves it to
+// another. `annotate` changes a quote's notes. `look` opens the screen that someone later
+// acknowledges, signs or withdraws from, however old it is.
 pub type Step =
   | list(Job)
   | unlist(Job)
   | relabel(Job, Job)
+  | transfer(Job, Trade)
   | enter(Company, Job)
   | toggle(Company, Job)
   | reprice(Company, Amount)
@@ -59,14 +62,15 @@ pub data Quote {
   notes: Int = 0,
 }
 
-// An allowance of 0 stands for none. `shown_as` is the item's name on the old screen, and
+// An allowance of 0 stands for none. `shown_as` is the item's name and trade on the old screen, and
 // `shown_open` is the overlap that can still be acknowledged from there.
 pub data Item {
   job: Job,
+  trade: Trade = :shell,
   allowance: Int = 0,
   acknowledged: List<(Int, Int)> = [],
   has_lapsed: Bool = false,
-  shown_as: Job? = none,
+  shown_as: (Job, Trade)? = none,
   shown_open: List<(Int, Int)> = [],
 }
 
@@ -115,6 +119,17 @@ pub fn Model.guesswork(self) -> Int { @items.sum(it => it.allowance) }
 
 pub fn Model.cost(self) -> Int { @chosen().sum(it => it.price) + @guesswork() }
 
+// The prices of the chosen quotes that have work in this trade: those with no other, and the rest.
+pub fn Model.prices_in(self, trade: Trade) -> (Int, Int) {
+  inside = @chosen().filter(it => it.jobs.all(job => @item(job).trade == trade))
+  across = @shared_quotes().filter(it => it.jobs.any(job => @item(job).trade == trade))
+  (inside.sum(it => it.price), across.sum(it => it.price))
+}
+
+pub fn Model.shared_quotes(self) -> List<Quote> {
+  @chosen().filter(it => it.jobs.any(job => @item(job).trade != @item(it.jobs[0]).trade))
+}
+
 pub fn Model.total_cents(self) -> Int { @cost() * 100 + @markup_cents().sum() }
 
 pub fn Model.markup_cents(self) -> List<Int> {
@@ -150,8 +165,8 @@ fn by_kind(markups: [Markup]) -> List<Markup> { markups.sorted_by(it => it.charg
 fn Model.chosen(self) -> List<Quote> { @quotes.filter(it => it.is_chosen) }
 
 // What a signature says of the items.
-fn Model.work(self) -> List<(Job, Int, List<(Int, Int)>, Text)> {
-  @items.map(it => (it.job, it.allowance, copy it.acknowledged, @coverage(it)))
+fn Model.work(self) -> List<(Job, Trade, Int, List<(Int, Int)>, Text)> {
+  @items.map(it => (it.job, it.trade, it.allowance, copy it.acknowledged, @coverage(it)))
 }
 
 // What swapping this quote in would save. It's none if that would take out something which could
@@ -178,11 +193,14 @@ fn Model.line_of(self, heading: Heading) -> Int {
   @markups.find_where(it => it.heading == heading) else panic("there's no such markup")
 }
 
-// Whether what the step names is there to be named. Each company has one quote at a time.
+// Whether what the step names is there to be named. Each company has one quote at a time, and
+// no two trades list the same job.
 pub fn Model.can_try(self, step: Step) -> Bool {
   (jobs, companies) = (@items.map(it => it.job), @quotes.map(it => it.company))
   headings = @markups.map(it => it.heading)
   match step {
+    :list(job) => not jobs.has(job) or @item(job).trade == :shell
+    :relabel(was, now) => jobs.has(was) and (not jobs.has(now) or @item(now).trade == @item(was).trade)
     :enter(company, job) => jobs.has(job) and not companies.has(company)
     :toggle(company, job) => jobs.has(job) and companies.has(company)
     :reprice(company, _)
@@ -192,7 +210,7 @@ pub fn Model.can_try(self, step: Step) -> Bool {
       | :set_aside(company)
       | :swap(company) => companies.has(company)
     :unlist(job)
-      | :relabel(job, _)
+      | :transfer(job, _)
       | :allow(job, _)
       | :reguess(job, _)
       | :remove_allowance(job)
@@ -238,7 +256,7 @@ table kind_of(was: Signing, now: Signing) -> Text {
 
 fn Model.apply(edit self, step: Step) -> Bool {
   match step {
-    :list(job) if @items.all(it => it.job != job) => @items.push(Item { job })
+    :list(job) if @items.all(it => it.job != job) => @place(Item { job })
     :unlist(job) => {
       for company in @quotes.filter(it => it.jobs.has(job)).map(it => it.company) {
         @lapse(company)
@@ -256,6 +274,11 @@ fn Model.apply(edit self, step: Step) -> Bool {
           it != was and quote.jobs.has(it)
         })
       }
+    }
+    :transfer(job, trade) => if @item(job).trade != trade {
+      moved = Item { ..@item(job), trade }
+      @items.retain(it => it.job != job)
+      @place(moved)
     }
     :enter(company, job) => @quotes.push(Quote {
       company,
@@ -285,7 +308,7 @@ fn Model.apply(edit self, step: Step) -> Bool {
     }
     :acknowledge_from_old_screen(job) => {
       item = copy @item(job)
-      return item.shown_as == job
+      return item.shown_as == (job, item.trade)
         and item.shown_open == @charges(item)
         and @apply(:acknowledge(job))
     }
@@ -315,7 +338,7 @@ fn Model.apply(edit self, step: Step) -> Bool {
       @is_screen_current = true
       @items = @items.map(it => Item {
         ..it,
-        shown_as: it.job,
+        shown_as: (it.job, it.trade),
         shown_open: if @coverage(it) == "overlap" { @charges(it) } else { [] },
       })
     }
@@ -329,6 +352,12 @@ fn Model.apply(edit self, step: Step) -> Bool {
   }
 
   true
+}
+
+// An item goes last in its trade, and a new trade goes last of all.
+fn Model.place(edit self, item: Item) {
+  items = @items + [copy item]
+  @items = items.sorted_by(it => items.find_where(first => first.trade == it.trade) else 0)
 }
 
 // This company's quote has gained or lost an item, whether or not it's chosen.

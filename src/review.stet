@@ -7,6 +7,7 @@ import ../share/pricing { lump_sum }
 import ./access
 import ./account
 import ./bid { Bid, Details }
+import ./breakdown { Breakdown }
 import ./estimate {
   Coverage, Estimate, coverage_of_every_item, has_present_acknowledgment, times_priced,
 }
@@ -176,6 +177,7 @@ pub data Review {
   items: List<ShownItem>,
   namesakes: Set<Int>,
   quotes: List<Quote>,
+  breakdown: Breakdown,
   markups: List<MarkupLine>,
   swaps: List<Swap>,
   totals_after_swaps: Map<Int, Money>,
@@ -232,6 +234,7 @@ export query of_bid(user: User, db: State, id: Text) -> Review {
     items: saved.sheet.items.map(item => ShownItem(estimate, item)),
     namesakes,
     quotes: saved.sheet.quotes,
+    breakdown: Breakdown(estimate),
     markups: estimate.markup_lines(),
     swaps,
     totals_after_swaps: Map.of(swaps, it => (it.quote_id, swap.total_after(estimate, it))),

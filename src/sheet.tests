@@ -5,7 +5,8 @@ import server/scenarios
 import ../share/money { Money }
 import ../share/pricing { Percent, Pricing, lump_sum }
 import ./bids
-import ./day_model { Amount, Charge, Company, Heading, Job, Model, Step, rate_of }
+import ./breakdown { TradeCost }
+import ./day_model { Amount, Charge, Company, Heading, Job, Model, Step, Trade, rate_of }
 import ./history
 import ./main { play }
 import ./overlaps
@@ -45,6 +46,7 @@ fn Day.try_step(edit self, step: Step) -> Bool {
   if step is :look { @old_screen = shown }
   compare_figures(shown, @model)
   compare_grid(shown, @model)
+  compare_trades(shown, @model)
   lines = @ann.client.send(Server.history.latest(@ann.id, 3)).newest_first
   expect lines.map(it => (Text(it.kind.name), it.total))
     == @model.history.reversed()[..min(3, @model.history.size)]
@@ -55,9 +57,10 @@ fn Day.try_step(edit self, step: Step) -> Bool {
 fn Day.send(self, step: Step) {
   (ann, eve, id) = (@ann, @eve, @ann.id)
   match step {
-    :list(job) => ann.add_items("Everything", job.name)
+    :list(job) => ann.add_items(Trade.shell.name, job.name)
     :unlist(job) => ann.remove_item(job.name)
     :relabel(was, now) => ann.rename_item(was.name, now.name)
+    :transfer(job, trade) => ann.move_item(job.name, trade.name)
     :enter(company, job) => ann.add_quote(company.name, 100, [job.name])
     :toggle(company, job) => ann.edit_quote(company.name, offer => {
       item_id = ann.item(job.name).id
@@ -158,6 +161,19 @@ fn compare_figures(shown: Review, model: Model) {
     | (:withdrawn(_), :withdrawn)
 }
 
+fn compare_trades(shown: Review, model: Model) {
+  expect shown.items.map(it => Text(it.work.trade)) == model.items.map(it => Text(it.trade.name))
+  for trade in Trade.all {
+    (items, (own, shared)) = (model.items.filter(it => it.trade == trade), model.prices_in(trade))
+    guesswork = Money(items.sum(it => it.allowance))
+    cost = TradeCost { subtotal: Money(own) + guesswork, guesswork, shared: Money(shared) }
+    expect shown.breakdown.trades.get(trade.name) == if items.is_empty() { none } else { cost }
+  }
+
+  expect shown.breakdown.shared_quotes.map(it => (copy it.company, it.price))
+    == model.shared_quotes().map(it => (Text(it.company.name), Money(it.price)))
+}
+
 fn compare_grid(shown: Review, model: Model) {
   expect shown.items.map(it => "{it.work.name}: {it.coverage.name}")
     == model.items.map(it => "{it.job.name}: {model.coverage(it)}")
@@ -239,6 +255,7 @@ fn every_kind_of_step(company: Company, job: Job, amount: Amount) -> List<Step> 
     :list(job),
     :unlist(job),
     :relabel(job, Job.all[(Int(job) + amount) % Job.all.size]),
+    :transfer(job, Trade.all[Int(company)]),
     :enter(company, job),
     :toggle(company, job),
     :reprice(company, amount),
@@ -272,7 +289,8 @@ fn every_kind_of_step(company: Company, job: Job, amount: Amount) -> List<Step> 
 }
 
 // A generated day is short, and seldom gets as far as reopening an overlap. So this one favors
-// whichever kind of step has been allowed least often, and fails unless it reaches them all.
+// whichever kind of step has been allowed least often, and fails unless it reaches them all, and a
+// chosen quote for several trades. It runs for 360 turns, and on until it has.
 test "a long day with every kind of step goes as the brief says" with scenarios {
   set_time_limit(3m)
   var rng = random.new(each(1, 2, 3, 4)), choices = List<(Int, Step)>()
@@ -286,7 +304,9 @@ test "a long day with every kind of step goes as the brief says" with scenarios 
 
   play(() => {
     var day = Day(), times_allowed = every_kind_of_step(:acme, :slab, 1).map(_ => 0)
-    for turn in 0..360 {
+    var has_shared = false
+    for turn in 0..1_000 {
+      if turn >= 360 and has_shared and not times_allowed.has(0) { break }
       if turn % 6 == 0 { _ = day.try_step(:look) }  // so that the screen isn't always out of date
       rng.shuffle(edit choices)
       allowed =
@@ -294,8 +314,9 @@ test "a long day with every kind of step goes as the brief says" with scenarios 
       rarest = allowed.min_by(it => times_allowed[it.0]) else panic("Eve can always look")
       (kind, step) = if turn % 2 == 0 { rarest } else { choices[0] }
       if day.try_step(step) { times_allowed[kind] += 1 }
+      if not day.model.shared_quotes().is_empty() { has_shared = true }
     }
 
-    expect not times_allowed.has(0)
+    expect has_shared and not times_allowed.has(0)
   })
 }

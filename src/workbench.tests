@@ -63,6 +63,12 @@ pub fn Workbench.rename_item(self, name: Str, new_name: Str) {
   _ = @client.send(Server.items.update(@id, item.id, renaming))
 }
 
+pub fn Workbench.move_item(self, name: Str, trade: Str) {
+  item = @item(name)
+  move = Edit.of(item.work, Work { ..item.work, trade })
+  _ = @client.send(Server.items.update(@id, item.id, move))
+}
+
 pub fn Workbench.remove_item(self, name: Str) {
   @client.send(Server.items.remove(@id, Seen.of(@item(name))))
 }
