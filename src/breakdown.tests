@@ -1,6 +1,14 @@
+import calls { Seen }
+import test_tabs { BrowserTab, becomes_true, css }
+import server/scenarios { wait }
 import ../share/money { Price }
 import ./estimate { item, quote }
+import ./main { play }
+import ./quotes
 import ./sheet { Name, Sheet, Work }
+import ./workbench { Workbench, empty_bid, figures }
+
+with scenarios
 
 fn item_in(trade: Name, id: Int, allowance: Price? = none) -> Item {
   Item { ..item(id, allowance: allowance), work: Work { trade, name: "Item {id}" } }
@@ -16,8 +24,8 @@ fn three_trades() -> List<Item> {
 }
 
 test "a subtotal has each chosen quote once and in full, and an allowance even under a quote" {
-  quotes = [quote(5, 1_000, [1, 2]), quote(6, 300, [2]), quote(7, 9, [3, 4], is_chosen: false)]
-  parts = Breakdown(Estimate(Sheet { items: three_trades(), quotes }))
+  offers = [quote(5, 1_000, [1, 2]), quote(6, 300, [2]), quote(7, 9, [3, 4], is_chosen: false)]
+  parts = Breakdown(Estimate(Sheet { items: three_trades(), quotes: offers }))
   expect parts.trades.keys() == ["Steel", "Concrete", "Roofing"] and parts.shared_quotes.is_empty()
   expect parts.trades.values() == [
     TradeCost { subtotal: 1_350.25, guesswork: 50.25 },
@@ -27,8 +35,8 @@ test "a subtotal has each chosen quote once and in full, and an allowance even u
 }
 
 test "a quote for several trades is in no subtotal, and each of those trades knows of it" {
-  quotes = [quote(5, 1_000, [1, 2, 4]), quote(6, 300, [3, 4]), quote(7, 9, [1])]
-  parts = Breakdown(Estimate(Sheet { items: three_trades(), quotes }))
+  offers = [quote(5, 1_000, [1, 2, 4]), quote(6, 300, [3, 4]), quote(7, 9, [1])]
+  parts = Breakdown(Estimate(Sheet { items: three_trades(), quotes: offers }))
   expect parts.trades.values() == [
     TradeCost { subtotal: 59.25, guesswork: 50.25, shared: 1_000 },
     TradeCost { subtotal: 7, guesswork: 7, shared: 300 },
@@ -43,4 +51,122 @@ test "a quote for several trades is in no subtotal, and each of those trades kno
 test "an older sheet's trades that differ in spacing stay apart, as they do on the grid" {
   items = [item_in("Site work", 1, allowance: 1), item_in("Site  work", 2, allowance: 2)]
   expect Breakdown(Estimate(Sheet { items })).trades.values().map(it => it.subtotal) == [1, 2]
+}
+
+// ## On the page
+
+// It's ready to sign at $1,050,000, on a cost of $1,000,000.
+fn three_trade_bid() -> Workbench {
+  ann = empty_bid()
+  ann.add_items("Concrete", "Slab\nRebar")
+  ann.add_items("Roofing", "Membrane\nFlashing")
+  ann.add_items("Steel", "Joists")
+  ann.add_quote("Acme", 600_000, ["Slab"])
+  ann.add_quote("Summit", 250_000, ["Membrane", "Flashing"])
+  ann.add_quote("Crest", 50_000, ["Joists"])
+  for company in ["Acme", "Summit", "Crest"] { ann.choose(company) }
+  ann.allow("Rebar", 100_000)
+  ann.add_markup("Fee", :of_subtotal(5))
+  ann
+}
+
+fn headings(tab: BrowserTab) -> List<Text> { tab.texts(css(".trade-title")) }
+
+const first_headings: List<Text> = [
+  "Concrete $700,000 $100,000 of it is guesswork",
+  "Roofing $250,000",
+  "Steel $50,000",
+]
+
+test "each trade has its subtotal at cost, and its guesswork if it has any" with test_tabs {
+  play(() => {
+    tab = three_trade_bid().open("grid")
+    expect headings(tab) == first_headings
+    expect figures(tab)[0] == "$1,050,000"
+  })
+}
+
+test "a late quote changes no subtotal until it's swapped in, and then every screen follows"
+    with test_tabs {
+  play(() => {
+    ann = three_trade_bid()
+    desk = ann.open("grid")
+    ann.add_quote("Brook", 680_000.50, ["Slab", "Rebar"])
+    wait(5s)
+    expect desk.is_visible("Choose Brook") and headings(desk) == first_headings
+
+    ann.client.send(Server.quotes.swap_in(ann.id, Seen.of(ann.review().swaps[0])))
+    swapped: List<Text> = ["Concrete $680,000.50", "Roofing $250,000", "Steel $50,000"]
+    expect becomes_true(5s, () => headings(desk) == swapped)
+  })
+}
+
+test "a trade whose quote is set aside is at $0, with its gap" with test_tabs {
+  play(() => {
+    ann = three_trade_bid()
+    ann.choose("Crest", is_chosen: false)
+    tab = ann.open("grid")
+    tab.click("Only trades with gaps or overlaps")
+    expect headings(tab) == ["Steel $0"]
+  })
+}
+
+test "an overlap counts in full in its trade, acknowledged or not" with test_tabs {
+  play(() => {
+    ann = three_trade_bid()
+    ann.add_quote("Apex", 20_000, ["Flashing"])
+    ann.choose("Apex")
+    if each(false, true) { ann.acknowledge("Flashing") }
+    tab = ann.open("grid")
+    expect headings(tab)[1] == "Roofing $270,000"
+  })
+}
+
+test "an item that's moved takes its allowance with it" with test_tabs {
+  play(() => {
+    ann = three_trade_bid()
+    ann.move_item("Rebar", "Steel")
+    tab = ann.open("grid")
+    expect headings(tab)
+      == ["Concrete $600,000", "Roofing $250,000", "Steel $150,000 $100,000 of it is guesswork"]
+  })
+}
+
+test "an open screen follows a trade that goes, and a quote that comes to span two" with test_tabs {
+  play(() => {
+    ann = three_trade_bid()
+    desk = ann.open("grid")
+    ann.move_item("Joists", "Concrete")
+    ann.move_item("Flashing", "Sheet metal")
+    wait(5s)
+    expect headings(desk) == [
+      "Concrete $750,000 $100,000 of it is guesswork",
+      "Roofing $0 Plus part of $250,000 quoted across trades",
+      "Sheet metal $0 Plus part of $250,000 quoted across trades",
+    ]
+  })
+}
+
+test "large subtotals are whole and full size on a phone, and on a printed grid that's shrunk"
+    with test_tabs {
+  set_time_limit(2m)
+  play(() => {
+    ann = three_trade_bid()
+    ann.add_items("W".repeat(120), "Tower\nSpire")
+    ann.allow("Spire", 9_999_999_999.99)
+    for i in 0..12 {
+      ann.add_quote("Dale {i}", 10_000_000_000, if i == 0 { ["Tower", "Slab"] } else { ["Tower"] })
+      ann.choose("Dale {i}")
+    }
+
+    tab = ann.open("grid")
+    for (width, is_printing) in [(1_280, false), (360, false), (700, true)] {
+      tab.resize(width, 800)
+      tab.set_printing(is_printing)
+      expect tab.texts(css(".subtotal"))
+        == ["$700,000", "$250,000", "$50,000", "$119,999,999,999.99"]
+      expect tab.bounding_boxes(css(".subtotal")).all(it => 16 <= it.height < 32)
+      expect not tab.overflows_horizontally(css("html, .trade, .trade-heading, .trade-title"))
+    }
+  })
 }

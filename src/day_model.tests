@@ -200,7 +200,8 @@ pub fn Model.can_try(self, step: Step) -> Bool {
   headings = @markups.map(it => it.heading)
   match step {
     :list(job) => not jobs.has(job) or @item(job).trade == :shell
-    :relabel(was, now) => jobs.has(was) and (not jobs.has(now) or @item(now).trade == @item(was).trade)
+    :relabel(was, now) =>
+      jobs.has(was) and (not jobs.has(now) or @item(now).trade == @item(was).trade)
     :enter(company, job) => jobs.has(job) and not companies.has(company)
     :toggle(company, job) => jobs.has(job) and companies.has(company)
     :reprice(company, _)

@@ -44,7 +44,9 @@ view BidScreen(id: Text, edit tab: Tab = :grid) at "/bids/{id}" in Shell {
     selected={@tab}
     on.select={@tab = value}
   >
-    view label(choice) { <span class.two-words={choice.label.has(' ')}>{choice.label}</span> }
+    view label(choice) {
+      <span class.two-words={choice.label.has(' ')}>{choice.label}</span>
+    }
   </tabs.Tabs>
   <tabs.Panel id="bid" class="stack">
     match @tab {

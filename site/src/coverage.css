@@ -1,6 +1,6 @@
 .strip { display: flex; flex-wrap: wrap; gap: 0.75rem 1.25rem }
-.strip > button { display: grid; align-content: start; justify-items: start; gap: 0.2rem; width: auto; padding: 0 }
-.strip small { color: var(--muted-foreground) }
+.strip > button { display: grid; align-content: start; justify-items: start; gap: 0.2rem; width: auto; max-width: 100%; padding: 0 }
+.strip small { color: var(--muted-foreground); overflow-wrap: anywhere }
 .squares { display: flex; flex-wrap: wrap; gap: 2px }
 
 .square {

@@ -12,13 +12,17 @@
 
 .trade-heading, .quote { padding-block: 0.65rem; vertical-align: top; white-space: normal; box-shadow: inset 0 -1px var(--border) }
 th.trade-heading { width: 29rem }
-.trade-name { display: block; font-size: 1.1rem; font-weight: 650; color: var(--foreground); overflow-wrap: anywhere }
+.trade-title { display: flex; flex-wrap: wrap; align-items: baseline; justify-content: space-between; column-gap: 1rem }
+.trade-name, .subtotal { font-size: 1.1rem; font-weight: 650; color: var(--foreground); overflow-wrap: anywhere }
+.subtotal { margin-inline-start: auto; font-variant-numeric: tabular-nums }
+.trade-title > small { width: 100%; font-size: 0.85rem; font-weight: 400; text-align: end; color: var(--tone, var(--muted-foreground)) }
+.above { display: none; margin: 0; padding-block: 0.65rem; border-bottom: 1px solid var(--border); break-after: avoid }
 
 /* A quote's column. The height of 1px lets the div fill the cell. */
 th.quote { width: 9.25rem; height: 1px; padding-inline: 0.4rem; text-align: center }
 th.quote > div { display: flex; flex-direction: column; align-items: center; height: 100% }
 th.quote strong { font-size: 1rem; font-variant-numeric: tabular-nums }
-th.quote small { max-width: 100%; font-weight: 400; color: var(--muted-foreground) }
+th.quote small { max-width: 100%; font-weight: 400; color: var(--muted-foreground); overflow-wrap: anywhere }
 th.chosen { box-shadow: inset 0 3px var(--primary), inset 0 -1px var(--border) }
 th.chosen strong, .company { color: var(--foreground) }
 .company { height: auto; font-weight: 600; white-space: normal; overflow-wrap: anywhere; text-decoration: none }
@@ -39,7 +43,10 @@ th.chosen, .coverage-grid :global(td:has(.chosen)) { background-image: linear-gr
 .remedies { display: grid; justify-self: end; justify-items: end; gap: 0.2rem }
 .guess { font-weight: 600; font-variant-numeric: tabular-nums; color: var(--tone) }
 
+/* The first column is too narrow here for a large subtotal, and on paper it may be shrunk too. */
 @media (max-width: 60rem), print {
+  .above { display: block }
+  .beside { display: none }
   th.trade-heading { width: 9rem }
   th.quote { width: 7.5rem }
   .item { grid-template-columns: 1fr; padding-block: 0.25rem }

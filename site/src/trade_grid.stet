@@ -9,7 +9,7 @@ import ./coverage { CoverageBadge, Mark, mark_for, needs_attention, tone }
 import ./grid_forms { Form }
 import ./quote_forms { ChooseButton }
 import ./swaps { SwapLink }
-import ./trades { Trade, included, label_of, trades_of }
+import ./trades { Trade, included, label_of, shared_note, trades_of }
 
 pub fn anchor_of(trade: Trade) -> HtmlName { "trade-{trade.items.first()?.id else 0}" }
 
@@ -26,6 +26,7 @@ pub view TradeGrid(bid: Review, trade: Trade, on.open: Form) {
     tabindex="-1"
     aria-label={trade.name}
   >
+    <div class="above"><TradeTitle bid={bid} trade={trade}/></div>
     <data_table.Table
       table={@table}
       label="Quotes for {trade.name}"
@@ -70,8 +71,8 @@ fn quote_for(field: Str, quotes: [Quote]) -> Quote? {
 }
 
 view TradeHeading(bid: Review, trade: Trade, on.open: Form) {
-  <th scope="col" class="trade-heading">
-    <span class="trade-name">{trade.name}</span>
+  <th scope="col" class="trade-heading" aria-label={trade.name}>
+    <div class="beside"><TradeTitle bid={bid} trade={trade}/></div>
     if bid.allowed.has(:estimate) {
       <button
         class="link screen-only"
@@ -82,6 +83,20 @@ view TradeHeading(bid: Review, trade: Trade, on.open: Form) {
       </button>
     }
   </th>
+}
+
+// It's drawn both beside the quotes and above them, and the style sheet shows one of the two.
+view TradeTitle(bid: Review, trade: Trade) {
+  cost = bid.breakdown.trades[trade.name]
+
+  <div class="trade-title">
+    <span class="trade-name">{trade.name}</span>
+    <strong class="subtotal">{dollars(cost.subtotal)}</strong>
+    if cost.guesswork > 0 {
+      <small class="guessed">"{dollars(cost.guesswork)} of it is guesswork"</small>
+    }
+    if shared_note(cost) is some(note) { <small>{note}</small> }
+  </div>
 }
 
 view QuoteHeading(bid: Review, trade: Trade, quote: Quote, on.open: Form) {

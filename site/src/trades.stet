@@ -1,5 +1,7 @@
 // Groups a bid's items by their trade.
+import ../../share/money { dollars }
 import ../../share/wording { item_label }
+import ../../src/breakdown { TradeCost }
 import ../../src/review { Review, ShownItem }
 import ../../src/sheet { Offer }
 
@@ -10,6 +12,12 @@ pub fn trades_of(items: [ShownItem]) -> List<Trade> {
   var groups = Map<Text, List<ShownItem>>()
   for item in items { groups.get_or_insert(item.work.trade, []).push(item) }
   groups.map((name, grouped) => Trade { name, items: grouped })
+}
+
+// A subtotal leaves out the quotes for several trades, so this goes wherever it's shown.
+pub fn shared_note(cost: TradeCost) -> Text? {
+  if cost.shared == 0 { return none }
+  "Plus part of {dollars(cost.shared)} quoted across trades"
 }
 
 pub fn included(offer: Offer, items: [ShownItem]) -> List<ShownItem> {
