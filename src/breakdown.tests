@@ -2,6 +2,8 @@ import calls { Seen }
 import test_tabs { BrowserTab, becomes_true, css }
 import server/scenarios { wait }
 import ../share/money { Price }
+import ./bids { library }
+import ./history { story }
 import ./estimate { item, quote }
 import ./main { play }
 import ./quotes
@@ -72,6 +74,15 @@ fn three_trade_bid() -> Workbench {
 
 fn headings(tab: BrowserTab) -> List<Text> { tab.texts(css(".trade-title")) }
 
+fn listed(tab: BrowserTab) -> List<Text> { tab.texts(css(".cost-by-trade tbody tr")) }
+
+const first_list: List<Text> = [
+  "Concrete $700,000 70.0%",
+  "Roofing $250,000 25.0%",
+  "Steel $50,000 5.0%",
+  "Cost $1,000,000",
+]
+
 const first_headings: List<Text> = [
   "Concrete $700,000 $100,000 of it is guesswork",
   "Roofing $250,000",
@@ -82,6 +93,8 @@ test "each trade has its subtotal at cost, and its guesswork if it has any" with
   play(() => {
     tab = three_trade_bid().open("grid")
     expect headings(tab) == first_headings
+    tab.click("Sign-off")
+    expect tab.is_visible(css("h2", text: "Cost by trade")) and listed(tab) == first_list
     expect figures(tab)[0] == "$1,050,000"
   })
 }
@@ -90,14 +103,22 @@ test "a late quote changes no subtotal until it's swapped in, and then every scr
     with test_tabs {
   play(() => {
     ann = three_trade_bid()
-    desk = ann.open("grid")
+    (desk, office) = (ann.open("grid"), ann.colleague("eve", :executive).open("sign_off"))
     ann.add_quote("Brook", 680_000.50, ["Slab", "Rebar"])
     wait(5s)
     expect desk.is_visible("Choose Brook") and headings(desk) == first_headings
+    expect listed(office) == first_list
 
     ann.client.send(Server.quotes.swap_in(ann.id, Seen.of(ann.review().swaps[0])))
     swapped: List<Text> = ["Concrete $680,000.50", "Roofing $250,000", "Steel $50,000"]
     expect becomes_true(5s, () => headings(desk) == swapped)
+    expect becomes_true(5s, () => listed(office) != first_list)
+    expect listed(office) == [
+      "Concrete $680,000.50 69.4%",
+      "Roofing $250,000 25.5%",
+      "Steel $50,000 5.1%",
+      "Cost $980,000.50",
+    ]
   })
 }
 
@@ -108,6 +129,9 @@ test "a trade whose quote is set aside is at $0, with its gap" with test_tabs {
     tab = ann.open("grid")
     tab.click("Only trades with gaps or overlaps")
     expect headings(tab) == ["Steel $0"]
+    tab.click("Sign-off")
+    expect listed(tab)
+      == ["Concrete $700,000 73.7%", "Roofing $250,000 26.3%", "Steel 1 gap $0 0%", "Cost $950,000"]
   })
 }
 
@@ -119,6 +143,13 @@ test "an overlap counts in full in its trade, acknowledged or not" with test_tab
     if each(false, true) { ann.acknowledge("Flashing") }
     tab = ann.open("grid")
     expect headings(tab)[1] == "Roofing $270,000"
+    tab.click("Sign-off")
+    expect listed(tab) == [
+      "Concrete $700,000 68.6%",
+      "Roofing $270,000 26.5%",
+      "Steel $50,000 4.9%",
+      "Cost $1,020,000",
+    ]
   })
 }
 
@@ -129,13 +160,52 @@ test "an item that's moved takes its allowance with it" with test_tabs {
     tab = ann.open("grid")
     expect headings(tab)
       == ["Concrete $600,000", "Roofing $250,000", "Steel $150,000 $100,000 of it is guesswork"]
+    tab.click("Sign-off")
+    expect listed(tab) == [
+      "Concrete $600,000 60.0%",
+      "Roofing $250,000 25.0%",
+      "Steel $150,000 15.0%",
+      "Cost $1,000,000",
+    ]
+  })
+}
+
+test "a viewer reads the subtotals of a signed bid in the archive, which changes nothing"
+    with test_tabs {
+  play(() => {
+    ann = three_trade_bid()
+    ann.colleague("eve", :executive).sign()
+    ann.client.send(Server.bids.set_archived(ann.id, true))
+    (bid, history) = (ann.review(), story(ann.client, ann.id))
+    tab = ann.colleague("vic", :viewer).open("grid")
+    expect headings(tab) == first_headings
+    tab.click("Sign-off")
+    expect listed(tab) == first_list
+    expect tab.has_text(css(".signature"), "signed for $1,050,000")
+    expect ann.review() == bid and story(ann.client, ann.id) == history
+  })
+}
+
+test "a bid that's started from another lists each trade at $0, with its gaps" with test_tabs {
+  play(() => {
+    earlier = three_trade_bid()
+    id = earlier.client.send(Server.bids.start(earlier.id, library()))
+    expect listed(Workbench { ..earlier, id }.open("sign_off"))
+      == ["Concrete 2 gaps $0 0%", "Roofing 2 gaps $0 0%", "Steel 1 gap $0 0%", "Cost $0"]
+  })
+}
+
+test "a bid with no work has no list" with test_tabs {
+  play(() => {
+    tab = empty_bid().open("sign_off")
+    expect tab.is_visible("No work is listed") and not tab.screen().contains("Cost by trade")
   })
 }
 
 test "an open screen follows a trade that goes, and a quote that comes to span two" with test_tabs {
   play(() => {
     ann = three_trade_bid()
-    desk = ann.open("grid")
+    (desk, office) = (ann.open("grid"), ann.colleague("eve", :executive).open("sign_off"))
     ann.move_item("Joists", "Concrete")
     ann.move_item("Flashing", "Sheet metal")
     wait(5s)
@@ -143,6 +213,16 @@ test "an open screen follows a trade that goes, and a quote that comes to span t
       "Concrete $750,000 $100,000 of it is guesswork",
       "Roofing $0 Plus part of $250,000 quoted across trades",
       "Sheet metal $0 Plus part of $250,000 quoted across trades",
+    ]
+
+    ann.add_items("Roofing", "Gutters")
+    wait(5s)
+    expect listed(office) == [
+      "Concrete $750,000 75.0%",
+      "Roofing 1 gap Plus part of $250,000 quoted across trades $0 0%",
+      "Sheet metal Plus part of $250,000 quoted across trades $0 0%",
+      "Roofing, Sheet metal Summit’s quote across trades $250,000 25.0%",
+      "Cost $1,000,000",
     ]
   })
 }
@@ -159,7 +239,7 @@ test "large subtotals are whole and full size on a phone, and on a printed grid 
       ann.choose("Dale {i}")
     }
 
-    tab = ann.open("grid")
+    (tab, sign_off) = (ann.open("grid"), ann.open("sign_off"))
     for (width, is_printing) in [(1_280, false), (360, false), (700, true)] {
       tab.resize(width, 800)
       tab.set_printing(is_printing)
@@ -167,6 +247,11 @@ test "large subtotals are whole and full size on a phone, and on a printed grid 
         == ["$700,000", "$250,000", "$50,000", "$119,999,999,999.99"]
       expect tab.bounding_boxes(css(".subtotal")).all(it => 16 <= it.height < 32)
       expect not tab.overflows_horizontally(css("html, .trade, .trade-heading, .trade-title"))
+
+      sign_off.resize(width, 800)
+      sign_off.set_printing(is_printing)
+      expect listed(sign_off).last() == "Cost $130,000,999,999.99"
+      expect not sign_off.overflows_horizontally(css(".cost-by-trade, .cost-by-trade :is(th, td)"))
     }
   })
 }

@@ -8,6 +8,7 @@ import ../../share/wording { listing }
 import ../../src/estimate { Coverage }
 import ../../src/review { Review, ShownItem, Stamp }
 import ../../src/signing
+import ./cost_by_trade { CostByTrade }
 import ./item_forms { acknowledgment_text }
 import ./ledger { Ledger }
 import ./trades { label_of }
@@ -20,6 +21,10 @@ pub view SignOffTab(bid: Review) {
     <div class="stack">
       <h2>"What the total is made of"</h2>
       <Ledger bid={bid}/>
+      if not bid.items.is_empty() {
+        <h2>"Cost by trade"</h2>
+        <CostByTrade bid={bid}/>
+      }
       if not @overlaps.is_empty() {
         <h2>"Priced more than once"</h2>
         <ul class="list overlaps">
