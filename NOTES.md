@@ -98,7 +98,7 @@ One server is one builder. Nobody can join without an admin's invitation, and a 
 - A viewer loses sight of a bid when its signature is canceled.
 - The spreadsheet has a row for each line of the cost, each gap and each open overlap, and then the cost, each markup and the total. A blank lump sum's row says "Not priced", and has no amount. The sign-off and the list of bids flag one too.
 - A trade's heading on the grid has its subtotal, and its guesswork if it has any. "Cost by trade" has the trades in the grid's order, each with its share of the cost and its count of gaps, then the quotes for several trades, and then the cost. Each share is rounded by itself, so they may not come to 100%.
-- The spreadsheet has that list, without the shares, after a blank row below the bid total. A bid with no work has no list.
+- The spreadsheet has that list, without the shares, under a row of headings below the bid total. So adding up the whole Amount column counts the cost several times. A bid with no work has no list.
 - "General conditions" is only suggested as a trade on a bid that already has it, and can always be typed.
 - A bid's six tabs stay on one row on a phone.
 - A printed grid has every quote, so a trade with more than four is shrunk to fit the page, apart from its name and subtotal. The lists of quotes, work and history print only the rows that are on the screen.

@@ -205,6 +205,10 @@ test "the spreadsheet has each line of the total, and owns up to the gaps and th
       "Not covered,Membrane,,",
       "Cost,,,148000.50",
       "Bid total,Library,Not signed,148000.50",
+      "Cost by trade,Trade,Notes,Subtotal",
+      "Trade,Concrete,,140000.50",
+      "Trade,Roofing,1 gap,8000.00",
+      "Cost,All trades,,148000.50",
     ]
   })
 }
@@ -249,6 +253,10 @@ test "a signed bid's ledger and spreadsheet have its exclusions, and no note run
       `"Allowance","Flashing","'=400*20","8000.00"`,
       "Cost,,,218000.50",
       "Bid total,Library,Signed by eve,218000.50",
+      "Cost by trade,Trade,Notes,Subtotal",
+      "Trade,Concrete,,140000.50",
+      "Trade,Roofing,,78000.00",
+      "Cost,All trades,,218000.50",
     ]
   })
 }

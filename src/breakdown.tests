@@ -8,7 +8,7 @@ import ./estimate { item, quote }
 import ./main { play }
 import ./quotes
 import ./sheet { Name, Sheet, Work }
-import ./workbench { Workbench, empty_bid, figures }
+import ./workbench { Workbench, empty_bid, figures, spreadsheet }
 
 with scenarios
 
@@ -132,6 +132,8 @@ test "a trade whose quote is set aside is at $0, with its gap" with test_tabs {
     tab.click("Sign-off")
     expect listed(tab)
       == ["Concrete $700,000 73.7%", "Roofing $250,000 26.3%", "Steel 1 gap $0 0%", "Cost $950,000"]
+    expect spreadsheet(tab)[10..]
+      == ["Trade,Roofing,,250000.00", "Trade,Steel,1 gap,0.00", "Cost,All trades,,950000.00"]
   })
 }
 
@@ -182,6 +184,21 @@ test "a viewer reads the subtotals of a signed bid in the archive, which changes
     tab.click("Sign-off")
     expect listed(tab) == first_list
     expect tab.has_text(css(".signature"), "signed for $1,050,000")
+    expect spreadsheet(tab) == [
+      "Priced by,Covers,Notes,Amount",
+      "Acme,Slab,,600000.00",
+      `Summit,"Membrane, Flashing",,250000.00`,
+      "Crest,Joists,,50000.00",
+      "Allowance,Rebar,,100000.00",
+      "Cost,,,1000000.00",
+      "Markup,Fee,5% of the subtotal,50000.00",
+      "Bid total,Library,Signed by eve,1050000.00",
+      "Cost by trade,Trade,Notes,Subtotal",
+      "Trade,Concrete,,700000.00",
+      "Trade,Roofing,,250000.00",
+      "Trade,Steel,,50000.00",
+      "Cost,All trades,,1000000.00",
+    ]
     expect ann.review() == bid and story(ann.client, ann.id) == history
   })
 }
@@ -199,6 +216,7 @@ test "a bid with no work has no list" with test_tabs {
   play(() => {
     tab = empty_bid().open("sign_off")
     expect tab.is_visible("No work is listed") and not tab.screen().contains("Cost by trade")
+    expect spreadsheet(tab)[1..] == ["Cost,,,0.00", "Bid total,Library,Not signed,0.00"]
   })
 }
 
@@ -224,6 +242,26 @@ test "an open screen follows a trade that goes, and a quote that comes to span t
       "Roofing, Sheet metal Summit’s quote across trades $250,000 25.0%",
       "Cost $1,000,000",
     ]
+    expect spreadsheet(office)[10..] == [
+      "Trade,Concrete,,750000.00",
+      `Trade,Roofing,"1 gap. Plus part of $250,000 quoted across trades",0.00`,
+      `Trade,Sheet metal,"Plus part of $250,000 quoted across trades",0.00`,
+      `Several trades,"Roofing, Sheet metal",Summit’s quote across trades,250000.00`,
+      "Cost,All trades,,1000000.00",
+    ]
+  })
+}
+
+test "a trade's name can't pass for the cost, or run as a formula" with test_tabs {
+  play(() => {
+    ann = empty_bid()
+    ann.add_items("Cost", "Slab")
+    ann.add_items("=1+1", "Rebar")
+    ann.allow("Rebar", 5)
+    tab = ann.open("sign_off")
+    expect listed(tab) == ["Cost 1 gap $0 0%", "=1+1 $5 100%", "Cost $5"]
+    expect spreadsheet(tab)[6..]
+      == ["Trade,Cost,1 gap,0.00", `"Trade","'=1+1","","5.00"`, "Cost,All trades,,5.00"]
   })
 }
 

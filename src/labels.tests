@@ -3,7 +3,7 @@ import test_tabs { BrowserTab, css }
 import server/scenarios
 import ./main { play }
 import ./sheet { Work }
-import ./workbench { Workbench, bid_with_quotes, empty_bid }
+import ./workbench { Workbench, bid_with_quotes, empty_bid, spreadsheet }
 import ./overlaps
 import ./quotes
 import ./history
@@ -21,12 +21,6 @@ fn bid_with_namesakes() -> Workbench {
   ann
 }
 
-fn spreadsheet_of(tab: BrowserTab) -> List<Text> {
-  tab.click("More for this bid")
-  tab.click("Download a spreadsheet")
-  tab.downloads()[0].text().lines().map(line => Text(line))
-}
-
 test "the sign-off, the spreadsheet, the history and a swap say whose permits they mean"
     with test_tabs {
   play(() => {
@@ -35,7 +29,7 @@ test "the sign-off, the spreadsheet, the history and a swap say whose permits th
     tab = ann.open("sign_off")
     expect tab.texts(css(".ledger tbody tr")) == ["Acme {covers} $90,000"]
     expect tab.is_visible("Not covered: Permits (Roofing), Permits (Electrical)")
-    expect spreadsheet_of(tab)[1..4] == [
+    expect spreadsheet(tab)[1..4] == [
       "Acme,\"{covers}\",,90000.00",
       "Not covered,Permits (Roofing),,",
       "Not covered,Permits (Electrical),,",
@@ -122,7 +116,7 @@ test "no tab, dialog or spreadsheet has a shared name without its trade" with te
       }
     }
 
-    expect times_bare(spreadsheet_of(ann.open("grid")).join("\n")) == 0
+    expect times_bare(spreadsheet(ann.open("grid")).join("\n")) == 0
     for (name, button) in [
       ("grid", "Why the overlap on Permits (Concrete) stays"),
       ("grid", "Review the overlap on Permits (Steel)"),

@@ -5,7 +5,7 @@ import ../share/pricing { lump_sum }
 import ./history { story }
 import ./main { play }
 import ./signing
-import ./workbench { Workbench, acknowledged_bid, empty_bid, marked_up_bid }
+import ./workbench { Workbench, acknowledged_bid, empty_bid, marked_up_bid, spreadsheet }
 import ./roles
 import ./bids
 import ./quotes
@@ -166,12 +166,6 @@ test "a blank lump sum cancels the signature and stops another, but leaves an ac
 
 // ## Through the page
 
-fn spreadsheet(tab: BrowserTab) -> List<Text> {
-  tab.click("More for this bid")
-  tab.click("Download a spreadsheet")
-  tab.downloads()[0].text().lines().map(row => Text(row))
-}
-
 test "the figures, the sign-off, the spreadsheet and the list all have the marked-up total"
     with test_tabs {
   play(() => {
@@ -206,6 +200,9 @@ test "the figures, the sign-off, the spreadsheet and the list all have the marke
       "Markup,Bond,1% of the total,11830.53",
       "Markup,Insurance,0.75% of the total,8872.90",
       "Bid total,Library,Signed by eve,1183053.43",
+      "Cost by trade,Trade,Notes,Subtotal",
+      "Trade,Concrete,,1000000.00",
+      "Cost,All trades,,1000000.00",
     ]
 
     tab.click("Bids")

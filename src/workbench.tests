@@ -225,3 +225,10 @@ pub fn grid_rows(tab: BrowserTab, trade: Str) -> List<Text> {
 
 // The total, the guesswork, the gaps and the open overlaps, as a bid's screen shows them.
 pub fn figures(tab: BrowserTab) -> List<Text> { tab.texts(css(".figures dt + dd")) }
+
+// Downloads the bid's spreadsheet, and returns its rows.
+pub fn spreadsheet(tab: BrowserTab) -> List<Text> {
+  tab.click("More for this bid")
+  tab.click("Download a spreadsheet")
+  tab.downloads()[0].text().lines().map(row => Text(row))
+}

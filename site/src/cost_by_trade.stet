@@ -6,7 +6,11 @@ import ../../share/wording { possessive }
 import ../../src/review { Review }
 import ./trades { shared_note, trades_of }
 
-pub type CostKind = trade | shared_quote | cost
+pub table CostKind | label: Str {
+  trade            | "Trade"
+  shared_quote     | "Several trades"
+  cost             | "Cost"
+}
 
 pub data CostLine {
   id: Text,
@@ -58,7 +62,11 @@ pub view CostByTrade(bid: Review) {
   <data_table.Table table={@table} label="Cost by trade" cards={false} class="cost-by-trade">
     view cell(line, field) {
       match field {
-        "name" => <div class="titled" class.shared={line.kind is :shared_quote} class.cost={line.kind is :cost}>
+        "name" => <div
+          class="titled"
+          class.shared={line.kind is :shared_quote}
+          class.cost={line.kind is :cost}
+        >
           <span class="row">
             <strong>{line.name}</strong>
             if line.gaps is some(gaps) { <span class="badge gap">{gaps}</span> }

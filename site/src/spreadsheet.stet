@@ -1,7 +1,8 @@
-// Writes a bid's total and its lines as a file for a spreadsheet.
+// Writes a bid's total, its lines and its cost by trade as a file for a spreadsheet.
 import browser
 import csv
 import ../../src/review { Review }
+import ./cost_by_trade { cost_lines_of }
 import ./ledger { lines_of }
 import ./markup_words { kind_text }
 import ./trades { label_of }
@@ -35,6 +36,15 @@ pub fn file_of(bid: Review) -> File {
 
   signature = if bid.signing is :signed(stamp) { "Signed by {stamp.person}" } else { "Not signed" }
   out.write_row(["Bid total", bid.details.project, signature, "{bid.summary.total}"])
+
+  if not bid.items.is_empty() {
+    out.write_row(["Cost by trade", "Trade", "Notes", "Subtotal"])
+    for line in cost_lines_of(bid) {
+      name = if line.kind is :cost { "All trades" } else { line.name }
+      notes = [copy line.gaps, copy line.note].filter_map(note => copy note).join(". ")
+      out.write_row([line.kind.label, name, notes, "{line.amount}"])
+    }
+  }
 
   // Excel needs this mark to read the text as UTF-8.
   File(["\u{feff}{out.take_text()}"], "{bid.details.project}.csv")
