@@ -293,3 +293,25 @@ test "large subtotals are whole and full size on a phone, and on a printed grid 
     }
   })
 }
+
+test "the longest list loses no row" with test_tabs {
+  set_time_limit(5m)
+  play(() => {
+    ann = empty_bid()
+    for i in 0..500 { ann.add_items("Trade {i}", "Item {i}") }
+    ids = ann.review().items.map(it => it.id)
+    for i in 0..200 {
+      offer = sheet.Offer { company: "Acme", price: 10, item_ids: [ids[2 * i], ids[2 * i + 1]] }
+      ann.client.send(Server.quotes.add(ann.id, offer))
+    }
+
+    for offered in ann.review().quotes {
+      ann.client.send(Server.quotes.set_chosen(ann.id, Seen.of(offered), true))
+    }
+
+    rows = listed(ann.open("sign_off"))
+    expect rows.size == 701 and rows[499] == "Trade 499 1 gap $0 0%"
+    expect rows[699..]
+      == ["Trade 398, Trade 399 Acme’s quote across trades $10 0.5%", "Cost $2,000"]
+  })
+}

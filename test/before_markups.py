@@ -38,6 +38,7 @@ try:
     history = call("history/latest", bid_id=bid_id, count=50)["newest_first"]
     assert (bid["summary"]["total"], bid["markups"]) == (130_000, []), bid
     assert bid["signing"]["signed"]["text"] == history[0]["text"] == "signed for $130,000", bid
+    assert [trade["subtotal"] for trade in bid["breakdown"]["trades"].values()] == [130_000], bid
 
     add_markup(bid_id, {"lump_sum": {"amount": None}})
     bid = call("review/of_bid", id=bid_id)
