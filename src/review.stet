@@ -214,6 +214,13 @@ export query of_bid(user: User, db: State, id: Text) -> Review {
       and result.summary.total == result.summary.cost + result.markups.sum(line => line.amount)
   }
 
+  // The subtotals are the saved bid's, and with the quotes for several trades they make its cost.
+  claim if succeeds {
+    db.bid(id) is some(shown)
+      and result.breakdown == Breakdown(Estimate(shown.sheet))
+      and result.breakdown.listed_cents() == result.summary.cost.units
+  }
+
   // Only a true saving is announced.
   claim if succeeds {
     db.bid(id) is some(shown)
