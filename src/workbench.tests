@@ -82,6 +82,12 @@ pub fn Workbench.add_quote(self, company: Str, price: Price, includes: [Str]) {
   @client.send(Server.quotes.add(@id, Offer { company, price, item_ids }))
 }
 
+// The names of the items that a quote includes, in the order of the work.
+pub fn Workbench.includes(self, company: Str) -> List<Text> {
+  ids = @quote(company).offer.item_ids
+  @review().items.filter(it => ids.has(it.id)).map(it => Text(it.work.name))
+}
+
 pub fn Workbench.choose(self, company: Str, is_chosen: Bool = true) {
   @client.send(Server.quotes.set_chosen(@id, Seen.of(@quote(company)), is_chosen))
 }

@@ -1,0 +1,113 @@
+// Two people change one quote's items at the same time.
+import test_tabs { BrowserTab, css, wait }
+import server/scenarios
+import ../share/money { Price }
+import ./account { signed_in }
+import ./main { play }
+import ./sample
+import ./workbench { Workbench, empty_bid, figures }
+import ./bids
+
+with scenarios
+
+// Acme is chosen for `includes`, and Crest's $50,000 for the joists.
+fn concrete_and_steel(price: Price, includes: [Str]) -> Workbench {
+  ann = empty_bid()
+  ann.add_items("Concrete", "Slab\nRebar\nCurbs")
+  ann.add_items("Steel", "Joists")
+  ann.add_quote("Acme", price, includes)
+  ann.add_quote("Crest", 50_000, ["Joists"])
+  ann.choose("Acme")
+  ann.choose("Crest")
+  ann
+}
+
+fn editing_acme(person: Workbench) -> BrowserTab {
+  tab = person.open("quotes")
+  tab.click("Edit Acme’s quote")
+  tab
+}
+
+// Bo ticks or unticks the rebar in his own form, gives Acme a new price, and saves.
+fn bo_changes_rebar(ann: Workbench, price: Str) {
+  tab = editing_acme(ann.colleague("bo", :estimator))
+  tab.click("Rebar")
+  tab.type("Whole price", price)
+  tab.click("Save quote")
+}
+
+// What the form says that someone else has done to the items.
+fn told(tab: BrowserTab) -> List<Text> { tab.texts(css(".their-changes li > span")) }
+
+// The items that have a mark in the list.
+fn marked(tab: BrowserTab) -> List<Text> { tab.texts(css(".choice:has(small)")) }
+
+test "a colleague's new item is named and kept, so its overlap stops the signing" with test_tabs {
+  play(() => {
+    ann = concrete_and_steel(600_000, ["Slab"])
+    ann.allow("Rebar", 100_000)
+    tab = editing_acme(ann)
+    tab.click("Curbs")
+    bo_changes_rebar(ann, "690,000")
+    tab.click("Save quote")
+    expect ann.last_event() == "bo edited Acme’s quote: $600,000 became $690,000, “Rebar” is in"
+    expect told(tab) == ["Rebar was added."] and marked(tab) == ["Rebar Added"]
+
+    tab.click("Save quote")
+    expect ann.quote("Acme").offer.price == 690_000
+    expect ann.includes("Acme") == ["Slab", "Rebar", "Curbs"]
+    expect figures(tab) == ["$840,000", "$100,000", "0", "1"]
+    expect ann.item("Rebar").coverage is :overlap
+    expect ann.colleague("eve", :executive).sign() fails _
+  })
+}
+
+test "an item that a colleague took out stays out, unless it's put back by name" with test_tabs {
+  puts_back = each(false, true)
+  play(() => {
+    ann = concrete_and_steel(690_000, ["Slab", "Rebar"])
+    tab = editing_acme(ann)
+    tab.click("Curbs")
+    bo_changes_rebar(ann, "600,000")
+    tab.click("Save quote")
+    expect ann.includes("Acme") == ["Slab"] and told(tab) == ["Rebar was taken out."]
+
+    if puts_back { tab.click("Put Rebar back") }
+    tab.click("Save quote")
+    expect ann.quote("Acme").offer.price == 600_000
+    expect ann.includes("Acme").join(" ")
+      == (if puts_back { "Slab Rebar Curbs" } else { "Slab Curbs" })
+    expect figures(tab) == ["$650,000", "$0", if puts_back { "0" } else { "1" }, "0"]
+    expect (ann.colleague("eve", :executive).sign() succeeds) == puts_back
+  })
+}
+
+test "a colleague's change can be read without scrolling the sample's long list" with test_tabs {
+  set_time_limit(2m)
+  play(() => {
+    admin = signed_in("admin")
+    admin.send(Server.sample.load())
+    listed = admin.send(Server.bids.list())
+    library = listed.first_where(it => it.project.contains("Library")) else panic("no library")
+    ann = Workbench { client: admin, id: library.id }.colleague("ann", :estimator)
+    tab = ann.open("quotes")
+    tab.resize(1_280, 720)
+    tab.click("Edit Keystone Concrete’s quote")
+    tab.click("Footings")
+    bo = ann.colleague("bo", :estimator)
+    bo.set_includes("Keystone Concrete", ["Footings", "Slab on grade", "Rebar"])
+    tab.click("Save quote")
+    expect told(tab) == ["Sidewalks and curbs was taken out."]
+    expect marked(tab) == ["Sidewalks and curbs Taken out"]
+
+    dialog = tab.bounding_box(css("dialog.quote-form"))
+    for box in tab.bounding_boxes(css(".their-changes li > span, .form-buttons")) {
+      expect dialog.y <= box.y and box.y + box.height <= dialog.y + dialog.height <= 720
+      expect box.height < 48
+    }
+
+    tab.click("Save quote")
+    expect ann.quote("Keystone Concrete").offer.price == 538_900
+    expect ann.includes("Keystone Concrete") == ["Slab on grade", "Rebar"]
+  })
+}
