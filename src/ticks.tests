@@ -111,3 +111,102 @@ test "a colleague's change can be read without scrolling the sample's long list"
     expect ann.includes("Keystone Concrete") == ["Slab on grade", "Rebar"]
   })
 }
+
+// ## Any mix of two people's ticks
+
+table Job | label: Str {
+  slab    | "Slab"
+  rebar   | "Rebar"
+  curbs   | "Curbs"
+}
+
+// Ann ticks or unticks in her form, and `agrees` is her answer if it asks about that. Bo's changes
+// are saved at once.
+type Move =
+  | ann_ticks(Job, agrees: Bool)
+  | ann_ticks_trade(agrees: Bool)
+  | bo_ticks(Job)
+  | bo_reprices
+
+type Moves = List<Move> where it.size <= 10
+
+// What the quote has, what it should have once Ann has saved, and which items Bo has changed.
+data Expected { saved: List<Job>, wanted: List<Job>, bos: List<Job> = [] }
+
+fn with_job(jobs: [Job], job: Job, is_in: Bool) -> List<Job> {
+  Job.all.filter(it => if it == job { is_in } else { jobs.has(it) })
+}
+
+// Acme's quote always includes the joists, so that it's never empty.
+fn names_of(jobs: [Job]) -> List<Text> { jobs.map(job => Text(job.label)) + ["Joists"] }
+
+// Ann has just set these boxes. Any that would undo Bo's change has to be named in a question.
+fn Expected.tick(edit self, tab: BrowserTab, jobs: [Job], is_in: Bool, agrees: Bool) {
+  undoing = jobs.filter(it => @bos.has(it) and @saved.has(it) != is_in and @wanted.has(it) != is_in)
+  question = tab.texts(css("dialog:not(.quote-form)")).join(" ")
+  expect Job.all.filter(it => question.contains(it.label)) == undoing
+  if not undoing.is_empty() {
+    tab.click(if agrees { "Undo their change" } else { "Keep it" })
+  }
+
+  for job in jobs {
+    if agrees or not undoing.has(job) { @wanted = with_job(@wanted, job, is_in) }
+  }
+}
+
+fn check_moves(moves: [Move]) {
+  play(() => {
+    ann = concrete_and_steel(600_000, ["Slab", "Joists"])
+    (tab, bo) = (editing_acme(ann), ann.colleague("bo", :estimator))
+    var expected = Expected { saved: [:slab], wanted: [:slab] }
+    var price: Price = 600_000
+    for move in moves {
+      match move {
+        :ann_ticks(job, agrees) => {
+          tab.click(job.label)
+          expected.tick(tab, [job], not expected.wanted.has(job), agrees)
+        }
+        :ann_ticks_trade(agrees) => {
+          tab.click("All of Concrete")
+          expected.tick(tab, Job.all, expected.wanted.size < Job.all.size, agrees)
+        }
+        :bo_ticks(job) => {
+          is_in = not expected.saved.has(job)
+          expected.saved = with_job(expected.saved, job, is_in)
+          expected.wanted = with_job(expected.wanted, job, is_in)
+          expected.bos = with_job(expected.bos, job, true)
+          bo.set_includes("Acme", names_of(expected.saved).map(name => name[..]))
+        }
+        :bo_reprices => {
+          price += 1
+          bo.reprice("Acme", price)
+        }
+      }
+
+      wait(2s)
+      expect Job.all.filter(job => tab.is_checked(job.label)) == expected.wanted
+      expect Job.all.filter(job => told(tab).any(it => it.contains(job.label))) == expected.bos
+    }
+
+    tab.click("Save quote")
+    if tab.is_visible("Save quote") {
+      expect ann.includes("Acme") == names_of(expected.saved)
+      tab.click("Save quote")
+    }
+
+    expect ann.includes("Acme") == names_of(expected.wanted)
+    expect ann.quote("Acme").offer.price == price
+  })
+}
+
+test "a save has both people's ticks, and undoes only what was named and agreed to" (moves: Moves)
+    with test_tabs {
+  set_time_limit(3m)
+  check_moves(moves)
+}
+
+test "the same holds when one item goes back and forth between them" with test_tabs {
+  set_time_limit(3m)
+  moves: [Move] = [:bo_ticks(:rebar), :ann_ticks(:rebar, true), :ann_ticks_trade(false)]
+  check_moves([each(moves), :bo_ticks(:rebar), each(moves), each(moves)])
+}
