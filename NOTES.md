@@ -1,7 +1,7 @@
 # Notes
 
 ## Open questions
-- **Which trade does a quote belong to if it includes work in several?** The ticket for subtotals doesn't say, and none of its cases has one, though the sample does. Its price can't be split, and counting it in each trade would make the list come to more than the cost. So it's in no trade's subtotal. It has a row of its own in "Cost by trade", and each of its trades says that part of it comes on top. A trade that only such quotes price shows $0, with that note. To check it against a budget, enter a quote for each trade.
+None.
 
 ## Rules that must always hold
 
@@ -25,6 +25,7 @@ One server is one builder. Nobody can join without an admin's invitation, and a 
 - No two of a bid's items, quotes and markups share an id, and an id is never used again, so a late call can't land on the wrong one.
 - A trade can't list the same item twice, whatever its capitals, spacing or invisible characters. Trades and companies are matched in the same way.
 - A quote includes at least one item, and only items that are listed.
+- No save undoes a colleague's change to a quote's items, unless the form named that item and the person chose to undo it.
 
 ### The total
 - A chosen quote counts at its whole price, once, however much of it overlaps other quotes.
@@ -35,7 +36,7 @@ One server is one builder. Nobody can join without an admin's invitation, and a 
 
 ### Cost by trade
 - A trade's subtotal is the chosen quotes that include only its items, plus the allowances for its items. It has no markup in it, and overlaps count in full, acknowledged or not.
-- A chosen quote for several trades is listed once, at its whole price, and each of those trades says so. The subtotals and those quotes add up to the cost, to the cent.
+- A chosen quote for several trades is in no subtotal. It has its own row, at its whole price, and each of those trades says so. The subtotals and those quotes add up to the cost, to the cent.
 - A trade's subtotal is the same figure on the grid, the sign-off and the spreadsheet.
 - Subtotals are worked out whenever a bid is read, and never saved. Showing them changes no bid's total, signature or history.
 
@@ -77,6 +78,7 @@ One server is one builder. Nobody can join without an admin's invitation, and a 
 ## Other rules that a user would notice
 - Amounts are in dollars, to the cent. A quote or an allowance is from $0.01 to $10 billion, so no gap is filled for nothing.
 - A quote's last item can't be removed from the work. The same company, price and items can't be entered twice. If removing an item leaves two quotes the same, both stay, and can be edited.
+- If someone else changes a quote's items while its form is open, the form takes their ticks beside the person's own, and names each item below the list. If the person had begun, their next save is stopped once. Each named item has a button that undoes the change, and pressing its box or its trade's asks first.
 - A trade keeps the spelling that it was first given, for as long as it has another item. Each pasted line is one item, even if a spreadsheet's cell had several.
 - If another trade of the bid lists the same name, an item is written as "Permits (Roofing)" wherever its trade isn't shown with it. That includes tooltips, and the names that a screen reader gives to buttons. A line of the history keeps the wording that was right just before its change.
 - Removing an item removes its allowance, and takes nothing off the quotes that included it.
@@ -97,7 +99,7 @@ One server is one builder. Nobody can join without an admin's invitation, and a 
 - Any executive can withdraw a signature. It stays if its signer leaves or changes role.
 - A viewer loses sight of a bid when its signature is canceled.
 - The spreadsheet has a row for each line of the cost, each gap and each open overlap, and then the cost, each markup and the total. A blank lump sum's row says "Not priced", and has no amount. The sign-off and the list of bids flag one too.
-- A trade's heading on the grid has its subtotal, and its guesswork if it has any. "Cost by trade" has the trades in the grid's order, each with its share of the cost and its count of gaps, then the quotes for several trades, and then the cost. Each share is rounded by itself, so they may not come to 100%.
+- A trade's heading on the grid has its subtotal, and its guesswork if it has any. "Cost by trade" has the trades in the grid's order, each with its share of the cost and its count of gaps, then the quotes for several trades, and then the cost. Each share is rounded by itself, so they may not come to 100%. A trade that only quotes for several trades price shows $0, with its note.
 - The spreadsheet has that list, without the shares, under a row of headings below the bid total. So adding up the whole Amount column counts the cost several times. A bid with no work has no list.
 - "General conditions" is only suggested as a trade on a bid that already has it, and can always be typed.
 - A bid's six tabs stay on one row on a phone.

@@ -29,8 +29,9 @@ test "if a signature races a change, the bid never ends up signed" {
     eve = ann.colleague("eve", :executive)
     crest = ann.quote("Crest")
     signing_it = Server.signing.sign(ann.id, Seen.of(eve.review().proposal))
-    repricing = Server.quotes.update(ann.id, crest.id, calls.Edit.of(crest.offer, sheet.Offer {
-      ..crest.offer,
+    was = quotes.OfferEdit(crest.offer)
+    repricing = Server.quotes.update(ann.id, crest.id, calls.Edit.of(was, quotes.OfferEdit {
+      ..was,
       price: 1,
     }))
 
@@ -155,7 +156,8 @@ test "an allowance, a choice, a new price and a removal go right in every order"
     ann.add_quote("Dale", 9_000, ["Membrane", "Flashing"])
     (id, dale, flashing) = (ann.id, ann.quote("Dale"), ann.item("Flashing"))
     guess = Allowance { amount: 500, basis: "" }
-    repricing = calls.Edit.of(dale.offer, sheet.Offer { ..dale.offer, price: 20_000 })
+    was = quotes.OfferEdit(dale.offer)
+    repricing = calls.Edit.of(was, quotes.OfferEdit { ..was, price: 20_000 })
     accepted = accepted_in(order, racer => match racer {
       :guess => ann.client.send(Server.allowances.add(id, flashing.id, guess))
       :choose => ann.client.send(Server.quotes.set_chosen(id, Seen.of(dale), true))

@@ -1,12 +1,13 @@
 // Entering subcontractors' quotes, and choosing which to use.
 import calls { Edit, Seen }
 import server/backend { Tx, User }
-import ../share/money { dollars }
+import ../share/money { Price, dollars }
+import ../share/ticks { with_ticks }
 import ../share/wording { listing, possessive }
 import ./changes
 import ./labels { label_among, namesakes_in }
 import ./shape
-import ./sheet { Offer, Quote, Sheet, is_same_name, max_quotes, tidy }
+import ./sheet { Name, Offer, Quote, Remark, Sheet, is_same_name, max_quotes, tidy }
 import ./state { State }
 import ./swap { Swap }
 
@@ -23,23 +24,43 @@ export mutation add(user: User, edit db: State, edit tx: Tx, bid_id: Text, offer
   })
 }
 
+// An offer in the form that edits it. A form takes a list of ids as one part, and would keep just
+// one person's version of it. So it leaves `item_ids` as they're saved, and has its own `ticks`
+// apart.
+pub data OfferEdit {
+  company: Name,
+  price: Price,
+  item_ids: List<Int>,
+  notes: Remark,
+  ticks: Map<Int, Bool> = Map(),
+}
+
+pub fn OfferEdit.new(offer: Offer) -> OfferEdit {
+  Offer { company, price, item_ids, notes } = offer
+  OfferEdit { company, price, item_ids, notes }
+}
+
+fn OfferEdit.offer(self) -> Offer {
+  Offer { company: @company, price: @price, item_ids: with_ticks(@item_ids, @ticks), notes: @notes }
+}
+
 export mutation update(
   user: User,
   edit db: State,
   edit tx: Tx,
   bid_id: Text,
   id: Int,
-  change: Edit<Offer>,
-) -> Offer {
+  change: Edit<OfferEdit>,
+) -> OfferEdit {
   var saved: Offer? = none
   changes.edit_sheet(user, edit db, edit tx, bid_id, sheet => {
     was = copy sheet.quote(id).offer
-    offer = set_offer(edit sheet, id, change.over(was))
+    offer = set_offer(edit sheet, id, change.over(OfferEdit(was)).offer())
     saved = offer
     "edited {possessive(was.company)} quote: {describe_update(sheet, was, offer)}"
   })
 
-  saved else panic("the edit has run")
+  OfferEdit(saved else panic("the edit has run"))
 }
 
 // This takes the quote that the person saw, so nobody chooses a price that has just been changed,

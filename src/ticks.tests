@@ -103,9 +103,9 @@ test "a colleague's change can be read without scrolling the sample's long list"
     dialog = tab.bounding_box(css("dialog.quote-form"))
     for box in tab.bounding_boxes(css(".their-changes li > span, .form-buttons")) {
       expect dialog.y <= box.y and box.y + box.height <= dialog.y + dialog.height <= 720
-      expect box.height < 48
     }
 
+    expect tab.bounding_box(css(".their-changes li > span")).height < 32
     tab.click("Save quote")
     expect ann.quote("Keystone Concrete").offer.price == 538_900
     expect ann.includes("Keystone Concrete") == ["Slab on grade", "Rebar"]
@@ -146,7 +146,7 @@ fn Expected.tick(edit self, tab: BrowserTab, jobs: [Job], is_in: Bool, agrees: B
   question = tab.texts(css("dialog:not(.quote-form)")).join(" ")
   expect Job.all.filter(it => question.contains(it.label)) == undoing
   if not undoing.is_empty() {
-    tab.click(if agrees { "Undo their change" } else { "Keep it" })
+    tab.click(if agrees { "Undo their change" } else { "Keep their change" })
   }
 
   for job in jobs {
@@ -209,4 +209,67 @@ test "the same holds when one item goes back and forth between them" with test_t
   set_time_limit(3m)
   moves: [Move] = [:bo_ticks(:rebar), :ann_ticks(:rebar, true), :ann_ticks_trade(false)]
   check_moves([each(moves), :bo_ticks(:rebar), each(moves), each(moves)])
+}
+
+// ## Other ways to meet
+
+test "a save that crosses a colleague's is stopped once, and names their item" with test_tabs {
+  play(() => {
+    ann = concrete_and_steel(600_000, ["Slab"])
+    (tab, bo) = (editing_acme(ann), ann.colleague("bo", :estimator))
+    tab.click("Curbs")
+    tab.set_network(:late_request(1s))
+    tab.click("Save quote")
+    bo.set_includes("Acme", ["Slab", "Rebar"])
+    wait(5s)
+    expect ann.includes("Acme") == ["Slab", "Rebar"] and told(tab) == ["Rebar was added."]
+    tab.click("Save quote")
+    expect ann.includes("Acme") == ["Slab", "Rebar", "Curbs"]
+  })
+}
+
+test "a person's own save isn't taken for a colleague's, however late its reply" with test_tabs {
+  play(() => {
+    ann = concrete_and_steel(600_000, ["Slab"])
+    tab = editing_acme(ann)
+    tab.click("Curbs")
+    tab.set_network(:late_reply(1500ms))
+    tab.click("Save quote")
+    wait(1s)
+    expect ann.includes("Acme") == ["Slab", "Curbs"] and told(tab) == []
+    wait(5s)
+    expect not tab.is_visible("Save quote")
+  })
+}
+
+test "an item that leaves the work is named, and is no longer counted or saved" with test_tabs {
+  play(() => {
+    ann = concrete_and_steel(690_000, ["Slab", "Rebar"])
+    (tab, bo) = (editing_acme(ann), ann.colleague("bo", :estimator))
+    tab.click("Curbs")
+    bo.remove_item("Rebar")
+    bo.remove_item("Curbs")
+    wait(2s)
+    tab.click("Save quote")
+    expect told(tab) == ["Rebar was removed from the required work."]
+    expect tab.is_visible("1 ticked") and not tab.is_visible("Put Rebar back")
+    tab.click("Save quote")
+    expect ann.includes("Acme") == ["Slab"] and not tab.is_visible("Save quote")
+  })
+}
+
+test "a namesake is told with its trade, and an undoing can be taken back" with test_tabs {
+  play(() => {
+    ann = concrete_and_steel(600_000, ["Slab"])
+    ann.add_items("Steel", "Rebar")
+    tab = editing_acme(ann)
+    ann.colleague("bo", :estimator).set_includes("Acme", ["Slab", "Steel/Rebar"])
+    wait(2s)
+    tab.click("Take Rebar (Steel) out")
+    expect told(tab) == ["Rebar (Steel) was added, but you’re undoing that."]
+    tab.click("Put Rebar (Steel) back")
+    expect told(tab) == ["Rebar (Steel) was added."]
+    tab.click("Save quote")
+    expect ann.last_event() == "bo edited Acme’s quote: “Rebar (Steel)” is in"
+  })
 }

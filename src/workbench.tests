@@ -15,7 +15,7 @@ import ./overlaps
 import ../share/money { Price }
 import ../share/pricing { Pricing, lump_sum }
 import ./markups
-import ./quotes
+import ./quotes { OfferEdit }
 import ./signing
 import ./items
 
@@ -104,7 +104,9 @@ pub fn Workbench.edit_quote(self, company: Str, change: fn(edit Offer) fails cal
   quote = @quote(company)
   var typed = copy quote.offer
   change(edit typed)
-  _ = @client.send(Server.quotes.update(@id, quote.id, Edit.of(quote.offer, typed)))
+  _ = @client.send(
+    Server.quotes.update(@id, quote.id, Edit.of(OfferEdit(quote.offer), OfferEdit(typed)))
+  )
 }
 
 pub fn Workbench.edit_details(self, change: fn(edit Details)) {

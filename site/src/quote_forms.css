@@ -13,10 +13,15 @@ textarea { min-height: 2.5rem }
   border-radius: var(--radius);
 }
 
+/* The list also gives up the room for saying what someone else has changed. */
+form:has(:global(.their-changes)) { display: flex; flex-direction: column; max-height: calc(100dvh - 5.5rem) }
+form:has(:global(.their-changes)) > .scope { min-height: 5rem }
+
 .scope > div { display: grid; align-content: start; gap: 0.4rem }
 .trade { padding-bottom: 0.4rem; border-bottom: 1px solid var(--border); font-weight: 600 }
-.choice { display: flex; align-items: center; justify-content: space-between; gap: 0.5rem }
-.choice label { font-weight: 400; overflow-wrap: anywhere }
+.choice { display: flex; flex-wrap: wrap; align-items: center; gap: 0.2rem 0.5rem }
+.choice label { flex: 1 1 8rem; font-weight: 400; overflow-wrap: anywhere }
+.choice small { margin: 0 }
 h3 small { font-weight: 400 }
 
 .choose { min-width: 6rem }

@@ -3,16 +3,20 @@ import calls
 import editing { Draft }
 import icons { Icon }
 import widgets/dialog
+import ../../share/money { Price }
+import ../../share/ticks { with_ticks }
 import ../../share/wording { possessive }
-import ../../src/quotes
+import ../../src/quotes { OfferEdit }
 import ../../src/review { Review, ShownItem }
-import ../../src/sheet { Offer, Quote }
+import ../../src/sheet { Name, Offer, Quote, Remark }
 import ./layout { Field, FormButtons, MoneyField }
+import ./their_changes { TheirChange, TheirChanges, may_undo, watching_items }
 import ./trades { Trade, trades_of }
 
 // The items of `first_trade`, if there is one, are at the top of the list.
 pub view NewQuote(bid: Review, first_trade: Str = "", on.close) {
   var draft = Draft<Offer>.blank()
+  live ids = @draft.item_ids.value() else []
 
   <dialog.AlertDialog class="quote-form" aria-label="Enter a quote" on.close={on.close()}>
     <form
@@ -25,29 +29,98 @@ pub view NewQuote(bid: Review, first_trade: Str = "", on.close) {
       }
     >
       <h2>"Enter a quote"</h2>
-      <OfferFields offer={edit @draft} items={bid.items} first_trade={first_trade}/>
+      <OfferFields
+        company={edit @draft.company}
+        price={edit @draft.price}
+        notes={edit @draft.notes}
+      />
+      <ItemBoxes
+        items={bid.items}
+        first_trade={first_trade}
+        ticked={Set.of(@ids)}
+        on.tick={@draft.item_ids.set(
+          with_ticks(@ids, Map.of(value.ids, id => (id, value.is_ticked)))
+        )}
+      />
       <FormButtons save="Save quote" on.cancel={on.close()}/>
     </form>
   </dialog.AlertDialog>
 }
 
 pub view QuoteEditor(bid: Review, quote: Quote, on.close) {
-  var draft = Draft.of(quote.offer)
+  var draft = Draft.of(OfferEdit {
+    company: quote.offer.company,
+    price: quote.offer.price,
+    item_ids: quote.offer.item_ids,
+    notes: quote.offer.notes,
+  })
+
+  var is_saving = false
+  live theirs = watching_items(bid, quote, @is_saving)
+  live own_ticks = @draft.ticks.value() else Map()
+  live ticked = Set.of(with_ticks(quote.offer.item_ids, @own_ticks))
   live decision = calls.deciding_on(quote)
   live first_trade =
     bid.items.first_where(it => quote.offer.item_ids.has(it.id))?.work.trade else ""
+
+  // A tick that agrees with what's saved is dropped, or it would undo a later change to its item.
+  fn keep_unsaved(ticks: Map<Int, Bool>) {
+    @draft.ticks.set(ticks.filter((id, is_ticked) => is_ticked != quote.offer.item_ids.has(id)))
+  }
+
+  task follow_saved_items {
+    run while not @is_saving
+    restart on quote.offer.item_ids
+
+    keep_unsaved(@own_ticks)
+  }
+
+  fn set_ticks(ids: [Int], is_ticked: Bool) {
+    var ticks = copy @own_ticks
+    for id in ids { ticks[id] = is_ticked }
+    keep_unsaved(ticks)
+  }
+
+  fn tick(press: Tick) {
+    undone = @theirs.changes.filter(
+      it => press.ids.has(it.id) and it.is_undone_by(press.is_ticked) and not @own_ticks.has(it.id)
+    )
+    undone_ids = undone.map(it => it.id)
+    set_ticks(press.ids.filter(id => not undone_ids.has(id)), press.is_ticked)
+    if not undone.is_empty() and await may_undo(undone, press.is_ticked) {
+      set_ticks(undone_ids, press.is_ticked)
+    }
+  }
 
   <dialog.AlertDialog class="quote-form" aria-label="Edit a quote" on.close={on.close()}>
     <form
       edits={edit @draft}
       key={quote.id}
       on.submit={
+        @is_saving = true
+        on_exit(() => @is_saving = false)
         await Server.quotes.update(bid.id, quote.id, form)
         await on.close()
       }
     >
       <h2>"Edit a quote"</h2>
-      <OfferFields offer={edit @draft} items={bid.items} first_trade={@first_trade}/>
+      <OfferFields
+        company={edit @draft.company}
+        price={edit @draft.price}
+        notes={edit @draft.notes}
+      />
+      <ItemBoxes
+        items={bid.items}
+        first_trade={@first_trade}
+        ticked={@ticked}
+        changes={@theirs.changes}
+        on.tick={await tick(value)}
+      />
+      <TheirChanges
+        changes={@theirs.changes}
+        ticked={@ticked}
+        on.toggle={set_ticks([value], not @ticked.has(value))}
+      />
       <FormButtons save="Save quote" on.cancel={on.close()}>
         <button
           type="button"
@@ -66,47 +139,61 @@ pub view QuoteEditor(bid: Review, quote: Quote, on.close) {
   </dialog.AlertDialog>
 }
 
-view OfferFields(edit offer: Draft<Offer>, items: List<ShownItem>, first_trade: Str) {
-  live trades = trades_of(items).sorted_by(trade => trade.name != first_trade)
-
+view OfferFields(edit company: Draft<Name>, edit price: Draft<Price>, edit notes: Draft<Remark>) {
   <div class="columns">
-    <Field label="Subcontractor" value={edit @offer.company} required autofocus/>
-    <MoneyField label="Whole price" value={edit @offer.price} required/>
+    <Field label="Subcontractor" value={edit @company} required autofocus/>
+    <MoneyField label="Whole price" value={edit @price} required/>
   </div>
-  <div><label>"Exclusions and notes" <textarea value={edit @offer.notes}></textarea></label></div>
-  <h3>"What the price includes " <small class="muted">"{@offer.item_ids.size} ticked"</small></h3>
+  <div><label>"Exclusions and notes" <textarea value={edit @notes}></textarea></label></div>
+}
+
+// A press on one item's box, or on a whole trade's.
+data Tick { ids: List<Int>, is_ticked: Bool }
+
+view ItemBoxes(
+  items: List<ShownItem>,
+  first_trade: Str,
+  ticked: Set<Int>,
+  changes: List<TheirChange> = [],
+  on.tick: Tick,
+) {
+  live trades = trades_of(items).sorted_by(trade => trade.name != first_trade)
+  live count = items.count(item => ticked.has(item.id))
+
+  <h3>"What the price includes " <small class="muted">"{@count} ticked"</small></h3>
   <div class="scope">
     for trade in @trades {
-      <TradeBoxes ticked={edit @offer.item_ids} trade={trade}/>
+      <TradeBoxes trade={trade} ticked={ticked} changes={changes} on.tick={on.tick(value)}/>
     }
   </div>
 }
 
-view TradeBoxes(edit ticked: Draft<List<Int>>, trade: Trade) {
+view TradeBoxes(trade: Trade, ticked: Set<Int>, changes: List<TheirChange>, on.tick: Tick) {
   live ids = trade.items.map(item => item.id)
-  live present = @ticked.value() else []
-  live has_all = @ids.all(id => @present.has(id))
-
-  fn set_all(is_ticked: Bool) {
-    others = @present.filter(id => not @ids.has(id))
-    @ticked.set(if is_ticked { others + @ids } else { others })
-  }
 
   <div role="group" aria-label={trade.name}>
     <label class="trade">
       <input
         type="checkbox"
         aria-label="All of {trade.name}"
-        checked={@has_all}
-        on.change={set_all(checked)}
+        checked={@ids.all(id => ticked.has(id))}
+        on.change={on.tick(Tick { ids: @ids, is_ticked: checked })}
       />
       {trade.name}
     </label>
     for item in trade.items {
       <div class="choice">
         <label>
-          <input type="checkbox" value={item.id} checked={edit @ticked}/> {item.work.name}
+          <input
+            type="checkbox"
+            checked={ticked.has(item.id)}
+            on.change={on.tick(Tick { ids: [item.id], is_ticked: checked })}
+          />
+          {item.work.name}
         </label>
+        if changes.first_where(it => it.id == item.id) is some(change) {
+          <small class="badge warning">{change.kind.mark}</small>
+        }
         if item.coverage is :gap { <span class="badge gap">"Gap"</span> }
       </div>
     }
