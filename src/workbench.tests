@@ -9,7 +9,7 @@ import ./history { story }
 import ./people { invited }
 import ./review { Review, ShownItem }
 import ./roles { Role }
-import ./sheet { Allowance, Markup, MarkupRule, Offer, Quote, Work }
+import ./sheet { Allowance, Markup, MarkupRule, Offer, Quote, Remark, Work }
 import ./allowances
 import ./overlaps
 import ../share/money { Price }
@@ -131,8 +131,8 @@ pub fn Workbench.remove_allowance(self, name: Str) {
   @client.send(Server.allowances.remove(@id, Seen.of(@item(name))))
 }
 
-pub fn Workbench.acknowledge(self, name: Str) {
-  @client.send(Server.overlaps.acknowledge(@id, Seen.of(@item(name)), "Credit to come"))
+pub fn Workbench.acknowledge(self, name: Str, reason: Remark = "Credit to come") {
+  @client.send(Server.overlaps.acknowledge(@id, Seen.of(@item(name)), reason))
 }
 
 pub fn Workbench.markup(self, name: Str) -> Markup {
