@@ -68,3 +68,76 @@ test "exclusions and a basis keep their lines on the sign-off, the Quotes tab an
     expect figures(grid)[0] == "$690,000"
   })
 }
+
+// ## Wherever a remark is shown
+
+const tabs = ["grid", "quotes", "work", "markups", "sign_off", "history"]
+
+// Acme and the allowance overlap on the rebar, and Brook could be swapped in. Both quotes, the
+// allowance and the acknowledgment all have this remark.
+fn remarked_bid(remark: Remark) -> Workbench {
+  ann = slab_and_rebar(remark, remark)
+  ann.set_includes("Acme", ["Slab", "Rebar"])
+  ann.acknowledge("Rebar", remark)
+  ann.add_quote("Brook", 590_000, ["Slab", "Rebar"])
+  ann.edit_quote("Brook", offer => offer.notes = remark)
+  ann
+}
+
+// Calls `check` with each tab on each medium, and with everything that opens over them.
+fn visit_every_place(ann: Workbench, check: fn(BrowserTab, Str)) {
+  for name in tabs {
+    tab = ann.open(name)
+    for medium in Medium.all {
+      show_on(tab, medium)
+      check(tab, "{name}, {medium.name}")
+    }
+
+    tab.close()
+  }
+
+  tab = ann.open("grid")
+  for medium in [Medium.wide, Medium.phone] {
+    show_on(tab, medium)
+    for button in ["Swap in Brook", "Why the overlap on Rebar stays"] {
+      tab.click(button)
+      check(tab, "{button}, {medium.name}")
+      tab.press("escape")
+    }
+
+    tab.hover(css("th.chosen [data-tip]"))
+    wait(1s)
+    expect tab.is_visible(css("[role=tooltip]"))
+    check(tab, "the tooltip, {medium.name}")
+  }
+
+  // The form quotes a colleague's notes if they clash with the person's own.
+  (bo, notes) = (ann.colleague("bo", :estimator), ann.quote("Acme").offer.notes)
+  bo.edit_quote("Acme", offer => offer.notes = "")
+  wait(2s)
+  tab.click("Edit Acme’s quote")
+  tab.type("Exclusions and notes", "Mine")
+  tab.set_network(:late_request(1s))
+  tab.click("Save quote")
+  bo.edit_quote("Acme", offer => offer.notes = notes)
+  wait(5s)
+  expect tab.is_visible("Keep mine")
+  check(tab, "a clash")
+}
+
+// Eight lines that are so short that they'd never wrap onto as many.
+const short_lines = "q1\nq2\nq3\nq4\nq5\nq6\nq7\nq8"
+
+test "nowhere are a remark's lines run together, with only a space between them" with test_tabs {
+  set_time_limit(5m)
+  play(() => {
+    var run_together = List<Text>()
+    visit_every_place(remarked_bid(short_lines), (tab, place) => {
+      if tab.count(around("q1 q2")) > 0 and lines_drawn(tab, "q1 q2") < 8 {
+        run_together.push(place)
+      }
+    })
+
+    expect run_together == []
+  })
+}
