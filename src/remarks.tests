@@ -23,6 +23,12 @@ fn show_on(tab: BrowserTab, medium: Medium) {
 // The elements that show this text, and all those around them.
 fn around(text: Str) -> Text { css("body *", showing: text) }
 
+// Whether any of this text spills out of its box, is cut short or has to be scrolled to. A table is
+// meant to reach a little past the boxes around it, so those are left out.
+fn is_cut_off(tab: BrowserTab, text: Str) -> Bool {
+  tab.overflows_horizontally(css("html, :has(> table), body :not(:has(table))", showing: text))
+}
+
 // How many lines high the text is drawn, in the lowest of its places. A line is 18 to 22 pixels.
 fn lines_drawn(tab: BrowserTab, text: Str) -> Int {
   heights =
@@ -66,6 +72,38 @@ test "exclusions and a basis keep their lines on the sign-off, the Quotes tab an
     expect grid.bounding_box(css("dialog p")).height > 4 * 18
     grid.click("Make the swap")
     expect figures(grid)[0] == "$690,000"
+  })
+}
+
+const condition = """
+  Keystone has agreed to give us a credit for the curbs after the award, but only if we also give
+  them the parking structure. Otherwise we pay both.
+  """.replace("\n", " ")
+
+test "an executive reads the whole of an overlap's reason on the sign-off" with test_tabs {
+  set_time_limit(2m)
+  longest = "{"Yes.\n".repeat(20)}{"So. ".repeat(188)}{condition.pad_start(148)}"
+  expect longest.size == 1_000
+  (reason, least_lines) = each((Text(condition), 2), (longest, 26))
+  play(() => {
+    ann = empty_bid()
+    ann.add_items("Concrete", "Slab\nCurbs")
+    ann.add_quote("Acme", 600_000, ["Slab", "Curbs"])
+    ann.add_quote("Keystone", 40_000, ["Curbs"])
+    ann.choose("Acme")
+    ann.choose("Keystone")
+    ann.acknowledge("Curbs", reason)
+    tab = ann.colleague("eve", :executive).open("sign_off")
+    for medium in Medium.all {
+      show_on(tab, medium)
+      expect not is_cut_off(tab, "Otherwise we pay both.")
+      expect lines_drawn(tab, "Otherwise we pay both.") >= least_lines
+    }
+
+    show_on(tab, :wide)
+    tab.click("Sign for $640,000")
+    tab.click("Sign")
+    expect ann.last_event() == "eve signed for $640,000"
   })
 }
 
