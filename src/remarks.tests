@@ -1,6 +1,6 @@
 // Notes, bases and reasons have to be read whole, and with their lines. These tests measure the
 // page, since text that's run together or cut off is still all there to read back.
-import test_tabs { BrowserTab, css, wait }
+import test_tabs { BrowserTab, css, in_row, wait }
 import server/scenarios
 import ./main { play }
 import ./sheet { Remark }
@@ -72,6 +72,37 @@ test "exclusions and a basis keep their lines on the sign-off, the Quotes tab an
     expect grid.bounding_box(css("dialog p")).height > 4 * 18
     grid.click("Make the swap")
     expect figures(grid)[0] == "$690,000"
+  })
+}
+
+const link = "https://example.sharepoint.com/sites/Estimating/Shared%20Documents/2027/"
+  + "Riverside_Branch_Library/Quotes/Acme_Concrete_Proposal_Rev3_2027_01_08_final.pdf"
+
+// Whether the row that has this name has this text too, and all of it is within the window.
+fn has_beside(tab: BrowserTab, medium: Medium, name: Str, text: Str) -> Bool {
+  box = tab.bounding_box(in_row(name, css("td", showing: text)))
+  box.x + box.width <= F64(medium.width)
+}
+
+test "a link or a long word leaves the amounts on the sign-off and the Quotes tab" with test_tabs {
+  set_time_limit(2m)
+  word = "W".repeat(300)
+  (notes, basis) = each((Text(link), Text("")), (word, Text("")), (Text(""), word))
+  play(() => {
+    ann = slab_and_rebar(notes, basis)
+    ann.colleague("eve", :executive).sign()
+    expect ann.last_event() == "eve signed for $700,000"
+    (sign_off, quotes) = (ann.open("sign_off"), ann.open("quotes"))
+    for medium in Medium.all {
+      show_on(sign_off, medium)
+      expect has_beside(sign_off, medium, "Acme", "$600,000")
+      expect has_beside(sign_off, medium, "Allowance", "$100,000")
+      expect sign_off.is_visible(notes + basis) and not is_cut_off(sign_off, notes + basis)
+      show_on(quotes, medium)
+      expect has_beside(quotes, medium, "Acme", "$600,000")
+      expect has_beside(quotes, medium, "Acme", "Chosen")
+      expect not is_cut_off(quotes, "Acme")
+    }
   })
 }
 
