@@ -23,10 +23,14 @@ fn show_on(tab: BrowserTab, medium: Medium) {
 // The elements that show this text, and all those around them.
 fn around(text: Str) -> Text { css("body *", showing: text) }
 
-// Whether any of this text spills out of its box, is cut short or has to be scrolled to. A table is
-// meant to reach a little past the boxes around it, so those are left out.
+// The boxes that have to hold what's in them. A table is meant to reach a little past those around
+// it.
+const boxes = "html, [role=tooltip], :has(> table), "
+  + ":is(main, dialog) :not(:has(table), thead, thead *, svg *, option, .sr-only)"
+
+// Whether any of this text spills out of its box, is cut short or has to be scrolled to.
 fn is_cut_off(tab: BrowserTab, text: Str) -> Bool {
-  tab.overflows_horizontally(css("html, :has(> table), body :not(:has(table))", showing: text))
+  tab.overflows_horizontally(css(boxes, showing: text))
 }
 
 // How many lines high the text is drawn, in the lowest of its places. A line is 18 to 22 pixels.
@@ -208,5 +212,76 @@ test "nowhere are a remark's lines run together, with only a space between them"
     })
 
     expect run_together == []
+  })
+}
+
+// Each is as long as a remark may be, and has `mark` in it.
+type Shape = one_word | sentences | many_lines | indented
+
+const mark = "zq"
+
+fn remark_of(shape: Shape) -> Remark {
+  match shape {
+    :one_word => mark + "W".repeat(998)
+    :sentences => "No {mark} rock. ".repeat(83)
+    :many_lines => "{mark}.\n".repeat(250)
+    :indented => "{mark}{" ".repeat(400)}\t\t{link}\n{"\t".repeat(400)}Excluded"
+  }
+}
+
+test "nowhere is a remark cut off, or anything pushed aside by one" with test_tabs {
+  set_time_limit(5m)
+  remark = remark_of(each(Shape.all))
+  play(() => {
+    var cut_off = List<Text>()
+    visit_every_place(remarked_bid(remark), (tab, place) => {
+      // On a screen the grid scrolls, and has only a preview, so there just what's over it counts.
+      is_cut = if tab.is_visible(css(".notes")) {
+        over = css(":is(dialog, [role=tooltip]), dialog *", showing: mark)
+        tab.count(over) > 0 and tab.overflows_horizontally(over)
+      } else {
+        tab.count(around(mark)) > 0 and is_cut_off(tab, mark)
+      }
+
+      if is_cut { cut_off.push(place) }
+    })
+
+    expect cut_off == []
+  })
+}
+
+test "nothing on the sign-off or in the history is cut off, with every name and sum at its longest"
+    with test_tabs {
+  set_time_limit(5m)
+  play(() => {
+    (ann, name) = (empty_bid(), "W".repeat(119))
+    ann.edit_details(details => (details.project, details.client) = (name, name))
+    ann.add_items(name, "{name}1\n{name}2")
+    ann.allow("{name}1", 9_999_999_999.99)
+    ann.allow("{name}2", 9_999_999_999.99)
+    for i in 0..9 {
+      ann.add_quote("{name}{i}", 9_999_999_999.99, ["{name}1"])
+      ann.choose("{name}{i}")
+    }
+
+    ann.add_markup(name, :of_total(74.999))
+    ann.acknowledge("{name}1", link)
+    ann.colleague("w".repeat(60), :executive).sign()
+
+    var cut_off = List<Text>()
+    for is_signed in [true, false] {
+      if not is_signed { ann.reprice("{name}0", 5) }
+      for tab_name in ["sign_off", "history"] {
+        tab = ann.open(tab_name)
+        for medium in Medium.all {
+          show_on(tab, medium)
+          if is_cut_off(tab, "") { cut_off.push("{tab_name}, {medium.name}") }
+        }
+
+        tab.close()
+      }
+    }
+
+    expect cut_off == []
   })
 }

@@ -65,7 +65,9 @@ pub view TheirChanges(changes: List<TheirChange>, ticked: Set<Int>, on.toggle: I
   if changes.is_empty() { return }
 
   <div class="alert warning their-changes" role="status">
-    <p>"Someone else has changed the items. Saving keeps their changes with yours, unless you undo one."</p>
+    <p>
+      "Someone else has changed the items. Saving keeps their changes with yours, unless you undo one."
+    </p>
     <ul>
       for change in changes {
         (label, is_ticked) = (change.label, ticked.has(change.id))
