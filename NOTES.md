@@ -70,6 +70,9 @@ One server is one builder. Nobody can join without an admin's invitation, and a 
 - A late change goes through and cancels the signature, even if its sender hadn't seen it.
 - Anything done to a quote that isn't chosen leaves the signature.
 
+### What's shown
+- A quote's notes, an allowance's basis and an overlap's reason keep their lines wherever they're shown. The grid's one-line preview has "|" between them.
+
 ### The record
 - Every change to a bid is in its history, under the name of whoever made it, with the time, the new total and what it did to the signature.
 - Nobody can rewrite the history, or delete a bid.

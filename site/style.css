@@ -28,6 +28,9 @@
 .titled > strong, .titled > a { font-weight: 600 }
 .titled > small { color: var(--muted-foreground) }
 
+/* Notes, a basis or a reason, as typed. Stet's dialogs, tooltips and messages may quote one too. */
+.remark, dialog p, [role=tooltip], .field-error { white-space: pre-wrap }
+
 .columns.top { align-items: start }
 .labeled { display: grid; gap: 0.375rem }
 .search { max-width: 20rem }
@@ -51,6 +54,10 @@ textarea.tall { min-height: 8rem }
 
 /* What has the focus mustn't be hidden behind a bid's figures, which stay at the top. */
 :root:has(.figures) { scroll-padding-top: 13.5rem }
+
+@media screen {
+  .paper-only { display: none !important }
+}
 
 @media print {
   .screen-only { display: none !important }

@@ -46,7 +46,7 @@ view HistoryRow(entry: Entry) {
       if entry.kind is :note {
         <p><strong>{entry.person}</strong> " left a note: " <q>{entry.text}</q></p>
       } else {
-        <p><strong>{entry.person}</strong> " {entry.text}"</p>
+        <p class="remark"><strong>{entry.person}</strong> " {entry.text}"</p>
       }
       <small>
         {locale.date_time(entry.at)}

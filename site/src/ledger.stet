@@ -57,7 +57,7 @@ pub view Ledger(bid: Review) {
           }
           "covers" => <div class="titled">
             <span>{line.covers}</span>
-            if not line.notes.is_blank() { <small>{line.notes}</small> }
+            if not line.notes.is_blank() { <small class="remark">{line.notes}</small> }
           </div>
           else => "{dollars(line.amount)}"
         }

@@ -83,7 +83,7 @@ view QuoteCell(bid: Review, row: QuoteRow, field: Str, on.edit) {
     "company" => <div class="titled"><strong>{row.company}</strong><small>{row.trades}</small></div>
     "includes" => <div class="titled">
       <span>{row.includes}</span>
-      if not row.notes.is_blank() { <small>{row.notes}</small> }
+      if not row.notes.is_blank() { <small class="remark">{row.notes}</small> }
     </div>
     "price" => "{dollars(row.price)}"
     "is_chosen" => <ChooseButton bid={bid} quote={quote}/>

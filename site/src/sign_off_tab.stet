@@ -42,7 +42,7 @@ view OverlapRow(bid: Review, item: ShownItem) {
   <li>
     <div>
       <p><strong>{label_of(bid, item)}</strong> " is priced by {locale.list(@sources)}"</p>
-      <small>{acknowledgment_text(item)}</small>
+      <small class="remark">{acknowledgment_text(item)}</small>
     </div>
   </li>
 }

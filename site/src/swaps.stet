@@ -77,9 +77,12 @@ fn consequences(bid: Review, swap: Swap) -> Text {
     text.add(" It overlaps other quotes on {swap.doubles.with_noun("item", "items")}.")
   }
 
-  if not swap.offer.notes.is_blank() { text.add(" Its notes say: “{swap.offer.notes.trim()}”") }
+  // Notes of several lines are set apart from the sentences around them.
+  notes = swap.offer.notes.trim()
+  gap = if notes.has('\n') { "\n" } else { " " }
+  if not notes.is_empty() { text.add(" Its notes say:{gap}“{notes}”") }
   if bid.signing is :signed(stamp) {
-    text.add(" This cancels {possessive(stamp.person)} signature.")
+    text.add("{gap}This cancels {possessive(stamp.person)} signature.")
   }
 
   text

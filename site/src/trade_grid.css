@@ -56,6 +56,5 @@ th.chosen, .coverage-grid :global(td:has(.chosen)) { background-image: linear-gr
 /* Paper can't be scrolled, so a trade with more than four quotes is shrunk to fit. */
 @media print {
   .coverage-grid { zoom: min(1, 5.25 / (var(--quotes) + 1.25)) }
-  .notes { white-space: normal; overflow-wrap: anywhere }
   .remedies > .small { display: none }
 }

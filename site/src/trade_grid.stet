@@ -121,7 +121,8 @@ view QuoteHeading(bid: Review, trade: Trade, quote: Quote, on.open: Form) {
       <strong>{dollars(@offer.price)}</strong>
       if not @other_trades.is_empty() { <small>"Also in {@other_trades.join(", ")}"</small> }
       if not @offer.notes.is_blank() {
-        <small class="notes" data-tip={@offer.notes}>{@offer.notes}</small>
+        <small class="notes screen-only" data-tip={@offer.notes}>{one_line(@offer.notes)}</small>
+        <small class="remark paper-only">{@offer.notes}</small>
       }
       <div class="choice">
         if bid.swaps.first_where(it => it.quote_id == quote.id) is some(swap) {
@@ -132,6 +133,11 @@ view QuoteHeading(bid: Review, trade: Trade, quote: Quote, on.open: Form) {
     </div>
   </th>
 }
+
+// "Dewatering: no" mustn't run into the line below it.
+fn one_line(notes: Str) -> Text { notes.lines().filter(line => not line.is_blank()).join(" | ") }
+
+expect one_line("Dewatering: no\r\n\nWinter heat included\n") == "Dewatering: no | Winter heat included"
 
 view ItemCell(bid: Review, item: ShownItem, on.open: Form) {
   <div class="item">
