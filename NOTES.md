@@ -71,6 +71,7 @@ One server is one builder. Nobody can join without an admin's invitation, and a 
 - Anything done to a quote that isn't chosen leaves the signature.
 
 ### What's shown
+- Whatever was typed, the sign-off shows every amount, note and reason whole and with its lines, on a wide screen, a phone and paper.
 - A quote's notes, an allowance's basis and an overlap's reason keep their lines wherever they're shown. The grid's one-line preview has "|" between them.
 
 ### The record

@@ -24,18 +24,19 @@
 .badges { display: inline-flex; flex-wrap: wrap; gap: 0.25rem }
 
 /* A name, with its details in small type under it. */
-.titled { display: grid; min-width: 0 }
+.titled { display: grid; min-width: 0; overflow-wrap: anywhere }
 .titled > strong, .titled > a { font-weight: 600 }
 .titled > small { color: var(--muted-foreground) }
 
 /* Notes, a basis or a reason, as typed. Stet's dialogs, tooltips and messages may quote one too. */
-.remark, dialog p, [role=tooltip], .field-error { white-space: pre-wrap }
+.remark, dialog p, [role=tooltip], .field-error { white-space: pre-wrap; overflow-wrap: anywhere }
 
 .columns.top { align-items: start }
 .labeled { display: grid; gap: 0.375rem }
 .search { max-width: 20rem }
 .short-form { max-width: 28rem }
 .bid-header { flex-wrap: nowrap; align-items: start }
+.bid-header > hgroup { overflow-wrap: anywhere }
 .bid-header p { --gap: 0.25rem 1rem }
 .form-buttons > .end { margin-inline-start: auto }
 textarea.tall { min-height: 8rem }
@@ -50,7 +51,7 @@ textarea.tall { min-height: 8rem }
 /* A line across the page, with an icon, a sentence and perhaps a button. */
 .notice { display: flex; align-items: center; gap: 0.75rem }
 .notice > svg { flex: none }
-.notice > p { flex: 1; max-width: none }
+.notice > p { flex: 1; max-width: none; overflow-wrap: anywhere }
 
 /* What has the focus mustn't be hidden behind a bid's figures, which stay at the top. */
 :root:has(.figures) { scroll-padding-top: 13.5rem }

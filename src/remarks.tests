@@ -23,10 +23,12 @@ fn show_on(tab: BrowserTab, medium: Medium) {
 // The elements that show this text, and all those around them.
 fn around(text: Str) -> Text { css("body *", showing: text) }
 
-// The boxes that have to hold what's in them. A table is meant to reach a little past those around
-// it.
+// The boxes that have to hold what's in them. A table's sort and edit buttons are meant to reach a
+// little past their rows, so a table is judged by its other cells and by the box that scrolls it.
+const table_parts = ":has(table), table, thead, thead *, tbody, tr, .table-actions"
+
 const boxes = "html, [role=tooltip], :has(> table), "
-  + ":is(main, dialog) :not(:has(table), thead, thead *, svg *, option, .sr-only)"
+  + ":is(main, dialog) :not({table_parts}, svg *, option, .sr-only)"
 
 // Whether any of this text spills out of its box, is cut short or has to be scrolled to.
 fn is_cut_off(tab: BrowserTab, text: Str) -> Bool {
@@ -182,6 +184,7 @@ fn visit_every_place(ann: Workbench, check: fn(BrowserTab, Str)) {
     wait(1s)
     expect tab.is_visible(css("[role=tooltip]"))
     check(tab, "the tooltip, {medium.name}")
+    tab.press("escape")
   }
 
   // The form quotes a colleague's notes if they clash with the person's own.

@@ -1,4 +1,3 @@
-.titled { overflow-wrap: anywhere }
 .row { --gap: 0 0.5rem }
 strong { font-weight: 600 }
 .shared strong { font-weight: 400 }

@@ -1,6 +1,6 @@
 dl { display: grid; gap: 0.3rem; max-width: 24rem; margin: 0.75rem 0 0 auto; break-inside: avoid }
 dl > div { display: flex; justify-content: space-between; gap: 1rem }
-dt { overflow-wrap: anywhere }
+dt, strong { overflow-wrap: anywhere }
 dt > span { font-weight: 500; color: var(--foreground) }
 dd { flex: none; margin: 0; font-variant-numeric: tabular-nums }
 .guessed { color: var(--tone) }
