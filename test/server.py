@@ -9,20 +9,21 @@ import uuid
 
 URL = os.environ["URL"]
 ADMIN = {"email": "admin@example.com", "password": "a-long-password"}
-browser = urllib.request.build_opener(urllib.request.HTTPCookieProcessor(http.cookiejar.CookieJar()))
+cookies = http.cookiejar.CookieJar()
+browser = urllib.request.build_opener(urllib.request.HTTPCookieProcessor(cookies))
 
 
-def call(name, **arguments):
+def call(name, /, **arguments):
     headers = {"Content-Type": "application/json", "Idempotency-Key": str(uuid.uuid4()), "Origin": URL}
     request = urllib.request.Request(f"{URL}/_calls/{name}", json.dumps(arguments).encode(), headers)
     with browser.open(request, timeout=30) as reply:
         return json.loads(reply.read() or "null")
 
 
-def start_server():
+def start_server(log=subprocess.DEVNULL):
     settings = {"ADMIN_EMAIL": ADMIN["email"], "ADMIN_PASSWORD": ADMIN["password"], "SMTP": "log"}
     server = subprocess.Popen(
-        [os.environ["PROGRAM"]], env=os.environ | settings, stderr=subprocess.DEVNULL
+        [os.environ["PROGRAM"]], env=os.environ | settings, stderr=log
     )
     for _ in range(300):
         try:
