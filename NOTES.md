@@ -73,6 +73,7 @@ One server is one builder. Nobody can join without an admin's invitation, and a 
 ### What's shown
 - Whatever was typed, the sign-off shows every amount, note and reason whole and with its lines, on a wide screen, a phone and paper.
 - A quote's notes, an allowance's basis and an overlap's reason keep their lines wherever they're shown. The grid's one-line preview has "|" between them.
+- Whoever prints the grid, every sheet that has items has each column's company, its price and whether it's chosen.
 
 ### The record
 - Every change to a bid is in its history, under the name of whoever made it, with the time, the new total and what it did to the signature.
@@ -107,6 +108,6 @@ One server is one builder. Nobody can join without an admin's invitation, and a 
 - The spreadsheet has that list, without the shares, under a row of headings below the bid total. So adding up the whole Amount column counts the cost several times. A bid with no work has no list.
 - "General conditions" is only suggested as a trade on a bid that already has it, and can always be typed.
 - A bid's six tabs stay on one row on a phone.
-- A printed grid has every quote, so a trade with more than four is shrunk to fit the page, apart from its name and subtotal. The lists of quotes, work and history print only the rows that are on the screen.
+- A printed grid has every quote, so a trade with more than four is shrunk to fit the page, apart from its name and subtotal. A quote's notes, and the whole list of its other trades, are printed below the trade, and a company's name of over 36 characters is in small type. The lists of quotes, work and history print only the rows that are on the screen.
 - Someone who has no current bids is told "No current bids" if they can see an archived one, and otherwise "No bids yet".
 - The sample can only be loaded, and is only offered, while there are no bids, counting archived ones.

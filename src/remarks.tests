@@ -73,6 +73,7 @@ test "exclusions and a basis keep their lines on the sign-off, the Quotes tab an
     }
 
     grid = ann.open("grid")
+    show_on(grid, :wide)
     grid.click("Swap in Brook")
     expect grid.has_text(css("dialog"), "The total goes from $700,000 to $690,000.")
     expect grid.bounding_box(css("dialog p")).height > 4 * 18
@@ -239,7 +240,7 @@ test "nowhere is a remark cut off, or anything pushed aside by one" with test_ta
     var cut_off = List<Text>()
     visit_every_place(remarked_bid(remark), (tab, place) => {
       // On a screen the grid scrolls, and has only a preview, so there just what's over it counts.
-      is_cut = if tab.is_visible(css(".notes")) {
+      is_cut = if tab.is_visible(css(".notes.screen-only")) {
         over = css(":is(dialog, [role=tooltip]), dialog *", showing: mark)
         tab.count(over) > 0 and tab.overflows_horizontally(over)
       } else {

@@ -200,13 +200,14 @@ view TradeBoxes(trade: Trade, ticked: Set<Int>, changes: List<TheirChange>, on.t
   </div>
 }
 
-// For someone who can't change the bid, this only says whether the quote is chosen.
+// On paper, and for someone who can't change the bid, this only says whether the quote is chosen.
 pub view ChooseButton(bid: Review, quote: Quote) {
   live decision = calls.deciding_on(quote)
+  live may_choose = bid.allowed.has(:estimate)
 
-  if bid.allowed.has(:estimate) {
+  if @may_choose {
     <button
-      class="small choose"
+      class="small choose screen-only"
       aria-label="Choose {quote.offer.company}"
       aria-pressed={quote.is_chosen}
       on.click={
@@ -218,11 +219,10 @@ pub view ChooseButton(bid: Review, quote: Quote) {
     >
       if quote.is_chosen { <Icon name={icons.check}/> "Chosen" } else { "Choose" }
     </button>
-  } else if quote.is_chosen {
-    <span class="badge primary"><Icon name={icons.check}/>"Chosen"</span>
-  } else {
-    <span class="badge">"Not chosen"</span>
   }
+  <span class="badge" class.primary={quote.is_chosen} class.paper-only={@may_choose}>
+    if quote.is_chosen { <Icon name={icons.check}/> "Chosen" } else { "Not chosen" }
+  </span>
 }
 
 // One stray click shouldn't undo a signature, so this asks first if the bid has one.

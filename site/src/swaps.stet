@@ -34,20 +34,20 @@ pub view Savings(bid: Review) {
 pub view SwapLink(bid: Review, swap: Swap) {
   live words = "Swap: {plus_or_minus(swap.difference)}"
   live tip = "In place of {locale.list(swap.replaces)}"
+  live may_swap = bid.allowed.has(:estimate)
 
-  if bid.allowed.has(:estimate) {
+  if @may_swap {
     <SwapButton
       bid={bid}
       swap={swap}
-      class="link swap"
+      class="link swap screen-only"
       aria-label="Swap in {swap.offer.company}"
       data-tip={@tip}
     >
       {@words}
     </SwapButton>
-  } else {
-    <span class="swap" tabindex="0" data-tip={@tip}>{@words}</span>
   }
+  <span class="swap" class.paper-only={@may_swap} tabindex="0" data-tip={@tip}>{@words}</span>
 }
 
 view SwapButton(bid: Review, swap: Swap, children: view(), ...button) {

@@ -58,3 +58,13 @@ th.chosen, .coverage-grid :global(td:has(.chosen)) { background-image: linear-gr
   .coverage-grid { zoom: min(1, 5.25 / (var(--quotes) + 1.25)) }
   .remedies > .small { display: none }
 }
+
+/* Each sheet has to repeat a trade's headings. Chromium repeats no button, so each has words in its place
+   on paper. Nor does it repeat what takes over a quarter of the sheet, so nothing here may be long. */
+@media print {
+  .coverage-grid :global(tr) { break-inside: avoid }
+  th.quote small { font-size: 0.7rem; line-height: 1.2 }
+  .long-name .company { font-size: 0.55rem; line-height: 1.1 }
+  .also-in { display: -webkit-box; overflow: hidden; -webkit-box-orient: vertical; -webkit-line-clamp: 2 }
+  .footnote { padding-block: 0.4rem; border-top: 1px solid var(--border); break-inside: avoid }
+}

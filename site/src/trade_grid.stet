@@ -15,6 +15,7 @@ pub fn anchor_of(trade: Trade) -> HtmlName { "trade-{trade.items.first()?.id els
 
 pub view TradeGrid(bid: Review, trade: Trade, on.open: Form) {
   live quotes = bid.quotes.filter(quote => not included(quote.offer, trade.items).is_empty())
+  live also_in = Map.of(@quotes, quote => (quote.id, other_trades(bid, trade, quote)))
   live columns = columns_for(@quotes)
   live whole_trade = Query { page_size: data_table.max_server_page_size }
   live table = data_table.table(trade.items, item => "{item.id}", @columns, @whole_trade)
@@ -35,7 +36,12 @@ pub view TradeGrid(bid: Review, trade: Trade, on.open: Form) {
     >
       view header(_index, heading) {
         if quote_for(heading.field, @quotes) is some(quote) {
-          <QuoteHeading bid={bid} trade={trade} quote={quote} on.open={on.open(value)}/>
+          <QuoteHeading
+            bid={bid}
+            quote={quote}
+            also_in={@also_in[quote.id]}
+            on.open={on.open(value)}
+          />
         } else if heading.field == "work.name" {
           <TradeHeading bid={bid} trade={trade} on.open={on.open(value)}/>
         } else {
@@ -52,6 +58,9 @@ pub view TradeGrid(bid: Review, trade: Trade, on.open: Form) {
         }
       }
     </data_table.Table>
+    for quote in @quotes key quote.id {
+      <QuoteFootnote quote={quote} also_in={@also_in[quote.id]}/>
+    }
   </section>
 }
 
@@ -99,30 +108,32 @@ view TradeTitle(bid: Review, trade: Trade) {
   </div>
 }
 
-view QuoteHeading(bid: Review, trade: Trade, quote: Quote, on.open: Form) {
+view QuoteHeading(bid: Review, quote: Quote, also_in: Text?, on.open: Form) {
   live offer = quote.offer
-  live other_trades = trades_of(included(@offer, bid.items))
-    .map(it => copy it.name)
-    .filter(name => name != trade.name)
+  live may_edit = bid.allowed.has(:estimate)
 
-  <th scope="col" class="quote" class.chosen={quote.is_chosen}>
+  <th
+    scope="col"
+    class="quote"
+    class.chosen={quote.is_chosen}
+    class.long-name={@offer.company.char_count() > 36}
+  >
     <div>
-      if bid.allowed.has(:estimate) {
+      if @may_edit {
         <button
-          class="link company"
+          class="link company screen-only"
           aria-label="Edit {possessive(@offer.company)} quote"
           on.click={on.open(:quote(quote.id))}
         >
           {@offer.company}
         </button>
-      } else {
-        <span class="company">{@offer.company}</span>
       }
+      <span class="company" class.paper-only={@may_edit}>{@offer.company}</span>
       <strong>{dollars(@offer.price)}</strong>
-      if not @other_trades.is_empty() { <small>"Also in {@other_trades.join(", ")}"</small> }
+      if also_in is some(words) { <small class="also-in">{words}</small> }
       if not @offer.notes.is_blank() {
         <small class="notes screen-only" data-tip={@offer.notes}>{one_line(@offer.notes)}</small>
-        <small class="remark paper-only">{@offer.notes}</small>
+        <small class="notes paper-only">"Notes below"</small>
       }
       <div class="choice">
         if bid.swaps.first_where(it => it.quote_id == quote.id) is some(swap) {
@@ -134,10 +145,31 @@ view QuoteHeading(bid: Review, trade: Trade, quote: Quote, on.open: Form) {
   </th>
 }
 
-// "Dewatering: no" mustn't run into the line below it.
-fn one_line(notes: Str) -> Text { notes.lines().filter(line => not line.is_blank()).join(" | ") }
+// On paper, this has what there may be no room for in the quote's heading.
+view QuoteFootnote(quote: Quote, also_in: Text?) {
+  if also_in is none and quote.offer.notes.is_blank() { return }
+  <div class="titled footnote paper-only">
+    <strong>"{quote.offer.company}, {dollars(quote.offer.price)}"</strong>
+    if also_in is some(words) { <small>{words}</small> }
+    <small class="remark">{quote.offer.notes}</small>
+  </div>
+}
 
-expect one_line("Dewatering: no\r\n\nWinter heat included\n") == "Dewatering: no | Winter heat included"
+fn other_trades(bid: Review, trade: Trade, quote: Quote) -> Text? {
+  names = trades_of(included(quote.offer, bid.items))
+    .map(it => copy it.name)
+    .filter(name => name != trade.name)
+  if names.is_empty() { return none }
+  "Also in {names.join(", ")}"
+}
+
+// "Dewatering: no" mustn't run into the line below it.
+fn one_line(notes: Str) -> Text {
+  notes.lines().filter(line => not line.is_blank()).join(" | ")
+}
+
+expect one_line("Dewatering: no\r\n\nWinter heat included\n")
+  == "Dewatering: no | Winter heat included"
 
 view ItemCell(bid: Review, item: ShownItem, on.open: Form) {
   <div class="item">
