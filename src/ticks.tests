@@ -84,12 +84,14 @@ test "an item that a colleague took out stays out, unless it's put back by name"
 
 test "a colleague's change can be read without scrolling the sample's long list" with test_tabs {
   set_time_limit(2m)
+  notes = "No rock.\n".repeat(each(0, 30))
   play(() => {
     admin = signed_in("admin")
     admin.send(Server.sample.load())
     listed = admin.send(Server.bids.list())
     library = listed.first_where(it => it.project.contains("Library")) else panic("no library")
     ann = Workbench { client: admin, id: library.id }.colleague("ann", :estimator)
+    ann.edit_quote("Keystone Concrete", offer => offer.notes = notes)
     tab = ann.open("quotes")
     tab.resize(1_280, 720)
     tab.click("Edit Keystone Concrete’s quote")
@@ -101,6 +103,7 @@ test "a colleague's change can be read without scrolling the sample's long list"
     expect marked(tab) == ["Sidewalks and curbs Taken out"]
 
     dialog = tab.bounding_box(css("dialog.quote-form"))
+    expect tab.bounding_box(css("dialog .columns")).y >= dialog.y
     for box in tab.bounding_boxes(css(".their-changes li > span, .form-buttons")) {
       expect dialog.y <= box.y and box.y + box.height <= dialog.y + dialog.height <= 720
     }

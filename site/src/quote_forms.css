@@ -13,9 +13,10 @@ textarea { min-height: 2.5rem }
   border-radius: var(--radius);
 }
 
-/* The list also gives up the room for saying what someone else has changed. */
+/* The list and the notes give up the room for saying what someone else has changed. */
 form:has(:global(.their-changes)) { display: flex; flex-direction: column; max-height: calc(100dvh - 5.5rem) }
 form:has(:global(.their-changes)) > .scope { min-height: 5rem }
+form:has(:global(.their-changes)) textarea { max-height: 5rem }
 
 .scope > div { display: grid; align-content: start; gap: 0.4rem }
 .trade { padding-bottom: 0.4rem; border-bottom: 1px solid var(--border); font-weight: 600 }
