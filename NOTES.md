@@ -83,7 +83,7 @@ One server is one builder. Nobody can join without an admin's invitation, and a 
 ## Other rules that a user would notice
 - Amounts are in dollars, to the cent. A quote or an allowance is from $0.01 to $10 billion, so no gap is filled for nothing.
 - A quote's last item can't be removed from the work. The same company, price and items can't be entered twice. If removing an item leaves two quotes the same, both stay, and can be edited.
-- If someone else changes a quote's items while its form is open, the form takes their ticks beside the person's own, and names each item below the list. If the person had begun, their next save is stopped once. Each named item has a button that undoes the change, and pressing its box or its trade's asks first.
+- If someone else changes a quote's items while its form is open, the form takes their ticks beside the person's own, and names each item below the list. If the person had begun, their next save is stopped once. Each named item has a button that undoes the change, and pressing its box or its trade's asks first. A change that was made and undone before the form heard of it counts as no change.
 - A trade keeps the spelling that it was first given, for as long as it has another item. Each pasted line is one item, even if a spreadsheet's cell had several.
 - If another trade of the bid lists the same name, an item is written as "Permits (Roofing)" wherever its trade isn't shown with it. That includes tooltips, and the names that a screen reader gives to buttons. A line of the history keeps the wording that was right just before its change.
 - Removing an item removes its allowance, and takes nothing off the quotes that included it.

@@ -39,6 +39,15 @@ def check_full(bid_id, item_ids):
         raise SystemExit("A quote over the limit was accepted.")
 
 
+def check_ticks(bid_id, item_ids):
+    """One edit unticks all of an unchosen quote's items but the first."""
+    quote = call("review/of_bid", id=bid_id)["quotes"][1]
+    ticks = [[item_id, False] for item_id in item_ids[1:]]
+    change = {"was": quote["offer"], "now": quote["offer"] | {"ticks": ticks}}
+    saved = call("quotes/update", bid_id=bid_id, id=quote["id"], change=change)
+    assert saved["item_ids"] == item_ids[:1], saved
+
+
 def check_figures(bid_id):
     began = time.monotonic()
     bid = call("review/of_bid", id=bid_id)
@@ -68,6 +77,7 @@ try:
     call("account/sign_in", **ADMIN)
     bid_id, item_ids = fill_bid(["All"])
     check_full(bid_id, item_ids)
+    check_ticks(bid_id, item_ids)
     spread_id, _ = fill_bid(MANY_TRADES)
     server.kill()
     server.wait()
