@@ -1,7 +1,7 @@
 import test_tabs { css }
 import server/scenarios
 import ./main { play }
-import ./workbench { bid_with_quotes, figures, grid_rows }
+import ./workbench { bid_with_quotes, concrete_bid, figures, grid_rows }
 
 with scenarios
 
@@ -88,5 +88,23 @@ test "the form for an allowance mentions an unchosen quote only if that includes
     name = each("Membrane", "Flashing")
     tab.click("Add an allowance for {name}")
     expect tab.has_text(css("dialog"), "Crest’s quote includes this item") == (name == "Membrane")
+  })
+}
+
+// With no delay, the press is sent before the screen has heard of the change.
+test "removing an allowance that a colleague has just changed is stopped once" with test_tabs {
+  delay = each(0s, 5s)
+  play(() => {
+    ann = concrete_bid()
+    (tab, bo) = (ann.open("grid"), ann.colleague("bo", :estimator))
+    tab.click("Edit the allowance for Rebar")
+    bo.reguess("Rebar", 25_000)
+    test_tabs.wait(delay)
+    tab.click("Remove allowance")
+    expect ann.review().summary.total == 155_000 and tab.has_text(css("body"), "changed since")
+
+    tab.click("Remove allowance")
+    expect ann.last_event() == "ann removed the allowance of $25,000 for “Rebar”"
+    expect figures(tab)[0] == "$130,000" and ann.item("Rebar").coverage is :gap
   })
 }

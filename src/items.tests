@@ -2,7 +2,7 @@ import test_tabs { css, role }
 import server/scenarios
 import ./bids { library }
 import ./main { play }
-import ./workbench { Workbench, bid_with_quotes, bid_with_work, empty_bid }
+import ./workbench { Workbench, bid_with_quotes, bid_with_work, concrete_bid, empty_bid }
 
 with scenarios
 
@@ -19,6 +19,17 @@ test "pasted lines become items, which stay with their trade however it's spelle
     expect listed(ann)
       == ["Concrete: Footings", "Concrete: Slab", "Concrete: Curbs", "Roofing: Membrane"]
     expect ann.review().summary.gaps == 4
+  })
+}
+
+test "a trade's only item can respell it, and later items follow" {
+  play(() => {
+    ann = concrete_bid()
+    ann.add_items("hvac", "Ducts")
+    ann.move_item("Ducts", "HVAC")
+    expect ann.last_event() == "ann changed “Ducts” (hvac) to “Ducts” (HVAC)"
+    ann.add_items("Hvac", "Fans")
+    expect listed(ann)[3..] == ["HVAC: Ducts", "HVAC: Fans"]
   })
 }
 
@@ -156,6 +167,25 @@ test "removing an item warns that its allowance goes too, and the history says s
     expect tab.has_text(css("dialog"), "Its allowance of $8,000 goes too.")
     tab.click("Remove")
     expect ann.last_event() == "ann removed “Flashing” and its allowance of $8,000"
+  })
+}
+
+// With no delay, the confirmation is sent before the screen has heard of the change.
+test "removing an item is stopped once if its quote has just been repriced" with test_tabs {
+  delay = each(0s, 5s)
+  play(() => {
+    ann = concrete_bid()
+    (tab, bo) = (ann.open("work"), ann.colleague("bo", :estimator))
+    tab.click("Remove Slab")
+    bo.reprice("Acme", 110_000)
+    test_tabs.wait(delay)
+    tab.click("Remove")
+    expect listed(ann).has("Concrete: Slab") and tab.has_text(css("body"), "changed since")
+
+    tab.click("Remove Slab")
+    tab.click("Remove")
+    expect listed(ann) == ["Concrete: Rebar", "Concrete: Curbs"]
+    expect ann.review().summary.total == 160_000 and ann.item("Curbs").coverage is :overlap
   })
 }
 

@@ -1,7 +1,9 @@
 import test_tabs { css }
 import server/scenarios
 import ./main { play }
-import ./workbench { Workbench, acknowledged_bid, bid_with_quotes, figures, finished_bid }
+import ./workbench {
+  Workbench, acknowledged_bid, bid_with_quotes, concrete_bid, figures, finished_bid,
+}
 import ../share/money
 
 with scenarios
@@ -39,6 +41,20 @@ test "a new price reopens an overlap, and the old price has its acknowledgment s
     expect ann.review().summary.status is :in_progress and ann.item("Slab").acknowledgment is none
     ann.reprice("Brook", 40_000.50)
     expect ann.review().summary.status is :ready
+  })
+}
+
+test "a company's old name brings back the acknowledgment, but not the signature" {
+  play(() => {
+    ann = concrete_bid()
+    ann.colleague("eve", :executive).sign()
+    ann.edit_quote("Brook", offer => offer.company = "Brook Paving")
+    expect ann.last_event() == "ann edited Brook’s quote: it's from Brook Paving"
+    expect ann.review().signing is :canceled(_) and ann.item("Curbs").coverage is :overlap
+
+    ann.edit_quote("Brook Paving", offer => offer.company = "Brook")
+    expect ann.item("Curbs").coverage is :acknowledged
+    expect ann.review().summary.status is :ready and ann.review().signing is :canceled(_)
   })
 }
 

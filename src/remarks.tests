@@ -4,7 +4,7 @@ import test_tabs { BrowserTab, css, in_row, wait }
 import server/scenarios
 import ./main { play }
 import ./sheet { Remark }
-import ./workbench { Workbench, empty_bid, figures }
+import ./workbench { Workbench, concrete_bid, empty_bid, figures }
 
 with scenarios
 
@@ -79,6 +79,35 @@ test "exclusions and a basis keep their lines on the sign-off, the Quotes tab an
     expect grid.bounding_box(css("dialog p")).height > 4 * 18
     grid.click("Make the swap")
     expect figures(grid)[0] == "$690,000"
+  })
+}
+
+test "notes of two lines are searched, previewed, and set apart in a swap's confirmation"
+    with test_tabs {
+  set_time_limit(2m)
+  play(() => {
+    ann = concrete_bid()
+    ann.add_quote("Crest", 95_000, ["Slab", "Curbs"])
+    ann.edit_quote("Crest", offer => offer.notes = "Pumping: yes\nDewatering: no")
+    tab = ann.open("quotes")
+    for (words, found) in [
+      ("dewatering", "Crest"), ("slab", "Acme Crest"), ("concrete", "Acme Brook Crest"),
+    ] {
+      tab.type("Find a quote", words)
+      wait(1s)
+      expect tab.texts(css("tbody .titled > strong")).join(" ") == found
+    }
+
+    ann.colleague("eve", :executive).sign()
+    grid = ann.open("grid")
+    show_on(grid, :wide)
+    expect grid.texts(css(".notes")) == ["Pumping: yes | Dewatering: no"]
+    expect grid.count(css(".saving")) == 0
+    grid.click("Swap in Crest")
+    expect grid.texts(css("dialog p")) == [
+      "The total goes from $150,000 to $115,000. Its notes say: “Pumping: yes Dewatering: no” This cancels eve’s signature.",
+    ]
+    expect lines_drawn(grid, "Its notes say") == 4
   })
 }
 

@@ -1,8 +1,9 @@
-import test_tabs { css }
+import test_tabs { css, open_tab }
 import server/scenarios
-import ./account { signed_in }
+import ./account { mailed_code, sign_in_by_form, signed_in }
 import ./main { play }
 import ./people { invited }
+import ./workbench { figures }
 
 with scenarios
 
@@ -35,5 +36,53 @@ test "only an admin loads the sample, and never among real bids" {
     signed_in("admin").send(Server.sample.load())
     expect signed_in("admin").send(Server.sample.load()) fails e
       and e.message.contains("no bids yet")
+  })
+}
+
+// README.md walks a newcomer through these steps, so keep the two alike.
+test "the sample's library goes from the first sign-in to a signature" with test_tabs {
+  set_time_limit(2m)
+  play(() => {
+    tab = open_tab("/")
+    sign_in_by_form(tab, "admin", "a-password")
+    tab.click("Load sample bids")
+    tab.click("Riverside Branch Library")
+    expect figures(tab) == ["$4,055,422.22", "$107,000", "2", "3"]
+
+    tab.click("Swap in Northern Steel")
+    expect tab.is_visible(
+      "The total goes from $4,055,422.22 to $4,142,088.89. It also fills 1 gap."
+    )
+    tab.click("Make the swap")
+    tab.click("Add an allowance for Data cabling")
+    tab.type("Amount", "40,000")
+    tab.click("Save allowance")
+    for name in ["Sidewalks and curbs", "Controls", "Fire alarm"] {
+      tab.click("Review the overlap on {name}")
+      tab.click("Acknowledge")
+    }
+
+    tab.click("Markups")
+    expect tab.texts(css(".markups .amount"))
+      == ["$3,697,950", "$285,000", "$159,318", "$41,841.09", "$4,184,109.09"]
+
+    since = scenarios.checkpoint()
+    tab.click("People")
+    tab.type("Their name", "Eve")
+    tab.type("Their email", "eve@example.com")
+    tab.type("Their role", "executive")
+    tab.click("Invite")
+    tab.visit("/reset#{mailed_code("eve", since)}")
+    tab.type("Password", "another-long-password")
+    tab.click("Set password")
+    tab.click("Sign in with it")
+    sign_in_by_form(tab, "eve", "another-long-password")
+
+    tab.click("Riverside Branch Library")
+    tab.click("Review and sign")
+    tab.click("Sign for $4,184,109.09")
+    expect tab.is_visible("Guesswork is $147,000, or 4.0% of the cost.")
+    tab.click("Sign")
+    expect tab.texts(css(".signature")) == ["Eve signed for $4,184,109.09 on Mar 1, 2027, 9:00 AM"]
   })
 }

@@ -1,14 +1,17 @@
 import calls { Edit }
-import test_tabs { becomes_true, css, wait }
+import test_tabs { becomes_true, css, role, wait }
 import server/scenarios { anonymous }
 import ./allowances
 import ./bids { library }
 import ./bid { Details }
+import ./account { signed_in }
+import ./history { story }
 import ./items
+import ./people { invited, seen_account }
 import ./main { play }
 import ./overlaps
 import ./quotes
-import ./workbench { Workbench, bid_with_quotes, empty_bid, finished_bid }
+import ./workbench { Workbench, bid_with_quotes, concrete_bid, empty_bid, finished_bid }
 import ./sheet
 
 with scenarios
@@ -125,6 +128,21 @@ test "a late quote that isn't chosen leaves the signature, as does a choice that
     ann.client.send(Server.quotes.remove(ann.id, Seen.of(ann.quote("Dale"))))
     ann.choose("Acme")
     expect ann.review().summary.status is :signed
+  })
+}
+
+test "a signature outlasts an earlier deadline and its signer's role, and another may withdraw it" {
+  play(() => {
+    (ann, (eve, eve_id), admin) = (concrete_bid(), invited("eve", :executive), signed_in("admin"))
+    Workbench { ..ann, client: eve }.sign()
+    ann.edit_details(details => details.due -= 24h)
+    expect ann.last_event() == "ann moved the deadline earlier"
+    admin.send(Server.people.set_role(seen_account(admin, eve_id), :viewer))
+    expect ann.review().signing is :signed(stamp)
+      and (stamp.person, stamp.text) == ("eve", "signed for $150,000")
+
+    ann.colleague("gil", :executive).withdraw()
+    expect ann.review().summary.status is :ready
   })
 }
 
@@ -246,6 +264,36 @@ test "an estimator is asked before a click cancels the signature, and everyone i
     expect desk.is_visible(why) and becomes_true(5s, () => office.is_visible(why))
     expect office.texts(css(".history li"))[0]
       .ends_with("This canceled the signature −$70,000 to $148,000.50")
+  })
+}
+
+test "a form that's saved with no real change closes, and leaves the signature and the history"
+    with test_tabs {
+  play(() => {
+    ann = concrete_bid()
+    ann.colleague("eve", :executive).sign()
+    (history, tab) = (story(ann.client, ann.id), ann.open("grid"))
+    tab.click("Edit Acme’s quote")
+    tab.type("Subcontractor", " Acme ")
+    for is_ticked in [false, true] {
+      tab.click(role(:checkbox, "Slab"))
+      expect tab.is_checked(role(:checkbox, "Slab")) == is_ticked
+    }
+
+    tab.click("Save quote")
+    expect tab.count(css("dialog")) == 0
+
+    tab.click("Edit the allowance for Rebar")
+    tab.type("Amount", "20,000.00")
+    tab.click("Save allowance")
+    expect tab.count(css("dialog")) == 0
+
+    tab.click("Required work")
+    tab.click("Edit Slab")
+    tab.type("Its trade", "CONCRETE")
+    tab.click("Save")
+    expect tab.count(css("dialog")) == 0
+    expect ann.review().summary.status is :signed and story(ann.client, ann.id) == history
   })
 }
 

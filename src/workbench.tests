@@ -203,6 +203,20 @@ pub fn acknowledged_bid() -> Workbench {
   ann
 }
 
+// It's ready to sign at $150,000, of which $20,000 is an allowance for the rebar. Acme and Brook
+// both include the curbs, which is acknowledged.
+pub fn concrete_bid() -> Workbench {
+  ann = empty_bid()
+  ann.add_items("Concrete", "Slab\nRebar\nCurbs")
+  ann.allow("Rebar", 20_000)
+  ann.add_quote("Acme", 100_000, ["Slab", "Curbs"])
+  ann.add_quote("Brook", 30_000, ["Curbs"])
+  ann.choose("Acme")
+  ann.choose("Brook")
+  ann.acknowledge("Curbs")
+  ann
+}
+
 // It's ready to sign at $1,183,053.43, on a cost of $1,000,000.
 pub fn marked_up_bid() -> Workbench {
   ann = empty_bid()
