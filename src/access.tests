@@ -1,4 +1,4 @@
-import calls { Edit, Seen }
+import calls { Seen }
 import tasks
 import server/access_test { Customer }
 import server/scenarios { TestClient, anonymous }
@@ -11,10 +11,7 @@ import ./bid { signed_bid }
 import ./bids { library }
 import ./sheet { Offer }
 import ./workbench { Workbench, bid_with_work, finished_bid }
-import ./allowances
 import ./history
-import ./items
-import ./overlaps
 import ./quotes
 import ./review
 import ./roles { Role }
@@ -153,23 +150,21 @@ fn work_on_a_bid(estimator: TestClient, executive: TestClient) {
   id = estimator.send(Server.bids.start(none, library()))
   ann = Workbench { client: estimator, id }
   ann.add_items("Concrete", "Footings\nSlab\nCurbs")
-  curbs = ann.item("Curbs")
-  _ = estimator.send(Server.items.update(id, curbs.id, Edit.of(curbs.work, curbs.work)))
-  estimator.send(Server.items.remove(id, Seen.of(curbs)))
+  ann.rename_item("Curbs", "Curbs")
+  ann.remove_item("Curbs")
 
   ann.allow("Slab", 50)
-  guess = ann.item("Slab").allowance else panic("it was just added")
-  _ = estimator.send(Server.allowances.update(id, ann.item("Slab").id, Edit.of(guess, guess)))
+  ann.reguess("Slab", 50)
   ann.add_quote("Acme", 100, ["Footings", "Slab"])
   ann.reprice("Acme", 90)
   ann.choose("Acme")
   ann.acknowledge("Slab")
-  estimator.send(Server.overlaps.reopen(id, Seen.of(ann.item("Slab"))))
-  estimator.send(Server.allowances.remove(id, Seen.of(ann.item("Slab"))))
+  ann.reopen("Slab")
+  ann.remove_allowance("Slab")
 
   ann.add_quote("Brook", 80, ["Footings", "Slab"])
-  estimator.send(Server.quotes.swap_in(id, Seen.of(ann.review().swaps[0])))
-  estimator.send(Server.quotes.remove(id, Seen.of(ann.quote("Acme"))))
+  ann.swap_in("Brook")
+  ann.remove_quote("Acme")
 
   ann.add_markup("Fee", :of_subtotal(5))
   ann.add_markup("Trailer", lump_sum(none))
@@ -177,9 +172,9 @@ fn work_on_a_bid(estimator: TestClient, executive: TestClient) {
   ann.move_markup("Trailer", above: "Fee")
   ann.remove_markup("Trailer")
 
-  proposal = Seen.of(ann.review().proposal)
-  executive.send(Server.signing.sign(id, proposal))
-  executive.send(Server.signing.withdraw(id, proposal))
+  eve = Workbench { client: executive, id }
+  eve.sign()
+  eve.withdraw()
 }
 
 // No bid and no line of history is ever deleted, so a query that holds them all fails in the end.

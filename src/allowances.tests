@@ -21,7 +21,7 @@ test "an allowance fills a gap, and can be changed or removed" {
     expect ann.last_event() == "ann changed the allowance for “Flashing” from $8,000 to $9,500"
     expect ann.client.send(updating) fails e and e.code == "changed_elsewhere"
 
-    ann.client.send(Server.allowances.remove(ann.id, Seen.of(ann.item("Flashing"))))
+    ann.remove_allowance("Flashing")
     expect ann.review().summary.total == 140_000.50 and ann.item("Flashing").coverage is :gap
     expect ann.client.send(updating) fails e and e.message == "Someone has removed that allowance."
   })

@@ -6,7 +6,9 @@ import ./main { play }
 import ./people { invited }
 import ./roles { Role }
 import ./sample
-import ./workbench { Workbench, bid_with_quotes, empty_bid, figures, finished_bid, marked_up_bid }
+import ./workbench {
+  Workbench, bid_with_quotes, empty_bid, figures, finished_bid, marked_up_bid, spreadsheet,
+}
 
 with scenarios
 
@@ -36,14 +38,13 @@ test "an estimator starts a bid, and an executive sees it listed" with test_tabs
 
 test "an archived bid can't be changed until it's restored" {
   play(() => {
-    (ann, _) = invited("ann", :estimator)
-    id = ann.send(Server.bids.start(none, library()))
+    ann = empty_bid()
     renaming =
-      Server.bids.update(id, Edit.of(library(), Details { ..library(), project: "School" }))
-    ann.send(Server.bids.set_archived(id, true))
-    expect ann.send(renaming) fails e and e.message.contains("This bid is archived")
-    ann.send(Server.bids.set_archived(id, false))
-    expect ann.send(renaming).project == "School"
+      Server.bids.update(ann.id, Edit.of(library(), Details { ..library(), project: "School" }))
+    ann.archive()
+    expect ann.client.send(renaming) fails e and e.message.contains("This bid is archived")
+    ann.archive(is_archived: false)
+    expect ann.client.send(renaming).project == "School"
   })
 }
 
@@ -88,8 +89,7 @@ test "a server whose only bid is archived doesn't look empty, unless it's hidden
   play(() => {
     vic = invited("vic", :viewer).0
     on_empty_server = vic.open_tab("/").screen()
-    ann = empty_bid()
-    ann.client.send(Server.bids.set_archived(ann.id, true))
+    empty_bid().archive()
 
     office = signed_in("admin").open_tab("/")
     expect office.texts(css(".empty")) == ["No current bids Earlier ones are under Archived."]
@@ -114,7 +114,7 @@ test "the first screen says what each role can find, and offers the sample just 
       ann.add_items("Roofing", "Gutters")
       ann.allow("Gutters", 900)
       if kept is :signed { Workbench { ..ann, client: signed_in("executive1") }.sign() }
-      client.send(Server.bids.set_archived(ann.id, is_archived))
+      ann.archive(is_archived: is_archived)
     }
 
     for (role, reader) in readers {
@@ -192,11 +192,7 @@ test "the spreadsheet has each line of the total, and owns up to the gaps and th
     ann = bid_with_quotes()
     ann.allow("Flashing", 8_000)
     tab = ann.open("grid")
-    tab.click("More for this bid")
-    tab.click("Download a spreadsheet")
-    file = tab.downloads().first() else panic("nothing was downloaded")
-    expect file.name == "Library.csv" and file.body.starts_with("\u{feff}")
-    expect file.text().lines() == [
+    expect spreadsheet(tab) == [
       "Priced by,Covers,Notes,Amount",
       `Acme,"Footings, Slab",,100000.00`,
       `Brook,"Slab, Sidewalks",,40000.50`,
@@ -210,6 +206,8 @@ test "the spreadsheet has each line of the total, and owns up to the gaps and th
       "Trade,Roofing,1 gap,8000.00",
       "Cost,All trades,,148000.50",
     ]
+    file = tab.downloads()[0]
+    expect file.name == "Library.csv" and file.body.starts_with("\u{feff}")
   })
 }
 
@@ -221,13 +219,8 @@ test "the spreadsheet has an unpriced row for just the items that stop the signi
     if each(true, false) { ann.choose("Crest") }
     ann.allow("Flashing", 8_000)
     tab = ann.open("grid")
-    tab.click("More for this bid")
-    tab.click("Download a spreadsheet")
-    unpriced = tab.downloads()[0]
-      .text()
-      .lines()
-      .filter(row => row.ends_with(","))
-      .map(row => Text(row.split(',').list()[1]))
+    unpriced =
+      spreadsheet(tab).filter(row => row.ends_with(",")).map(row => Text(row.split(',').list()[1]))
 
     expect unpriced == tab.texts(css(".item-name.open"))
     expect unpriced.is_empty() == (ann.review().summary.status is :ready)
@@ -245,10 +238,7 @@ test "a signed bid's ledger and spreadsheet have its exclusions, and no note run
     expect tab.texts(css(".ledger tbody tr"))[2..]
       == ["Crest Membrane No crane. $70,000", "Allowance Flashing =400*20 $8,000"]
 
-    tab.click("More for this bid")
-    tab.click("Download a spreadsheet")
-    file = tab.downloads().first() else panic("nothing was downloaded")
-    expect file.text().lines()[3..] == [
+    expect spreadsheet(tab)[3..] == [
       "Crest,Membrane,No crane.,70000.00",
       `"Allowance","Flashing","'=400*20","8000.00"`,
       "Cost,,,218000.50",
@@ -266,9 +256,9 @@ test "the archive has the latest deadline first, and doesn't offer an executive 
   play(() => {
     ann = empty_bid()
     later = Details { ..library(), project: "School", due: library().due + 24h }
-    for id in [copy ann.id, ann.client.send(Server.bids.start(none, later))] {
-      ann.client.send(Server.bids.set_archived(id, true))
-    }
+    school = Workbench { ..ann, id: ann.client.send(Server.bids.start(none, later)) }
+    ann.archive()
+    school.archive()
 
     tab = invited("eve", :executive).0.open_tab("/")
     tab.click("Archived")

@@ -109,7 +109,7 @@ test "a late quote changes no subtotal until it's swapped in, and then every scr
     expect desk.is_visible("Choose Brook") and headings(desk) == first_headings
     expect listed(office) == first_list
 
-    ann.client.send(Server.quotes.swap_in(ann.id, Seen.of(ann.review().swaps[0])))
+    ann.swap_in("Brook")
     swapped: List<Text> = ["Concrete $680,000.50", "Roofing $250,000", "Steel $50,000"]
     expect becomes_true(5s, () => headings(desk) == swapped)
     expect becomes_true(5s, () => listed(office) != first_list)
@@ -177,7 +177,7 @@ test "a viewer reads the subtotals of a signed bid in the archive, which changes
   play(() => {
     ann = three_trade_bid()
     ann.colleague("eve", :executive).sign()
-    ann.client.send(Server.bids.set_archived(ann.id, true))
+    ann.archive()
     (bid, history) = (ann.review(), story(ann.client, ann.id))
     tab = ann.colleague("vic", :viewer).open("grid")
     expect headings(tab) == first_headings

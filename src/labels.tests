@@ -5,7 +5,6 @@ import ./main { play }
 import ./sheet { Work }
 import ./workbench { Workbench, bid_with_quotes, empty_bid, spreadsheet }
 import ./overlaps
-import ./quotes
 import ./history
 
 with scenarios
@@ -138,19 +137,17 @@ test "no tab, dialog or spreadsheet has a shared name without its trade" with te
 test "each refusal and new line of the history has the trade, as things stood before the change" {
   play(() => {
     ann = bid_of_permits()
-    (concrete, electrical) =
-      (Seen.of(ann.item("Concrete/Permits")), Seen.of(ann.item("Electrical/Permits")))
     expect ann.allow("Steel/Permits", 5) fails e
       and e.message == "Someone has just covered “Permits (Steel)”, so it needs no allowance."
     expect ann.acknowledge("Roofing/Permits") fails e
       and e.message == "“Permits (Roofing)” has no overlap to acknowledge."
-    expect ann.client.send(Server.overlaps.reopen(ann.id, electrical)) fails e
+    expect ann.reopen("Electrical/Permits") fails e
       and e.message == "“Permits (Electrical)” has no acknowledged overlap."
 
-    ann.client.send(Server.overlaps.reopen(ann.id, concrete))
+    ann.reopen("Concrete/Permits")
     ann.reguess("Roofing/Permits", 600)
     ann.reguess("Roofing/Permits", 600, "The city's fees")
-    ann.client.send(Server.quotes.swap_in(ann.id, Seen.of(ann.review().swaps[0])))
+    ann.swap_in("Crest")
     ann.set_includes("Brook", ["Concrete/Permits", "Roofing/Permits"])
     ann.set_includes("Crest", ["Concrete/Permits"])
     ann.allow("Electrical/Permits", 70)

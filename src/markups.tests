@@ -7,7 +7,6 @@ import ./main { play }
 import ./signing
 import ./workbench { Workbench, acknowledged_bid, empty_bid, marked_up_bid, spreadsheet }
 import ./roles
-import ./bids
 import ./quotes
 
 with scenarios
@@ -241,7 +240,7 @@ test "every role reads the tab, with what each percent is taken of, and only est
     ann = marked_up_bid()
     ann.colleague("eve", :executive).sign()
     (role, is_archived) = (each(roles.Role.all), each(false, true))
-    ann.client.send(Server.bids.set_archived(ann.id, is_archived))
+    ann.archive(is_archived: is_archived)
     tab = ann.colleague("bo", role).open("markups")
     expect tab_lines(tab) == [
       "Cost $1,000,000",

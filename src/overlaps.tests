@@ -16,7 +16,7 @@ test "acknowledging an overlap leaves the total alone, and can be taken back" {
     expect (summary.total, summary.overlaps, summary.acknowledged) == (140_000.50, 0, 1)
     expect ann.item("Slab").acknowledgment?.person == "ann"
 
-    ann.client.send(Server.overlaps.reopen(ann.id, Seen.of(ann.item("Slab"))))
+    ann.reopen("Slab")
     expect ann.item("Slab").coverage is :overlap
   })
 }

@@ -1,7 +1,6 @@
 import test_tabs { css, wait }
 import server/scenarios
 import ./estimate { item }
-import ./items
 import ./main { play }
 import ./workbench { bid_with_quotes, bid_with_work, figures }
 
@@ -61,10 +60,10 @@ test "nobody chooses or removes a quote that has changed since they saw it" {
 test "removing an item takes nothing off a quote's price, and never leaves a quote empty" {
   play(() => {
     ann = bid_with_quotes()
-    ann.client.send(Server.items.remove(ann.id, Seen.of(ann.item("Slab"))))
+    ann.remove_item("Slab")
     expect ann.review().summary.total == 140_000.50
     expect ann.quote("Acme").offer.item_ids == [ann.item("Footings").id]
-    expect ann.client.send(Server.items.remove(ann.id, Seen.of(ann.item("Footings")))) fails e
+    expect ann.remove_item("Footings") fails e
       and e.message == "That's all that Acme quoted for. Edit or remove their quote first."
   })
 }
@@ -73,7 +72,7 @@ test "a quote still takes notes once a removed item has made it the same as anot
   play(() => {
     ann = bid_with_quotes()
     ann.add_quote("Acme", 100_000, ["Footings"])
-    ann.client.send(Server.items.remove(ann.id, Seen.of(ann.item("Slab"))))
+    ann.remove_item("Slab")
     ann.edit_quote("Acme", offer => offer.notes = "Excludes rock.")
     expect ann.quote("Acme").offer.notes == "Excludes rock."
   })
@@ -108,7 +107,7 @@ test "an item that's removed while a quote is being typed is left out of it" {
   play(() => {
     ann = bid_with_work()
     (slab, footings) = (ann.item("Slab"), ann.item("Footings"))
-    ann.client.send(Server.items.remove(ann.id, Seen.of(slab)))
+    ann.remove_item("Slab")
     offer = Offer { company: "Dale", price: 5, item_ids: [slab.id, footings.id] }
     ann.client.send(Server.quotes.add(ann.id, offer))
     expect ann.quote("Dale").offer.item_ids == [footings.id]
@@ -118,7 +117,7 @@ test "an item that's removed while a quote is being typed is left out of it" {
 test "the history says which items went into a quote, and which came out" {
   play(() => {
     ann = bid_with_quotes()
-    ann.edit_quote("Crest", offer => offer.item_ids = [ann.item("Flashing").id])
+    ann.set_includes("Crest", ["Flashing"])
     expect ann.last_event() == "ann edited Crest’s quote: “Membrane” is out, “Flashing” is in"
   })
 }

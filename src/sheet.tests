@@ -1,19 +1,16 @@
 // Runs bid days against the real server, and against the plain model in day_model.tests.
-import calls { Edit, Seen }
+import calls { Seen }
 import random
 import server/scenarios
 import ../share/money { Money }
 import ../share/pricing { Percent, Pricing, lump_sum }
-import ./bids
 import ./breakdown { TradeCost }
 import ./day_model { Amount, Charge, Company, Heading, Job, Model, Step, Trade, rate_of }
 import ./history
 import ./main { play }
 import ./overlaps
-import ./quotes
 import ./review { Review, Status }
 import ./signing
-import ./swap { Swap }
 import ./workbench { Workbench, empty_bid }
 
 // Ann estimates and Eve signs. `old_screen` is what they saw when they last took a `look`.
@@ -73,15 +70,15 @@ fn Day.send(self, step: Step) {
     :reprice(company, amount) => ann.reprice(company.name, Money(amount * 100))
     :annotate(company) =>
       ann.edit_quote(company.name, offer => offer.notes = "Note {@model.history.size}")
-    :discard(company) => ann.client.send(Server.quotes.remove(id, Seen.of(ann.quote(company.name))))
+    :discard(company) => ann.remove_quote(company.name)
     :choose(company) => ann.choose(company.name)
     :set_aside(company) => ann.choose(company.name, is_chosen: false)
-    :swap(company) => ann.client.send(Server.quotes.swap_in(id, Seen.of(swap_of(ann, company))))
+    :swap(company) => ann.swap_in(company.name)
     :allow(job, amount) => ann.allow(job.name, Money(amount))
     :reguess(job, amount) => ann.reguess(job.name, Money(amount))
     :remove_allowance(job) => ann.remove_allowance(job.name)
     :acknowledge(job) => ann.acknowledge(job.name)
-    :reopen(job) => ann.client.send(Server.overlaps.reopen(id, Seen.of(ann.item(job.name))))
+    :reopen(job) => ann.reopen(job.name)
     :mark_up(heading, charge) => ann.add_markup(heading.name, pricing_of(charge))
     :recharge(heading, charge) => ann.set_pricing(heading.name, pricing_of(charge))
     :retitle(was, now) => ann.edit_markup(was.name, rule => rule.name = now.name)
@@ -89,8 +86,8 @@ fn Day.send(self, step: Step) {
     :remove_markup(heading) => ann.remove_markup(heading.name)
     :rename => ann.edit_details(details => details.project = "Library {@model.history.size}")
     :postpone => ann.edit_details(details => details.due += 1h)
-    :archive => ann.client.send(Server.bids.set_archived(id, true))
-    :restore => ann.client.send(Server.bids.set_archived(id, false))
+    :archive => ann.archive()
+    :restore => ann.archive(is_archived: false)
     :note => eve.client.send(Server.history.add_note(id, "Call me."))
     :sign => eve.sign()
     :withdraw => eve.withdraw()
@@ -111,21 +108,6 @@ table pricing_of(charge: Charge) -> Pricing {
   :lump(amount)        => lump_sum(Money(amount))
   :of_subtotal(amount) => :of_subtotal(Percent.units(rate_of(amount)))
   :of_total(amount)    => :of_total(Percent.units(rate_of(amount)))
-}
-
-// If the server offers no swap for this quote, this makes one up for it to refuse.
-fn swap_of(ann: Workbench, company: Company) -> Swap {
-  quote = ann.quote(company.name)
-  made_up = Swap {
-    quote_id: quote.id,
-    offer: quote.offer,
-    replaces: [],
-    difference: 0,
-    fills: 0,
-    doubles: 0,
-  }
-
-  copy (ann.review().swaps.first_where(it => it.quote_id == quote.id) else made_up)
 }
 
 fn compare_figures(shown: Review, model: Model) {

@@ -1,18 +1,11 @@
-import calls { Edit }
 import test_tabs { becomes_true, css, role, wait }
 import server/scenarios { anonymous }
-import ./allowances
-import ./bids { library }
-import ./bid { Details }
+import ./bids
 import ./account { signed_in }
 import ./history { story }
-import ./items
-import ./people { invited, seen_account }
 import ./main { play }
-import ./overlaps
-import ./quotes
+import ./people { invited, seen_account }
 import ./workbench { Workbench, bid_with_quotes, concrete_bid, empty_bid, finished_bid }
-import ./sheet
 
 with scenarios
 
@@ -86,25 +79,17 @@ type Change =
   | rename
 
 fn make(change: Change, ann: Workbench) {
-  (id, flashing) = (ann.id, ann.item("Flashing"))
   match change {
     :unchoose => ann.choose("Crest", is_chosen: false)
     :choose => ann.choose("Dale")
     :reprice => ann.reprice("Crest", 70_000.01)
-    :remove_quote => ann.client.send(Server.quotes.remove(id, Seen.of(ann.quote("Crest"))))
-    :reguess => {
-      was = flashing.allowance else panic("it has one")
-      guess = Edit.of(was, sheet.Allowance { ..was, amount: 7_000 })
-      _ = ann.client.send(Server.allowances.update(id, flashing.id, guess))
-    }
-    :remove_allowance => ann.client.send(Server.allowances.remove(id, Seen.of(flashing)))
+    :remove_quote => ann.remove_quote("Crest")
+    :reguess => ann.reguess("Flashing", 7_000)
+    :remove_allowance => ann.remove_allowance("Flashing")
     :add_item => ann.add_items("Roofing", "Gutters")
-    :remove_item => ann.client.send(Server.items.remove(id, Seen.of(flashing)))
-    :reopen => ann.client.send(Server.overlaps.reopen(id, Seen.of(ann.item("Slab"))))
-    :rename => {
-      renamed = Details { ..library(), client: "County" }
-      _ = ann.client.send(Server.bids.update(id, Edit.of(library(), renamed)))
-    }
+    :remove_item => ann.remove_item("Flashing")
+    :reopen => ann.reopen("Slab")
+    :rename => ann.edit_details(details => details.client = "County")
   }
 }
 
@@ -125,7 +110,7 @@ test "a late quote that isn't chosen leaves the signature, as does a choice that
     ann.colleague("eve", :executive).sign()
     ann.add_quote("Dale", 5_000, ["Flashing"])
     ann.reprice("Dale", 4_000)
-    ann.client.send(Server.quotes.remove(ann.id, Seen.of(ann.quote("Dale"))))
+    ann.remove_quote("Dale")
     ann.choose("Acme")
     expect ann.review().summary.status is :signed
   })
@@ -151,7 +136,7 @@ test "a signature that's withdrawn isn't brought back by a late request" {
     eve = finished_bid().colleague("eve", :executive)
     seen = Seen.of(eve.review().proposal)
     eve.sign()
-    eve.client.send(Server.signing.withdraw(eve.id, seen))
+    eve.withdraw()
     expect eve.client.send(Server.signing.sign(eve.id, seen)) fails e and e.kind is :invalid
     expect eve.review().signing is :withdrawn(_)
 

@@ -79,12 +79,12 @@ test "a swap is refused if it no longer does what was shown, and otherwise cance
   play(() => {
     ann = finished_bid()
     ann.add_quote("Dale", 75_000, ["Membrane", "Flashing"])
-    outdated = Server.quotes.swap_in(ann.id, Seen.of(ann.review().swaps[0]))
+    outdated = Server.quotes.swap_in(ann.id, Seen.of(ann.swap_for("Dale")))
     ann.reprice("Crest", 60_000)
     expect ann.client.send(outdated) fails e and e.code == "changed_elsewhere"
 
     ann.colleague("eve", :executive).sign()
-    ann.client.send(Server.quotes.swap_in(ann.id, Seen.of(ann.review().swaps[0])))
+    ann.swap_in("Dale")
     expect ann.review().signing is :canceled(_)
     expect ann.client.send(outdated) fails e and e.message.contains("no longer replaces anything")
   })

@@ -1,5 +1,6 @@
 // Helpers for the scenes. A Workbench is one person's hands on one bid: it finds items and quotes
-// by name, and sends the calls that the page would.
+// by name, and sends the calls that an up-to-date page would. A test only writes a call out to send
+// it late, twice or as no page would.
 import calls { Edit, Seen }
 import test_tabs { BrowserTab, css }
 import server/scenarios { TestClient }
@@ -18,6 +19,7 @@ import ./markups
 import ./quotes { OfferEdit }
 import ./signing
 import ./items
+import ./swap { Swap }
 
 pub data Workbench { client: TestClient, id: Text }
 
@@ -92,6 +94,29 @@ pub fn Workbench.choose(self, company: Str, is_chosen: Bool = true) {
   @client.send(Server.quotes.set_chosen(@id, Seen.of(@quote(company)), is_chosen))
 }
 
+// If the server offers no swap for this quote, this makes one up for it to refuse.
+pub fn Workbench.swap_for(self, company: Str) -> Swap {
+  quote = @quote(company)
+  made_up = Swap {
+    quote_id: quote.id,
+    offer: quote.offer,
+    replaces: [],
+    difference: 0,
+    fills: 0,
+    doubles: 0,
+  }
+
+  copy (@review().swaps.first_where(it => it.quote_id == quote.id) else made_up)
+}
+
+pub fn Workbench.swap_in(self, company: Str) {
+  @client.send(Server.quotes.swap_in(@id, Seen.of(@swap_for(company))))
+}
+
+pub fn Workbench.remove_quote(self, company: Str) {
+  @client.send(Server.quotes.remove(@id, Seen.of(@quote(company))))
+}
+
 pub fn Workbench.reprice(self, company: Str, price: Price) {
   @edit_quote(company, offer => offer.price = price)
 }
@@ -116,6 +141,10 @@ pub fn Workbench.edit_details(self, change: fn(edit Details)) {
   _ = @client.send(Server.bids.update(@id, Edit.of(was, typed)))
 }
 
+pub fn Workbench.archive(self, is_archived: Bool = true) {
+  @client.send(Server.bids.set_archived(@id, is_archived))
+}
+
 pub fn Workbench.allow(self, name: Str, amount: Price) {
   @client.send(Server.allowances.add(@id, @item(name).id, Allowance { amount, basis: "" }))
 }
@@ -133,6 +162,10 @@ pub fn Workbench.remove_allowance(self, name: Str) {
 
 pub fn Workbench.acknowledge(self, name: Str, reason: Remark = "Credit to come") {
   @client.send(Server.overlaps.acknowledge(@id, Seen.of(@item(name)), reason))
+}
+
+pub fn Workbench.reopen(self, name: Str) {
+  @client.send(Server.overlaps.reopen(@id, Seen.of(@item(name))))
 }
 
 pub fn Workbench.markup(self, name: Str) -> Markup {
