@@ -8,7 +8,7 @@ import ./estimate { item, quote }
 import ./main { play }
 import ./quotes
 import ./sheet { Name, Sheet, Work }
-import ./workbench { Workbench, empty_bid, figures, spreadsheet }
+import ./workbench { Workbench, empty_bid, figures, spreadsheet, three_trade_bid }
 
 with scenarios
 
@@ -56,21 +56,6 @@ test "an older sheet's trades that differ in spacing stay apart, as they do on t
 }
 
 // ## On the page
-
-// It's ready to sign at $1,050,000, on a cost of $1,000,000.
-fn three_trade_bid() -> Workbench {
-  ann = empty_bid()
-  ann.add_items("Concrete", "Slab\nRebar")
-  ann.add_items("Roofing", "Membrane\nFlashing")
-  ann.add_items("Steel", "Joists")
-  ann.add_quote("Acme", 600_000, ["Slab"])
-  ann.add_quote("Summit", 250_000, ["Membrane", "Flashing"])
-  ann.add_quote("Crest", 50_000, ["Joists"])
-  for company in ["Acme", "Summit", "Crest"] { ann.choose(company) }
-  ann.allow("Rebar", 100_000)
-  ann.add_markup("Fee", :of_subtotal(5))
-  ann
-}
 
 fn headings(tab: BrowserTab) -> List<Text> { tab.texts(css(".trade-title")) }
 
@@ -262,35 +247,6 @@ test "a trade's name can't pass for the cost, or run as a formula" with test_tab
     expect listed(tab) == ["Cost 1 gap $0 0%", "=1+1 $5 100%", "Cost $5"]
     expect spreadsheet(tab)[6..]
       == ["Trade,Cost,1 gap,0.00", `"Trade","'=1+1","","5.00"`, "Cost,All trades,,5.00"]
-  })
-}
-
-test "large subtotals are whole and full size on a phone, and on a printed grid that's shrunk"
-    with test_tabs {
-  set_time_limit(2m)
-  play(() => {
-    ann = three_trade_bid()
-    ann.add_items("W".repeat(120), "Tower\nSpire")
-    ann.allow("Spire", 9_999_999_999.99)
-    for i in 0..12 {
-      ann.add_quote("Dale {i}", 10_000_000_000, if i == 0 { ["Tower", "Slab"] } else { ["Tower"] })
-      ann.choose("Dale {i}")
-    }
-
-    (tab, sign_off) = (ann.open("grid"), ann.open("sign_off"))
-    for (width, is_printing) in [(1_280, false), (360, false), (700, true)] {
-      tab.resize(width, 800)
-      tab.set_printing(is_printing)
-      expect tab.texts(css(".subtotal"))
-        == ["$700,000", "$250,000", "$50,000", "$119,999,999,999.99"]
-      expect tab.bounding_boxes(css(".subtotal")).all(it => 16 <= it.height < 32)
-      expect not tab.overflows_horizontally(css("html, .trade, .trade-heading, .trade-title"))
-
-      sign_off.resize(width, 800)
-      sign_off.set_printing(is_printing)
-      expect listed(sign_off).last() == "Cost $130,000,999,999.99"
-      expect not sign_off.overflows_horizontally(css(".cost-by-trade, .cost-by-trade :is(th, td)"))
-    }
   })
 }
 

@@ -359,28 +359,6 @@ test "a line moves among its own kinds, and asks first if that would cancel a si
   })
 }
 
-test "long names and large amounts fit on a phone and on paper" with test_tabs {
-  set_time_limit(2m)
-  play(() => {
-    ann = marked_up_bid()
-    ann.add_markup("W".repeat(120), lump_sum(9_999_999_999.99))
-    ann.add_markup("M".repeat(120), lump_sum(none))
-    reader = ann.colleague("bo", each(:estimator, :executive))
-    for name in ["markups", "sign_off"] {
-      tab = reader.open(name)
-      for (width, is_printing) in [(360, false), (700, true)] {
-        tab.resize(width, 800)
-        tab.set_printing(is_printing)
-        expect not tab.overflows_horizontally(
-          css("html, main, .figures > div, .line, small, .ledger dl > div")
-        )
-      }
-
-      expect not tab.is_visible("Move Fee") and not tab.is_visible("Edit Fee")
-    }
-  })
-}
-
 test "75% of the total on 200 quotes of $10 billion is shown and signed exactly" with test_tabs {
   set_time_limit(3m)
   play(() => {

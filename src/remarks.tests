@@ -3,22 +3,11 @@
 import test_tabs { BrowserTab, css, in_row, wait }
 import server/scenarios
 import ./main { play }
+import ./media { Medium, show_on, usual_media }
 import ./sheet { Remark }
 import ./workbench { Workbench, concrete_bid, empty_bid, figures }
 
 with scenarios
-
-// A Letter page is about this wide, inside its margins.
-table Medium | width: Int {
-  wide       | 1_280
-  phone      | 390
-  paper      | 700
-}
-
-fn show_on(tab: BrowserTab, medium: Medium) {
-  tab.resize(medium.width, 900)
-  tab.set_printing(medium is :paper)
-}
 
 // The elements that show this text, and all those around them.
 fn around(text: Str) -> Text { css("body *", showing: text) }
@@ -64,7 +53,7 @@ test "exclusions and a basis keep their lines on the sign-off, the Quotes tab an
     ann.add_quote("Brook", 590_000, ["Slab"])
     ann.edit_quote("Brook", offer => offer.notes = exclusions)
     (sign_off, quotes) = (ann.open("sign_off"), ann.open("quotes"))
-    for medium in Medium.all {
+    for medium in usual_media {
       show_on(sign_off, medium)
       expect (lines_drawn(sign_off, "Dewatering"), lines_drawn(sign_off, "Takeoff")) == (3, 2)
       show_on(quotes, medium)
@@ -129,7 +118,7 @@ test "a link or a long word leaves the amounts on the sign-off and the Quotes ta
     ann.colleague("eve", :executive).sign()
     expect ann.last_event() == "eve signed for $700,000"
     (sign_off, quotes) = (ann.open("sign_off"), ann.open("quotes"))
-    for medium in Medium.all {
+    for medium in usual_media {
       show_on(sign_off, medium)
       expect has_beside(sign_off, medium, "Acme", "$600,000")
       expect has_beside(sign_off, medium, "Allowance", "$100,000")
@@ -161,7 +150,7 @@ test "an executive reads the whole of an overlap's reason on the sign-off" with 
     ann.choose("Keystone")
     ann.acknowledge("Curbs", reason)
     tab = ann.colleague("eve", :executive).open("sign_off")
-    for medium in Medium.all {
+    for medium in usual_media {
       show_on(tab, medium)
       expect not is_cut_off(tab, "Otherwise we pay both.")
       expect lines_drawn(tab, "Otherwise we pay both.") >= least_lines
@@ -193,7 +182,7 @@ fn remarked_bid(remark: Remark) -> Workbench {
 fn visit_every_place(ann: Workbench, check: fn(BrowserTab, Str)) {
   for name in tabs {
     tab = ann.open(name)
-    for medium in Medium.all {
+    for medium in usual_media {
       show_on(tab, medium)
       check(tab, "{name}, {medium.name}")
     }
@@ -306,7 +295,7 @@ test "nothing on the sign-off or in the history is cut off, with every name and 
       if not is_signed { ann.reprice("{name}0", 5) }
       for tab_name in ["sign_off", "history"] {
         tab = ann.open(tab_name)
-        for medium in Medium.all {
+        for medium in usual_media {
           show_on(tab, medium)
           if is_cut_off(tab, "") { cut_off.push("{tab_name}, {medium.name}") }
         }

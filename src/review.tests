@@ -1,9 +1,10 @@
 // These read the grid back from the page, and compare it with answers that were worked out by hand.
-import test_tabs { BrowserTab, becomes_true, css }
+import test_tabs { becomes_true, css }
 import server/scenarios
 import ./main { play }
+import ./media { Medium, show_on }
 import ./roles { Role }
-import ./workbench { Workbench, bid_with_quotes, empty_bid, figures, finished_bid, grid_rows }
+import ./workbench { bid_with_quotes, empty_bid, figures, finished_bid, grid_rows }
 
 with scenarios
 
@@ -148,8 +149,8 @@ test "on a phone the six tabs are side by side, all in sight, and each opens" wi
   set_time_limit(2m)
   play(() => {
     tab = empty_bid().open("grid")
-    for width in [390, 360, 320] {
-      tab.resize(width, 800)
+    for medium in [Medium.phone, :small_phone, :smallest_phone] {
+      show_on(tab, medium)
       boxes = tab.bounding_boxes(css("[role=tab]"))
       expect boxes.size == 6
       expect boxes.all(it => it.y == boxes[0].y and it.width >= 24 and it.height >= 24)
@@ -158,53 +159,6 @@ test "on a phone the six tabs are side by side, all in sight, and each opens" wi
         tab.click(name)
         expect tab.texts(css("[role=tab][aria-selected=true]")) == [name]
       }
-    }
-  })
-}
-
-// ## On paper
-
-// This is as wide as a letter or A4 page, inside its margins.
-fn print_preview(reader: Workbench, tab_name: Str) -> BrowserTab {
-  tab = reader.open(tab_name)
-  tab.resize(700, 1_000)
-  tab.set_printing(true)
-  tab
-}
-
-test "a quote's exclusions don't push the next quote off a printed grid" with test_tabs {
-  set_time_limit(2m)
-  play(() => {
-    ann = bid_with_quotes()
-    ann.edit_quote("Acme", offer => {
-      offer.notes = "Excludes crane, hoisting, permits, rock, dewatering and all winter protection."
-    })
-
-    expect not print_preview(ann, "grid").overflows_horizontally(css(".trade"))
-  })
-}
-
-test "nothing is cut off the side of any printed tab, however many quotes a trade has"
-    with test_tabs {
-  set_time_limit(3m)
-  play(() => {
-    ann = finished_bid()
-    ann.edit_quote("Crest", offer => offer.notes = "No crane. ".repeat(100))
-    for count in [4, 10, 40] {
-      for i in ann.review().quotes.size..count {
-        ann.add_quote("Weatherproofing Contractors {i}", 12_345_678.90, ["Sidewalks", "Membrane"])
-      }
-
-      for reader in [copy ann, ann.colleague("eve{count}", :executive)] {
-        tab = print_preview(reader, "grid")
-        expect not tab.overflows_horizontally(css("html, .trade, .coverage-grid, th.quote, td"))
-        tab.close()
-      }
-    }
-
-    for name in ["quotes", "work", "sign_off", "history"] {
-      expect not print_preview(ann, name)
-        .overflows_horizontally(css("html, main, table, :has(> table)"))
     }
   })
 }

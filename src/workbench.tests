@@ -265,6 +265,21 @@ pub fn marked_up_bid() -> Workbench {
   ann
 }
 
+// It's ready to sign at $1,050,000, on a cost of $1,000,000.
+pub fn three_trade_bid() -> Workbench {
+  ann = empty_bid()
+  ann.add_items("Concrete", "Slab\nRebar")
+  ann.add_items("Roofing", "Membrane\nFlashing")
+  ann.add_items("Steel", "Joists")
+  ann.add_quote("Acme", 600_000, ["Slab"])
+  ann.add_quote("Summit", 250_000, ["Membrane", "Flashing"])
+  ann.add_quote("Crest", 50_000, ["Joists"])
+  for company in ["Acme", "Summit", "Crest"] { ann.choose(company) }
+  ann.allow("Rebar", 100_000)
+  ann.add_markup("Fee", :of_subtotal(5))
+  ann
+}
+
 // A trade's rows as the grid shows them: the item, its coverage, and the mark in each column.
 pub fn grid_rows(tab: BrowserTab, trade: Str) -> List<Text> {
   rows = "section[aria-label='{trade}'] tbody tr"
