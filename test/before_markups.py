@@ -1,11 +1,8 @@
 #!/usr/bin/env python3
 """Starts the built server on the signed bid in first_release.zip, and gives it its first markup."""
-import os
-import pathlib
 import urllib.error
-import zipfile
 
-from server import ADMIN, call, start_server
+from server import call, first_release_bid
 
 
 def add_markup(bid_id, pricing):
@@ -21,15 +18,7 @@ def check_refused(bid_id, pricing):
         raise SystemExit(f"{pricing} was accepted.")
 
 
-with zipfile.ZipFile(pathlib.Path(__file__).with_name("first_release.zip")) as journal:
-    journal.extractall(os.environ.get("DATA", "data"))
-
-server = start_server()
-try:
-    call("account/sign_in", **ADMIN)
-    [listed] = call("bids/list", is_archived=False)
-    bid_id = listed["id"]
-
+with first_release_bid() as bid_id:
     # The page can't send these, so no scene can try them on the server.
     for pricing in [{"of_subtotal": 0}, {"of_total": 1.2345}, {"lump_sum": {"amount": 0}}]:
         check_refused(bid_id, pricing)
@@ -45,6 +34,3 @@ try:
     assert (bid["summary"]["total"], bid["summary"]["status"]) == (130_000, "in_progress"), bid
     assert "canceled" in bid["signing"] and bid["summary"]["acknowledged"] == 1, bid
     assert call("history/latest", bid_id=bid_id, count=50)["newest_first"][1:] == history
-finally:
-    server.kill()
-    server.wait()

@@ -4,7 +4,7 @@ import json
 import time
 import urllib.error
 
-from server import ADMIN, call, start_server
+from server import call, running_server
 
 ITEMS, QUOTES, MARKUPS, TOP_PRICE = 500, 200, 20, 10_000_000_000
 MANY_TRADES = [f"Trade {i}".rjust(120, "W") for i in range(ITEMS)]
@@ -72,18 +72,13 @@ def check_many_trades(cost, breakdown):
     assert sum(quote["price"] for quote in breakdown["shared_quotes"]) == cost
 
 
-server = start_server()
-try:
-    call("account/sign_in", **ADMIN)
+with running_server():
     bid_id, item_ids = fill_bid(["All"])
     check_full(bid_id, item_ids)
     check_ticks(bid_id, item_ids)
     spread_id, _ = fill_bid(MANY_TRADES)
-    server.kill()
-    server.wait()
-    server = start_server()
+
+# The session has to outlast the kill too.
+with running_server(sign_in=False):
     check_one_trade(*check_figures(bid_id))
     check_many_trades(*check_figures(spread_id))
-finally:
-    server.kill()
-    server.wait()

@@ -1,11 +1,12 @@
 #!/usr/bin/env python3
 """Prints bids on Letter paper, and reads each sheet. A page test can't, since it isn't split into sheets."""
+import contextlib
 import os
 import re
 import time
 
 from browser import Browser, page_texts
-from server import ADMIN, URL, call, start_server
+from server import ADMIN, URL, call, running_server
 
 ITEMS = [f"Item {i}" for i in range(1, 21)]
 LONG_NAME = "Tri-State Waterproofing and Masonry Restoration Company of Western Massachusetts, a Division of Wm. Wood & Sons, Number"
@@ -93,13 +94,6 @@ def check_tall_headings():
 
 
 os.environ |= {"SITE_URL": URL, "MAIL_FROM": "app@example.com"}
-browser = Browser()
-server = start_server(log=open("log", "wb"))
-try:
-    call("account/sign_in", **ADMIN)
+with contextlib.closing(Browser()) as browser, running_server(log=open("log", "wb")):
     check_everyones_grid()
     check_tall_headings()
-finally:
-    browser.close()
-    server.kill()
-    server.wait()
