@@ -2,6 +2,7 @@
 import calls { Edit, Seen }
 import server/backend { Tx, User }
 import ../share/money { dollars }
+import ./as_seen
 import ./changes
 import ./estimate { Estimate }
 import ./labels { label_of }
@@ -60,7 +61,7 @@ export mutation remove(
   seen: Seen<ShownItem>,
 ) {
   changes.edit_sheet(user, edit db, edit tx, bid_id, sheet => {
-    item = review.item_for_removal(sheet, seen)
+    item = as_seen.item_for_removal(sheet, seen)
     allowance = item.allowance else fail calls.not_found("That item has no allowance.")
     sheet.item(item.id).allowance = none
     "removed the allowance of {dollars(allowance.amount)} for “{label_of(sheet, item)}”"

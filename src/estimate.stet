@@ -1,8 +1,9 @@
 // Works out a sheet's total, and where it has gaps and overlaps.
+import ../share/charges { Charges, QuotedPrice }
 import ../share/money { Money }
 import ../share/pricing { lump_sum }
 import ./markup_amounts { MarkupLine, lines_on, sum_on }
-import ./sheet { Charges, Item, Markup, Quote, QuotedPrice, Sheet }
+import ./sheet { Item, Markup, Quote, Sheet }
 
 // The part of a sheet that counts, which is all of it but the quotes that aren't chosen.
 pub data Estimate { items: List<Item>, quotes: List<Quote>, markups: List<Markup> }

@@ -4,8 +4,8 @@ import unicode
 import server/backend { Tx, User }
 import ../share/money { dollars }
 import ../share/wording { listing }
+import ./as_seen
 import ./changes
-import ./estimate { Estimate }
 import ./labels { label_of }
 import ./review { ShownItem }
 import ./shape { is_listed, keeps_shape, work_key }
@@ -71,7 +71,7 @@ export mutation remove(
   seen: Seen<ShownItem>,
 ) {
   changes.edit_sheet(user, edit db, edit tx, bid_id, sheet => {
-    item = review.item_for_removal(sheet, seen)
+    item = as_seen.item_for_removal(sheet, seen)
 
     // A chosen quote with no items would be in the total, and nowhere on the grid.
     if sheet.quotes.first_where(quote => quote.offer.item_ids == [item.id]) is some(quote) {

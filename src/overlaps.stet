@@ -2,6 +2,7 @@
 import calls { Seen }
 import server/backend { Tx, User }
 import ./account
+import ./as_seen
 import ./changes
 import ./estimate { Estimate }
 import ./labels { label_of }
@@ -28,7 +29,7 @@ export mutation acknowledge(
 fn acknowledge_seen(edit sheet: Sheet, seen: Seen<ShownItem>, reason: Remark, person: Str) -> Text {
   claim if succeeds { shape.keeps_shape(old sheet, sheet) }
 
-  item = review.unchanged_item(sheet, seen)
+  item = as_seen.item(sheet, seen)
   settle(edit sheet, item.id, reason.trim(), person)
   because = if reason.is_blank() { "" } else { ": {reason.trim()}" }
   "acknowledged the overlap on “{label_of(sheet, item)}”{because}"
@@ -66,7 +67,7 @@ export mutation reopen(
   seen: Seen<ShownItem>,
 ) {
   changes.edit_sheet(user, edit db, edit tx, bid_id, sheet => {
-    item = review.unchanged_item(sheet, seen)
+    item = as_seen.item(sheet, seen)
     if Estimate(sheet).coverage(item) is not :acknowledged {
       fail calls.invalid("“{label_of(sheet, item)}” has no acknowledged overlap.")
     }

@@ -4,6 +4,7 @@ import server/backend { Tx, User }
 import ../share/money { Price, dollars }
 import ../share/ticks { with_ticks }
 import ../share/wording { listing, possessive }
+import ./as_seen
 import ./changes
 import ./labels { label_among, namesakes_in }
 import ./shape
@@ -74,9 +75,8 @@ export mutation set_chosen(
   is_chosen: Bool,
 ) {
   changes.edit_sheet(user, edit db, edit tx, bid_id, sheet => {
-    edit quote = sheet.quote(seen.value.id)
-    check_unchanged(seen, quote)
-    quote.is_chosen = is_chosen
+    quote = as_seen.quote(sheet, seen)
+    sheet.quote(quote.id).is_chosen = is_chosen
     "{if is_chosen { "chose" } else { "set aside" }} {describe(quote.offer)}"
   })
 }
@@ -100,15 +100,10 @@ fn make_swap(edit sheet: Sheet, seen: Seen<Swap>) -> Text {
 
 export mutation remove(user: User, edit db: State, edit tx: Tx, bid_id: Text, seen: Seen<Quote>) {
   changes.edit_sheet(user, edit db, edit tx, bid_id, sheet => {
-    check_unchanged(seen, sheet.quote(seen.value.id))
-    sheet.quotes.retain(quote => quote.id != seen.value.id)
-    "removed {describe(seen.value.offer)}"
+    quote = as_seen.quote(sheet, seen)
+    sheet.quotes.retain(other => other.id != quote.id)
+    "removed {describe(quote.offer)}"
   })
-}
-
-// An edit that has been undone only matters to an acknowledgment.
-fn check_unchanged(seen: Seen<Quote>, quote: Quote) {
-  seen.check_unchanged(Quote { ..quote, scope_revision: seen.value.scope_revision })
 }
 
 // Returns the offer as it's saved.

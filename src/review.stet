@@ -1,7 +1,7 @@
 // A bid as its screen shows it, with its figures worked out.
-import calls { Seen }
 import fields
 import server/backend { User }
+import ../share/charges { Charges }
 import ../share/money { Money, dollars }
 import ../share/pricing { lump_sum }
 import ./access
@@ -14,7 +14,7 @@ import ./estimate {
 import ./labels
 import ./markup_amounts { MarkupLine }
 import ./roles { Action }
-import ./sheet { Acknowledgment, Allowance, Charges, Item, Quote, Sheet, Work }
+import ./sheet { Acknowledgment, Allowance, Item, Quote, Work }
 import ./state { State }
 import ./swap { Swap }
 
@@ -100,7 +100,7 @@ pub data ShownItem {
 
 pub ShownItem is fields.Fields
 
-fn ShownItem.new(estimate: Estimate, item: Item) -> ShownItem {
+pub fn ShownItem.new(estimate: Estimate, item: Item) -> ShownItem {
   coverage = estimate.coverage(item)
   ShownItem {
     id: item.id,
@@ -110,28 +110,6 @@ fn ShownItem.new(estimate: Estimate, item: Item) -> ShownItem {
     allowance: item.allowance,
     acknowledgment: if coverage is :acknowledged { item.acknowledgment } else { none },
   }
-}
-
-// Returns the item that someone is deciding on, and refuses if it has changed since they saw it.
-pub fn unchanged_item(sheet: Sheet, seen: Seen<ShownItem>) -> Item {
-  item = sheet.item(seen.value.id)
-  seen.check_unchanged(ShownItem(Estimate(sheet), item))
-  item
-}
-
-// The same, for removing the item or its allowance. That doesn't rest on what else its quotes
-// include, or removing one of a quote's items would stop the removal of the next.
-pub fn item_for_removal(sheet: Sheet, seen: Seen<ShownItem>) -> Item {
-  item = sheet.item(seen.value.id)
-  current = ShownItem(Estimate(sheet), item)
-  Seen.of(without_scopes(seen.value)).check_unchanged(without_scopes(current))
-  item
-}
-
-fn without_scopes(item: ShownItem) -> ShownItem {
-  var left = copy item
-  for edit quote in left.charges.quotes { quote.scope_revision = 0 }
-  left
 }
 
 // What an executive is asked to sign. The revision tells apart two bids that have the same total.

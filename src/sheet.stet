@@ -1,6 +1,7 @@
 // A bid sheet has the required work, the quotes that have come in for it, and the markups.
 import calls { CallError }
 import unicode
+import ../share/charges { Charges }
 import ../share/money { Price }
 import ../share/pricing { Percent, Pricing }
 
@@ -14,11 +15,6 @@ pub data Work { trade: Name, name: Name }
 
 // An estimator's own guess at an item's price. `basis` says how they arrived at it.
 pub data Allowance { amount: Price, basis: Remark }
-
-// All the ways in which one item is priced. A quote's price is for everything that it includes,
-// and `scope_revision` says which version of that it was.
-pub data Charges { quotes: List<QuotedPrice>, allowance: Price? }
-pub data QuotedPrice { key id: Int, company: Text, price: Price, scope_revision: Int = 0 }
 
 // Someone's word that an item may stay priced by all of these charges. `person` is their name.
 pub data Acknowledgment { charges: Charges, reason: Remark, person: Text }

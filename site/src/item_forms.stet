@@ -2,12 +2,13 @@
 import calls
 import editing { Draft }
 import widgets/dialog
+import ../../share/charges { Charges }
 import ../../share/money { dollars }
 import ../../share/wording { possessive }
 import ../../src/allowances
 import ../../src/overlaps
 import ../../src/review { Review, ShownItem }
-import ../../src/sheet { Allowance, Charges }
+import ../../src/sheet { Allowance }
 import ./layout { FormButtons, MoneyField }
 import ./trades { label_of }
 
@@ -65,15 +66,13 @@ view AllowanceFields(edit allowance: Draft<Allowance>) {
   <div><label>"What it's based on" <textarea value={edit @allowance.basis}></textarea></label></div>
 }
 
-// What a removal decides on, as in the server's `review.item_for_removal`.
-pub fn without_scopes(item: ShownItem) -> ShownItem {
-  var left = copy item
-  for edit quote in left.charges.quotes { quote.scope_revision = 0 }
-  left
+// What the person decides on when they remove an item or its allowance.
+pub fn for_removal(item: ShownItem) -> ShownItem {
+  ShownItem { ..item, charges: item.charges.without_scopes() }
 }
 
 view RemoveAllowance(bid_id: Text, item: ShownItem, on.done) {
-  live decision = calls.deciding_on(without_scopes(item))
+  live decision = calls.deciding_on(for_removal(item))
 
   <button
     type="button"

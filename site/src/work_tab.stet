@@ -9,7 +9,7 @@ import widgets/dialog
 import ../../share/money { dollars }
 import ../../src/items
 import ../../src/review { Review, ShownItem }
-import ./item_forms { without_scopes }
+import ./item_forms { for_removal }
 import ./layout { Field, FormButtons }
 import ./trades { label_of }
 
@@ -66,7 +66,7 @@ view WorkTable(bid: Review) {
 }
 
 view ItemButtons(bid: Review, item: ShownItem, on.edit) {
-  live decision = calls.deciding_on(without_scopes(item))
+  live decision = calls.deciding_on(for_removal(item))
   live label = label_of(bid, item)
   live consequences = match item.allowance {
     some(guess) => "Its allowance of {dollars(guess.amount)} goes too. Quotes that include it keep their whole price."
