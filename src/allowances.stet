@@ -37,20 +37,14 @@ export mutation update(
   item_id: Int,
   change: Edit<Allowance>,
 ) -> Allowance {
-  var saved: Allowance? = none
-  changes.edit_sheet(user, edit db, edit tx, bid_id, sheet => {
+  changes.edit_sheet_with_reply(user, edit db, edit tx, bid_id, sheet => {
     label = label_of(sheet, sheet.item(item_id))
     edit item = sheet.item(item_id)
     was = copy (item.allowance else fail calls.not_found("Someone has removed that allowance."))
     now = change.over(was)
     item.allowance = now
-    saved = now
-    if now.amount == was.amount { return "changed the basis of the allowance for “{label}”" }
-
-    "changed the allowance for “{label}” from {dollars(was.amount)} to {dollars(now.amount)}"
+    (now, describe_update(label, was, now))
   })
-
-  saved else panic("the edit has run")
 }
 
 export mutation remove(
@@ -66,4 +60,9 @@ export mutation remove(
     sheet.item(item.id).allowance = none
     "removed the allowance of {dollars(allowance.amount)} for “{label_of(sheet, item)}”"
   })
+}
+
+fn describe_update(label: Str, was: Allowance, now: Allowance) -> Text {
+  if now.amount == was.amount { return "changed the basis of the allowance for “{label}”" }
+  "changed the allowance for “{label}” from {dollars(was.amount)} to {dollars(now.amount)}"
 }

@@ -53,8 +53,21 @@ pub fn edit_sheet(
   id: Str,
   change: fn(edit Sheet) -> Text fails CallError,
 ) {
+  edit_sheet_with_reply(user, edit db, edit tx, id, sheet => ((), change(edit sheet)))
+}
+
+// The same, for a mutation that has to send its form the value as it's saved. `change` returns that
+// reply, and then the words for the history.
+pub fn edit_sheet_with_reply<T: Owned>(
+  user: User,
+  edit db: State,
+  edit tx: Tx,
+  id: Str,
+  change: fn(edit Sheet) -> (T, Text) fails CallError,
+) -> T {
   saved = access.bid_to(:estimate, db, user, id)
   var sheet = copy saved.sheet
-  text = change(edit sheet)
+  (reply, text) = change(edit sheet)
   revise(edit db, edit tx, id, saved, saved.details, sheet, text)
+  reply
 }

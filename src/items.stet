@@ -50,17 +50,14 @@ export mutation update(
   id: Int,
   change: Edit<Work>,
 ) -> Work {
-  var saved: Work? = none
-  changes.edit_sheet(user, edit db, edit tx, bid_id, sheet => {
+  changes.edit_sheet_with_reply(user, edit db, edit tx, bid_id, sheet => {
     was = copy sheet.item(id)
     typed = change.over(was.work)
     work = checked_work(sheet, id, typed.trade, typed.name)
     set_work(edit sheet, id, work)
-    saved = work
-    "changed “{was.work.name}” ({was.work.trade}) to “{work.name}” ({work.trade})"
+    text = "changed “{was.work.name}” ({was.work.trade}) to “{work.name}” ({work.trade})"
+    (work, text)
   })
-
-  saved else panic("the edit has run")
 }
 
 export mutation remove(

@@ -21,14 +21,9 @@ export mutation update(
   id: Int,
   change: Edit<MarkupRule>,
 ) -> MarkupRule {
-  var saved: MarkupRule? = none
-  changes.edit_sheet(user, edit db, edit tx, bid_id, sheet => {
-    (rule, text) = update_markup(edit sheet, id, change)
-    saved = rule
-    text
+  changes.edit_sheet_with_reply(user, edit db, edit tx, bid_id, sheet => {
+    update_markup(edit sheet, id, change)
   })
-
-  saved else panic("the edit has run")
 }
 
 // Puts a line just above the one whose id is `above`, or else as low as its kind allows.

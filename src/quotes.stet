@@ -53,15 +53,12 @@ export mutation update(
   id: Int,
   change: Edit<OfferEdit>,
 ) -> OfferEdit {
-  var saved: Offer? = none
-  changes.edit_sheet(user, edit db, edit tx, bid_id, sheet => {
+  changes.edit_sheet_with_reply(user, edit db, edit tx, bid_id, sheet => {
     was = copy sheet.quote(id).offer
     offer = set_offer(edit sheet, id, change.over(OfferEdit(was)).offer())
-    saved = offer
-    "edited {possessive(was.company)} quote: {describe_update(sheet, was, offer)}"
+    text = "edited {possessive(was.company)} quote: {describe_update(sheet, was, offer)}"
+    (OfferEdit(offer), text)
   })
-
-  OfferEdit(saved else panic("the edit has run"))
 }
 
 // This takes the quote that the person saw, so nobody chooses a price that has just been changed,
