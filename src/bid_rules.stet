@@ -2,6 +2,7 @@
 // it. `was` is none for a new bid.
 import ./bid { Bid }
 import ./roles { Role }
+import ./shape
 import ./state { EventKind }
 
 pub fn only_estimators_edit(was: Bid?, now: Bid, role: Role) -> Bool {
@@ -38,6 +39,16 @@ pub fn revision_is_signed_once(was: Bid?, now: Bid) -> Bool {
 pub fn archive_is_frozen(was: Bid?, now: Bid) -> Bool {
   earlier = was else return true
   not earlier.is_archived or now == Bid { ..earlier, is_archived: now.is_archived }
+}
+
+pub fn ids_are_new(was: Bid?, now: Bid) -> Bool {
+  earlier = was else return true
+  shape.reuses_no_id(earlier.sheet, now.sheet)
+}
+
+pub fn scope_changes_are_counted(was: Bid?, now: Bid) -> Bool {
+  earlier = was else return true
+  shape.counts_scope_changes(earlier.sheet, now.sheet)
 }
 
 // What a line of history has to call this change. The page goes by it to say why a signature is

@@ -48,87 +48,99 @@ pub State is saved_state.Stored {
   staff_role = Role.admin.rank()  // An export that takes `Staff` is only for admins.
 
   // This runs after every change, whichever mutation made it. If a rule is broken, nothing is
-  // saved. Each `proved require` has the prover show that no mutation can break its rule.
+  // saved. `guard_rule` only does that. `keeps_rule` does too, and the `proved require` after it
+  // has the prover show that no mutation can break the rule.
+  //
+  // Those two lines have to be written out each time. A `proved require` never runs, so the call
+  // can't be inside it. Nor can it go in a helper, since only here is it proved of what each
+  // mutation does. There it would have to hold for any two States at all.
   fn rules(before: State, after: State, edit tx: saved_state.Tx) {
-    State { names, bids, history } = after
+    State { names, bids, history } = after  // A new table won't compile until it's listed here.
     role = roles.with_rank(tx.role)
 
     only_own_name = names.all_changes(before.names, (member_id, _, _) => member_id == tx.user_id)
     tx.guard_rule("only an admin can set someone else's name", only_own_name or role.may(:manage))
 
-    by_estimator =
-      every_bid(before, after, (was, now) => bid_rules.only_estimators_edit(was, now, role))
-    kept_by_estimator = tx.keeps_rule("only an estimator changes a bid", by_estimator)
-    proved require kept_by_estimator
-
-    by_executive = every_bid(
-      before,
-      after,
-      (was, now) => bid_rules.only_executives_sign(was, now, role, tx.user_id),
+    only_estimators_edit = tx.keeps_rule(
+      "only an estimator changes a bid",
+      every_bid(before, after, (was, now) => bid_rules.only_estimators_edit(was, now, role)),
     )
-    kept_by_executive = tx.keeps_rule("only an executive signs, in their own name", by_executive)
-    proved require kept_by_executive
+    proved require only_estimators_edit
 
-    is_canceled = every_bid(before, after, bid_rules.changes_cancel_signature)
-    kept_is_canceled = tx.keeps_rule("a change to the terms cancels the signature", is_canceled)
-    proved require kept_is_canceled
+    only_executives_sign = tx.keeps_rule(
+      "only an executive signs, in their own name",
+      every_bid(
+        before,
+        after,
+        (was, now) => bid_rules.only_executives_sign(was, now, role, tx.user_id),
+      ),
+    )
+    proved require only_executives_sign
 
-    is_signed_once = every_bid(before, after, bid_rules.revision_is_signed_once)
-    kept_is_signed_once = tx.keeps_rule("a revision is signed at most once", is_signed_once)
-    proved require kept_is_signed_once
+    changes_cancel_signature = tx.keeps_rule(
+      "a change to the terms cancels the signature",
+      every_bid(before, after, bid_rules.changes_cancel_signature),
+    )
+    proved require changes_cancel_signature
 
-    is_frozen = every_bid(before, after, bid_rules.archive_is_frozen)
-    kept_is_frozen = tx.keeps_rule("an archived bid doesn't change", is_frozen)
-    proved require kept_is_frozen
+    revision_is_signed_once = tx.keeps_rule(
+      "a revision is signed at most once",
+      every_bid(before, after, bid_rules.revision_is_signed_once),
+    )
+    proved require revision_is_signed_once
 
-    has_new_ids = every_bid(before, after, (was, now) => {
-      earlier = was else return true
-      shape.reuses_no_id(earlier.sheet, now.sheet)
-    })
+    archive_is_frozen = tx.keeps_rule(
+      "an archived bid doesn't change",
+      every_bid(before, after, bid_rules.archive_is_frozen),
+    )
+    proved require archive_is_frozen
 
-    tx.guard_rule("an id is never used again", has_new_ids)
+    // These two are only guarded here. `changes.revise` has each edit prove them, in `keeps_shape`.
+    tx.guard_rule("an id is never used again", every_bid(before, after, bid_rules.ids_are_new))
+    tx.guard_rule(
+      "a change to a quote's items raises its scope revision",
+      every_bid(before, after, bid_rules.scope_changes_are_counted),
+    )
 
-    marks_scopes = every_bid(before, after, (was, now) => {
-      earlier = was else return true
-      shape.counts_scope_changes(earlier.sheet, now.sheet)
-    })
+    changes_are_recorded = tx.keeps_rule(
+      "every change to a bid is in its history",
+      bids.all_changes(before.bids, (id, _, _) => {
+        history.count_under(id) > before.history.count_under(id)
+      }),
+    )
+    proved require changes_are_recorded
 
-    tx.guard_rule("a change to a quote's items raises its scope revision", marks_scopes)
+    history_is_only_added_to = tx.keeps_rule(
+      "people only add to the history, in their own name",
+      history.all_changes(before.history, (_, was, now) => {
+        was is none and opened(now)?.by == tx.user_id
+      }),
+    )
+    proved require history_is_only_added_to
 
-    is_recorded = bids.all_changes(before.bids, (id, _, _) => {
-      history.count_under(id) > before.history.count_under(id)
-    })
+    history_has_the_kind = tx.keeps_rule(
+      "the history says what kind of change it was",
+      every_event(before, after, (event, was, now) => {
+        event.kind == bid_rules.kind_of_change(was, now)
+      }),
+    )
+    proved require history_has_the_kind
 
-    kept_is_recorded = tx.keeps_rule("every change to a bid is in its history", is_recorded)
-    proved require kept_is_recorded
+    history_has_total_and_time = tx.keeps_rule(
+      "the history has the new total and the time",
+      every_event(before, after, (event, _, now) => {
+        event.total == now.estimate().total() and event.at == tx.now
+      }),
+    )
+    proved require history_has_total_and_time
 
-    is_honest = history.all_changes(before.history, (_, was, now) => {
-      was is none and opened(now)?.by == tx.user_id
-    })
-
-    kept_is_honest = tx.keeps_rule("people only add to the history, in their own name", is_honest)
-    proved require kept_is_honest
-
-    has_kind = every_event(before, after, (event, was, now) => {
-      event.kind == bid_rules.kind_of_change(was, now)
-    })
-
-    kept_has_kind = tx.keeps_rule("the history says what kind of change it was", has_kind)
-    proved require kept_has_kind
-
-    has_total = every_event(before, after, (event, _, now) => {
-      event.total == now.estimate().total() and event.at == tx.now
-    })
-
-    kept_has_total = tx.keeps_rule("the history has the new total and the time", has_total)
-    proved require kept_has_total
-
-    may_comment = every_event(before, after, (event, _, now) => {
-      event.kind is not :note or (role is not :viewer and not now.is_archived)
-    })
-
-    kept_may_comment = tx.keeps_rule("no note is from a viewer, or on an archived bid", may_comment)
-    proved require kept_may_comment
+    notes_are_allowed = tx.keeps_rule(
+      "no note is from a viewer, or on an archived bid",
+      every_event(before, after, (event, _, now) => {
+        event.kind is not :note or (role is not :viewer and not now.is_archived)
+      }),
+    )
+    proved require notes_are_allowed
   }
 
   // This runs after every change too, and at a start on the rows that another release saved.
