@@ -4,7 +4,7 @@ import server/access_test { Customer }
 import server/scenarios { TestClient, anonymous }
 import server/two_worlds
 import ../share/pricing { lump_sum }
-import ./account { joined, signed_in }
+import ./account { signed_in }
 import ./main { play }
 import ./people { invited, seen_account }
 import ./bid { signed_bid }
@@ -119,7 +119,7 @@ const for_executives = "{for_everyone} /_calls/history/add_note /_calls/signing/
 
 // This is called for each of two teams, on one server.
 fn set_up_users(name: Str) -> Customer {
-  (admin, signed_out) = (signed_in("admin"), joined("old-{name}"))
+  (admin, signed_out) = (signed_in("admin"), invited("old-{name}").0)
   expect signed_out.post("/_calls/sign_out", "").status() == 204
   (estimator, _) = invited("estimator-{name}", :estimator)
   (executive, _) = invited("executive-{name}", :executive)
