@@ -51,20 +51,13 @@ pub proof fn terms_have_all_that_counts(a: Bid, b: Bid) {
 }
 
 // Every edit of a bid goes through here, so that none can forget to cancel the signature.
+// `terms_have_all_that_counts` spells out when the terms are equal.
 pub fn Bid.revised(self, details: Details, sheet: Sheet) -> Bid {
   claim result.details == details and result.sheet == sheet and result.is_archived == @is_archived
   claim if result.terms() == @terms() {
     result.signature == @signature and result.revision == @revision
   } else {
     result.signature is none and result.revision > @revision
-  }
-
-  // Said without `terms`: a signature only survives if no chosen quote, allowance or markup
-  // changed.
-  claim if result.signature is not none {
-    sheet.quotes.filter(it => it.is_chosen) == @sheet.quotes.filter(it => it.is_chosen)
-      and sheet.items == @sheet.items
-      and sheet.markups == @sheet.markups
   }
 
   if Terms(details, sheet) == @terms() { return Bid { ..self, details, sheet } }

@@ -76,7 +76,7 @@ pub spec fn times_priced(sheet: Sheet, item: Item) -> Int {
     + (if item.allowance is none { 0 } else { 1 })
 }
 
-pub proof fn total_has_whole_prices(sheet: Sheet) {
+pub proof fn cost_has_whole_prices(sheet: Sheet) {
   spec quotes = sheet.quotes.sum(quote => if quote.is_chosen { quote.offer.price.units } else { 0 })
   spec allowances =
     sheet.items.sum(item => if item.allowance is some(guess) { guess.amount.units } else { 0 })
@@ -84,18 +84,20 @@ pub proof fn total_has_whole_prices(sheet: Sheet) {
   claim Estimate(sheet).guesswork().units == allowances
 }
 
-// The builder never bids less than they'd owe any one of the subcontractors whom they chose.
-pub proof fn total_pays_each_quote(sheet: Sheet) {
+// The cost is never less than the builder would owe any one of the subcontractors whom they chose.
+pub proof fn cost_pays_each_quote(sheet: Sheet) {
   claim every quote in sheet.quotes {
     if quote.is_chosen { quote.offer.price <= Estimate(sheet).cost() }
   }
 
   claim 0 <= Estimate(sheet).guesswork() <= Estimate(sheet).cost()
+}
+
+pub proof fn total_is_at_least_the_cost(sheet: Sheet) {
   claim if Estimate(sheet).total() returns total { Estimate(sheet).cost() <= total }
 }
 
-// A bid with no markups comes to its cost, as it did before there were any. Nor can a markup cover
-// an item, or end an acknowledgment.
+// A bid with no markups comes to its cost. No markup can cover an item, or end an acknowledgment.
 pub proof fn markups_only_add_to_the_total(sheet: Sheet, item: Item) {
   spec bare = Estimate(Sheet { ..sheet, markups: [] })
   claim if bare.total() returns total { total == Estimate(sheet).cost() }
@@ -112,38 +114,6 @@ pub proof fn coverage_counts_prices(sheet: Sheet, item: Item) {
     == sheet.quotes.count(quote => quote.is_chosen and quote.offer.item_ids.has(item.id))
 }
 
-// An acknowledgment doesn't stretch to a quote, a price or a scope that its author didn't see.
-pub proof fn acknowledgment_is_for_these_prices(sheet: Sheet, item: Item) {
-  claim if Estimate(sheet).coverage(item) is :acknowledged {
-    item.acknowledgment is some(seen)
-      and (every quote in sheet.quotes {
-        if quote.is_chosen and quote.offer.item_ids.has(item.id) {
-          any listed in seen.charges.quotes {
-            listed.id == quote.id
-              and listed.price == quote.offer.price
-              and listed.scope_revision == quote.scope_revision
-          }
-        }
-      })
-      and seen.charges.allowance == item.allowance?.amount
-  }
-}
-
-// Nor does it hold once a quote that it lists has left the overlap, even if others are still in it.
-pub proof fn acknowledgment_lists_no_other_price(sheet: Sheet, item: Item) {
-  claim if Estimate(sheet).coverage(item) is :acknowledged and item.acknowledgment is some(seen) {
-    every listed in seen.charges.quotes {
-      any quote in sheet.quotes {
-        quote.id == listed.id
-          and quote.offer.price == listed.price
-          and quote.scope_revision == listed.scope_revision
-          and quote.is_chosen
-          and quote.offer.item_ids.has(item.id)
-      }
-    }
-  }
-}
-
 // Whether the item's acknowledgment lists just what prices it now, in the sheet's order.
 pub spec fn has_present_acknowledgment(sheet: Sheet, item: Item) -> Bool {
   seen = item.acknowledgment else return false
@@ -158,6 +128,7 @@ pub spec fn has_present_acknowledgment(sheet: Sheet, item: Item) -> Bool {
     }
 }
 
+// This is the rule for when an acknowledgment holds.
 pub proof fn present_prices_settle_an_overlap(sheet: Sheet, item: Item) {
   claim (Estimate(sheet).coverage(item) is :acknowledged)
     == (times_priced(sheet, item) > 1 and has_present_acknowledgment(sheet, item))

@@ -97,6 +97,43 @@ pub proof fn acknowledgment_is_for_the_same_work(was: Sheet, now: Sheet, given: 
     }
   }
 
-  estimate.acknowledgment_is_for_these_prices(now, kept)
-  estimate.acknowledgment_lists_no_other_price(was, given)
+  acknowledgment_is_for_these_prices(now, kept)
+  acknowledgment_lists_no_other_price(was, given)
+}
+
+// ## Steps for that proof
+// These add no rule. Each is half of `estimate.present_prices_settle_an_overlap`, said of each
+// quote and not of its position in a list, since two sheets may have a quote in different
+// positions.
+
+// An acknowledgment doesn't stretch to a quote, a price or a scope that its author didn't see.
+proof fn acknowledgment_is_for_these_prices(sheet: Sheet, item: Item) {
+  claim if Estimate(sheet).coverage(item) is :acknowledged {
+    item.acknowledgment is some(seen)
+      and (every quote in sheet.quotes {
+        if quote.is_chosen and quote.offer.item_ids.has(item.id) {
+          any listed in seen.charges.quotes {
+            listed.id == quote.id
+              and listed.price == quote.offer.price
+              and listed.scope_revision == quote.scope_revision
+          }
+        }
+      })
+      and seen.charges.allowance == item.allowance?.amount
+  }
+}
+
+// Nor does it hold once a quote that it lists has left the overlap, even if others are still in it.
+proof fn acknowledgment_lists_no_other_price(sheet: Sheet, item: Item) {
+  claim if Estimate(sheet).coverage(item) is :acknowledged and item.acknowledgment is some(seen) {
+    every listed in seen.charges.quotes {
+      any quote in sheet.quotes {
+        quote.id == listed.id
+          and quote.offer.price == listed.price
+          and quote.scope_revision == listed.scope_revision
+          and quote.is_chosen
+          and quote.offer.item_ids.has(item.id)
+      }
+    }
+  }
 }
