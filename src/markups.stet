@@ -29,10 +29,7 @@ export mutation update(
 // Puts a line just above the one whose id is `above`, or else as low as its kind allows.
 export mutation move(user: User, edit db: State, edit tx: Tx, bid_id: Text, id: Int, above: Int?) {
   changes.edit_sheet(user, edit db, edit tx, bid_id, sheet => {
-    from = position_of(sheet.markups, id)
     move_markup(edit sheet, id, above)
-    to = position_of(sheet.markups, id)
-    "moved {describe(sheet.markups[to].rule)} from line {from + 1} to line {to + 1}"
   })
 }
 
@@ -70,12 +67,14 @@ fn update_markup(edit sheet: Sheet, id: Int, change: Edit<MarkupRule>) -> (Marku
   (copy now.rule, describe_update(was.rule, now.rule))
 }
 
-fn move_markup(edit sheet: Sheet, id: Int, above: Int?) {
+// Returns the words for the history.
+fn move_markup(edit sheet: Sheet, id: Int, above: Int?) -> Text {
   claim if succeeds { shape.keeps_shape(old sheet, sheet) }
 
-  if above == id { return }
-  moved = sheet.markups.remove(position_of(sheet.markups, id))
+  from = position_of(sheet.markups, id)
+  moved = sheet.markups.remove(from)
   to = match above {
+    some(other) if other == id => from
     some(other) => position_of(sheet.markups, other)
     none => lowest_place(sheet.markups, moved)
   }
@@ -84,6 +83,8 @@ fn move_markup(edit sheet: Sheet, id: Int, above: Int?) {
   if not shape.are_in_order(sheet.markups) {
     fail calls.invalid("A percent of the total has to stay below the other kinds.")
   }
+
+  "moved {describe(moved.rule)} from line {from + 1} to line {to + 1}"
 }
 
 fn checked_markup(others: [Markup], id: Int, typed: MarkupRule) -> Markup {
