@@ -25,9 +25,11 @@ export mutation add(user: User, edit db: State, edit tx: Tx, bid_id: Text, offer
   })
 }
 
-// An offer in the form that edits it. A form takes a list of ids as one part, and would keep just
-// one person's version of it. So it leaves `item_ids` as they're saved, and has its own `ticks`
-// apart.
+// An offer as an edit sends it. The quote's items become `item_ids` with the `ticks` made on them,
+// so an edit can change them in either way:
+// - The form leaves `item_ids` as they're saved, and sends the person's own `ticks`. It would take
+//   a list of ids as one part, and so keep just one person's version of it.
+// - Any other caller may send the whole new list as `item_ids`, and leave `ticks` out.
 pub data OfferEdit {
   company: Name,
   price: Price,

@@ -7,7 +7,7 @@ import ../../src/markups
 import ../../src/review { Review }
 import ./markup_forms { MarkupEditor, NewMarkup }
 import ./markup_words { amount_text, kind_text }
-import ./quote_forms { may_cancel_signature }
+import ./signature_warning { may_cancel_signature }
 
 pub view MarkupsTab(bid: Review) {
   var is_adding = false

@@ -6,7 +6,8 @@ import ../../share/money { Money, dollars }
 import ../../share/wording { possessive }
 import ../../src/review { Review }
 import ../../src/sheet { Quote }
-import ./quote_forms { ChooseButton, NewQuote, QuoteEditor }
+import ./choose_button { ChooseButton }
+import ./quote_forms { NewQuote, QuoteEditor }
 import ./trades { included, label_of, trades_of }
 
 data QuoteRow {

@@ -5,9 +5,9 @@ import ../../share/money { dollars }
 import ../../share/wording { possessive }
 import ../../src/review { Review, ShownItem }
 import ../../src/sheet { Quote }
+import ./choose_button { ChooseButton }
 import ./coverage { CoverageBadge, Mark, mark_for, needs_attention, tone }
 import ./grid_forms { Form }
-import ./quote_forms { ChooseButton }
 import ./swaps { SwapLink }
 import ./trades { Trade, included, label_of, shared_note, trades_of }
 

@@ -1,22 +1,82 @@
-// What someone else has done to a quote's items while its form has been open.
+// Merges a person's ticks in a quote's form with what someone else does to its items meanwhile.
+//
+// The form holds only the person's own ticks, and shows them over the items that are saved now. So
+// a colleague's change comes in by itself. It's named below the list, and is only undone on purpose.
+import editing { Draft }
 import locale
 import widgets/dialog
+import ../../share/ticks { with_ticks }
 import ../../src/review { Review }
 import ../../src/sheet { Quote }
+import ./item_boxes { ItemBoxes, Tick }
 import ./trades { included, label_of }
 
+// `unsaved` is the part of the form's draft that has the person's own ticks.
+pub view MergedTicks(bid: Review, quote: Quote, edit unsaved: Draft<Map<Int, Bool>>, is_saving: Bool) {
+  live theirs = watching_items(bid, quote, is_saving)
+  live own_ticks = @unsaved.value() else Map()
+  live ticked = Set.of(with_ticks(quote.offer.item_ids, @own_ticks))
+  live first_trade =
+    bid.items.first_where(it => quote.offer.item_ids.has(it.id))?.work.trade else ""
+
+  // This asks first about any item for which the press would undo someone else's change.
+  fn press(tick: Tick) {
+    undone = @theirs.changes.filter(
+      it => tick.ids.has(it.id) and it.is_undone_by(tick.is_ticked) and not @own_ticks.has(it.id)
+    )
+    undone_ids = undone.map(it => it.id)
+    set_ticks(tick.ids.filter(id => not undone_ids.has(id)), tick.is_ticked)
+    if not undone.is_empty() and await may_undo(undone, tick.is_ticked) {
+      set_ticks(undone_ids, tick.is_ticked)
+    }
+  }
+
+  fn set_ticks(ids: [Int], is_ticked: Bool) {
+    var ticks = copy @own_ticks
+    for id in ids { ticks[id] = is_ticked }
+    keep_unsaved(ticks)
+  }
+
+  // A tick that agrees with what's saved is dropped, or it would undo a later change to its item.
+  fn keep_unsaved(ticks: Map<Int, Bool>) {
+    @unsaved.set(ticks.filter((id, is_ticked) => is_ticked != quote.offer.item_ids.has(id)))
+  }
+
+  task follow_saved_items {
+    run while not is_saving
+    restart on quote.offer.item_ids
+
+    keep_unsaved(@own_ticks)
+  }
+
+  <ItemBoxes
+    items={bid.items}
+    first_trade={@first_trade}
+    ticked={@ticked}
+    marks={Map.of(@theirs.changes, change => (change.id, Text(change.kind.mark)))}
+    on.tick={await press(value)}
+  />
+  <TheirChanges
+    changes={@theirs.changes}
+    ticked={@ticked}
+    on.toggle={set_ticks([value], not @ticked.has(value))}
+  />
+}
+
+// ## What someone else has changed
+
 // An item that's `unlisted` has been removed from the required work, so it can't be put back.
-pub table ChangeKind | words: Str                           | mark: Str {
+table ChangeKind | words: Str                           | mark: Str {
   added              | "was added"                          | "Added"
   taken_out          | "was taken out"                      | "Taken out"
   unlisted           | "was removed from the required work" | ""
 }
 
-pub data TheirChange { key id: Int, label: Text, kind: ChangeKind }
+data TheirChange { key id: Int, label: Text, kind: ChangeKind }
 
 // Lists each item that has gone in or out, even if it has gone back since. Nothing is noted while
 // the form `is_saving`, or the person's own save would be taken for someone else's.
-pub helper watching_items(bid: Review, quote: Quote, is_saving: Bool) {
+helper watching_items(bid: Review, quote: Quote, is_saving: Bool) {
   live labels = Map.of(included(quote.offer, bid.items), item => (item.id, label_of(bid, item)))
   var last_seen = @labels
   var changed = Map<Int, Text>()
@@ -45,13 +105,13 @@ pub helper watching_items(bid: Review, quote: Quote, is_saving: Bool) {
 }
 
 // Whether ticking the item, or unticking it, would undo this change.
-pub fn TheirChange.is_undone_by(self, is_ticked: Bool) -> Bool {
+fn TheirChange.is_undone_by(self, is_ticked: Bool) -> Bool {
   @kind == (if is_ticked { :taken_out } else { :added })
 }
 
 // A box may be pressed just as its item changes, or for a whole trade, so that's no sign of a
 // choice.
-pub fn may_undo(changes: [TheirChange], is_ticked: Bool) -> Bool {
+fn may_undo(changes: [TheirChange], is_ticked: Bool) -> Bool {
   names = locale.list(changes.map(change => copy change.label))
   await dialog.confirm(
     if is_ticked { "Put {names} back?" } else { "Take {names} out?" },
@@ -61,7 +121,7 @@ pub fn may_undo(changes: [TheirChange], is_ticked: Bool) -> Bool {
   )
 }
 
-pub view TheirChanges(changes: List<TheirChange>, ticked: Set<Int>, on.toggle: Int) {
+view TheirChanges(changes: List<TheirChange>, ticked: Set<Int>, on.toggle: Int) {
   if changes.is_empty() { return }
 
   <div class="alert warning their-changes" role="status">

@@ -1,0 +1,2 @@
+.choose { min-width: 6rem }
+.choose[aria-pressed=true] { border-color: transparent; color: var(--primary-foreground); background: var(--primary) }
