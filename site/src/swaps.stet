@@ -8,6 +8,7 @@ import ../../share/wording { possessive }
 import ../../src/quotes
 import ../../src/review { Review }
 import ../../src/swap { Swap }
+import ./printing { ButtonOrWords }
 
 pub view Savings(bid: Review) {
   for swap in bid.savings {
@@ -34,20 +35,21 @@ pub view Savings(bid: Review) {
 pub view SwapLink(bid: Review, swap: Swap) {
   live words = "Swap: {plus_or_minus(swap.difference)}"
   live tip = "In place of {locale.list(swap.replaces)}"
-  live may_swap = bid.allowed.has(:estimate)
 
-  if @may_swap {
-    <SwapButton
-      bid={bid}
-      swap={swap}
-      class="link swap screen-only"
-      aria-label="Swap in {swap.offer.company}"
-      data-tip={@tip}
-    >
-      {@words}
-    </SwapButton>
-  }
-  <span class="swap" class.paper-only={@may_swap} tabindex="0" data-tip={@tip}>{@words}</span>
+  <ButtonOrWords may_press={bid.allowed.has(:estimate)} class="swap" tabindex="0" data-tip={@tip}>
+    view button() {
+      <SwapButton
+        bid={bid}
+        swap={swap}
+        class="link swap"
+        aria-label="Swap in {swap.offer.company}"
+        data-tip={@tip}
+      >
+        {@words}
+      </SwapButton>
+    }
+    {@words}
+  </ButtonOrWords>
 }
 
 view SwapButton(bid: Review, swap: Swap, children: view(), ...button) {
@@ -79,10 +81,10 @@ fn consequences(bid: Review, swap: Swap) -> Text {
 
   // Notes of several lines are set apart from the sentences around them.
   notes = swap.offer.notes.trim()
-  gap = if notes.has('\n') { "\n" } else { " " }
-  if not notes.is_empty() { text.add(" Its notes say:{gap}“{notes}”") }
+  separator = if notes.has('\n') { "\n" } else { " " }
+  if not notes.is_empty() { text.add(" Its notes say:{separator}“{notes}”") }
   if bid.signing is :signed(stamp) {
-    text.add("{gap}This cancels {possessive(stamp.person)} signature.")
+    text.add("{separator}This cancels {possessive(stamp.person)} signature.")
   }
 
   text

@@ -59,8 +59,7 @@ th.chosen, .coverage-grid :global(td:has(.chosen)) { background-image: linear-gr
   .remedies > .small { display: none }
 }
 
-/* Each sheet has to repeat a trade's headings. Chromium repeats no button, so each has words in its place
-   on paper. Nor does it repeat what takes over a quarter of the sheet, so nothing here may be long. */
+/* A printed heading has to be short, or it won't repeat on each sheet. printing.stet says why. */
 @media print {
   .coverage-grid :global(tr) { break-inside: avoid }
   th.quote small { font-size: 0.7rem; line-height: 1.2 }

@@ -8,6 +8,7 @@ import ../../src/sheet { Quote }
 import ./choose_button { ChooseButton }
 import ./coverage { CoverageBadge, Mark, mark_for, needs_attention, tone }
 import ./grid_forms { Form }
+import ./printing { ButtonOrWords, is_long_name }
 import ./swaps { SwapLink }
 import ./trades { Trade, included, label_of, shared_note, trades_of }
 
@@ -110,25 +111,26 @@ view TradeTitle(bid: Review, trade: Trade) {
 
 view QuoteHeading(bid: Review, quote: Quote, also_in: Text?, on.open: Form) {
   live offer = quote.offer
-  live may_edit = bid.allowed.has(:estimate)
 
   <th
     scope="col"
     class="quote"
     class.chosen={quote.is_chosen}
-    class.long-name={@offer.company.char_count() > 36}
+    class.long-name={is_long_name(@offer.company)}
   >
     <div>
-      if @may_edit {
-        <button
-          class="link company screen-only"
-          aria-label="Edit {possessive(@offer.company)} quote"
-          on.click={on.open(:quote(quote.id))}
-        >
-          {@offer.company}
-        </button>
-      }
-      <span class="company" class.paper-only={@may_edit}>{@offer.company}</span>
+      <ButtonOrWords may_press={bid.allowed.has(:estimate)} class="company">
+        view button() {
+          <button
+            class="link company"
+            aria-label="Edit {possessive(@offer.company)} quote"
+            on.click={on.open(:quote(quote.id))}
+          >
+            {@offer.company}
+          </button>
+        }
+        {@offer.company}
+      </ButtonOrWords>
       <strong>{dollars(@offer.price)}</strong>
       if also_in is some(words) { <small class="also-in">{words}</small> }
       if not @offer.notes.is_blank() {
