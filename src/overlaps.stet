@@ -102,9 +102,8 @@ pub proof fn acknowledgment_is_for_the_same_work(was: Sheet, now: Sheet, given: 
 }
 
 // ## Steps for that proof
-// These add no rule. Each is half of `estimate.present_prices_settle_an_overlap`, said of each
-// quote and not of its position in a list, since two sheets may have a quote in different
-// positions.
+// These add no rule. Both follow from `estimate.present_prices_settle_an_overlap`, but find a quote
+// by its id, since two sheets may have it in different positions.
 
 // An acknowledgment doesn't stretch to a quote, a price or a scope that its author didn't see.
 proof fn acknowledgment_is_for_these_prices(sheet: Sheet, item: Item) {

@@ -10,7 +10,11 @@ import ./signature_warning { may_cancel_signature }
 pub view ChooseButton(bid: Review, quote: Quote) {
   live decision = calls.deciding_on(quote)
 
-  <ButtonOrWords may_press={bid.allowed.has(:estimate)} class="badge" class.primary={quote.is_chosen}>
+  <ButtonOrWords
+    may_press={bid.allowed.has(:estimate)}
+    class="badge"
+    class.primary={quote.is_chosen}
+  >
     view button() {
       <button
         class="small choose"

@@ -1,7 +1,8 @@
 // Merges a person's ticks in a quote's form with what someone else does to its items meanwhile.
 //
 // The form holds only the person's own ticks, and shows them over the items that are saved now. So
-// a colleague's change comes in by itself. It's named below the list, and is only undone on purpose.
+// a colleague's change comes in by itself. It's named below the list, and is only undone on
+// purpose.
 import editing { Draft }
 import locale
 import widgets/dialog
@@ -12,7 +13,12 @@ import ./item_boxes { ItemBoxes, Tick }
 import ./trades { included, label_of }
 
 // `unsaved` is the part of the form's draft that has the person's own ticks.
-pub view MergedTicks(bid: Review, quote: Quote, edit unsaved: Draft<Map<Int, Bool>>, is_saving: Bool) {
+pub view MergedTicks(
+  bid: Review,
+  quote: Quote,
+  edit unsaved: Draft<Map<Int, Bool>>,
+  is_saving: Bool,
+) {
   live theirs = watching_items(bid, quote, is_saving)
   live own_ticks = @unsaved.value() else Map()
   live ticked = Set.of(with_ticks(quote.offer.item_ids, @own_ticks))
@@ -67,9 +73,9 @@ pub view MergedTicks(bid: Review, quote: Quote, edit unsaved: Draft<Map<Int, Boo
 
 // An item that's `unlisted` has been removed from the required work, so it can't be put back.
 table ChangeKind | words: Str                           | mark: Str {
-  added              | "was added"                          | "Added"
-  taken_out          | "was taken out"                      | "Taken out"
-  unlisted           | "was removed from the required work" | ""
+  added          | "was added"                          | "Added"
+  taken_out      | "was taken out"                      | "Taken out"
+  unlisted       | "was removed from the required work" | ""
 }
 
 data TheirChange { key id: Int, label: Text, kind: ChangeKind }
